@@ -1,0 +1,27 @@
+fn labels(lexicon: Lexicon) -> List<Text> { lexicon.words().map(word => word.label) }
+
+test "spellings are combined and separated" {
+  var lexicon = Lexicon()
+  (a, b) = (lexicon.add("kira", "red"), lexicon.add("tsoma", ""))
+  (c, d) = (lexicon.add("quira", "red"), lexicon.add("kiira", "blood"))
+  lexicon.combine(c, a)
+  lexicon.combine(d, c)
+  expect labels(lexicon) == ["kira / quira / kiira", "tsoma"]
+  expect lexicon.word(d)?.gloss == "red; blood"
+  lexicon.separate(a)
+  expect labels(lexicon) == ["kira", "tsoma", "quira / kiira"]
+  lexicon.remove(c)
+  lexicon.combine(b, c)
+  expect labels(lexicon) == ["kira", "tsoma", "kiira"]
+}
+
+test "a spelling can't be blank or written down twice" {
+  var lexicon = Lexicon()
+  plain = lexicon.add(" pãi ", "")
+  expect lexicon.add("\u{a0}", "") fails SpellingProblem.blank
+  expect lexicon.add("PA\u{303}I", "") fails SpellingProblem.taken(plain)
+  other = lexicon.add("pai", "")
+  expect lexicon.respell(other, "pãi", "") fails SpellingProblem.taken(plain)
+  lexicon.respell(other, "Pai", "")
+  expect labels(lexicon) == ["pãi", "Pai"]
+}

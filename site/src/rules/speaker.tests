@@ -1,0 +1,45 @@
+import ./fixtures { chip, chips, names }
+
+const red = SpellingId(1)
+const warm = SpellingId(2)
+
+test "a chip can be in two words, and is erased from one at a time" {
+  var speaker = Speaker()
+  speaker.add(red, chips("F1 F2"))
+  speaker.add(warm, chips("F2 F3"))
+  expect names(speaker.territory([red, warm])) == "F1 F2 F3"
+  speaker.erase(red, chips("F2 F3"))
+  expect names(speaker.territory([red])) == "F1"
+  expect names(speaker.territory([warm])) == "F2 F3"
+}
+
+test "a chip that wasn't shown can't be circled or starred" {
+  var speaker = Speaker()
+  speaker.mark_unseen(chips("F2"))
+  speaker.add(red, chips("F1 F2"))
+  speaker.toggle_star(red, chip("F2"))
+  expect names(speaker.territory([red])) == "F1"
+  expect speaker.best(red) is none
+}
+
+test "a chip that has a word stays shown" {
+  var speaker = Speaker()
+  speaker.add(red, chips("F1"))
+  speaker.mark_unseen(chips("F1 F2 F3"))
+  speaker.mark_seen(chips("F3"))
+  expect names(speaker.unseen()) == "F2"
+}
+
+test "the star moves, comes off, and goes with its chip" {
+  var speaker = Speaker()
+  speaker.toggle_star(red, chip("F1"))
+  speaker.toggle_star(red, chip("F2"))
+  expect speaker.best(red) == chip("F2")
+  speaker.toggle_star(red, chip("F2"))
+  expect speaker.best(red) is none and names(speaker.territory([red])) == "F1 F2"
+  speaker.toggle_star(red, chip("F1"))
+  speaker.erase(red, chips("F2"))
+  expect speaker.best(red) == chip("F1")
+  speaker.erase(red, chips("F1"))
+  expect speaker.best(red) is none and not speaker.knows(red)
+}

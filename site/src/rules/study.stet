@@ -1,0 +1,99 @@
+// A study is a survey, which may be shared, and the team's own notes, which aren't.
+import json { Json }
+import ./lexicon { Lexicon }
+import ./speaker { Speaker, SpellingId }
+
+pub type SpeakerId = distinct Int
+
+// Codes are handed out in order, so that one can't be made from a person's initials.
+pub fn code(id: SpeakerId) -> Text { "S{Int(id).zero_pad(2)}" }
+
+// The analysis and the exports are given only this, which has no names and no comments.
+pub data Survey { title: Text, lexicon: Lexicon, speakers: Map<SpeakerId, Speaker> }
+
+data Notes { name: Text = "", comments: Map<SpellingId, Text> = Map() }
+
+pub type Study {
+  pub readonly survey: Survey,
+  notes: Map<SpeakerId, Notes> = Map(),
+  next_speaker: Int = 1,
+  pub is_example: Bool = false,
+}
+  // A code is never given out again, since it may be on a map that has been printed.
+  claim every id, _ in @survey.speakers { Int(id) < @next_speaker }
+  // Nothing is kept about a speaker who has been removed.
+  claim every id, _ in @notes { @survey.speakers.has(id) }
+
+pub Study is Json
+
+pub fn Study.new(title: Str) -> Study {
+  Study { survey: Survey { title, lexicon: Lexicon(), speakers: Map() } }
+}
+
+pub fn Study.set_title(edit self, title: Str) { @survey.title = title }
+
+pub fn Study.add_speaker(edit self) -> SpeakerId {
+  claim not (old @survey).speakers.has(result) and @survey.speakers.has(result)
+
+  id = SpeakerId(@next_speaker)
+  @next_speaker += 1
+  @survey.speakers[id] = Speaker()
+  id
+}
+
+pub fn Study.remove_speaker(edit self, id: SpeakerId) {
+  claim not @survey.speakers.has(id)
+
+  @notes.retain((other, _) => other != id)
+  @survey.speakers.retain((other, _) => other != id)
+}
+
+pub fn Study.change_speaker(edit self, id: SpeakerId, change: fn(edit Speaker)) {
+  if edit @survey.speakers.get(id) is some(speaker) { change(edit speaker) }
+}
+
+pub fn Study.add_spelling(edit self, text: Str, gloss: Str) -> SpellingId {
+  @survey.lexicon.add(text, gloss)
+}
+
+pub fn Study.respell(edit self, id: SpellingId, text: Str, gloss: Str) {
+  @survey.lexicon.respell(id, text, gloss)
+}
+
+pub fn Study.combine(edit self, a: SpellingId, b: SpellingId) {
+  claim identical(@survey.speakers, old @survey.speakers)
+
+  @survey.lexicon.combine(a, b)
+}
+
+pub fn Study.separate(edit self, id: SpellingId) {
+  claim identical(@survey.speakers, old @survey.speakers)
+
+  @survey.lexicon.separate(id)
+}
+
+pub fn Study.remove_spelling(edit self, id: SpellingId) {
+  @survey.lexicon.remove(id)
+  for _, edit speaker in @survey.speakers { speaker.forget(id) }
+  for _, edit notes in @notes { notes.comments.retain((other, _) => other != id) }
+}
+
+pub fn Study.name(self, id: SpeakerId) -> Text { @notes.get(id)?.name else "" }
+
+pub fn Study.set_name(edit self, id: SpeakerId, name: Str) {
+  claim identical(@survey, old @survey)
+
+  if @survey.speakers.has(id) { @notes.get_or_insert(id, Notes {}).name = name }
+}
+
+pub fn Study.comment(self, id: SpeakerId, spelling: SpellingId) -> Text {
+  notes = @notes.get(id) else return ""
+  notes.comments.get(spelling) else ""
+}
+
+pub fn Study.set_comment(edit self, id: SpeakerId, spelling: SpellingId, comment: Str) {
+  claim identical(@survey, old @survey)
+
+  if not @survey.speakers.has(id) { return }
+  @notes.get_or_insert(id, Notes {}).comments[spelling] = comment
+}

@@ -1,0 +1,34 @@
+import json
+import ./fixtures { chips }
+
+fn small_study() -> Study {
+  var study = Study("Upriver")
+  (speaker, red) = (study.add_speaker(), study.add_spelling("kira", "red"))
+  study.change_speaker(speaker, it => it.add(red, chips("B2")))
+  study.set_name(speaker, "Rosa")
+  study.set_comment(speaker, red, "Like annatto")
+  study
+}
+
+test "a removed speaker leaves no notes, and their code isn't used again" {
+  var study = small_study()
+  expect json.encode(study).contains("Rosa")
+  study.remove_speaker(SpeakerId(1))
+  expect not json.encode(study).contains("Rosa") and not json.encode(study).contains("annatto")
+  expect code(study.add_speaker()) == "S02"
+}
+
+test "a removed spelling takes its answers and comments with it" {
+  var study = small_study()
+  study.remove_spelling(SpellingId(1))
+  expect study.survey.speakers.all((_, speaker) => not speaker.knows(SpellingId(1)))
+  expect study.comment(SpeakerId(1), SpellingId(1)) == "" and study.name(SpeakerId(1)) == "Rosa"
+}
+
+test "a study reads back, unless it has been edited to break a rule" {
+  text = json.encode(small_study())
+  expect json.try_decode<Study>(text) == small_study()
+  expect json.try_decode<Study>(text.replace(`"shown":[0,1,`, `"shown":[0,`)) is none
+  expect json.try_decode<Study>(text.replace(`"chips":[1]`, `"chips":[1],"best":2`)) is none
+  expect json.try_decode<Study>(text.replace(`"chips":[1]`, `"chips":[330]`)) is none
+}
