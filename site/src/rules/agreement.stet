@@ -1,0 +1,164 @@
+// Counts the speakers for each chip of a word, to find its shared core and its disputed edge.
+import ./chart { Chip, all_chips, chip_count }
+import ./lexicon { Word }
+import ./speaker { Speaker, SpellingId }
+import ./study { SpeakerId, Survey }
+
+// What one speaker says about one chip. Only the first two are votes.
+pub type Stance = includes | leaves_out | not_shown | no_answer
+
+pub fn stance(speaker: Speaker, spellings: [SpellingId], chip: Chip) -> Stance {
+  claim (result == :includes) == spellings.any(id => speaker.gave(id, chip))
+  claim if result == :leaves_out { speaker.saw(chip) and spellings.any(id => speaker.knows(id)) }
+
+  if spellings.any(id => speaker.gave(id, chip)) { return :includes }
+  if not spellings.any(id => speaker.knows(id)) { return :no_answer }
+  if speaker.saw(chip) { :leaves_out } else { :not_shown }
+}
+
+pub data Tally { yes: Size, no: Size }
+
+pub fn Tally.asked(self) -> Int { @yes + @no }
+
+pub fn tally(speakers: Map<SpeakerId, Speaker>, spellings: [SpellingId], chip: Chip) -> Tally {
+  claim result.yes
+    == speakers.values().count(speaker => spellings.any(id => speaker.gave(id, chip)))
+  claim result.no == speakers.values().count(
+    speaker => speaker.saw(chip)
+      and spellings.any(id => speaker.knows(id))
+      and not spellings.any(id => speaker.gave(id, chip))
+  )
+
+  // However many spellings there are, there are never more votes than people who saw the chip.
+  claim result.yes + result.no <= speakers.values().count(speaker => speaker.saw(chip))
+
+  var yes = 0, no = 0
+  for _, speaker in speakers {
+    match stance(speaker, spellings, chip) {
+      :includes => yes += 1
+      :leaves_out => no += 1
+      :not_shown | :no_answer => {}
+    }
+  }
+
+  Tally { yes, no }
+}
+
+// Someone who gave a chip under both spellings is one speaker, and not two.
+pub proof fn combining_counts_once(
+  speakers: Map<SpeakerId, Speaker>,
+  a: SpellingId,
+  b: SpellingId,
+  chip: Chip,
+) {
+  spec gave_both =
+    speakers.values().count(speaker => speaker.gave(a, chip) and speaker.gave(b, chip))
+  claim tally(speakers, [a, b], chip).yes
+    == tally(speakers, [a], chip).yes + tally(speakers, [b], chip).yes - gave_both
+}
+
+// The percentage of those asked who have to include a chip for it to be in the core.
+pub type Threshold = Int where 51 <= it <= 100
+
+pub const usual_threshold: Threshold = 75
+
+// A chip is `lone` if the only speaker who was asked about it included it.
+pub type Standing = core | disputed | lone | outside | unseen
+
+pub fn standing(votes: Tally, threshold: Threshold) -> Standing {
+  claim (result == :core) == (votes.yes >= 2 and 100 * votes.yes >= threshold * votes.asked())
+  claim (result == :disputed) == (votes.yes > 0 and 100 * votes.yes < threshold * votes.asked())
+  claim (result == :unseen) == (votes.asked() == 0)
+
+  // The page never reports an agreement that most people oppose, or a dispute that nobody has.
+  claim if result == :core { votes.yes > votes.no }
+  claim if result == :disputed { votes.yes > 0 and votes.no > 0 }
+  claim if result == :outside { votes.yes == 0 and votes.no > 0 }
+
+  if votes.asked() == 0 { return :unseen }
+  if votes.yes == 0 { return :outside }
+  if votes.asked() == 1 { return :lone }
+  if 100 * votes.yes >= threshold * votes.asked() { :core } else { :disputed }
+}
+
+// A word as the whole community uses it.
+pub type Territory { pub readonly word: Word, tallies: List<Tally>, threshold: Threshold }
+  claim @tallies.size == chip_count
+
+pub fn Territory.new(survey: Survey, word: Word, threshold: Threshold) -> Territory {
+  claim every chip: Chip {
+    result.votes(chip) == tally(survey.speakers, word.spellings, chip)
+  }
+
+  claim result.threshold == threshold
+
+  tallies = all_chips().map(chip => tally(survey.speakers, word.spellings, chip))
+  Territory { word, tallies, threshold }
+}
+
+pub fn Territory.votes(self, chip: Chip) -> Tally { @tallies[chip] }
+
+pub fn Territory.standing(self, chip: Chip) -> Standing { standing(@votes(chip), @threshold) }
+
+pub fn Territory.chips(self, wanted: Standing) -> Set<Chip> {
+  claim every chip: Chip {
+    result.has(chip) == (standing(@votes(chip), @threshold) == wanted)
+  }
+
+  var found = Set<Chip>()
+  for chip in 0..chip_count {
+    if @standing(chip) == wanted { found.add(chip) }
+  }
+
+  found
+}
+
+// The chips that anyone includes.
+pub fn Territory.reach(self) -> Set<Chip> {
+  Set.of(all_chips().filter(chip => @votes(chip).yes > 0))
+}
+
+// The disputed chips, beginning with those that have the most speakers on their smaller side.
+pub fn Territory.sharpest_disputes(self) -> List<Chip> {
+  @chips(:disputed).into_list().sorted_by(chip => -min(@votes(chip).yes, @votes(chip).no))
+}
+
+// The speakers who gave any chip for the word.
+pub fn users(survey: Survey, word: Word) -> List<SpeakerId> {
+  var found = List<SpeakerId>()
+  for id, speaker in survey.speakers {
+    if word.spellings.any(spelling => speaker.knows(spelling)) { found.push(id) }
+  }
+
+  found
+}
+
+pub fn speakers_with(wanted: Stance, survey: Survey, word: Word, chip: Chip) -> List<SpeakerId> {
+  var found = List<SpeakerId>()
+  for id, speaker in survey.speakers {
+    if stance(speaker, word.spellings, chip) == wanted { found.push(id) }
+  }
+
+  found
+}
+
+// A speaker has a best example for each spelling, but a chip that's starred twice is one chip.
+pub fn best_examples(speaker: Speaker, word: Word) -> Set<Chip> {
+  Set.of(word.spellings.filter_map(spelling => speaker.best(spelling)))
+}
+
+// How many speakers starred each chip, for those that anyone did.
+pub fn stars(survey: Survey, word: Word) -> Map<Chip, Int> {
+  var counts = Map<Chip, Int>()
+  for _, speaker in survey.speakers {
+    for chip in best_examples(speaker, word) { counts.get_or_insert(chip, 0) += 1 }
+  }
+
+  counts
+}
+
+// The chip that stands for the word: the most starred, and then the most included.
+pub fn Territory.focus(self, survey: Survey) -> Chip? {
+  starred = stars(survey, @word)
+  @reach().into_list().max_by(chip => (starred.get(chip) else 0, @votes(chip).yes))
+}
