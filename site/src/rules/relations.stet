@@ -1,0 +1,144 @@
+// How two words lie against each other. Each speaker's pair of territories is compared by itself,
+// since words can overlap across a community without overlapping for any one person.
+import ./agreement { Territory }
+import ./chart { Chip, all_chips }
+import ./lexicon { Word }
+import ./study { Survey }
+
+// How the first word lies against the second, for one speaker.
+pub type Fit = inside | around | same | overlapping | apart
+
+// Borders are drawn by hand, so a word may stray outside another by a tenth of its chips.
+fn fit(first: Set<Chip>, second: Set<Chip>) -> Fit {
+  shared = first.count(chip => second.has(chip))
+  if shared == 0 { return :apart }
+  match (10 * shared >= 9 * first.size, 10 * shared >= 9 * second.size) {
+    (true, true) => :same
+    (true, false) => :inside
+    (false, true) => :around
+    (false, false) => :overlapping
+  }
+}
+
+// Has a fit for each speaker who gave both words.
+pub fn fits(survey: Survey, first: Word, second: Word) -> List<Fit> {
+  var found = List<Fit>()
+  for _, speaker in survey.speakers {
+    (a, b) = (speaker.territory(first.spellings), speaker.territory(second.spellings))
+    if not a.is_empty() and not b.is_empty() { found.push(fit(a, b)) }
+  }
+
+  found
+}
+
+pub table Relation | phrase: Str {
+  inside           | "seems to sit inside"
+  around           | "seems to contain"
+  same             | "covers the same chips as"
+  overlaps         | "overlaps"
+  brushes          | "sometimes overlaps"
+  apart            | "never overlaps"
+  unknown          | "can't yet be compared with"
+}
+
+// `support` of the `speakers` who gave both words bear the relation out.
+pub data Verdict { relation: Relation, support: Int, speakers: Int }
+
+pub fn verdict(each: [Fit]) -> Verdict {
+  claim result.speakers == each.size
+  claim (result.relation == :inside)
+    == (each.size >= 2 and 2 * each.count(it => it == :inside) > each.size)
+  claim if result.relation == :inside { result.support == each.count(it => it == :inside) }
+
+  // Nothing is said about the community on one person's word, or against anyone's evidence of
+  // overlap.
+  claim if result.relation is :inside | :around | :same | :overlaps { result.support >= 2 }
+  claim if result.relation == :apart { each.size >= 2 and each.all(it => it == :apart) }
+
+  speakers = each.size
+  if speakers < 2 { return Verdict { relation: :unknown, support: 0, speakers } }
+  inside = each.count(it => it == :inside)
+  around = each.count(it => it == :around)
+  same = each.count(it => it == :same)
+  sharing = each.count(it => it != :apart)
+  if 2 * inside > speakers {
+    return Verdict { relation: :inside, support: inside, speakers }
+  }
+
+  if 2 * around > speakers {
+    return Verdict { relation: :around, support: around, speakers }
+  }
+
+  if 2 * same > speakers { return Verdict { relation: :same, support: same, speakers } }
+  if 2 * sharing > speakers {
+    return Verdict { relation: :overlaps, support: sharing, speakers }
+  }
+
+  if sharing > 0 {
+    return Verdict { relation: :brushes, support: sharing, speakers }
+  }
+
+  Verdict { relation: :apart, support: speakers, speakers }
+}
+
+pub data Finding { first: Word, second: Word, verdict: Verdict }
+
+fn compare(survey: Survey, first: Word, second: Word) -> Finding {
+  Finding { first, second, verdict: verdict(fits(survey, first, second)) }
+}
+
+// How a word lies against each of the others, with the closest relations first.
+pub fn findings_about(survey: Survey, word: Word) -> List<Finding> {
+  others = survey.lexicon.words().filter(other => other.id != word.id)
+  others.map(other => compare(survey, word, other)).sorted_by(it => Int(it.verdict.relation))
+}
+
+// Each pair that most speakers nest or overlap, given once, with the inner word first.
+pub fn main_findings(survey: Survey) -> List<Finding> {
+  words = survey.lexicon.words()
+  var found = List<Finding>()
+  for at, first in words {
+    for second in words[at + 1..] {
+      finding = compare(survey, first, second)
+      match finding.verdict.relation {
+        :inside | :same | :overlaps => found.push(finding)
+        :around => found.push(compare(survey, second, first))
+        :brushes | :apart | :unknown => {}
+      }
+    }
+  }
+
+  found.sorted_by(it => Int(it.verdict.relation))
+}
+
+// Of the chips that most speakers give for either word, the percentage that they give for both. A
+// chip is left out unless someone was asked about it for each word.
+pub fn likeness(first: Territory, second: Territory) -> Int {
+  var both = 0, either = 0
+  for chip in all_chips() {
+    (a, b) = (first.votes(chip), second.votes(chip))
+    if a.asked() == 0 or b.asked() == 0 { continue }
+    if a.yes > a.no and b.yes > b.no { both += 1 }
+    if a.yes > a.no or b.yes > b.no { either += 1 }
+  }
+
+  if either == 0 { 0 } else { 100 * both / either }
+}
+
+const striking_likeness = 60
+
+// Pairs that may be two spellings of one word, since they cover much the same ground and aren't
+// told apart by speakers who use both.
+pub fn lookalikes(survey: Survey, territories: [Territory]) -> List<(Word, Word)> {
+  var found = List<(Word, Word)>()
+  for at, first in territories {
+    for second in territories[at + 1..] {
+      if likeness(first, second) < striking_likeness { continue }
+      if compare(survey, first.word, second.word).verdict.relation is :unknown | :same {
+        found.push((first.word, second.word))
+      }
+    }
+  }
+
+  found
+}

@@ -1,0 +1,47 @@
+import ./fixtures { chips, study_of, word }
+
+fn told(findings: [Finding]) -> List<Text> {
+  findings.map(
+    it => "{it.first.label} {it.verdict.relation.name} {it.second.label} {it.verdict.support}/{it.verdict.speakers}"
+  )
+}
+
+fn territories(survey: Survey) -> List<Territory> {
+  survey.lexicon.words().map(it => Territory(survey, it, 75))
+}
+
+test "a word may stray by one chip in ten, and no more" {
+  outer = chips("F1 F2 F3 F4 F5 F6 F7 F8 F9 G1 G2 G3")
+  expect fit(chips("F1 F2 F3 F4 F5 F6 F7 F8 F9 E1"), outer) == :inside
+  expect fit(chips("F1 F2 F3 F4 F5 F6 F7 F8 E1"), outer) == :overlapping
+  expect fit(outer, chips("F1")) == :around and fit(outer, outer) == :same
+}
+
+test "nesting is reported once, from the inner word, and only over those who gave both" {
+  study =
+    study_of(["big: F1 F2 F3; small: F1", "big: F1 F2; small: F2", "big: F1; small: F9", "big: F5"])
+  expect told(main_findings(study.survey)) == ["small inside big 2/3"]
+  expect told(findings_about(study.survey, word(study, "big"))) == ["big around small 2/3"]
+}
+
+test "two people's different borders aren't an overlap" {
+  study = study_of(["a: F1 F2; b: F3", "a: F1; b: F2 F3"])
+  expect told(findings_about(study.survey, word(study, "a"))) == ["a apart b 2/2"]
+}
+
+expect verdict([:inside]).relation == :unknown
+expect verdict([:inside, :apart]) == Verdict { relation: :brushes, support: 1, speakers: 2 }
+expect verdict([:inside, :around]) == Verdict { relation: :overlaps, support: 2, speakers: 2 }
+expect verdict([:same, :same, :apart]) == Verdict { relation: :same, support: 2, speakers: 3 }
+
+test "a chip that one word's speakers never saw doesn't make two words less alike" {
+  study = study_of(["kira: F1 F2 F3 F4", "quira: F1 F2; unseen: F3 F4"])
+  found = territories(study.survey)
+  expect likeness(found[0], found[1]) == 100
+  expect lookalikes(study.survey, found).size == 1
+}
+
+test "words that speakers tell apart aren't offered as one" {
+  study = study_of(["a: F1 F2 F3; b: F1 F2 F3 F4", "a: F1 F2 F3; b: F1 F2 F3 F4"])
+  expect lookalikes(study.survey, territories(study.survey)).is_empty()
+}
