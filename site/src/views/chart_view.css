@@ -1,0 +1,21 @@
+/* Colors are judged against their surround, so the chart has the same one in every theme. */
+.chart {
+  display: block;
+  width: 100%;
+  background: #e9e9e9;
+  border-radius: 10px;
+  user-select: none;
+}
+
+.chart > * { pointer-events: none; }
+.tick { font-size: 11px; fill: #5d5d5d; text-anchor: middle; }
+.hatching { stroke: #9a9a9a; stroke-width: 1.5; stroke-linecap: round; }
+.line { fill: none; stroke-linecap: round; }
+.dotted { stroke-dasharray: 0.1 6; }
+.star { fill: #fff; stroke: #201e1c; stroke-width: 1.5; stroke-linejoin: round; }
+.plate { fill: #fff; stroke-width: 1.5; }
+.place-name { font: 700 18px var(--font-heading); text-anchor: middle; }
+
+@media (prefers-reduced-motion: no-preference) {
+  .tile { transition: x 120ms, y 120ms, width 120ms, height 120ms; }
+}
