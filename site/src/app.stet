@@ -1,19 +1,64 @@
-import ./drawing/atlas_map { atlas_map }
-import ./drawing/layout { Layout }
-import ./example { example_study }
-import ./rules/agreement { Territory, usual_threshold }
-import ./views/chart_view { Chart }
+import icons { Icon }
+import site
+import widgets/shortcuts
+import widgets/tooltips
+import ./state/notebook
+import ./views/atlas { Atlas }
+
+// A field team is often far from a network, so the page opens without one after the first visit.
+const config = site.Config { base: "./", offline: site.Offline {} }
+
+type Shortcut = undo | redo
+
+const commands = [
+  shortcuts.Command { id: Shortcut.undo, label: "Undo", keys: "mod+z" },
+  shortcuts.Command { id: Shortcut.redo, label: "Redo", keys: "mod+shift+z" },
+]
 
 view Page() {
-  live survey = example_study().survey
-  live territories = @survey.lexicon.words().map(word => Territory(@survey, word, usual_threshold))
+  var listener = shortcuts.Listener()
 
-  <main class="flow">
-    <h1>{@survey.title}</h1>
-    <Chart
-      picture={atlas_map(Layout {}, @survey, @territories)}
-      role="img"
-      aria-label="Map of all the words"
-    />
-  </main>
+  fn press(event: KeyEvent) {
+    match @listener.press(event, commands) else return {
+      :undo => notebook.go_back()
+      :redo => notebook.go_forward()
+    }
+  }
+
+  <div class="shell" on.keydown={press(event)}>
+    <header>
+      <a class="brand" href="?"><span class="logo"></span>"Color Word Territories"</a>
+      <UndoButtons/>
+    </header>
+    <main class="flow">
+      if notebook.has_save_failed {
+        <p class="alert danger" role="alert">"This browser couldn't save your latest changes."</p>
+      }
+      <Atlas/>
+    </main>
+    <tooltips.Tooltips/>
+  </div>
+}
+
+view UndoButtons() {
+  <div class="row undo">
+    <button
+      class="ghost icon"
+      aria-label="Undo"
+      data-tip="Undo"
+      disabled={not notebook.can_undo}
+      on.click={notebook.go_back()}
+    >
+      <Icon name={icons.undo_2}/>
+    </button>
+    <button
+      class="ghost icon"
+      aria-label="Redo"
+      data-tip="Redo"
+      disabled={not notebook.can_redo}
+      on.click={notebook.go_forward()}
+    >
+      <Icon name={icons.redo_2}/>
+    </button>
+  </div>
 }

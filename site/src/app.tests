@@ -1,8 +1,56 @@
 import test_tabs { css, open_tab }
+import ./page_helpers { open_study }
 
-test "the first visit shows a map of the example" with test_tabs {
+with test_tabs
+
+const village = [
+  "kira: F40 F1 F2; wenko: F20 F21 F22; leaf: F20",
+  "kira: F40 F1; quira: F1; wenko: F20 F21; leaf: F21",
+  "quira: F40 F1 F3; wenko: F20 F21",
+  "wenko: F20; unseen: F21",
+]
+
+test "the first visit shows a map of the example" {
   tab = open_tab("/")
   expect tab.count(css(".tile")) == 330
   expect tab.texts(css(".place-name"))
     == ["kirá", "quirá", "tsomi", "wenko", "ñaipa", "mɨtsá", "yorɨ", "pashe"]
+}
+
+test "each word's card counts its speakers, core and edge" {
+  tab = open_study(village)
+  expect tab.texts(css("hgroup p")) == ["4 color words from 4 speakers"]
+  expect tab.texts(css(".word-card small")) == [
+    "2 speakers · 2 core · 1 disputed",
+    "4 speakers · 2 core · 1 disputed",
+    "2 speakers · 0 core · 2 disputed",
+    "2 speakers · 1 core · 2 disputed",
+  ]
+  expect tab.texts(css(".findings span")) == ["leaf seems to sit inside wenko"]
+  expect tab.texts(css(".findings small")) == ["For 2 of the 2 speakers who gave both"]
+}
+
+test "the map draws core chips large, disputed ones small, and the rest as specks" {
+  tab = open_study(village)
+  widths = ["F21", "F22", "F23"].map(name => tab.attribute(css(".tile[data-chip={name}]"), "width"))
+  expect widths == [some("22"), some("10"), some("4")]
+}
+
+test "a lower threshold widens the core" {
+  tab = open_study(["a: F1 F2", "a: F1 F2", "a: F1"])
+  expect tab.texts(css(".word-card small")) == ["3 speakers · 1 core · 1 disputed"]
+  tab.type("Agreement needed for the core", "65")
+  expect tab.texts(css(".word-card small")) == ["3 speakers · 2 core · 0 disputed"]
+}
+
+test "lookalikes can be combined, which is undone, redone and saved" {
+  tab = open_tab("/")
+  tab.click("Combine kirá and quirá")
+  expect tab.texts(css(".word-card .term"))[0] == "kirá / quirá"
+  expect tab.texts(css(".word-card small"))[0].starts_with("8 speakers")
+  tab.press("ctrl+z")
+  expect tab.count(css(".word-card")) == 8 and tab.is_disabled("Undo")
+  tab.click("Redo")
+  tab.reload()
+  expect tab.count(css(".word-card")) == 7
 }

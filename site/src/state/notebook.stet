@@ -1,0 +1,55 @@
+// The study that's open. It's saved in the browser at each change, and each change can be undone.
+import storage
+import extra/undo
+import ../example { example_study }
+import ../rules/study { Study }
+
+var history = undo.History<Study>.new(200)
+
+// The field that the latest change was typed in, so that a run of typing is one step to undo.
+var typing_in = ""
+
+// Undoing past another tab's change would erase it, so the history starts again there.
+live store = storage.slot(
+  "study",
+  example_study(),
+  area: :unsent,
+  shows_notice: false,
+  on.outside_change: forget_history(),
+)
+
+pub live study = @store.value
+pub live survey = @study.survey
+pub live words = @survey.lexicon.words()
+pub live can_undo = @history.can_undo()
+pub live can_redo = @history.can_redo()
+pub live has_save_failed = @store.has_failed
+
+fn forget_history() {
+  @history.clear()
+  @typing_in = ""
+}
+
+pub fn change<R: Owned, E>(make_change: pure fn(edit Study) -> R fails E, field: Str = "") -> R
+    fails E {
+  before = copy @study
+  outcome = @store.change(make_change)
+  if @study != before {
+    if field.is_empty() or field != @typing_in { @history.record(before) }
+    @typing_in = field
+  }
+
+  outcome
+}
+
+pub fn go_back() {
+  var earlier = copy @study
+  if @history.undo(edit earlier) { @store.set(earlier) }
+  @typing_in = ""
+}
+
+pub fn go_forward() {
+  var later = copy @study
+  if @history.redo(edit later) { @store.set(later) }
+  @typing_in = ""
+}

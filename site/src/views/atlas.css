@@ -1,0 +1,30 @@
+.atlas-columns { display: grid; grid-template-columns: 2fr minmax(19rem, 1fr); gap: 2.5rem; }
+
+.word-cards {
+  display: grid;
+  grid-template-columns: repeat(auto-fill, minmax(min(18rem, 100%), 1fr));
+  gap: 0.6rem;
+  padding: 0;
+}
+
+.word-card {
+  position: relative;
+  display: grid;
+  grid-template-columns: 4rem 1fr;
+  align-items: center;
+  gap: 0.85rem;
+  margin: 0;
+  padding: 0.65rem 0.8rem;
+  background: var(--card);
+  border: 1px solid var(--border);
+  border-radius: 12px;
+}
+
+.word-card > div { display: grid; line-height: 1.35; }
+.word-card .term { font-size: 1.25rem; }
+.word-card small { color: var(--muted-foreground); }
+.findings li > div { display: grid; }
+
+@media (max-width: 860px) {
+  .atlas-columns { grid-template-columns: 1fr; }
+}

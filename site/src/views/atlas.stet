@@ -1,0 +1,114 @@
+// The first screen: all the words on one map, and what stands out about them.
+import ../drawing/atlas_map { atlas_map }
+import ../rules/agreement { Territory, users }
+import ../rules/lexicon { Word }
+import ../rules/relations { lookalikes, main_findings }
+import ../state/notebook
+import ../state/viewing
+import ../wording { evidence }
+import ./chart_view { Chart }
+import ./parts { ThresholdSlider, TurnButtons, Wheel }
+
+pub view Atlas() {
+  live survey = notebook.survey
+
+  <header>
+    <hgroup>
+      <h1>{@survey.title}</h1>
+      <p>
+        "{notebook.words.size.with_noun("color word", "color words")} from {@survey.speakers.size.with_noun("speaker", "speakers")}"
+      </p>
+    </hgroup>
+    <div class="row"><ThresholdSlider/><TurnButtons/></div>
+  </header>
+  <figure>
+    <div class="chart-frame">
+      <Chart
+        picture={atlas_map(viewing.layout, @survey, viewing.territories)}
+        role="img"
+        aria-label="Map of all the words"
+      />
+    </div>
+    <figcaption class="legend">
+      <span><i class="key core"></i>"In a word's shared core"</span>
+      <span><i class="key disputed"></i>"Given by some, but in no core"</span>
+      <span><i class="key outside"></i>"No word yet"</span>
+      <span><i class="key unseen"></i>"Shown to nobody"</span>
+    </figcaption>
+  </figure>
+  <div class="atlas-columns">
+    <section>
+      <h2>"Words"</h2>
+      <ul class="word-cards">
+        for territory in viewing.territories key territory.word.id {
+          <WordCard territory={territory}/>
+        }
+      </ul>
+    </section>
+    <Findings/>
+  </div>
+}
+
+view WordCard(territory: Territory) {
+  word = territory.word
+  core = territory.chips(:core)
+  speakers = users(notebook.survey, word).size
+
+  <li class="word-card">
+    <Wheel chips={if core.is_empty() { territory.reach() } else { core }}/>
+    <div>
+      <b class="term">{word.label}</b>
+      <span class="gloss">{word.gloss}</span>
+      <small>
+        "{speakers.with_noun("speaker", "speakers")} · {core.size} core · {territory.chips(:disputed).size} disputed"
+      </small>
+    </div>
+  </li>
+}
+
+view Findings() {
+  live findings = main_findings(notebook.survey)
+  live alike = lookalikes(notebook.survey, viewing.territories)
+
+  <section>
+    <h2>"What stands out"</h2>
+    if @findings.is_empty() and @alike.is_empty() {
+      <p class="muted">"Nothing yet. Words are compared once two speakers have each given both."</p>
+    }
+    <ul class="list findings">
+      for i, (first, second) in @alike key i {
+        <li>
+          <div>
+            <span><Term word={first}/> " and " <Term word={second}/> " may be one word"</span>
+            <small>"They cover much the same chips"</small>
+          </div>
+          <button
+            class="small"
+            aria-label="Combine {first.label} and {second.label}"
+            on.click={combine(first, second)}
+          >
+            "Combine"
+          </button>
+        </li>
+      }
+      for i, finding in @findings key i {
+        <li>
+          <div>
+            <span>
+              <Term word={finding.first}/>
+              " {finding.verdict.relation.phrase} "
+              <Term word={finding.second}/>
+            </span>
+            <small>{evidence(finding.verdict)}</small>
+          </div>
+        </li>
+      }
+    </ul>
+  </section>
+}
+
+fn combine(first: Word, second: Word) {
+  notebook.change(study => study.combine(first.id, second.id))
+}
+
+view Term(word: Word) { <b class="term">{word.label}</b> }
