@@ -1,9 +1,12 @@
 import icons { Icon }
 import site
+import widgets/dialog
 import widgets/shortcuts
 import widgets/tooltips
+import ./state/address { Screen }
 import ./state/notebook
 import ./views/atlas { Atlas }
+import ./views/record { Record }
 
 // A field team is often far from a network, so the page opens without one after the first visit.
 const config = site.Config { base: "./", offline: site.Offline {} }
@@ -27,17 +30,31 @@ view Page() {
 
   <div class="shell" on.keydown={press(event)}>
     <header>
-      <a class="brand" href="?"><span class="logo"></span>"Color Word Territories"</a>
+      <a class="brand" href="?screen=atlas"><span class="logo"></span>"Color Word Territories"</a>
+      <nav>
+        <a href="?screen=atlas" aria-current={current(:atlas)}><Icon name={icons.map}/>"Atlas"</a>
+        <a href="?screen=record" aria-current={current(:record)}>
+          <Icon name={icons.lasso}/>"Record"
+        </a>
+      </nav>
       <UndoButtons/>
     </header>
     <main class="flow">
       if notebook.has_save_failed {
         <p class="alert danger" role="alert">"This browser couldn't save your latest changes."</p>
       }
-      <Atlas/>
+      match address.screen {
+        :atlas => <Atlas/>
+        :record => <Record/>
+      }
     </main>
+    <dialog.ConfirmDialog/>
     <tooltips.Tooltips/>
   </div>
+}
+
+fn current(screen: Screen) -> Literal? {
+  if address.screen == screen { "page" } else { none }
 }
 
 view UndoButtons() {

@@ -1,0 +1,15 @@
+// Where the person is. It's kept in the query string, so that Back and a reload both work wherever
+// the page is hosted.
+import router
+import ../rules/speaker { SpellingId }
+import ../rules/study { SpeakerId }
+
+pub type Screen = atlas | record
+
+pub live screen = Screen.from_name(router.query("screen") else "") else Screen.atlas
+pub live speaker = router.query("speaker")?.to_int().map(number => SpeakerId(number))
+pub live spelling = router.query("word")?.to_int().map(number => SpellingId(number))
+
+pub fn record_link(speaker: SpeakerId?, spelling: SpellingId?) -> Href {
+  "?screen=record&speaker={speaker.map(id => Int(id)) else 0}&word={spelling.map(id => Int(id)) else 0}"
+}

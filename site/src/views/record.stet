@@ -1,0 +1,176 @@
+// The screen for a session: choose a speaker and a word, and take down what they say.
+import icons { Icon }
+import router
+import widgets/dialog
+import ../rules/speaker { Speaker, SpellingId }
+import ../rules/study { SpeakerId, code }
+import ../state/address { record_link }
+import ../state/notebook
+import ./parts { Swatch }
+import ./spelling_dialog { SpellingDialog }
+
+live speakers = notebook.survey.speakers
+live spellings = notebook.survey.lexicon.spellings
+
+// The address may name a speaker or a word that's gone, and then the first one stands in.
+live speaker_id =
+  @speakers.keys().first_where(id => address.speaker == id) else @speakers.keys().first()
+
+live spelling_id =
+  @spellings.keys().first_where(id => address.spelling == id) else @spellings.keys().first()
+
+live speaker = if @speaker_id is some(id) { @speakers.get(id) } else { none }
+
+fn choose_speaker(id: SpeakerId) { router.replace(record_link(id, @spelling_id)) }
+
+fn choose_spelling(id: SpellingId) { router.replace(record_link(@speaker_id, id)) }
+
+pub view Record() {
+  <h1 class="sr-only">"Record a session"</h1>
+  <div class="pickers"><SpeakerPicker/><WordPicker/></div>
+  if @speaker_id is some(id) and @spelling_id is some(spelling) {
+    <div class="notes">
+      <Comment id={id} spelling={spelling} key={(id, spelling)}/>
+      <SpeakerDetails id={id} key={id}/>
+      <WordDetails id={spelling} key={spelling}/>
+    </div>
+  } else {
+    <div class="empty">
+      <h2>
+        if @speaker_id is none {
+          "Who are you sitting with?"
+        } else {
+          "What's their first color word?"
+        }
+      </h2>
+      <p>"Add a speaker and a word above, and the chart will appear here."</p>
+    </div>
+  }
+}
+
+view SpeakerPicker() {
+  <b id="speaker-picker">"Speaker"</b>
+  <div class="pills" role="group" aria-labelledby="speaker-picker">
+    for id in @speakers.keys() key Int(id) {
+      <button class="pill" aria-pressed={@speaker_id == id} on.click={choose_speaker(id)}>
+        {code(id)}
+      </button>
+    }
+    <button
+      class="ghost small"
+      on.click={choose_speaker(notebook.change(study => study.add_speaker()))}
+    >
+      <Icon name={icons.plus}/>"Add speaker"
+    </button>
+  </div>
+}
+
+// A word has a dashed edge until this speaker has given chips for it.
+view WordPicker() {
+  var is_adding = false
+
+  <b id="word-picker">"Word"</b>
+  <div class="pills" role="group" aria-labelledby="word-picker">
+    for id, spelling in @spellings key Int(id) {
+      <button
+        class="pill term"
+        class.unanswered={@speaker?.knows(id) != true}
+        aria-pressed={@spelling_id == id}
+        on.click={choose_spelling(id)}
+      >
+        if @speaker?.best(id) is some(best) { <Swatch chip={best}/> }
+        {spelling.text}
+      </button>
+    }
+    <button class="ghost small" on.click={@is_adding = true}>
+      <Icon name={icons.plus}/>"Add word"
+    </button>
+  </div>
+  if @is_adding {
+    <SpellingDialog
+      editing={none}
+      on.close={@is_adding = false}
+      on.save={
+        @is_adding = false
+        choose_spelling(value)
+      }
+    />
+  }
+}
+
+fn write_comment(id: SpeakerId, spelling: SpellingId, comment: Str) {
+  field = "comment {Int(id)} {Int(spelling)}"
+  notebook.change(study => study.set_comment(id, spelling, comment), field: field)
+}
+
+view Comment(id: SpeakerId, spelling: SpellingId) {
+  <label>
+    "What {code(id)} said"
+    <textarea
+      rows="3"
+      placeholder="Comparisons, doubts, things that have this color…"
+      value={notebook.study.comment(id, spelling)}
+      on.input={write_comment(id, spelling, value)}
+    ></textarea>
+  </label>
+}
+
+fn write_name(id: SpeakerId, name: Str) {
+  notebook.change(study => study.set_name(id, name), field: "name {Int(id)}")
+}
+
+fn remove_speaker(id: SpeakerId) {
+  if await confirm_removal(code(id), "Their chips, comments and name will go too.") {
+    notebook.change(study => study.remove_speaker(id))
+  }
+}
+
+fn confirm_removal(what: Str, detail: Str) -> Bool {
+  await dialog.confirm("Remove {what}?", detail: detail, accept: "Remove", is_destructive: true)
+}
+
+view SpeakerDetails(id: SpeakerId) {
+  <div class="details">
+    <label>
+      "Name of {code(id)}"
+      <input
+        autocomplete="off"
+        placeholder="Optional, and never on a map"
+        value={notebook.study.name(id)}
+        on.input={write_name(id, value)}
+      />
+    </label>
+    <button class="ghost small" on.click={await remove_speaker(id)}>
+      <Icon name={icons.trash_2}/>"Remove speaker"
+    </button>
+  </div>
+}
+
+fn remove_word(id: SpellingId, text: Str) {
+  if await confirm_removal(
+    text,
+    "Every speaker's chips and comments for this spelling will go too.",
+  ) {
+    notebook.change(study => study.remove_spelling(id))
+  }
+}
+
+view WordDetails(id: SpellingId) {
+  var is_editing = false
+  live text = @spellings.get(id)?.text else ""
+
+  <div class="details">
+    <p>
+      <b class="term">{@text}</b> " " <span class="gloss">{@spellings.get(id)?.gloss else ""}</span>
+    </p>
+    <button class="ghost small" on.click={@is_editing = true}>
+      <Icon name={icons.pencil}/>"Edit spelling"
+    </button>
+    <button class="ghost small" on.click={await remove_word(id, @text)}>
+      <Icon name={icons.trash_2}/>"Remove word"
+    </button>
+  </div>
+  if @is_editing {
+    <SpellingDialog editing={id} on.close={@is_editing = false} on.save={@is_editing = false}/>
+  }
+}

@@ -1,0 +1,72 @@
+import test_tabs { BrowserTab, css, role }
+import ../page_helpers { open_study }
+
+with test_tabs
+
+fn chosen(tab: BrowserTab) -> List<Text> { tab.texts(css(".pill[aria-pressed=true]")) }
+
+test "a study is begun with a speaker and a word" {
+  tab = open_study([])
+  tab.click("Record")
+  expect tab.is_visible("Who are you sitting with?")
+  tab.click("Add speaker")
+  tab.click("Add word")
+  tab.click("Save word")
+  expect tab.texts(role(:alert)) == ["Write the word as you heard it."]
+  tab.type("Spelling", " kira ")
+  tab.click("Save word")
+  expect chosen(tab) == ["S01", "kira"]
+  tab.click("Add word")
+  tab.type("Spelling", "Kira")
+  tab.press("enter")
+  expect tab.texts(role(:alert)) == ["That spelling is already in the study."]
+  tab.click("Cancel")
+  expect tab.texts(css(".pill.unanswered")) == ["kira"]
+}
+
+test "a comment belongs to one speaker and one word, and outlasts a reload" {
+  tab = open_study(["kira: F1; wenko: F20", "kira: F2"], "/?screen=record")
+  tab.click("S02")
+  tab.type("What S02 said", "Like annatto")
+  tab.click("wenko")
+  expect tab.value("What S02 said") == ""
+  tab.reload()
+  expect chosen(tab) == ["S02", "wenko"]
+  tab.click("kira")
+  expect tab.value("What S02 said") == "Like annatto"
+  tab.click("S01")
+  expect tab.value("What S01 said") == ""
+}
+
+test "a run of typing is undone as one step" {
+  tab = open_study(["kira: F1"], "/?screen=record")
+  tab.type("Name of S01", "Rosa")
+  tab.type("What S01 said", "Like annatto")
+  tab.click("Undo")
+  expect tab.value("What S01 said") == "" and tab.value("Name of S01") == "Rosa"
+}
+
+test "removing asks first, and can be undone" {
+  tab = open_study(["kira: F1; wenko: F20", "kira: F2"], "/?screen=record&speaker=2&word=2")
+  tab.click("Remove speaker")
+  tab.click("Cancel")
+  expect chosen(tab) == ["S02", "wenko"]
+  tab.click("Remove speaker")
+  tab.click("Remove")
+  tab.click("Remove word")
+  tab.click("Remove")
+  expect tab.texts(css(".pill")) == ["S01", "kira"]
+  tab.click("Undo")
+  tab.click("Undo")
+  expect tab.texts(css(".pill")) == ["S01", "S02", "kira", "wenko"]
+}
+
+test "a spelling is corrected" {
+  tab = open_study(["kira: F1"], "/?screen=record")
+  tab.click("Edit spelling")
+  expect tab.value("Spelling") == "kira"
+  tab.type("Spelling", "kirá")
+  tab.type("Rough meaning (optional)", "red")
+  tab.click("Save word")
+  expect tab.texts(css(".details p")) == ["kirá red"]
+}
