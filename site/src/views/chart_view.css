@@ -7,7 +7,7 @@
   user-select: none;
 }
 
-.chart > * { pointer-events: none; }
+.chart > :global(*) { pointer-events: none; }
 .tick { font-size: 11px; fill: #5d5d5d; text-anchor: middle; }
 .hatching { stroke: #9a9a9a; stroke-width: 1.5; stroke-linecap: round; }
 .line { fill: none; stroke-linecap: round; }

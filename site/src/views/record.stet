@@ -6,6 +6,7 @@ import ../rules/speaker { Speaker, SpellingId }
 import ../rules/study { SpeakerId, code }
 import ../state/address { record_link }
 import ../state/notebook
+import ./board { Board }
 import ./parts { Swatch }
 import ./spelling_dialog { SpellingDialog }
 
@@ -28,7 +29,8 @@ fn choose_spelling(id: SpellingId) { router.replace(record_link(@speaker_id, id)
 pub view Record() {
   <h1 class="sr-only">"Record a session"</h1>
   <div class="pickers"><SpeakerPicker/><WordPicker/></div>
-  if @speaker_id is some(id) and @spelling_id is some(spelling) {
+  if @speaker_id is some(id) and @spelling_id is some(spelling) and @speaker is some(speaker) {
+    <Board id={id} speaker={speaker} spelling={spelling} key={(id, spelling)}/>
     <div class="notes">
       <Comment id={id} spelling={spelling} key={(id, spelling)}/>
       <SpeakerDetails id={id} key={id}/>

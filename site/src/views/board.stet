@@ -1,0 +1,175 @@
+// The chart that's drawn on, with its tools.
+import icons { Icon }
+import widgets/toasts
+import ../drawing/layout { Layout, cell_width, column_x, row_y }
+import ../drawing/stroke { Point, Shape, Stroke }
+import ../drawing/word_maps { recording_map }
+import ../rules/chart { Chip, hue_count }
+import ../rules/marking { Tool }
+import ../rules/speaker { Speaker, SpellingId }
+import ../rules/study { SpeakerId }
+import ../state/notebook
+import ../state/viewing
+import ../wording { best_example, extent }
+import ./chart_view { Chart }
+import ./parts { TurnButtons }
+
+var shape = Shape.loop_round
+
+live layout = Layout { ..viewing.layout, repeats: 4 }
+
+// A stroke that's being drawn, and the pointer that's drawing it.
+data Gesture { pointer: Int, stroke: Stroke }
+
+// Give it a key, so that a stroke or a tool is never carried over to another speaker or word.
+pub view Board(id: SpeakerId, speaker: Speaker, spelling: SpellingId) {
+  var tool = Tool.include
+  var gesture: Gesture? = none
+
+  // The chart shows what letting go would do.
+  live draft = if @gesture is some(held) {
+    preview(speaker, spelling, @tool, held.stroke.chips(@layout))
+  } else {
+    speaker
+  }
+
+  fn begin(event: PointerEvent) {
+    is_second_finger = @gesture is some(held) and held.pointer != event.id
+    if event.button != 0 or is_second_finger { return }
+    @gesture = Gesture { pointer: event.id, stroke: Stroke(@shape, point_of(event)) }
+  }
+
+  fn extend(event: PointerEvent) {
+    if @tool == :star { return }
+    if edit @gesture is some(held) and held.pointer == event.id {
+      held.stroke.reach(point_of(event))
+    }
+  }
+
+  fn finish(event: PointerEvent) {
+    if @gesture?.pointer != event.id { return }
+    stroke = (@gesture.take() else return).stroke
+    if stroke.clicked(@layout) is some(chip) {
+      click(id, spelling, @tool, chip)
+    } else {
+      mark(id, spelling, @tool, stroke.chips(@layout))
+    }
+  }
+
+  fn press(event: KeyEvent) {
+    if event.key == "Escape" { @gesture = none }
+  }
+
+  <div class="board">
+    <Toolbar tool={edit @tool}/>
+    <div class="chart-frame">
+      <Chart
+        picture={recording_map(@layout, @draft, spelling)}
+        class="drawable"
+        role="application"
+        aria-label="Color chart"
+        aria-describedby="tool-hint"
+        tabindex="0"
+        on.pointerdown={begin(event)}
+        on.pointermove={extend(event)}
+        on.pointerup={finish(event)}
+        on.pointercancel={if @gesture?.pointer == event.id { @gesture = none }}
+        on.keydown={press(event)}
+      >
+        <Seam/>
+        if @gesture is some(held) { <path class="stroke" d={held.stroke.path()}/> }
+      </Chart>
+    </div>
+    <div class="readout">
+      <p id="tool-hint" class="muted">{@tool.hint}</p>
+      <p class="summary" role="status">{summary(@draft, spelling)}</p>
+    </div>
+  </div>
+}
+
+fn point_of(event: PointerEvent) -> Point {
+  scale = F64(@layout.width()) / event.width
+  Point {
+    x: (event.x * scale).to_int_clamped(-9999, 9999),
+    y: (event.y * scale).to_int_clamped(-9999, 9999),
+  }
+}
+
+fn preview(speaker: Speaker, spelling: SpellingId, tool: Tool, chips: Set<Chip>) -> Speaker {
+  var marked = copy speaker
+  tool.mark(edit marked, spelling, chips)
+  marked
+}
+
+fn mark(id: SpeakerId, spelling: SpellingId, tool: Tool, chips: Set<Chip>) {
+  explain_skips(id, tool, chips)
+  notebook.change(
+    study => study.change_speaker(id, speaker => tool.mark(edit speaker, spelling, chips))
+  )
+}
+
+fn click(id: SpeakerId, spelling: SpellingId, tool: Tool, chip: Chip) {
+  explain_skips(id, tool, Set.of([chip]))
+  notebook.change(
+    study => study.change_speaker(id, speaker => tool.click(edit speaker, spelling, chip))
+  )
+}
+
+fn explain_skips(id: SpeakerId, tool: Tool, chips: Set<Chip>) {
+  count = tool.skipped(notebook.survey.speakers.get(id) else return, chips)
+  if count == 0 { return }
+  reason = if tool == :unseen { "gave for a word" } else { "wasn't shown" }
+  toasts.show("Skipped {count.with_noun("chip", "chips")} that this speaker {reason}.")
+}
+
+fn summary(speaker: Speaker, spelling: SpellingId) -> Text {
+  unseen = speaker.unseen()
+  var parts: List<Text> = [extent(speaker.territory([spelling]), unseen)]
+  if speaker.knows(spelling) {
+    parts.push(best_example(Set.of([spelling].filter_map(it => speaker.best(it)))))
+  }
+
+  if not unseen.is_empty() { parts.push("{unseen.size} not shown") }
+  parts.join(" · ")
+}
+
+// Marks where the hues begin again.
+view Seam() {
+  x = column_x(hue_count) - cell_width / 2
+
+  <path class="seam" d="M{x} 10v18M{x} {row_y(9) - 12}v22"/>
+  <text class="seam-label" x={x + 6} y={row_y(9) + 4}>"hues repeat"</text>
+}
+
+view Toolbar(edit tool: Tool) {
+  <div class="toolbar">
+    <div class="segmented" role="group" aria-label="Tool">
+      for choice in Tool.all {
+        <button aria-pressed={@tool == choice} on.click={@tool = choice}>
+          <Icon
+            name={match choice {
+              :include => icons.circle_plus
+              :erase => icons.eraser
+              :star => icons.star
+              :unseen => icons.eye_off
+              :seen => icons.eye
+            }}
+          />
+          {choice.label}
+        </button>
+      }
+    </div>
+    <div class="segmented" role="group" aria-label="Shape">
+      <button aria-pressed={@shape == :loop_round} on.click={@shape = :loop_round}>
+        <Icon name={icons.lasso}/>"Loop"
+      </button>
+      <button aria-pressed={@shape == :box} on.click={@shape = :box}>
+        <Icon name={icons.square_dashed}/>"Box"
+      </button>
+      <button aria-pressed={@shape == :brush} on.click={@shape = :brush}>
+        <Icon name={icons.brush}/>"Brush"
+      </button>
+    </div>
+    <TurnButtons/>
+  </div>
+}

@@ -1,0 +1,129 @@
+import test_tabs { BrowserTab, css, open_tab }
+import ../drawing/layout { column_x, row_y }
+import ../page_helpers { open_study }
+
+with test_tabs
+
+const board = "Color chart"
+
+fn open_board(lines: [Str]) -> BrowserTab { open_study(lines, address: "/?screen=record") }
+
+fn readout(tab: BrowserTab) -> Text { tab.texts(css(".summary")).join("") }
+
+// How many chips are drawn at full size.
+fn drawn(tab: BrowserTab) -> Int { tab.count(css(`.tile[width="24"]`)) }
+
+fn point(tab: BrowserTab, column: Int, row: Int) {
+  tab.point_at(board, F64(column_x(column) + 5), F64(row_y(row) + 5))
+}
+
+fn begin_stroke(tab: BrowserTab, corners: [(Int, Int)]) {
+  for at, (column, row) in corners {
+    point(tab, column, row)
+    if at == 0 { tab.pointer_down() }
+  }
+}
+
+fn draw(tab: BrowserTab, corners: [(Int, Int)]) {
+  begin_stroke(tab, corners)
+  tab.pointer_up()
+}
+
+test "a loop across the chart's edge is one region, and is one step to undo" {
+  tab = open_board(["kira:"])
+  expect readout(tab) == "No chips"
+  draw(tab, [(37, 3), (41, 3), (41, 5), (37, 5)])
+  expect readout(tab) == "8 chips in 1 region · no best example"
+  expect tab.count(css(`.tile[data-chip=F1][width="24"]`)) == 2
+  tab.click("Undo")
+  expect readout(tab) == "No chips" and drawn(tab) == 0
+}
+
+test "a click adds a chip, a second removes it, and a star marks the best" {
+  tab = open_board(["kira: F10"])
+  draw(tab, [(11, 5)])
+  expect readout(tab) == "2 chips in 2 regions · no best example"
+  draw(tab, [(9, 5)])
+  tab.click("Star")
+  draw(tab, [(11, 6)])
+  expect readout(tab) == "2 chips in 1 region · best example G12"
+  expect tab.attribute(css(".star"), "data-chip") == "G12"
+  tab.click("Erase")
+  tab.click("Brush")
+  draw(tab, [(8, 6), (14, 6)])
+  tab.reload()
+  expect readout(tab) == "1 chip in 1 region · no best example"
+}
+
+test "after the hues are turned, a click lands on the chip that's drawn there" {
+  tab = open_board(["kira:"])
+  tab.click("Turn right")
+  tab.click("Star")
+  draw(tab, [(0, 5)])
+  expect readout(tab) == "1 chip in 1 region · best example F37"
+}
+
+test "chips that weren't shown are skipped, and those with a word stay shown" {
+  tab = open_board(["kira: F10; wenko: E12"])
+  tab.click("Box")
+  tab.click("Not shown")
+  draw(tab, [(10, 4), (11, 5)])
+  expect tab.is_visible("Skipped 1 chip that this speaker gave for a word.")
+  tab.click("Include")
+  draw(tab, [(9, 5), (12, 5)])
+  expect tab.is_visible("Skipped 2 chips that this speaker wasn't shown.")
+  expect readout(tab)
+    == "2 chips in 2 regions, which may join where chips weren't shown · no best example · 3 not shown"
+  tab.click("Shown")
+  draw(tab, [(10, 4), (11, 5)])
+  expect readout(tab) == "2 chips in 2 regions · no best example"
+}
+
+test "a stroke shows as it's drawn, and Escape drops it" {
+  tab = open_board(["kira:"])
+  begin_stroke(tab, [(9, 3), (11, 3), (11, 5), (9, 5)])
+  expect drawn(tab) == 4
+  tab.press("escape")
+  tab.pointer_up()
+  expect drawn(tab) == 0 and tab.is_disabled("Undo")
+}
+
+test "an interrupted touch changes nothing, and a second finger is ignored" {
+  tab = open_board(["kira:"])
+  tab.click("Brush")
+  (y, left, right) = (F64(row_y(5)), F64(column_x(9)), F64(column_x(11)))
+  tab.finger_down(board, left, y)
+  tab.finger_move(board, right, y)
+  tab.cancel_touch()
+  expect readout(tab) == "No chips"
+  tab.finger_down(board, left, y)
+  tab.finger_down(board, 700.0, y, finger: 2)
+  tab.finger_move(board, 800.0, y, finger: 2)
+  tab.finger_up(finger: 2)
+  tab.finger_move(board, right, y)
+  tab.finger_up()
+  expect readout(tab) == "3 chips in 1 region · no best example"
+}
+
+test "the next word starts with Include, and may overlap the last" {
+  tab = open_board(["kira: F10; wenko:"])
+  tab.click("Erase")
+  tab.click("wenko")
+  draw(tab, [(9, 5)])
+  expect drawn(tab) == 1
+  tab.click("kira")
+  expect drawn(tab) == 1
+}
+
+test "two tabs add to one study, and neither can undo the other's work" {
+  first = open_board(["kira:"])
+  second = open_tab("/?screen=record")
+  draw(first, [(9, 5)])
+  begin_stroke(first, [(20, 5)])
+  draw(second, [(10, 5)])
+  expect first.is_disabled("Undo")
+  first.pointer_up()
+  expect readout(second) == "3 chips in 2 regions · no best example"
+  first.click("Undo")
+  expect readout(second) == "2 chips in 1 region · no best example"
+}
