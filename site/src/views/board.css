@@ -9,3 +9,7 @@
 .seam-label { font-size: 11px; fill: #5d5d5d; }
 .readout p { margin: 0; max-width: none; font-size: 0.9rem; }
 .summary { font-weight: 600; font-variant-numeric: tabular-nums; }
+
+@media (hover: none) {
+  .keys { display: none; }
+}

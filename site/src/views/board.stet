@@ -1,17 +1,18 @@
 // The chart that's drawn on, with its tools.
 import icons { Icon }
 import widgets/toasts
+import ../drawing/cursor { move_cursor }
 import ../drawing/layout { Layout, cell_width, column_x, row_y }
 import ../drawing/stroke { Point, Shape, Stroke }
 import ../drawing/word_maps { recording_map }
-import ../rules/chart { Chip, hue_count }
+import ../rules/chart { Chip, chip_name, hue_count }
 import ../rules/marking { Tool }
 import ../rules/speaker { Speaker, SpellingId }
 import ../rules/study { SpeakerId }
 import ../state/notebook
 import ../state/viewing
 import ../wording { best_example, extent }
-import ./chart_view { Chart }
+import ./chart_view { Chart, Ring }
 import ./parts { TurnButtons }
 
 var shape = Shape.loop_round
@@ -25,6 +26,7 @@ data Gesture { pointer: Int, stroke: Stroke }
 pub view Board(id: SpeakerId, speaker: Speaker, spelling: SpellingId) {
   var tool = Tool.include
   var gesture: Gesture? = none
+  var cursor: Chip? = none
 
   // The chart shows what letting go would do.
   live draft = if @gesture is some(held) {
@@ -36,6 +38,7 @@ pub view Board(id: SpeakerId, speaker: Speaker, spelling: SpellingId) {
   fn begin(event: PointerEvent) {
     is_second_finger = @gesture is some(held) and held.pointer != event.id
     if event.button != 0 or is_second_finger { return }
+    @cursor = none
     @gesture = Gesture { pointer: event.id, stroke: Stroke(@shape, point_of(event)) }
   }
 
@@ -57,7 +60,17 @@ pub view Board(id: SpeakerId, speaker: Speaker, spelling: SpellingId) {
   }
 
   fn press(event: KeyEvent) {
-    if event.key == "Escape" { @gesture = none }
+    if event.ctrl or event.meta or event.alt { return }
+    if move_cursor(@layout, @cursor, event.key) is some(next) {
+      event.prevent_default()
+      if event.shift and @cursor is some(from) { mark(id, spelling, @tool, Set.of([from, next])) }
+      @cursor = next
+    } else if event.key is " " | "Enter" and @cursor is some(chip) {
+      event.prevent_default()
+      if not event.repeat { click(id, spelling, @tool, chip) }
+    } else if event.key == "Escape" {
+      (@gesture, @cursor) = (none, none)
+    }
   }
 
   <div class="board">
@@ -77,11 +90,20 @@ pub view Board(id: SpeakerId, speaker: Speaker, spelling: SpellingId) {
         on.keydown={press(event)}
       >
         <Seam/>
+        if @cursor is some(chip) { <Ring layout={@layout} chip={chip}/> }
         if @gesture is some(held) { <path class="stroke" d={held.stroke.path()}/> }
       </Chart>
     </div>
     <div class="readout">
-      <p id="tool-hint" class="muted">{@tool.hint}</p>
+      <p id="tool-hint" class="muted">
+        {@tool.hint}
+        <span class="keys">
+          " Or move with the arrow keys, and mark with Space or Shift. Home goes to the grays."
+        </span>
+      </p>
+      if @cursor is some(chip) {
+        <p class="sr-only" role="status">{describe(speaker, spelling, chip)}</p>
+      }
       <p class="summary" role="status">{summary(@draft, spelling)}</p>
     </div>
   </div>
@@ -131,6 +153,11 @@ fn summary(speaker: Speaker, spelling: SpellingId) -> Text {
 
   if not unseen.is_empty() { parts.push("{unseen.size} not shown") }
   parts.join(" · ")
+}
+
+fn describe(speaker: Speaker, spelling: SpellingId, chip: Chip) -> Text {
+  if not speaker.saw(chip) { return "{chip_name(chip)}, not shown" }
+  if speaker.gave(spelling, chip) { "{chip_name(chip)}, included" } else { chip_name(chip) }
 }
 
 // Marks where the hues begin again.

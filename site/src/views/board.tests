@@ -127,3 +127,17 @@ test "two tabs add to one study, and neither can undo the other's work" {
   first.click("Undo")
   expect readout(second) == "2 chips in 1 region · no best example"
 }
+
+test "the keyboard marks chips, round the edge and in the grays" {
+  tab = open_board(["kira:"])
+  tab.press_in(board, "right")
+  tab.press("shift+left")
+  expect tab.texts(css("p.sr-only")) == ["F40, included"]
+  expect readout(tab) == "2 chips in 1 region · no best example"
+  tab.press("home")
+  for _ in 0..6 { tab.press("up") }
+  tab.press("space")
+  expect tab.texts(css("p.sr-only")) == ["A0, included"]
+  tab.press("right")
+  expect tab.texts(css("p.sr-only")) == ["B1"]
+}

@@ -13,6 +13,8 @@
 .line { fill: none; stroke-linecap: round; }
 .dotted { stroke-dasharray: 0.1 6; }
 .star { fill: #fff; stroke: #201e1c; stroke-width: 1.5; stroke-linejoin: round; }
+.ring { fill: none; stroke: #fff; stroke-width: 2.5; }
+.ring.halo { stroke: #201e1c; stroke-width: 6; }
 .plate { fill: #fff; stroke-width: 1.5; }
 .place-name { font: 700 18px var(--font-heading); text-anchor: middle; }
 

@@ -1,8 +1,8 @@
 import ../drawing/atlas_map { label_width }
-import ../drawing/layout { chart_height }
+import ../drawing/layout { Layout, chart_height }
 import ../drawing/paint { color_of }
 import ../drawing/picture { Picture }
-import ../rules/chart { chip_name }
+import ../rules/chart { Chip, chip_name }
 
 // Draws a picture, and then `children` over it, in the same coordinates.
 pub view Chart(picture: Picture, has_ticks: Bool = true, children: view() = view() {}, ...svg) {
@@ -52,4 +52,12 @@ pub view Chart(picture: Picture, has_ticks: Bool = true, children: view() = view
     }
     children()
   </svg>
+}
+
+// Picks out one chip of a Chart.
+pub view Ring(layout: Layout, chip: Chip) {
+  for i, place in layout.places().filter(it => it.chip == chip) key i {
+    <rect class="ring halo" x={place.x - 14} y={place.y - 18} width="28" height="36" rx="7"/>
+    <rect class="ring" x={place.x - 14} y={place.y - 18} width="28" height="36" rx="7"/>
+  }
 }
