@@ -64,3 +64,22 @@ figure { margin: 0; min-width: 0; }
 .key.disputed { scale: 0.65; }
 .key.outside { scale: 0.25; }
 .key.unseen { width: 2px; margin-inline: 5px; background: #9a9a9a; rotate: 35deg; }
+
+.pills { display: flex; flex-wrap: wrap; align-items: center; gap: 0.35rem; min-width: 0; }
+
+.pill {
+  max-width: 100%;
+  padding-inline: 0.8rem;
+  background: var(--card);
+  border: 1px solid var(--input);
+  border-radius: 2rem;
+}
+
+.pill .swatch { width: 0.85rem; height: 0.85rem; border-radius: 50%; outline: 1px solid #fff; }
+.pill.unanswered { background: none; border-style: dashed; }
+.pill:is([aria-pressed="true"], [aria-current]) { color: var(--background); background: var(--foreground); }
+
+a.term { color: inherit; text-decoration-color: var(--input); }
+.key.lone { width: 12px; height: 12px; border-radius: 50%; }
+
+.halves { display: grid; grid-template-columns: repeat(auto-fit, minmax(min(24rem, 100%), 1fr)); gap: 1.5rem 2.5rem; }

@@ -8,6 +8,7 @@ import ./state/address { Screen }
 import ./state/notebook
 import ./views/atlas { Atlas }
 import ./views/record { Record }
+import ./views/word { WordScreen }
 
 // A field team is often far from a network, so the page opens without one after the first visit.
 const config = site.Config { base: "./", offline: site.Offline {} }
@@ -34,6 +35,7 @@ view Page() {
       <a class="brand" href="?screen=atlas"><span class="logo"></span>"Color Word Territories"</a>
       <nav>
         <a href="?screen=atlas" aria-current={current(:atlas)}><Icon name={icons.map}/>"Atlas"</a>
+        <a href="?screen=word" aria-current={current(:word)}><Icon name={icons.blend}/>"Words"</a>
         <a href="?screen=record" aria-current={current(:record)}>
           <Icon name={icons.lasso}/>"Record"
         </a>
@@ -46,6 +48,7 @@ view Page() {
       }
       match address.screen {
         :atlas => <Atlas/>
+        :word => <WordScreen/>
         :record => <Record/>
       }
     </main>

@@ -1,7 +1,11 @@
 // Sentences that both the page and the exported sheets use.
+import ./rules/agreement { Territory, best_examples }
 import ./rules/chart { Chip, chip_name }
+import ./rules/lexicon { Word }
 import ./rules/regions { fewest_regions, regions }
 import ./rules/relations { Verdict }
+import ./rules/speaker { Speaker }
+import ./rules/study { SpeakerId, code }
 
 pub fn evidence(verdict: Verdict) -> Text {
   match verdict.speakers {
@@ -30,3 +34,22 @@ pub fn best_example(best: Set<Chip>) -> Text {
     "best example {best.map(chip => chip_name(chip)).join(" and ")}"
   }
 }
+
+pub fn core_and_edge(territory: Territory) -> Text {
+  core = territory.chips(:core)
+  unsure = territory.chips(:unseen).union(territory.chips(:lone))
+  var parts: List<Text> = [
+    if core.is_empty() { "No shared core" } else { "Core: {extent(core, unsure)}" },
+    "{territory.chips(:disputed).size} disputed",
+  ]
+
+  lone = territory.chips(:lone).size
+  if lone > 0 { parts.push("{lone} heard from only one speaker") }
+  parts.join(" · ")
+}
+
+pub fn speaker_summary(speaker: Speaker, word: Word) -> Text {
+  "{extent(speaker.territory(word.spellings), speaker.unseen())} · {best_example(best_examples(speaker, word))}"
+}
+
+pub fn codes(speakers: [SpeakerId]) -> Text { speakers.map(id => code(id)).join(", ") }

@@ -4,7 +4,7 @@ import math { tau }
 import ../rules/chart { Chip, hue_count, row_count, row_letter }
 import ./layout { Layout, cell_height, cell_width, column_x, row_y }
 
-pub data Tile { chip: Chip, x: Int, y: Int, width: Int, height: Int }
+pub data Tile { chip: Chip, x: Int, y: Int, width: Int, height: Int, corner: Int = 3 }
 pub data Line { path: Text, color: Color, width: Int, is_dotted: Bool = false }
 pub data Star { chip: Chip, path: Text }
 pub data Label { text: Text, x: Int, y: Int, color: Color }
@@ -31,6 +31,7 @@ pub fn Picture.new(layout: Layout, unseen: Set<Chip>, scale: fn(Chip) -> F64) ->
     }
 
     size = scale(place.chip)
+    if size == 0.0 { continue }
     half_width = (size * F64(cell_width / 2)).round().to_int_clamped(0, cell_width)
     half_height = (size * F64(cell_height / 2)).round().to_int_clamped(0, cell_height)
     (x, y) = (place.x - half_width, place.y - half_height)

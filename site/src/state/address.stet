@@ -4,7 +4,7 @@ import router
 import ../rules/speaker { SpellingId }
 import ../rules/study { SpeakerId }
 
-pub type Screen = atlas | record
+pub type Screen = atlas | word | record
 
 pub live screen = Screen.from_name(router.query("screen") else "") else Screen.atlas
 pub live speaker = router.query("speaker")?.to_int().map(number => SpeakerId(number))
@@ -13,3 +13,5 @@ pub live spelling = router.query("word")?.to_int().map(number => SpellingId(numb
 pub fn record_link(speaker: SpeakerId?, spelling: SpellingId?) -> Href {
   "?screen=record&speaker={speaker.map(id => Int(id)) else 0}&word={spelling.map(id => Int(id)) else 0}"
 }
+
+pub fn word_link(spelling: SpellingId) -> Href { "?screen=word&word={Int(spelling)}" }

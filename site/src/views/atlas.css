@@ -21,7 +21,11 @@
 }
 
 .word-card > div { display: grid; line-height: 1.35; }
-.word-card .term { font-size: 1.25rem; }
+.word-card:hover { border-color: var(--input); }
+.word-card .term { font-size: 1.25rem; text-decoration: none; }
+
+/* The word's link covers its whole card. */
+.word-card .term::after { content: ""; position: absolute; inset: 0; }
 .word-card small { color: var(--muted-foreground); }
 .findings li > div { display: grid; }
 

@@ -3,11 +3,12 @@ import ../drawing/atlas_map { atlas_map }
 import ../rules/agreement { Territory, users }
 import ../rules/lexicon { Word }
 import ../rules/relations { lookalikes, main_findings }
+import ../state/address { word_link }
 import ../state/notebook
 import ../state/viewing
 import ../wording { evidence }
 import ./chart_view { Chart }
-import ./parts { ThresholdSlider, TurnButtons, Wheel }
+import ./parts { Term, ThresholdSlider, TurnButtons, Wheel }
 
 pub view Atlas() {
   live survey = notebook.survey
@@ -57,7 +58,7 @@ view WordCard(territory: Territory) {
   <li class="word-card">
     <Wheel chips={if core.is_empty() { territory.reach() } else { core }}/>
     <div>
-      <b class="term">{word.label}</b>
+      <a class="term" href={word_link(word.id)}>{word.label}</a>
       <span class="gloss">{word.gloss}</span>
       <small>
         "{speakers.with_noun("speaker", "speakers")} · {core.size} core · {territory.chips(:disputed).size} disputed"
@@ -110,5 +111,3 @@ view Findings() {
 fn combine(first: Word, second: Word) {
   notebook.change(study => study.combine(first.id, second.id))
 }
-
-view Term(word: Word) { <b class="term">{word.label}</b> }

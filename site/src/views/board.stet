@@ -3,7 +3,7 @@ import icons { Icon }
 import widgets/toasts
 import ../drawing/cursor { move_cursor }
 import ../drawing/layout { Layout, cell_width, column_x, row_y }
-import ../drawing/stroke { Point, Shape, Stroke }
+import ../drawing/stroke { Shape, Stroke }
 import ../drawing/word_maps { recording_map }
 import ../rules/chart { Chip, chip_name, hue_count }
 import ../rules/marking { Tool }
@@ -12,7 +12,7 @@ import ../rules/study { SpeakerId }
 import ../state/notebook
 import ../state/viewing
 import ../wording { best_example, extent }
-import ./chart_view { Chart, Ring }
+import ./chart_view { Chart, Ring, point_of }
 import ./parts { TurnButtons }
 
 var shape = Shape.loop_round
@@ -39,13 +39,13 @@ pub view Board(id: SpeakerId, speaker: Speaker, spelling: SpellingId) {
     is_second_finger = @gesture is some(held) and held.pointer != event.id
     if event.button != 0 or is_second_finger { return }
     @cursor = none
-    @gesture = Gesture { pointer: event.id, stroke: Stroke(@shape, point_of(event)) }
+    @gesture = Gesture { pointer: event.id, stroke: Stroke(@shape, point_of(event, @layout)) }
   }
 
   fn extend(event: PointerEvent) {
     if @tool == :star { return }
     if edit @gesture is some(held) and held.pointer == event.id {
-      held.stroke.reach(point_of(event))
+      held.stroke.reach(point_of(event, @layout))
     }
   }
 
@@ -107,14 +107,6 @@ pub view Board(id: SpeakerId, speaker: Speaker, spelling: SpellingId) {
       <p class="summary" role="status">{summary(@draft, spelling)}</p>
     </div>
   </div>
-}
-
-fn point_of(event: PointerEvent) -> Point {
-  scale = F64(@layout.width()) / event.width
-  Point {
-    x: (event.x * scale).to_int_clamped(-9999, 9999),
-    y: (event.y * scale).to_int_clamped(-9999, 9999),
-  }
 }
 
 fn preview(speaker: Speaker, spelling: SpellingId, tool: Tool, chips: Set<Chip>) -> Speaker {

@@ -2,6 +2,7 @@ import ../drawing/atlas_map { label_width }
 import ../drawing/layout { Layout, chart_height }
 import ../drawing/paint { color_of }
 import ../drawing/picture { Picture }
+import ../drawing/stroke { Point }
 import ../rules/chart { Chip, chip_name }
 
 // Draws a picture, and then `children` over it, in the same coordinates.
@@ -20,7 +21,7 @@ pub view Chart(picture: Picture, has_ticks: Bool = true, children: view() = view
         y={tile.y}
         width={tile.width}
         height={tile.height}
-        rx="3"
+        rx={tile.corner}
         fill="{color_of(tile.chip)}"
       />
     }
@@ -60,4 +61,11 @@ pub view Ring(layout: Layout, chip: Chip) {
     <rect class="ring halo" x={place.x - 14} y={place.y - 18} width="28" height="36" rx="7"/>
     <rect class="ring" x={place.x - 14} y={place.y - 18} width="28" height="36" rx="7"/>
   }
+}
+
+// Where a Chart's pointer event happened, in the picture's coordinates.
+pub fn point_of(event: PointerEvent, layout: Layout) -> Point {
+  scale = F64(layout.width()) / event.width
+  (x, y) = (event.x * scale, event.y * scale)
+  Point { x: x.to_int_clamped(-9999, 9999), y: y.to_int_clamped(-9999, 9999) }
 }

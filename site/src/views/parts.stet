@@ -3,6 +3,8 @@ import icons { Icon }
 import ../drawing/paint { color_of }
 import ../drawing/wheel { wheel_cell }
 import ../rules/chart { Chip }
+import ../rules/lexicon { Word }
+import ../state/address { word_link }
 import ../state/viewing
 
 pub view Wheel(chips: Set<Chip>) {
@@ -18,6 +20,10 @@ pub view Wheel(chips: Set<Chip>) {
       />
     }
   </svg>
+}
+
+pub view Term(word: Word) {
+  <a class="term" href={word_link(word.id)}>{word.label}</a>
 }
 
 pub view Swatch(chip: Chip) {

@@ -1,18 +1,5 @@
 .pickers { display: grid; grid-template-columns: auto 1fr; align-items: baseline; gap: 0.6rem 1rem; }
 .pickers > b { font-size: 0.9rem; font-weight: 600; }
-.pills { display: flex; flex-wrap: wrap; align-items: center; gap: 0.35rem; min-width: 0; }
-
-.pill {
-  max-width: 100%;
-  padding-inline: 0.8rem;
-  background: var(--card);
-  border: 1px solid var(--input);
-  border-radius: 2rem;
-}
-
-.pill :global(.swatch) { width: 0.85rem; height: 0.85rem; border-radius: 50%; outline: 1px solid #fff; }
-.pill.unanswered { background: none; border-style: dashed; }
-.pill[aria-pressed="true"] { color: var(--background); background: var(--foreground); }
 
 .notes { display: grid; grid-template-columns: 2fr 1fr 1fr; align-items: start; gap: 1.25rem 2rem; }
 .notes textarea { min-height: 5rem; }

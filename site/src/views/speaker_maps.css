@@ -1,0 +1,13 @@
+.speaker-maps {
+  display: grid;
+  grid-template-columns: repeat(auto-fill, minmax(min(20rem, 100%), 1fr));
+  gap: 1.25rem;
+  padding: 0;
+  list-style: none;
+}
+
+li { margin: 0; }
+p { margin-block: 0.35rem 0; }
+p a { color: inherit; }
+small { color: var(--muted-foreground); }
+blockquote { margin: 0.35rem 0 0; font-size: 0.9rem; white-space: pre-line; overflow-wrap: anywhere; }

@@ -1,0 +1,56 @@
+import ../drawing/word_maps { speaker_map }
+import ../rules/agreement { users }
+import ../rules/lexicon { Word }
+import ../rules/speaker { Speaker }
+import ../rules/study { SpeakerId, code }
+import ../state/address { record_link }
+import ../state/notebook
+import ../state/viewing
+import ../wording { speaker_summary }
+import ./chart_view { Chart }
+
+// Each speaker's own map of a word, with their comments. Someone who only commented is here too.
+pub view SpeakerMaps(word: Word) {
+  live heard = notebook.survey.speakers.keys()
+    .filter(id => users(notebook.survey, word).has(id) or not comments(id, word).is_empty())
+
+  <section>
+    <h2>"Speaker by speaker"</h2>
+    if @heard.is_empty() {
+      <p class="muted">
+        "Nobody has given chips for this word. "
+        <a href={record_link(none, word.id)}>"Record it"</a>
+      </p>
+    }
+    <ul class="speaker-maps">
+      for id in @heard key Int(id) {
+        speaker = notebook.survey.speakers.get(id) else continue
+        <SpeakerMap id={id} speaker={speaker} word={word}/>
+      }
+    </ul>
+  </section>
+}
+
+fn comments(id: SpeakerId, word: Word) -> List<Text> {
+  word.spellings
+    .map(spelling => notebook.study.comment(id, spelling))
+    .filter(it => not it.is_blank())
+}
+
+view SpeakerMap(id: SpeakerId, speaker: Speaker, word: Word) {
+  spelling = word.spellings.first_where(it => speaker.knows(it)) else word.id
+
+  <li>
+    <Chart
+      picture={speaker_map(viewing.layout, speaker, word)}
+      has_ticks={false}
+      role="img"
+      aria-label="{code(id)}'s map"
+    />
+    <p>
+      <a href={record_link(id, spelling)}><b>{code(id)}</b></a> " "
+      <small>{speaker_summary(speaker, word)}</small>
+    </p>
+    for i, comment in comments(id, word) key i { <blockquote>{comment}</blockquote> }
+  </li>
+}

@@ -1,0 +1,78 @@
+import test_tabs { BrowserTab, css }
+import ../drawing/layout { column_x, row_y }
+import ../page_helpers { open_study }
+
+with test_tabs
+
+const village = [
+  "kira: F40 *F1 F2 F3 F9",
+  "kira: F40 *F1 F2; unseen: F9",
+  "kira: *F40 F1; unseen: F9",
+  "kira: F1; unseen: F40 F9",
+  "wenko: F20",
+]
+
+fn open_word(lines: [Str]) -> BrowserTab { open_study(lines, address: "/?screen=word") }
+
+fn details(tab: BrowserTab) -> List<Text> { tab.texts(css(".chip-details :is(h2, dt, dd)")) }
+
+test "a word's figures leave out those who weren't asked" {
+  tab = open_word(village)
+  expect tab.texts(css("hgroup p")) == ["given by 4 of 5 speakers"]
+  expect tab.texts(css(".summary"))
+    == ["Core: 2 chips in 1 region · 2 disputed · 1 heard from only one speaker"]
+  expect tab.texts(css(".disputes small")) == ["2 of 4", "1 of 4"]
+  expect details(tab) == [
+    "F2 is disputed",
+    "Include it",
+    "S01, S02",
+    "Leave it out",
+    "S03, S04",
+    "Didn't give the word",
+    "S05",
+  ]
+  expect tab.texts(css(".speaker-maps p")) == [
+    "S01 5 chips in 2 regions · best example F1",
+    "S02 3 chips in 1 region · best example F1",
+    "S03 2 chips in 1 region · best example F40",
+    "S04 1 chip in 1 region · no best example",
+  ]
+}
+
+test "the map sizes each chip by its support" {
+  tab = open_word(village)
+  widths = ["F40", "F2", "F3", "F4"].map(
+    name => tab.attribute(css(".map .tile[data-chip={name}]"), "width") else ""
+  )
+  expect widths == ["24", "14", "10", "4"]
+  expect tab.attribute(css(".map .tile[data-chip=F9]"), "rx") == "9"
+  expect tab.count(css(".map .star")) == 2
+  expect tab.count(css(".speaker-maps li:nth-child(2) .tile")) == 3
+}
+
+test "any chip can be asked about, by a click or by the keys" {
+  tab = open_word(village)
+  tab.point_at("Map of the word", F64(column_x(39)), F64(row_y(5)))
+  tab.pointer_down()
+  tab.pointer_up()
+  expect details(tab)[..5]
+    == ["F40 is in the shared core", "Include it", "S01, S02, S03", "Not shown it", "S04"]
+  tab.press_in("Map of the word", "left")
+  expect details(tab)[0] == "F39 is left out"
+}
+
+test "a speaker's map leads to their session, and a comment alone isn't a vote" {
+  tab = open_word(village)
+  tab.click("S03")
+  expect tab.texts(css(".pill[aria-pressed=true]")) == ["S03", "kira"]
+  tab.click("S05")
+  tab.type("What S05 said", "Never heard it")
+  tab.back()
+  expect tab.texts(css("blockquote")) == ["Never heard it"]
+  expect tab.texts(css("hgroup p")) == ["given by 4 of 5 speakers"]
+}
+
+test "with no words, or no chips, the screen says what to do" {
+  expect open_word([]).is_visible("No words yet")
+  expect open_word(["kira:"]).is_visible("Record it")
+}
