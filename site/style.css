@@ -83,3 +83,4 @@ a.term { color: inherit; text-decoration-color: var(--input); }
 .key.lone { width: 12px; height: 12px; border-radius: 50%; }
 
 .halves { display: grid; grid-template-columns: repeat(auto-fit, minmax(min(24rem, 100%), 1fr)); gap: 1.5rem 2.5rem; }
+.key.dotted { background: none; border: 2px dotted var(--foreground); }

@@ -15,12 +15,12 @@ pub fn atlas_map(layout: Layout, survey: Survey, territories: [Territory]) -> Pi
     if territories.any(it => it.votes(chip).yes > 0) { 0.45 } else { speck }
   })
 
-  cores = territories.map(it => it.chips(:core))
+  cores = territories.map(it => it.heart())
   for at, territory in territories {
     color = shade_of(territory.focus(survey) else continue)
     path = outline(layout, cores[at], Set(), 2).sure
     picture.lines.push(Line { path, color: white, width: 6 })
-    picture.lines.push(Line { path, color, width: 3 })
+    picture.lines.push(Line { path, color, width: 3, is_dotted: territory.chips(:core).is_empty() })
     place = label_place(layout, cores[at], cores, picture.labels) else continue
     text = territory.word.label
     margin = label_width(text) / 2 + 4

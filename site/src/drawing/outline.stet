@@ -37,7 +37,7 @@ fn turn(chips: Set<Chip>, chip: Chip, side: Direction, end: Direction) -> Int {
 // One side of one cell, with the rounded corner that follows it.
 fn segment(chips: Set<Chip>, place: Place, side: Direction, inset: Int) -> Text {
   forward = side.clockwise()
-  radius = min(7, cell_width / 2 - inset)
+  radius = min(7, cell_width / 2 - inset.abs())
   first_turn = turn(chips, place.chip, side, forward.opposite())
   last_turn = turn(chips, place.chip, side, forward)
   start = -forward.reach() - first_turn * inset + first_turn.abs() * radius

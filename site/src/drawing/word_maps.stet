@@ -1,12 +1,13 @@
 // The maps of one word.
-import ../rules/agreement { Territory, best_examples, stars }
+import colors { Color }
+import ../rules/agreement { Territory, best_examples, stars, users }
 import ../rules/chart { Chip }
 import ../rules/lexicon { Word }
 import ../rules/speaker { Speaker, SpellingId }
-import ../rules/study { Survey }
+import ../rules/study { SpeakerId, Survey }
 import ./layout { Layout }
 import ./outline { outline }
-import ./paint { ink, white }
+import ./paint { ink, shade_of, white }
 import ./picture { Line, Picture, Tile, speck }
 
 fn add_border(edit picture: Picture, chips: Set<Chip>, unseen: Set<Chip>) {
@@ -60,5 +61,48 @@ pub fn agreement_map(layout: Layout, survey: Survey, territory: Territory) -> Pi
 
   add_border(edit picture, territory.chips(:core), territory.chips(:unseen))
   for chip, speakers in stars(survey, territory.word) { picture.add_star(chip, speakers) }
+  picture
+}
+
+// Lays a second word's core over a map. It's inset, so that a border they share shows them both.
+pub fn add_neighbor(edit picture: Picture, survey: Survey, neighbor: Territory) {
+  color = shade_of(neighbor.focus(survey) else return)
+  path = outline(picture.layout, neighbor.heart(), Set(), 5).sure
+  picture.lines.push(Line { path, color: white, width: 7 })
+  picture.lines.push(Line { path, color, width: 4, is_dotted: neighbor.chips(:core).is_empty() })
+}
+
+// Each speaker's hue is a golden angle on from the last, so that no two are the same.
+pub fn pen_of(id: SpeakerId) -> Color {
+  angle = 2.39996 * F64(Int(id))
+  colors.oklab(0.5, 0.14 * angle.cos(), 0.14 * angle.sin())
+}
+
+// Every speaker's border at once, like contours. The `lifted` speaker's chips and border stand out.
+pub fn borders_map(
+  layout: Layout,
+  survey: Survey,
+  territory: Territory,
+  lifted: SpeakerId?,
+) -> Picture {
+  spellings = territory.word.spellings
+  raised = if lifted is some(id) and survey.speakers.get(id) is some(speaker) {
+    speaker.territory(spellings)
+  } else {
+    Set<Chip>()
+  }
+
+  var picture = Picture(layout, territory.chips(:unseen), chip => {
+    if raised.has(chip) { 0.92 } else if territory.votes(chip).yes > 0 { 0.3 } else { speck }
+  })
+
+  for at, id in users(survey, territory.word) {
+    speaker = survey.speakers.get(id) else panic("a user is a speaker")
+    border = outline(layout, speaker.territory(spellings), speaker.unseen(), 2 * (at % 8) - 6)
+    width = if lifted is none { 2 } else if lifted == id { 4 } else { 1 }
+    picture.lines.push(Line { path: border.sure, color: pen_of(id), width })
+    picture.lines.push(Line { path: border.unsure, color: pen_of(id), width, is_dotted: true })
+  }
+
   picture
 }

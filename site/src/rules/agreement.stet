@@ -118,6 +118,12 @@ pub fn Territory.reach(self) -> Set<Chip> {
   Set.of(all_chips().filter(chip => @votes(chip).yes > 0))
 }
 
+// What to draw for the word: its core, or until it has one, all that anyone includes.
+pub fn Territory.heart(self) -> Set<Chip> {
+  core = @chips(:core)
+  if core.is_empty() { @reach() } else { core }
+}
+
 // The disputed chips, beginning with those that have the most speakers on their smaller side.
 pub fn Territory.sharpest_disputes(self) -> List<Chip> {
   @chips(:disputed).into_list().sorted_by(chip => -min(@votes(chip).yes, @votes(chip).no))

@@ -33,6 +33,7 @@ pub view Atlas() {
     <figcaption class="legend">
       <span><i class="key core"></i>"In a word's shared core"</span>
       <span><i class="key disputed"></i>"Given by some, but in no core"</span>
+      <span><i class="key dotted"></i>"A word with no core yet"</span>
       <span><i class="key outside"></i>"No word yet"</span>
       <span><i class="key unseen"></i>"Shown to nobody"</span>
     </figcaption>
@@ -56,7 +57,7 @@ view WordCard(territory: Territory) {
   speakers = users(notebook.survey, word).size
 
   <li class="word-card">
-    <Wheel chips={if core.is_empty() { territory.reach() } else { core }}/>
+    <Wheel chips={territory.heart()}/>
     <div>
       <a class="term" href={word_link(word.id)}>{word.label}</a>
       <span class="gloss">{word.gloss}</span>

@@ -1,16 +1,13 @@
 // The screen for one word: where its speakers agree, and where they don't.
-import ../drawing/cursor { move_cursor }
-import ../drawing/word_maps { agreement_map }
 import ../rules/agreement { Territory, users }
 import ../rules/chart { Chip }
 import ../state/address { record_link, word_link }
 import ../state/notebook
 import ../state/viewing
-import ../wording { core_and_edge }
-import ./chart_view { Chart, Ring, point_of }
 import ./chip_details { ChipDetails, Disputes }
 import ./parts { Swatch, ThresholdSlider, TurnButtons, Wheel }
 import ./speaker_maps { SpeakerMaps }
+import ./word_map { WordMap }
 
 live chosen = viewing.territories.first_where(
   it => it.word.spellings.any(id => address.spelling == id)
@@ -67,42 +64,4 @@ view WordDetail(territory: Territory) {
     </div>
   }
   <SpeakerMaps word={@word}/>
-}
-
-view WordMap(territory: Territory, chip: Chip?, on.pick: Chip) {
-  fn point(event: PointerEvent) {
-    at = point_of(event, viewing.layout)
-    on.pick(viewing.layout.chip_at(at.x, at.y) else return)
-  }
-
-  fn press(event: KeyEvent) {
-    if event.ctrl or event.meta or event.alt { return }
-    on.pick(move_cursor(viewing.layout, chip, event.key) else return)
-    event.prevent_default()
-  }
-
-  <figure>
-    <p class="summary">{core_and_edge(territory)}</p>
-    <div class="chart-frame">
-      <Chart
-        picture={agreement_map(viewing.layout, notebook.survey, territory)}
-        class="map"
-        role="application"
-        aria-label="Map of the word"
-        tabindex="0"
-        on.click={point(event)}
-        on.keydown={press(event)}
-      >
-        if chip is some(ringed) { <Ring layout={viewing.layout} chip={ringed}/> }
-      </Chart>
-    </div>
-    <figcaption class="legend">
-      <span><i class="key core"></i>"Shared core"</span>
-      <span><i class="key disputed"></i>"Disputed, larger as more include it"</span>
-      <span><i class="key lone"></i>"Only one speaker asked"</span>
-      <span><i class="key outside"></i>"Left out"</span>
-      <span><i class="key unseen"></i>"Nobody asked"</span>
-      <span>"☆ Best example"</span>
-    </figcaption>
-  </figure>
 }

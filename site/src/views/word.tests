@@ -76,3 +76,22 @@ test "with no words, or no chips, the screen says what to do" {
   expect open_word([]).is_visible("No words yet")
   expect open_word(["kira:"]).is_visible("Record it")
 }
+
+test "each speaker's border is drawn, and one can be picked out" {
+  tab = open_word(village)
+  tab.click("Each speaker's border")
+  expect tab.count(css(".map .line:not(.dotted)")) == 4
+  expect tab.count(css(`.map .tile[width="22"]`)) == 0
+  tab.click("Pick out S02")
+  expect tab.count(css(`.map .tile[width="22"]`)) == 3
+  tab.click("Pick out S02")
+  expect tab.count(css(`.map .tile[width="22"]`)) == 0
+}
+
+test "another word is laid over the map" {
+  tab = open_word(village)
+  tab.type("Word to lay over the map", "wenko")
+
+  // That word has only F20, whose cell's top left corner is at 518, 166.
+  expect (tab.attribute(css(`.map .line[stroke-width="4"]`), "d") else "").starts_with("M530 171")
+}
