@@ -1,13 +1,13 @@
 // The first screen: all the words on one map, and what stands out about them.
 import ../drawing/atlas_map { atlas_map }
 import ../rules/agreement { Territory, users }
-import ../rules/lexicon { Word }
 import ../rules/relations { lookalikes, main_findings }
 import ../state/address { word_link }
 import ../state/notebook
 import ../state/viewing
 import ../wording { evidence }
 import ./chart_view { Chart }
+import ./neighbors { combine }
 import ./parts { Term, ThresholdSlider, TurnButtons, Wheel }
 
 pub view Atlas() {
@@ -107,8 +107,4 @@ view Findings() {
       }
     </ul>
   </section>
-}
-
-fn combine(first: Word, second: Word) {
-  notebook.change(study => study.combine(first.id, second.id))
 }

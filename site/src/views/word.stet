@@ -1,10 +1,12 @@
 // The screen for one word: where its speakers agree, and where they don't.
+import ../drawing/layout { cut_opposite }
 import ../rules/agreement { Territory, users }
 import ../rules/chart { Chip }
 import ../state/address { record_link, word_link }
 import ../state/notebook
 import ../state/viewing
 import ./chip_details { ChipDetails, Disputes }
+import ./neighbors { Relations, Spellings }
 import ./parts { Swatch, ThresholdSlider, TurnButtons, Wheel }
 import ./speaker_maps { SpeakerMaps }
 import ./word_map { WordMap }
@@ -54,7 +56,13 @@ view WordDetail(territory: Territory) {
         </p>
       </hgroup>
     </div>
-    <div class="row"><ThresholdSlider/><TurnButtons/></div>
+    <div class="row">
+      <ThresholdSlider/>
+      <TurnButtons/>
+      <button class="ghost small" on.click={viewing.cut_at(cut_opposite(territory.reach()))}>
+        "Center the word"
+      </button>
+    </div>
   </header>
   <WordMap territory={territory} chip={@chip} on.pick={@picked = value}/>
   if @chip is some(chip) {
@@ -64,4 +72,5 @@ view WordDetail(territory: Territory) {
     </div>
   }
   <SpeakerMaps word={@word}/>
+  <div class="columns"><Relations word={@word}/><Spellings word={@word}/></div>
 }

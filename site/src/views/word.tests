@@ -1,4 +1,4 @@
-import test_tabs { BrowserTab, css }
+import test_tabs { BrowserTab, css, role }
 import ../drawing/layout { column_x, row_y }
 import ../page_helpers { open_study }
 
@@ -94,4 +94,36 @@ test "another word is laid over the map" {
 
   // That word has only F20, whose cell's top left corner is at 518, 166.
   expect (tab.attribute(css(`.map .line[stroke-width="4"]`), "d") else "").starts_with("M530 171")
+}
+
+test "a word that crosses the edge can be brought to the middle" {
+  tab = open_word(["kira: F39 F40 F1 F2"])
+  tab.click("Center the word")
+  expect tab.texts(css(".map .tick"))[10..]
+    == List.filled_by(40, column => "{(column + 20) % 40 + 1}")
+}
+
+test "the table says how the word lies against each other one" {
+  tab = open_word([
+    "big: F1 F2 F3; far: F20; small: F1",
+    "big: F1 F2; small: F2; far: F21; rare: F1",
+  ])
+  expect tab.texts(css("tbody td")) == [
+    "seems to contain", "small", "For 2 of the 2 speakers who gave both",
+    "never overlaps", "far", "For 2 of the 2 speakers who gave both",
+    "can't yet be compared with", "rare", "Only one speaker gave both",
+  ]
+}
+
+test "combining counts a speaker once for each chip, and separating restores both spellings" {
+  tab = open_word(["kira: F1 F2; quira: F1 F2", "quira: F1", "kira: F1"])
+  tab.click("Combine with…")
+  tab.click(role(:menuitem, "quira"))
+  expect tab.texts(css("h1")) == ["kira / quira"]
+  expect tab.texts(css("hgroup p")) == ["given by 3 of 3 speakers"]
+  expect tab.texts(css(".disputes small")) == ["1 of 3"]
+  expect tab.texts(css(".spellings small")) == ["2 speakers", "2 speakers"]
+  tab.click("Separate quira")
+  expect tab.texts(css("h1")) == ["kira"]
+  expect tab.texts(css(".disputes small")) == ["1 of 2"]
 }
