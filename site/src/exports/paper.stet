@@ -1,0 +1,90 @@
+// A sheet that's filled from the top down, and grows to fit.
+import markup
+import ../drawing/picture { Picture, Tile }
+import ../rules/chart { Chip }
+import ./svg { Lettering }
+
+const margin = 40
+const inner_width = 1034
+const gap = 20
+
+pub type Paper { parts: List<Html> = [], y: Int = margin }
+
+// A small map, with its name and a line about it.
+pub data Inset { picture: Picture, name: Text, caption: Text }
+
+pub fn Paper.new() -> Paper { Paper {} }
+
+// Breaks text between words, going by a generous guess at a letter's width.
+fn wrap(words: Str, width: Int, style: Lettering) -> List<Text> {
+  most = width * 100 / (52 * style.size)
+  var lines = List<Text>(), line = ""
+  for word in words.words() {
+    if not line.is_empty() and line.char_count() + 1 + word.char_count() > most {
+      lines.push(replace(edit line, ""))
+    }
+
+    line.add(if line.is_empty() { "{word}" } else { " {word}" })
+  }
+
+  if not line.is_empty() { lines.push(line) }
+  lines
+}
+
+expect wrap("one two three four", 70, :note) == ["one two", "three four"]
+
+fn Paper.write_at(edit self, words: Str, style: Lettering, x: Int, width: Int) {
+  for line in wrap(words, width, style) {
+    @parts.push(svg.text(line, x, @y + style.size, style))
+    @y += style.size * 7 / 5
+  }
+}
+
+pub fn Paper.write(edit self, words: Str, style: Lettering) {
+  @write_at(words, style, margin, inner_width)
+}
+
+pub fn Paper.heading(edit self, words: Str) {
+  @y += gap
+  @write(words, :heading)
+  @y += 4
+}
+
+pub fn Paper.map(edit self, picture: Picture) {
+  @parts.push(svg.chart(picture, margin, @y + 12, inner_width))
+  @y += svg.height_at(inner_width, picture) + gap
+}
+
+pub fn Paper.chip(edit self, chip: Chip, words: Str) {
+  @parts.push(svg.tile(Tile { chip, x: margin, y: @y - 2, width: 44, height: 26 }))
+  @write_at(words, :body, margin + 58, inner_width - 58)
+  @y += 10
+}
+
+pub fn Paper.insets(edit self, insets: [Inset], columns: Int) {
+  width = (inner_width - gap * (columns - 1)) / columns
+  for row in insets.chunks(columns) {
+    top = copy @y
+    var bottom = top
+    for column, inset in row {
+      x = margin + column * (width + gap)
+      @parts.push(svg.chart(inset.picture, x, top, width))
+      @y = top + svg.height_at(width, inset.picture) + 4
+      @write_at(inset.name, :body, x, width)
+      @write_at(inset.caption, :note, x, width)
+      bottom = max(bottom, @y)
+    }
+
+    @y = bottom + 12
+  }
+}
+
+pub fn Paper.finish(self) -> Html {
+  (width, height) = (inner_width + 2 * margin, @y + margin)
+  """
+    <svg xmlns="http://www.w3.org/2000/svg" width="{width}" height="{height}" viewBox="0 0 {width} {height}">
+    <rect width="{width}" height="{height}" fill="#fff"/>
+    {@parts}
+    </svg>
+    """
+}

@@ -1,0 +1,39 @@
+import ../example { example_study }
+import ../rules/fixtures { study_of, word }
+
+// The text between the tags, which is what a reader sees.
+fn lines(html: Html) -> List<Text> {
+  html.text().split('>').list().map(part => "{part.cut('<').0.trim()}").filter(it => it.size > 2)
+}
+
+test "a word's sheet says who is on each side of a dispute" {
+  study = study_of(["kira: F40 *F1 F2", "kira: F40 F1", "kira: F40 F1; unseen: F2", "wenko: F20"])
+  found = lines(sheet(study.survey, :word(word(study, "kira")), 75, Layout {}))
+  expect found[..3] == ["Test", "kira", "Core: 2 chips in 1 region · 1 disputed"]
+  expect found.has("F2: yes for S01. No for S02. Not shown to S03.")
+  expect found.filter(it => it.starts_with("S0")) == ["S01", "S02", "S03"]
+  expect found.has("3 chips in 1 region · best example F1")
+}
+
+test "a speaker's sheet has only their own words" {
+  study = study_of(["kira: F1", "wenko: F20 F21"])
+  found = lines(sheet(study.survey, :speaker(SpeakerId(2)), 75, Layout {}))
+  expect found[1..5] == [
+    "Speaker S02",
+    "Is this how you use these words?",
+    "wenko",
+    "2 chips in 1 region · no best example",
+  ]
+}
+
+test "a spelling can't become markup" {
+  study = study_of(["<b>&: F1"])
+  text = booklet(study.survey, 75, Layout {}).text()
+  expect text.contains("&lt;b&gt;&amp;") and not text.contains("<b>")
+}
+
+test "the booklet has a page for the community, each word and each speaker" {
+  text = booklet(example_study().survey, 75, Layout {}).text()
+  expect text.split_text("<svg xmlns").list().size - 1 == 1 + 8 + 8
+  expect text.contains("ñaipa seems to sit inside wenko. For 6 of the 6 speakers who gave both.")
+}
