@@ -8,6 +8,7 @@ import ./state/address { Screen }
 import ./state/notebook
 import ./views/atlas { Atlas }
 import ./views/record { Record }
+import ./views/share { Share }
 import ./views/word { WordScreen }
 
 // A field team is often far from a network, so the page opens without one after the first visit.
@@ -39,6 +40,9 @@ view Page() {
         <a href="?screen=record" aria-current={current(:record)}>
           <Icon name={icons.lasso}/>"Record"
         </a>
+        <a href="?screen=share" aria-current={current(:share)}>
+          <Icon name={icons.printer}/>"Share"
+        </a>
       </nav>
       <UndoButtons/>
     </header>
@@ -50,6 +54,7 @@ view Page() {
         :atlas => <Atlas/>
         :word => <WordScreen/>
         :record => <Record/>
+        :share => <Share/>
       }
     </main>
     <dialog.ConfirmDialog/>

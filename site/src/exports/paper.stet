@@ -1,19 +1,35 @@
 // A sheet that's filled from the top down, and grows to fit.
-import markup
+import ../drawing/layout { chart_height }
 import ../drawing/picture { Picture, Tile }
 import ../rules/chart { Chip }
-import ./svg { Lettering }
 
 const margin = 40
 const inner_width = 1034
 const gap = 20
+pub const paper_width = inner_width + 2 * margin
 
-pub type Paper { parts: List<Html> = [], y: Int = margin }
+pub table Lettering | size: Int | family: Literal              | weight: Int | color: Literal {
+  title             | 44        | "Charis SIL, Georgia, serif" | 700         | "#201e1c"
+  heading           | 21        | "Charis SIL, Georgia, serif" | 700         | "#201e1c"
+  body              | 16        | "Arial, sans-serif"          | 400         | "#201e1c"
+  note              | 13        | "Arial, sans-serif"          | 400         | "#5d5d5d"
+}
+
+pub type Mark =
+  | text(words: Text, x: Int, y: Int, style: Lettering)
+  | map(picture: Picture, x: Int, y: Int, width: Int)
+  | chip(Tile)
+
+pub type Paper { pub readonly marks: List<Mark> = [], y: Int = margin }
 
 // A small map, with its name and a line about it.
 pub data Inset { picture: Picture, name: Text, caption: Text }
 
 pub fn Paper.new() -> Paper { Paper {} }
+
+pub fn height_at(width: Int, picture: Picture) -> Int {
+  chart_height * width / picture.layout.width()
+}
 
 // Breaks text between words, going by a generous guess at a letter's width.
 fn wrap(words: Str, width: Int, style: Lettering) -> List<Text> {
@@ -35,7 +51,7 @@ expect wrap("one two three four", 70, :note) == ["one two", "three four"]
 
 fn Paper.write_at(edit self, words: Str, style: Lettering, x: Int, width: Int) {
   for line in wrap(words, width, style) {
-    @parts.push(svg.text(line, x, @y + style.size, style))
+    @marks.push(:text(line, x, @y + style.size, style))
     @y += style.size * 7 / 5
   }
 }
@@ -51,12 +67,12 @@ pub fn Paper.heading(edit self, words: Str) {
 }
 
 pub fn Paper.map(edit self, picture: Picture) {
-  @parts.push(svg.chart(picture, margin, @y + 12, inner_width))
-  @y += svg.height_at(inner_width, picture) + gap
+  @marks.push(:map(picture, margin, @y + 12, inner_width))
+  @y += height_at(inner_width, picture) + gap
 }
 
 pub fn Paper.chip(edit self, chip: Chip, words: Str) {
-  @parts.push(svg.tile(Tile { chip, x: margin, y: @y - 2, width: 44, height: 26 }))
+  @marks.push(:chip(Tile { chip, x: margin, y: @y - 2, width: 44, height: 26 }))
   @write_at(words, :body, margin + 58, inner_width - 58)
   @y += 10
 }
@@ -68,8 +84,8 @@ pub fn Paper.insets(edit self, insets: [Inset], columns: Int) {
     var bottom = top
     for column, inset in row {
       x = margin + column * (width + gap)
-      @parts.push(svg.chart(inset.picture, x, top, width))
-      @y = top + svg.height_at(width, inset.picture) + 4
+      @marks.push(:map(inset.picture, x, top, width))
+      @y = top + height_at(width, inset.picture) + 4
       @write_at(inset.name, :body, x, width)
       @write_at(inset.caption, :note, x, width)
       bottom = max(bottom, @y)
@@ -79,12 +95,4 @@ pub fn Paper.insets(edit self, insets: [Inset], columns: Int) {
   }
 }
 
-pub fn Paper.finish(self) -> Html {
-  (width, height) = (inner_width + 2 * margin, @y + margin)
-  """
-    <svg xmlns="http://www.w3.org/2000/svg" width="{width}" height="{height}" viewBox="0 0 {width} {height}">
-    <rect width="{width}" height="{height}" fill="#fff"/>
-    {@parts}
-    </svg>
-    """
-}
+pub fn Paper.height(self) -> Int { @y + margin }

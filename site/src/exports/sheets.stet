@@ -1,6 +1,5 @@
 // The sheets to talk over with the participants. They're made from a Survey, which knows each
 // speaker only by their code.
-import markup
 import ../drawing/atlas_map { atlas_map }
 import ../drawing/layout { Layout, cut_opposite }
 import ../drawing/word_maps { agreement_map, speaker_map }
@@ -31,7 +30,7 @@ pub fn subjects(survey: Survey) -> List<Subject> {
 }
 
 // A word's sheet has its hues turned to put the word in the middle. The others follow `layout`.
-pub fn sheet(survey: Survey, subject: Subject, threshold: Threshold, layout: Layout) -> Html {
+pub fn sheet(survey: Survey, subject: Subject, threshold: Threshold, layout: Layout) -> Paper {
   var paper = Paper()
   paper.write(survey.title, :body)
   paper.write(subject.title(), :title)
@@ -47,7 +46,7 @@ pub fn sheet(survey: Survey, subject: Subject, threshold: Threshold, layout: Lay
     "The chart's left and right edges join. A slash is a chip that wasn't shown, and a star is a best example. Speakers appear only by their codes.",
     :note,
   )
-  paper.finish()
+  paper
 }
 
 fn core_rule(threshold: Threshold) -> Text {
@@ -120,15 +119,4 @@ fn inset(name: Str, layout: Layout, speaker: Speaker, word: Word) -> Inset {
     name,
     caption: speaker_summary(speaker, word),
   }
-}
-
-// Every sheet in one file, which prints them a page each.
-pub fn booklet(survey: Survey, threshold: Threshold, layout: Layout) -> Html {
-  pages = subjects(survey).map(subject => sheet(survey, subject, threshold, layout))
-  """
-    <!doctype html><html lang="en"><meta charset="utf-8"><title>{survey.title}</title>
-    <style>body > svg \{ display: block; margin: auto; max-width: 100%; height: auto; break-after: page }
-    @media print \{ body \{ margin: 0 } body > svg \{ max-height: 99vh } }</style>
-    <body>{pages}</body></html>
-    """
 }

@@ -1,9 +1,15 @@
 import ../example { example_study }
 import ../rules/fixtures { study_of, word }
+import ./svg { booklet, to_svg }
 
 // The text between the tags, which is what a reader sees.
-fn lines(html: Html) -> List<Text> {
-  html.text().split('>').list().map(part => "{part.cut('<').0.trim()}").filter(it => it.size > 2)
+fn lines(paper: Paper) -> List<Text> {
+  to_svg(paper)
+    .text()
+    .split('>')
+    .list()
+    .map(part => "{part.cut('<').0.trim()}")
+    .filter(it => it.size > 2)
 }
 
 test "a word's sheet says who is on each side of a dispute" {
@@ -26,14 +32,18 @@ test "a speaker's sheet has only their own words" {
   ]
 }
 
+fn whole_booklet(survey: Survey) -> Text {
+  booklet(survey.title, subjects(survey).map(it => sheet(survey, it, 75, Layout {}))).into_text()
+}
+
 test "a spelling can't become markup" {
   study = study_of(["<b>&: F1"])
-  text = booklet(study.survey, 75, Layout {}).text()
+  text = whole_booklet(study.survey)
   expect text.contains("&lt;b&gt;&amp;") and not text.contains("<b>")
 }
 
 test "the booklet has a page for the community, each word and each speaker" {
-  text = booklet(example_study().survey, 75, Layout {}).text()
+  text = whole_booklet(example_study().survey)
   expect text.split_text("<svg xmlns").list().size - 1 == 1 + 8 + 8
   expect text.contains("ñaipa seems to sit inside wenko. For 6 of the 6 speakers who gave both.")
 }

@@ -1,24 +1,18 @@
-// Writes pictures and text as SVG that needs no style sheet, so that any program can open it.
+// Writes a sheet as SVG that needs no style sheet, so that any program can open it.
 import markup
 import ../drawing/atlas_map { label_width }
 import ../drawing/layout { chart_height }
 import ../drawing/paint { board, color_of, hex }
 import ../drawing/picture { Label, Line, Picture, Tile }
+import ./paper { Lettering, Mark, Paper, height_at, paper_width }
 
-pub table Lettering | size: Int | family: Str                  | weight: Int | color: Str {
-  title             | 44        | "Charis SIL, Georgia, serif" | 700         | "#201e1c"
-  heading           | 21        | "Charis SIL, Georgia, serif" | 700         | "#201e1c"
-  body              | 16        | "Arial, sans-serif"          | 400         | "#201e1c"
-  note              | 13        | "Arial, sans-serif"          | 400         | "#5d5d5d"
-}
-
-pub fn text(words: Str, x: Int, y: Int, style: Lettering) -> Html {
+fn text(words: Str, x: Int, y: Int, style: Lettering) -> Html {
   """
     <text x="{x}" y="{y}" font-size="{style.size}" font-family="{style.family}" font-weight="{style.weight}" fill="{style.color}">{words}</text>
     """
 }
 
-pub fn tile(it: Tile) -> Html {
+fn tile(it: Tile) -> Html {
   """
     <rect x="{it.x}" y="{it.y}" width="{it.width}" height="{it.height}" rx="{it.corner}" fill="{hex(color_of(it.chip))}"/>
     """
@@ -45,12 +39,8 @@ fn label(it: Label) -> Html {
     """
 }
 
-pub fn height_at(width: Int, picture: Picture) -> Int {
-  chart_height * width / picture.layout.width()
-}
-
 // Draws a picture with its top left corner at x, y. A reduced one has no room for its ticks.
-pub fn chart(picture: Picture, x: Int, y: Int, width: Int) -> Html {
+fn chart(picture: Picture, x: Int, y: Int, width: Int) -> Html {
   var ticks = List<Html>()
   if width >= picture.layout.width() {
     for tick in picture.ticks() {
@@ -68,5 +58,33 @@ pub fn chart(picture: Picture, x: Int, y: Int, width: Int) -> Html {
     {picture.stars.map(it => star(it.path))}
     {picture.labels.map(it => label(it))}
     </svg>
+    """
+}
+
+fn mark(it: Mark) -> Html {
+  match it {
+    :text(words, x, y, style) => text(words, x, y, style)
+    :map(picture, x, y, width) => chart(picture, x, y, width)
+    :chip(swatch) => tile(swatch)
+  }
+}
+
+pub fn to_svg(paper: Paper) -> Html {
+  """
+    <svg xmlns="http://www.w3.org/2000/svg" width="{paper_width}" height="{paper.height()}" viewBox="0 0 {paper_width} {paper.height()}">
+    <rect width="{paper_width}" height="{paper.height()}" fill="#fff"/>
+    {paper.marks.map(it => mark(it))}
+    </svg>
+    """
+}
+
+// Several sheets in one file, which prints them a page each.
+pub fn booklet(title: Str, sheets: [Paper]) -> Html {
+  pages = sheets.map(paper => to_svg(paper))
+  """
+    <!doctype html><html lang="en"><meta charset="utf-8"><title>{title}</title>
+    <style>body > svg \{ display: block; margin: auto; max-width: 100%; height: auto; break-after: page }
+    @media print \{ body \{ margin: 0 } body > svg \{ max-height: 99vh } }</style>
+    <body>{pages}</body></html>
     """
 }

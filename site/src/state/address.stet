@@ -4,7 +4,7 @@ import router
 import ../rules/speaker { SpellingId }
 import ../rules/study { SpeakerId }
 
-pub type Screen = atlas | word | record
+pub type Screen = atlas | word | record | share
 
 pub live screen = Screen.from_name(router.query("screen") else "") else Screen.atlas
 pub live speaker = router.query("speaker")?.to_int().map(number => SpeakerId(number))

@@ -8,51 +8,55 @@ import ../rules/chart { Chip, chip_name }
 // Draws a picture, and then `children` over it, in the same coordinates.
 pub view Chart(picture: Picture, has_ticks: Bool = true, children: view() = view() {}, ...svg) {
   <svg class="chart" viewBox="0 0 {picture.layout.width()} {chart_height}" ...>
-    if has_ticks {
-      for i, tick in picture.ticks() key i {
-        <text class="tick" x={tick.x} y={tick.y}>{tick.text}</text>
-      }
-    }
-    for i, tile in picture.tiles key i {
-      <rect
-        class="tile"
-        data-chip={chip_name(tile.chip)}
-        x={tile.x}
-        y={tile.y}
-        width={tile.width}
-        height={tile.height}
-        rx={tile.corner}
-        fill="{color_of(tile.chip)}"
-      />
-    }
-    <path class="hatching" d={picture.hatching}/>
-    for i, line in picture.lines key i {
-      <path
-        class="line"
-        class.dotted={line.is_dotted}
-        d={line.path}
-        stroke="{line.color}"
-        stroke-width={line.width}
-      />
-    }
-    for i, star in picture.stars key i {
-      <path class="star" data-chip={chip_name(star.chip)} d={star.path}/>
-    }
-    for i, label in picture.labels key i {
-      width = label_width(label.text)
-      <rect
-        class="plate"
-        x={label.x - width / 2}
-        y={label.y - 13}
-        width={width}
-        height="26"
-        rx="13"
-        stroke="{label.color}"
-      />
-      <text class="place-name" x={label.x} y={label.y + 6} fill="{label.color}">{label.text}</text>
-    }
+    <Shapes picture={picture} has_ticks={has_ticks}/>
     children()
   </svg>
+}
+
+pub view Shapes(picture: Picture, has_ticks: Bool) {
+  if has_ticks {
+    for i, tick in picture.ticks() key i {
+      <text class="tick" x={tick.x} y={tick.y}>{tick.text}</text>
+    }
+  }
+  for i, tile in picture.tiles key i {
+    <rect
+      class="tile"
+      data-chip={chip_name(tile.chip)}
+      x={tile.x}
+      y={tile.y}
+      width={tile.width}
+      height={tile.height}
+      rx={tile.corner}
+      fill="{color_of(tile.chip)}"
+    />
+  }
+  <path class="hatching" d={picture.hatching}/>
+  for i, line in picture.lines key i {
+    <path
+      class="line"
+      class.dotted={line.is_dotted}
+      d={line.path}
+      stroke="{line.color}"
+      stroke-width={line.width}
+    />
+  }
+  for i, star in picture.stars key i {
+    <path class="star" data-chip={chip_name(star.chip)} d={star.path}/>
+  }
+  for i, label in picture.labels key i {
+    width = label_width(label.text)
+    <rect
+      class="plate"
+      x={label.x - width / 2}
+      y={label.y - 13}
+      width={width}
+      height="26"
+      rx="13"
+      stroke="{label.color}"
+    />
+    <text class="place-name" x={label.x} y={label.y + 6} fill="{label.color}">{label.text}</text>
+  }
 }
 
 // Picks out one chip of a Chart.

@@ -67,7 +67,7 @@ pub view WordMap(territory: Territory, chip: Chip?, on.pick: Chip) {
           role="application"
           aria-label="Map of the word"
           tabindex="0"
-          on.click={point(event)}
+          on.pointerup={point(event)}
           on.keydown={press(event)}
         >
           if chip is some(ringed) { <Ring layout={viewing.layout} chip={ringed}/> }

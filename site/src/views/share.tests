@@ -1,0 +1,51 @@
+import csv
+import test_tabs { css }
+import ../page_helpers { open_study }
+
+with test_tabs
+
+test "no download has a name or a comment in it" {
+  tab = open_study(["kira: F1 F2", "kira: F1"], address: "/?screen=record")
+  tab.type("Name of S01", "Rosalinda")
+  tab.type("What S01 said", "Like annatto")
+  tab.click("Share")
+  for subject in ["All the words", "kira", "S01"] {
+    tab.click(subject)
+    expect tab.texts(css(".sheet > text"))[1].ends_with(subject)
+    tab.click("Download this sheet (SVG)")
+  }
+
+  tab.click("Every sheet, to print (HTML)")
+  tab.click("Every answer (CSV)")
+  files = tab.downloads()
+  expect files.map(file => file.name) == [
+    "test-all-the-words.svg", "test-kira.svg", "test-speaker-s01.svg", "test-sheets.html",
+    "test-answers.csv",
+  ]
+  for file in files {
+    expect file.text().contains("S01")
+    expect not file.text().contains("Rosalinda") and not file.text().contains("annatto")
+  }
+}
+
+test "the table tells a chip that wasn't shown from one that was left out" {
+  tab = open_study(["kira: *A0; unseen: B0", "wenko: F20"], address: "/?screen=share")
+  tab.click("Every answer (CSV)")
+  text = tab.downloads()[0].text()
+  rows = csv.rows(text, ',').map(cells => cells.join(","))
+  expect rows.size == 1 + 2 * 330
+  expect rows[321..324] == [
+    "S01,kira,A0,#fcfcfc,includes,yes",
+    "S01,kira,B0,#e4e4e4,not_shown,no",
+    "S01,kira,C0,#cacaca,leaves_out,no",
+  ]
+}
+
+test "a sheet follows the threshold, and says which it used" {
+  tab = open_study(["kira: F1 F2", "kira: F1 F2", "kira: F1"], address: "/?screen=share")
+  tab.click("kira")
+  tab.type("Agreement needed for the core", "65")
+  tab.click("Download this sheet (SVG)")
+  text = tab.downloads()[0].text()
+  expect text.contains("at least 65%") and text.contains("Core: 2 chips in 1 region · 0 disputed")
+}
