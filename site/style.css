@@ -24,7 +24,7 @@ figure { margin: 0; min-width: 0; }
   mask: radial-gradient(transparent 27%, #000 30%);
 }
 
-.undo { --gap: 0; flex-wrap: nowrap; }
+.study-buttons { --gap: 0; flex-wrap: nowrap; }
 
 /* A word of the language, wherever it's written. */
 .term { font-family: var(--font-heading); font-size: 1.12em; font-weight: 700; overflow-wrap: anywhere; }

@@ -7,8 +7,10 @@ import widgets/tooltips
 import ./state/address { Screen }
 import ./state/notebook
 import ./views/atlas { Atlas }
+import ./views/notices { ExampleNotice, SavingProblems }
 import ./views/record { Record }
 import ./views/share { Share }
+import ./views/study_menu { StudyDialogs, StudyMenu }
 import ./views/word { WordScreen }
 
 // A field team is often far from a network, so the page opens without one after the first visit.
@@ -44,12 +46,11 @@ view Page() {
           <Icon name={icons.printer}/>"Share"
         </a>
       </nav>
-      <UndoButtons/>
+      <StudyButtons/>
     </header>
     <main class="flow">
-      if notebook.has_save_failed {
-        <p class="alert danger" role="alert">"This browser couldn't save your latest changes."</p>
-      }
+      <SavingProblems/>
+      if address.screen is :atlas | :record { <ExampleNotice/> }
       match address.screen {
         :atlas => <Atlas/>
         :word => <WordScreen/>
@@ -57,6 +58,7 @@ view Page() {
         :share => <Share/>
       }
     </main>
+    <StudyDialogs/>
     <dialog.ConfirmDialog/>
     <toasts.ToastList/>
     <tooltips.Tooltips/>
@@ -67,8 +69,8 @@ fn current(screen: Screen) -> Literal? {
   if address.screen == screen { "page" } else { none }
 }
 
-view UndoButtons() {
-  <div class="row undo">
+view StudyButtons() {
+  <div class="row study-buttons">
     <button
       class="ghost icon"
       aria-label="Undo"
@@ -87,5 +89,6 @@ view UndoButtons() {
     >
       <Icon name={icons.redo_2}/>
     </button>
+    <StudyMenu/>
   </div>
 }

@@ -24,6 +24,9 @@ pub live words = @survey.lexicon.words()
 pub live can_undo = @history.can_undo()
 pub live can_redo = @history.can_redo()
 pub live has_save_failed = @store.has_failed
+pub live is_unreadable = @store.is_unreadable
+
+pub fn saved_text() -> Text { Storage.get(:unsent, "study") else "" }
 
 fn forget_history() {
   @history.clear()
@@ -32,6 +35,7 @@ fn forget_history() {
 
 pub fn change<R: Owned, E>(make_change: pure fn(edit Study) -> R fails E, field: Str = "") -> R
     fails E {
+  @store.read_again()
   before = copy @study
   outcome = @store.change(make_change)
   if @study != before {
@@ -43,12 +47,14 @@ pub fn change<R: Owned, E>(make_change: pure fn(edit Study) -> R fails E, field:
 }
 
 pub fn go_back() {
+  @store.read_again()
   var earlier = copy @study
   if @history.undo(edit earlier) { @store.set(earlier) }
   @typing_in = ""
 }
 
 pub fn go_forward() {
+  @store.read_again()
   var later = copy @study
   if @history.redo(edit later) { @store.set(later) }
   @typing_in = ""

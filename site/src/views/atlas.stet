@@ -2,7 +2,7 @@
 import ../drawing/atlas_map { atlas_map }
 import ../rules/agreement { Territory, users }
 import ../rules/relations { lookalikes, main_findings }
-import ../state/address { word_link }
+import ../state/address { record_link, word_link }
 import ../state/notebook
 import ../state/viewing
 import ../wording { evidence }
@@ -41,6 +41,12 @@ pub view Atlas() {
   <div class="atlas-columns">
     <section>
       <h2>"Words"</h2>
+      if notebook.words.is_empty() {
+        <div class="empty">
+          <p>"No words yet. Each one that you record gets a place on the map."</p>
+          <a class="button primary" href={record_link(none, none)}>"Record a speaker"</a>
+        </div>
+      }
       <ul class="word-cards">
         for territory in viewing.territories key territory.word.id {
           <WordCard territory={territory}/>

@@ -1,0 +1,42 @@
+// What has to be said about the study as a whole, on any screen.
+import ../state/notebook
+import ./share { download }
+import ./study_menu { ask_for_new_study, download_backup }
+
+pub view SavingProblems() {
+  if notebook.has_save_failed {
+    <p class="alert danger" role="alert">
+      <span>
+        "This browser couldn't save your latest change. "
+        <button class="link" on.click={download_backup()}>"Download a backup now"</button>
+      </span>
+    </p>
+  }
+  if notebook.is_unreadable {
+    <p class="alert danger" role="alert">
+      <span>
+        "The study that's saved in this browser can't be read, so the example is shown in its place. "
+        <button
+          class="link"
+          on.click={download("unreadable study", "json", "application/json", notebook.saved_text())}
+        >
+          "Download what was saved"
+        </button>
+      </span>
+    </p>
+  }
+}
+
+pub view ExampleNotice() {
+  if notebook.study.is_example {
+    <aside class="example">
+      <p>
+        <b>
+          "Circle the chips that each word covers for each speaker, and see where a community agrees. "
+        </b>
+        "This example's language and speakers are invented."
+      </p>
+      <button class="primary small" on.click={ask_for_new_study()}>"Start your own study"</button>
+    </aside>
+  }
+}

@@ -1,0 +1,85 @@
+import test_tabs { BrowserTab, css, open_tab, role }
+import ../page_helpers { open_study }
+
+with test_tabs
+
+fn choose(tab: BrowserTab, item: Str) {
+  tab.click("Study")
+  tab.click(item)
+}
+
+test "a new study replaces the example, and is empty" {
+  tab = open_tab("/")
+  tab.click("Start your own study")
+  expect tab.is_disabled("Start")
+  tab.type("Community or language", " Upriver ")
+  tab.click("Start")
+  expect tab.is_visible("Who are you sitting with?") and not tab.is_visible("Start your own study")
+  tab.click("Atlas")
+  expect tab.texts(css("hgroup > *")) == ["Upriver", "0 color words from 0 speakers"]
+  tab.click("Undo")
+  expect tab.texts(css("h1")) == ["Río Imaginario"]
+}
+
+test "a backup brings everything back in another browser" {
+  tab = open_study(["kira: F1 *F2; unseen: F3"], address: "/?screen=record")
+  tab.type("Name of S01", "Rosa")
+  tab.type("What S01 said", "Like annatto")
+  choose(tab, "Rename…")
+  tab.type("Community or language", "Upriver")
+  tab.click("Rename")
+  choose(tab, "Download a backup, with names")
+  backup = tab.downloads()[0]
+  expect backup.name == "upriver-private-backup.json"
+
+  other = open_tab("/", browser: "tablet")
+  other.add_file(backup.name, "application/json", backup.body)
+  choose(other, "Open a backup…")
+  other.drop_files(css(".drop-zone"), [backup.name])
+  expect other.texts(css("h1")) == ["Upriver"]
+  other.click("Record")
+  expect other.texts(css(".summary")) == ["2 chips in 1 region · best example F2 · 1 not shown"]
+  expect other.value("Name of S01") == "Rosa" and other.value("What S01 said") == "Like annatto"
+}
+
+test "a file that isn't a backup changes nothing" {
+  tab = open_study(["kira: F1"])
+  tab.add_file("other.json", "application/json", "\{}".bytes)
+  choose(tab, "Open a backup…")
+  tab.drop_files(css(".drop-zone"), ["other.json"])
+  expect tab.has_text(role(:alert), "other.json isn't a backup")
+  tab.click("Cancel")
+  expect tab.texts(css(".word-card .term")) == ["kira"]
+}
+
+test "the example replaces a study only if that's confirmed" {
+  tab = open_study(["kira: F1"])
+  choose(tab, "Open the example…")
+  tab.click("Cancel")
+  expect tab.count(css(".word-card")) == 1
+  choose(tab, "Open the example…")
+  tab.click("Replace")
+  expect tab.count(css(".word-card")) == 8
+}
+
+test "work that can't be saved stays on the page, and can be backed up" {
+  tab = open_study(["kira: F1"], address: "/?screen=record")
+  tab.set_storage_full(true)
+  tab.type("What S01 said", "Like annatto")
+  tab.click("Add speaker")
+  tab.click("Download a backup now")
+  expect tab.downloads()[0].text().contains("Like annatto")
+  tab.set_storage_full(false)
+  tab.click("Add speaker")
+  expect not tab.is_visible("Download a backup now")
+  tab.reload()
+  expect tab.texts(css(".pill")) == ["S01", "S02", "S03", "kira"]
+}
+
+test "a saved study that can't be read is offered as a file" {
+  tab = open_tab("/")
+  tab.store(:unsent, "study", "half a study")
+  tab.reload()
+  tab.click("Download what was saved")
+  expect tab.downloads()[0].text() == "half a study"
+}
