@@ -54,3 +54,11 @@ test "lookalikes can be combined, which is undone, redone and saved" {
   tab.reload()
   expect tab.count(css(".word-card")) == 7
 }
+
+test "a chip says which words it has, the most given first" {
+  tab = open_study(["a: F1; b: F1", "a: F9; b: F1", "a: F9; unseen: F1"])
+  tab.press_in("Map of all the words", "right")
+  expect tab.texts(css(".chip-words .vote")) == ["b for 2 of 2 asked", "a for 1 of 2 asked"]
+  tab.press("right")
+  expect tab.is_visible("Nobody has given a word for it.")
+}

@@ -1,5 +1,16 @@
 .atlas-columns { display: grid; grid-template-columns: 2fr minmax(19rem, 1fr); gap: 2.5rem; }
 
+.chip-words {
+  display: flex;
+  flex-wrap: wrap;
+  align-items: center;
+  gap: 0.25rem 0.9rem;
+  max-width: none;
+  min-height: 1.8rem;
+  margin-block: 0.4rem 0;
+  font-size: 0.9rem;
+}
+
 .word-cards {
   display: grid;
   grid-template-columns: repeat(auto-fill, minmax(min(18rem, 100%), 1fr));

@@ -1,17 +1,20 @@
 // The first screen: all the words on one map, and what stands out about them.
 import ../drawing/atlas_map { atlas_map }
 import ../rules/agreement { Territory, users }
+import ../rules/chart { Chip, chip_name }
 import ../rules/relations { lookalikes, main_findings }
 import ../state/address { record_link, word_link }
 import ../state/notebook
 import ../state/viewing
 import ../wording { evidence }
-import ./chart_view { Chart }
 import ./neighbors { combine }
-import ./parts { Term, ThresholdSlider, TurnButtons, Wheel }
+import ./parts { Swatch, Term, ThresholdSlider, TurnButtons, Wheel }
+import ./pickable_map { PickableMap }
 
 pub view Atlas() {
+  var picked: Chip? = none
   live survey = notebook.survey
+  live picture = atlas_map(viewing.layout, @survey, viewing.territories)
 
   <header>
     <hgroup>
@@ -23,13 +26,12 @@ pub view Atlas() {
     <div class="row"><ThresholdSlider/><TurnButtons/></div>
   </header>
   <figure>
-    <div class="chart-frame">
-      <Chart
-        picture={atlas_map(viewing.layout, @survey, viewing.territories)}
-        role="img"
-        aria-label="Map of all the words"
-      />
-    </div>
+    <PickableMap
+      picture={@picture}
+      label="Map of all the words"
+      chip={@picked}
+      on.pick={@picked = value}
+    />
     <figcaption class="legend">
       <span><i class="key core"></i>"In a word's shared core"</span>
       <span><i class="key disputed"></i>"Given by some, but in no core"</span>
@@ -37,6 +39,13 @@ pub view Atlas() {
       <span><i class="key outside"></i>"No word yet"</span>
       <span><i class="key unseen"></i>"Shown to nobody"</span>
     </figcaption>
+    <p class="chip-words" aria-live="polite">
+      if @picked is some(chip) {
+        <ChipWords chip={chip}/>
+      } else {
+        "Click a chip to see what people call it."
+      }
+    </p>
   </figure>
   <div class="atlas-columns">
     <section>
@@ -55,6 +64,21 @@ pub view Atlas() {
     </section>
     <Findings/>
   </div>
+}
+
+view ChipWords(chip: Chip) {
+  live given =
+    viewing.territories.filter(it => it.votes(chip).yes > 0).sorted_by(it => -it.votes(chip).yes)
+
+  <Swatch chip={chip}/>
+  <b>{chip_name(chip)}</b>
+  if @given.is_empty() { <span>"Nobody has given a word for it."</span> }
+  for territory in @given key Int(territory.word.id) {
+    votes = territory.votes(chip)
+    <span class="vote">
+      <Term word={territory.word}/> " for {votes.yes} of {votes.asked()} asked"
+    </span>
+  }
 }
 
 view WordCard(territory: Territory) {

@@ -2,8 +2,7 @@
 .toolbar { display: flex; flex-wrap: wrap; align-items: center; gap: 0.5rem 1rem; }
 .toolbar > :global(.turn) { margin-inline-start: auto; }
 .toolbar .segmented { flex-wrap: wrap; }
-.drawable { cursor: crosshair; touch-action: none; outline-offset: -2px; }
-.drawable:focus:not(:focus-visible) { outline: none; }
+.drawable { cursor: crosshair; touch-action: none; }
 .stroke { fill: #fff4; stroke: #201e1c; stroke-width: 1.5; stroke-dasharray: 5 4; }
 .seam { stroke: #777; }
 .seam-label { font-size: 11px; fill: #5d5d5d; }

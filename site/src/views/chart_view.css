@@ -4,9 +4,12 @@
   width: 100%;
   background: #e9e9e9;
   border-radius: 10px;
+  outline-offset: -2px;
   user-select: none;
 }
 
+.chart:focus:not(:focus-visible) { outline: none; }
+.chart.map { cursor: pointer; }
 .chart > :global(*) { pointer-events: none; }
 .tick { font-size: 11px; fill: #5d5d5d; text-anchor: middle; }
 .hatching { stroke: #9a9a9a; stroke-width: 1.5; stroke-linecap: round; }

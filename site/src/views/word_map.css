@@ -2,8 +2,6 @@
 .bar select { width: auto; max-width: 100%; }
 .summary { margin: 0 0 0 auto; max-width: none; font-size: 0.9rem; font-weight: 600; }
 .panel { margin: 0; padding: 0; }
-.map { cursor: pointer; outline-offset: -2px; }
-.map:focus:not(:focus-visible) { outline: none; }
 .pens { column-gap: 0.25rem; }
 .pens i { width: 1.1rem; height: 4px; border-radius: 2px; }
 .pens span { margin-inline-start: auto; }

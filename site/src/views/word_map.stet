@@ -1,6 +1,5 @@
 // The large map of one word, on which any chip can be picked.
 import widgets/tabs
-import ../drawing/cursor { move_cursor }
 import ../drawing/picture { Picture }
 import ../drawing/word_maps { add_neighbor, agreement_map, borders_map, pen_of }
 import ../rules/agreement { Territory, users }
@@ -9,7 +8,7 @@ import ../rules/study { SpeakerId, code }
 import ../state/notebook
 import ../state/viewing
 import ../wording { core_and_edge }
-import ./chart_view { Chart, Ring, point_of }
+import ./pickable_map { PickableMap }
 
 table Lens  | label: Str {
   agreement | "Agreement"
@@ -24,17 +23,6 @@ pub view WordMap(territory: Territory, chip: Chip?, on.pick: Chip) {
   live others = viewing.territories.filter(it => it.word.id != territory.word.id)
   live neighbor = @others.first_where(it => Int(it.word.id) == @neighbor_id)
   live picture = draw(territory, @lifted, @neighbor)
-
-  fn point(event: PointerEvent) {
-    at = point_of(event, viewing.layout)
-    on.pick(viewing.layout.chip_at(at.x, at.y) else return)
-  }
-
-  fn press(event: KeyEvent) {
-    if event.ctrl or event.meta or event.alt { return }
-    on.pick(move_cursor(viewing.layout, chip, event.key) else return)
-    event.prevent_default()
-  }
 
   <div>
     <div class="bar">
@@ -60,19 +48,7 @@ pub view WordMap(territory: Territory, chip: Chip?, on.pick: Chip) {
       </select>
     </div>
     <tabs.Panel id="lens" class="panel">
-      <div class="chart-frame">
-        <Chart
-          picture={@picture}
-          class="map"
-          role="application"
-          aria-label="Map of the word"
-          tabindex="0"
-          on.pointerup={point(event)}
-          on.keydown={press(event)}
-        >
-          if chip is some(ringed) { <Ring layout={viewing.layout} chip={ringed}/> }
-        </Chart>
-      </div>
+      <PickableMap picture={@picture} label="Map of the word" chip={chip} on.pick={on.pick(value)}/>
       match @lens {
         :agreement => <AgreementKey/>
         :borders => <SpeakerKey
