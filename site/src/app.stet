@@ -14,7 +14,7 @@ import ./views/study_menu { StudyDialogs, StudyMenu }
 import ./views/word { WordScreen }
 
 // A field team is often far from a network, so the page opens without one after the first visit.
-const config = site.Config { base: "./", offline: site.Offline {} }
+const config = site.Config { base: "./", offline: site.Offline { files: ["icon.svg"] } }
 
 type Shortcut = undo | redo
 

@@ -62,3 +62,19 @@ test "a chip says which words it has, the most given first" {
   tab.press("right")
   expect tab.is_visible("Nobody has given a word for it.")
 }
+
+test "every screen fits a phone" {
+  set_time_limit(120s)
+  tab = open_tab("/")
+  tab.resize(360, 740)
+  for screen in ["Atlas", "Words", "Record", "Share"] {
+    tab.click(screen)
+    expect not tab.overflows_horizontally(css("html"))
+  }
+}
+
+test "no run of clicks and keys breaks the page" {
+  set_time_limit(120s)
+  screen = each("atlas", "word", "record", "share")
+  open_study(village, address: "/?screen={screen}").run_random_steps(60)
+}

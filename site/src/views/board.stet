@@ -97,6 +97,7 @@ pub view Board(id: SpeakerId, speaker: Speaker, spelling: SpellingId) {
     <div class="readout">
       <p id="tool-hint" class="muted">
         {@tool.hint}
+        <span class="turn-hint">" Turn the chart to reach the other hues."</span>
         <span class="keys">
           " Or move with the arrow keys, and mark with Space or Shift. Home goes to the grays."
         </span>

@@ -31,10 +31,8 @@ pub view ExampleNotice() {
   if notebook.study.is_example {
     <aside class="example">
       <p>
-        <b>
-          "Circle the chips that each word covers for each speaker, and see where a community agrees. "
-        </b>
-        "This example's language and speakers are invented."
+        <b>"Circle the chips that each word covers, and see where a community agrees. "</b>
+        "This example is invented."
       </p>
       <button class="primary small" on.click={ask_for_new_study()}>"Start your own study"</button>
     </aside>

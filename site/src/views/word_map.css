@@ -5,3 +5,7 @@
 .pens { column-gap: 0.25rem; }
 .pens i { width: 1.1rem; height: 4px; border-radius: 2px; }
 .pens span { margin-inline-start: auto; }
+
+@media (max-width: 760px) {
+  .summary { margin: 0; }
+}
