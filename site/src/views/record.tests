@@ -70,3 +70,12 @@ test "a spelling is corrected" {
   tab.click("Save word")
   expect tab.texts(css(".details p")) == ["kirá red"]
 }
+
+test "a look at the atlas doesn't lose the session's speaker" {
+  tab = open_study(["kira: F1; wenko: F20", "kira: F2"], address: "/?screen=record")
+  tab.click("S02")
+  tab.click("wenko")
+  tab.click("Atlas")
+  tab.click("Record")
+  expect chosen(tab) == ["S02", "wenko"]
+}

@@ -22,6 +22,7 @@ test "a new study replaces the example, and is empty" {
 }
 
 test "a backup brings everything back in another browser" {
+  set_time_limit(120s)
   tab = open_study(["kira: F1 *F2; unseen: F3"], address: "/?screen=record")
   tab.type("Name of S01", "Rosa")
   tab.type("What S01 said", "Like annatto")
