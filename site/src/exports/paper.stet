@@ -66,6 +66,11 @@ pub fn Paper.heading(edit self, words: Str) {
   @y += 4
 }
 
+pub fn Paper.footnote(edit self, words: Str) {
+  @y += gap
+  @write(words, :note)
+}
+
 pub fn Paper.map(edit self, picture: Picture) {
   @marks.push(:map(picture, margin, @y + 12, inner_width))
   @y += height_at(inner_width, picture) + gap

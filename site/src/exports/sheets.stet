@@ -42,9 +42,8 @@ pub fn sheet(survey: Survey, subject: Subject, threshold: Threshold, layout: Lay
     }
   }
 
-  paper.write(
-    "The chart's left and right edges join. A slash is a chip that wasn't shown, and a star is a best example. Speakers appear only by their codes.",
-    :note,
+  paper.footnote(
+    "The chart's left and right edges join. A slash is a chip that wasn't shown, and a star is a best example. Speakers appear only by their codes."
   )
   paper
 }

@@ -1,5 +1,6 @@
+import ../drawing/paint { color_of, hex }
 import ../example { example_study }
-import ../rules/fixtures { study_of, word }
+import ../rules/fixtures { chip, study_of, word }
 import ./svg { booklet, to_svg }
 
 // The text between the tags, which is what a reader sees.
@@ -46,4 +47,16 @@ test "the booklet has a page for the community, each word and each speaker" {
   text = whole_booklet(example_study().survey)
   expect text.split_text("<svg xmlns").list().size - 1 == 1 + 8 + 8
   expect text.contains("ñaipa seems to sit inside wenko. For 6 of the 6 speakers who gave both.")
+}
+
+test "a word that crosses the edge is drawn whole, in the middle of its sheet" {
+  study = study_of(["kira: F40 F1", "kira: F40 F1"])
+  text = to_svg(sheet(study.survey, :word(word(study, "kira")), 75, Layout {})).into_text()
+
+  // Each chip is on the community's map and on both speakers'.
+  for (name, x) in [("F40", 518), ("F1", 542)] {
+    fill = hex(color_of(chip(name)))
+    tile = "<rect x=\"{x}\" y=\"166\" width=\"24\" height=\"32\" rx=\"3\" fill=\"{fill}\"/>"
+    expect text.split_text(tile).list().size - 1 == 3
+  }
 }

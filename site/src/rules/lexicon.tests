@@ -25,3 +25,21 @@ test "a spelling can't be blank or written down twice" {
   lexicon.respell(other, "Pai", "")
   expect labels(lexicon) == ["pãi", "Pai"]
 }
+
+type Few = Int where 1 <= it <= 5
+type Step = add(Few) | combine(Few, Few) | separate(Few) | remove(Few)
+
+test "every spelling is listed in just one word" (steps: List<Step>) {
+  var lexicon = Lexicon()
+  for step in steps {
+    match step {
+      :add(n) => _ = lexicon.add("word {n}", "") catch _ { continue }
+      :combine(a, b) => lexicon.combine(SpellingId(a), SpellingId(b))
+      :separate(n) => lexicon.separate(SpellingId(n))
+      :remove(n) => lexicon.remove(SpellingId(n))
+    }
+  }
+
+  listed = lexicon.words().flat_map(word => word.spellings).map(id => Int(id))
+  expect listed.sorted() == lexicon.spellings.keys().map(id => Int(id))
+}
