@@ -26,17 +26,15 @@ fn region_around(start: Chip, chips: Set<Chip>) -> List<Chip> {
   var region: List<Chip> = [start]
   var done = 0
   while done < region.size {
-    invariant done <= region.size and is_connected(region)
+    // The chips that are done have all of their neighbors in the region already.
     invariant every chip in region[..done] {
       every other in chips {
         if touches(chip, other) { region.has(other) }
       }
     }
 
-    spec before = region
     around = neighbors(region[done])
     for at, next in around {
-      invariant region.size >= before.size and region[..before.size] == before
       invariant is_connected(region)
       invariant every other in around[..at] {
         if chips.has(other) { region.has(other) }
@@ -74,6 +72,7 @@ pub fn regions(chips: Set<Chip>) -> List<List<Chip>> {
         == if chips.has(chip) and not left.has(chip) { 1 } else { 0 }
     }
 
+    // Regions are taken whole, so no chip that's left touches one that's been taken.
     invariant every chip in left {
       every other in chips {
         if touches(chip, other) { left.has(other) }
