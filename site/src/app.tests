@@ -1,5 +1,5 @@
 import test_tabs { css, open_tab }
-import ./page_helpers { open_study }
+import ./page_helpers { open_study, pieces }
 
 with test_tabs
 
@@ -77,4 +77,14 @@ test "no run of clicks and keys breaks the page" {
   set_time_limit(120s)
   screen = each("atlas", "word", "record", "share")
   open_study(village, address: "/?screen={screen}").run_random_steps(60)
+}
+
+test "each word's border and wheel show its core, or all of it if it has no core" {
+  tab = open_study(village)
+
+  // The first path is the hatching, and each word then has a white halo and a border.
+  expect [3, 5, 7, 9].map(n => pieces(tab, ".map path:nth-of-type({n})")) == [6, 6, 6, 4]
+  expect tab.count(css(".map .dotted")) == 1 and pieces(tab, ".map .dotted") == 6
+  expect [1, 2, 3, 4].map(n => tab.count(css(".word-card:nth-child({n}) .wheel path")))
+    == [2, 2, 2, 1]
 }

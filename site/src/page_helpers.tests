@@ -1,6 +1,6 @@
 // Helpers for the tests that open the page.
 import json
-import test_tabs { BrowserTab, open_tab }
+import test_tabs { BrowserTab, css, open_tab }
 import ./rules/fixtures { study_of }
 
 // Opens the page on a study that's written as `study_of` takes it.
@@ -9,4 +9,11 @@ pub fn open_study(lines: [Str], address: Str = "/") -> BrowserTab {
   tab.store(:unsent, "study", json.encode(study_of(lines)))
   tab.visit(address)
   tab
+}
+
+// How many pieces a path is drawn in. A border has one for each side of a chip that it runs along,
+// and hatching has one for each chip.
+pub fn pieces(tab: BrowserTab, selector: Str) -> Int {
+  path = tab.attribute(css(selector), "d") else panic("that isn't a path")
+  path.bytes.count(it => it == 'M')
 }

@@ -1,6 +1,6 @@
 import test_tabs { BrowserTab, css, open_tab }
 import ../drawing/layout { column_x, row_y }
-import ../page_helpers { open_study }
+import ../page_helpers { open_study, pieces }
 
 with test_tabs
 
@@ -140,4 +140,10 @@ test "the keyboard marks chips, round the edge and in the grays" {
   expect tab.texts(css("p.sr-only")) == ["A0, included"]
   tab.press("right")
   expect tab.texts(css("p.sr-only")) == ["B1"]
+}
+
+test "a chip that wasn't shown has a slash in place of its color" {
+  tab = open_board(["kira: F10; unseen: F11 F12"])
+  expect pieces(tab, ".hatching") == 2
+  expect tab.count(css(".tile[data-chip=F11]")) == 0 and tab.count(css(".tile[data-chip=F13]")) == 1
 }

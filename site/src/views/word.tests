@@ -1,6 +1,6 @@
 import test_tabs { BrowserTab, css, role }
 import ../drawing/layout { column_x, row_y }
-import ../page_helpers { open_study }
+import ../page_helpers { open_study, pieces }
 
 with test_tabs
 
@@ -126,4 +126,23 @@ test "combining counts a speaker once for each chip, and separating restores bot
   tab.click("Separate quira")
   expect tab.texts(css("h1")) == ["kira"]
   expect tab.texts(css(".disputes small")) == ["1 of 2"]
+}
+
+test "the border goes round the core, and a star grows with its speakers" {
+  tab = open_word(village)
+  expect pieces(tab, `.map .line[stroke-width="3"]:not(.dotted)`) == 6
+
+  // A star's path begins at its top point, and row F's middle is at 182.
+  tops =
+    ["F1", "F40"].map(name => (tab.attribute(css(".map .star[data-chip={name}]"), "d") else ""))
+  expect tops[0].starts_with("M74.0 171.0") and tops[1].starts_with("M1010.0 173.0")
+}
+
+test "a speaker's border is their own, and is dotted beside a chip that they weren't shown" {
+  tab = open_word(village)
+  tab.click("Each speaker's border")
+
+  // After the hatching, each speaker has a solid path and a dotted one.
+  expect [2, 4, 6, 8].map(n => pieces(tab, ".map path:nth-of-type({n})")) == [14, 8, 6, 3]
+  expect [3, 5, 7, 9].map(n => pieces(tab, ".map path:nth-of-type({n})")) == [0, 0, 0, 1]
 }
