@@ -2,6 +2,7 @@
 .pickers > b { font-size: 0.9rem; font-weight: 600; }
 
 .notes { display: grid; grid-template-columns: 2fr 1fr 1fr; align-items: start; gap: 1.25rem 2rem; }
+.emblem { width: 14rem; margin-block-end: 1rem; }
 .notes textarea { min-height: 5rem; }
 .details { display: grid; justify-items: start; gap: 0.3rem; }
 .details label { width: 100%; }

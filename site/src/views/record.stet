@@ -2,12 +2,13 @@
 import icons { Icon }
 import router
 import widgets/dialog
+import ../rules/chart { all_chips }
 import ../rules/speaker { Speaker, SpellingId }
 import ../rules/study { SpeakerId, code }
 import ../state/address { record_link }
 import ../state/notebook
 import ./board { Board }
-import ./parts { Swatch }
+import ./parts { Swatch, Wheel }
 import ./spelling_dialog { SpellingDialog }
 
 live speakers = notebook.survey.speakers
@@ -38,6 +39,7 @@ pub view Record() {
     </div>
   } else {
     <div class="empty">
+      <div class="emblem"><Wheel chips={Set.of(all_chips())}/></div>
       <h2>
         if @speaker_id is none {
           "Who are you sitting with?"
