@@ -15,7 +15,7 @@ The first visit shows an invented example. **Start your own study** replaces it.
 
 - **Record.** Choose a speaker and a word. Draw round the chips with a loop, a box or a brush, star
   the best example, and note what was said. Mark any chips that the speaker wasn't shown. The arrow
-  keys and Space work too, and every change can be undone until the page is reloaded.
+  keys and Space work too, and the last 200 changes can be undone until the page is reloaded.
 - **Atlas.** Every word's core is on one map, above the words that nest, overlap, or look like two
   spellings of one. Click a chip to see what people call it.
 - **Words.** See one word's core and disputed edge, each speaker's border, and who is on each side
