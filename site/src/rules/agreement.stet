@@ -16,7 +16,10 @@ pub fn stance(speaker: Speaker, spellings: [SpellingId], chip: Chip) -> Stance {
   if speaker.saw(chip) { :leaves_out } else { :not_shown }
 }
 
-pub data Tally { yes: Size, no: Size }
+// A Map holds no more speakers than this, so a percentage of them can't overflow.
+pub type Votes = Int where 0 <= it <= 0xffff_ffff
+
+pub data Tally { yes: Votes, no: Votes }
 
 pub fn Tally.asked(self) -> Int { @yes + @no }
 
@@ -66,9 +69,12 @@ pub const usual_threshold: Threshold = 75
 pub type Standing = core | disputed | lone | outside | unseen
 
 pub fn standing(votes: Tally, threshold: Threshold) -> Standing {
-  claim (result == :core) == (votes.yes >= 2 and 100 * votes.yes >= threshold * votes.asked())
-  claim (result == :disputed) == (votes.yes > 0 and 100 * votes.yes < threshold * votes.asked())
-  claim (result == :unseen) == (votes.asked() == 0)
+  spec asked = votes.yes + votes.no
+  claim (result == :core) == (votes.yes >= 2 and 100 * votes.yes >= threshold * asked)
+  claim (result == :disputed) == (votes.yes > 0 and 100 * votes.yes < threshold * asked)
+  claim (result == :lone) == (votes.yes == 1 and votes.no == 0)
+  claim (result == :unseen) == (asked == 0)
+  claim never panics
 
   // The page never reports an agreement that most people oppose, or a dispute that nobody has.
   claim if result == :core { votes.yes > votes.no }
