@@ -20,11 +20,20 @@ pub Answer is Json
 pub Speaker is Json
 
 // A new speaker is taken to have the whole chart in front of them.
-pub fn Speaker.new() -> Speaker { Speaker { shown: Set.of(all_chips()) } }
+pub fn Speaker.new() -> Speaker {
+  claim every chip: Chip { result.saw(chip) }
+  claim every spelling: SpellingId { not result.knows(spelling) }
+
+  Speaker { shown: Set.of(all_chips()) }
+}
 
 pub fn Speaker.saw(self, chip: Chip) -> Bool { @shown.has(chip) }
 
-pub fn Speaker.unseen(self) -> Set<Chip> { Set.of(all_chips().filter(chip => not @saw(chip))) }
+pub fn Speaker.unseen(self) -> Set<Chip> {
+  claim every chip: Chip { result.has(chip) == not @saw(chip) }
+
+  Set.of(all_chips().filter(chip => not @saw(chip)))
+}
 
 pub fn Speaker.gave(self, spelling: SpellingId, chip: Chip) -> Bool {
   claim if result { @saw(chip) }
@@ -70,6 +79,7 @@ pub fn Speaker.add(edit self, spelling: SpellingId, chips: Set<Chip>) {
     @gave(spelling, chip) == (old @gave(spelling, chip) or (chips.has(chip) and @saw(chip)))
   }
 
+  claim @best(spelling) == old @best(spelling)
   claim differ_only_in(spelling, self, old self)
 
   added = chips.intersection(@shown)
@@ -83,6 +93,11 @@ pub fn Speaker.erase(edit self, spelling: SpellingId, chips: Set<Chip>) {
     @gave(spelling, chip) == (old @gave(spelling, chip) and not chips.has(chip))
   }
 
+  // The star stays for as long as its chip does.
+  claim every chip: Chip {
+    (@best(spelling) == chip) == (old @best(spelling) == chip and not chips.has(chip))
+  }
+
   claim differ_only_in(spelling, self, old self)
 
   before = @answers.get(spelling) else return
@@ -92,7 +107,16 @@ pub fn Speaker.erase(edit self, spelling: SpellingId, chips: Set<Chip>) {
 
 // Starring a chip adds it to the word, and starring it again takes only the star away.
 pub fn Speaker.toggle_star(edit self, spelling: SpellingId, chip: Chip) {
-  claim if @saw(chip) { (@best(spelling) == chip) == (old @best(spelling) != chip) }
+  claim if @saw(chip) {
+    @best(spelling) == if old @best(spelling) == chip { none } else { some(chip) }
+  } else {
+    identical(self, old self)
+  }
+
+  claim every other: Chip {
+    @gave(spelling, other) == (old @gave(spelling, other) or (other == chip and @saw(chip)))
+  }
+
   claim differ_only_in(spelling, self, old self)
 
   if not @saw(chip) { return }
@@ -103,6 +127,8 @@ pub fn Speaker.toggle_star(edit self, spelling: SpellingId, chip: Chip) {
 }
 
 pub fn Speaker.has_word_for(self, chip: Chip) -> Bool {
+  claim result == any spelling: SpellingId { @gave(spelling, chip) }
+
   @answers.any((_, answer) => answer.chips.has(chip))
 }
 
