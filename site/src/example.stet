@@ -1,7 +1,7 @@
 // An invented study for a first visit. No real language or person is in it.
 import random
 import ./rules/chart { Chip, all_chips, hue_count, hue_of, row_of }
-import ./rules/speaker { Speaker, SpellingId }
+import ./rules/speaker { SpellingId }
 import ./rules/study { SpeakerId, Study }
 
 // An oval on the chart. `play` is how far speakers differ about it.
@@ -59,10 +59,11 @@ fn Oval.varied(self, edit rng: random.Rng) -> Oval {
   }
 }
 
-fn circle(edit speaker: Speaker, spelling: SpellingId, oval: Oval) {
-  speaker.add(spelling, Set.of(all_chips().filter(chip => oval.distance(chip) <= 1.0)))
-  given = speaker.territory([spelling]).into_list()
-  if given.min_by(chip => oval.distance(chip)) is some(best) { speaker.toggle_star(spelling, best) }
+fn circle(edit study: Study, id: SpeakerId, spelling: SpellingId, oval: Oval) {
+  study.mark(id, spelling, :include, Set.of(all_chips().filter(chip => oval.distance(chip) <= 1.0)))
+  speaker = study.survey.speakers.get(id) else panic("the example has that speaker")
+  best = speaker.territory([spelling]).into_list().min_by(chip => oval.distance(chip)) else return
+  study.click(id, spelling, :star, best)
 }
 
 pub fn example_study() -> Study {
@@ -75,15 +76,13 @@ pub fn example_study() -> Study {
   }
 
   unseen = Set.of(all_chips().filter(chip => hue_of(chip) is some(24..=35)))
-  study.change_speaker(SpeakerId(7), speaker => speaker.mark_unseen(unseen))
   for entry in Entry.all {
     spelling = study.add_spelling(entry.text, entry.gloss) catch _ { panic("the spellings differ") }
+
+    // As on the page, what wasn't shown is marked once there's a word to record.
+    if entry == Entry.all[0] { study.mark(SpeakerId(7), spelling, :unseen, unseen) }
     for digit in entry.speakers.bytes {
-      oval = entry.oval.varied(edit rng)
-      study.change_speaker(
-        SpeakerId(Int(digit - '0')),
-        speaker => circle(edit speaker, spelling, oval),
-      )
+      circle(edit study, SpeakerId(Int(digit - '0')), spelling, entry.oval.varied(edit rng))
     }
 
     for (number, about, comment) in comments {

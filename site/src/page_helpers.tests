@@ -2,6 +2,7 @@
 import json
 import test_tabs { BrowserTab, css, open_tab }
 import ./rules/fixtures { study_of }
+import ./rules/study { Study }
 
 // Opens the page on a study that's written as `study_of` takes it.
 pub fn open_study(lines: [Str], address: Str = "/") -> BrowserTab {
@@ -9,6 +10,10 @@ pub fn open_study(lines: [Str], address: Str = "/") -> BrowserTab {
   tab.store(:unsent, "study", json.encode(study_of(lines)))
   tab.visit(address)
   tab
+}
+
+pub fn saved_study(tab: BrowserTab) -> Study? {
+  json.try_decode<Study>(try tab.stored(:unsent, "study"))
 }
 
 // How many pieces a path is drawn in. A border has one for each side of a chip that it runs along,

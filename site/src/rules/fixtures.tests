@@ -22,15 +22,16 @@ pub fn study_of(lines: [Str]) -> Study {
       (label, some(listed)) = part.trim().cut(':') else continue
       given = chips(listed.replace("*", ""))
       if label == "unseen" {
-        study.change_speaker(speaker, it => it.mark_unseen(given))
+        first = study.survey.lexicon.spellings.keys().first() else panic("a word comes first")
+        study.mark(speaker, first, :unseen, given)
         continue
       }
 
       spelling = find_spelling(study, label) else study.add_spelling(label, "")
-      study.change_speaker(speaker, it => it.add(spelling, given))
+      study.mark(speaker, spelling, :include, given)
       for name in listed.words() {
         if name.strip_prefix("*") is some(best) {
-          study.change_speaker(speaker, it => it.toggle_star(spelling, chip(best)))
+          study.click(speaker, spelling, :star, chip(best))
         }
       }
     }

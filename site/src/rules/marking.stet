@@ -1,6 +1,6 @@
 // What each of the recording tools does to the chips that it picks.
 import ./chart { Chip }
-import ./speaker { Speaker, SpellingId }
+import ./speaker { Speaker, SpellingId, differ_only_in, have_same_answers }
 
 pub table Tool | label: Str  | hint: Str {
   include      | "Include"   | "Draw round the chips that this word covers, or click one to add or remove it."
@@ -10,7 +10,81 @@ pub table Tool | label: Str  | hint: Str {
   seen         | "Shown"     | "Draw round chips to mark them as shown to this speaker, for all of their words."
 }
 
+// A tool changes either one spelling or what was shown, and never both.
+pub spec fn keeps_the_rest(
+  tool: Tool,
+  spelling: SpellingId,
+  before: Speaker,
+  after: Speaker,
+) -> Bool {
+  match tool {
+    :include | :erase | :star => differ_only_in(spelling, after, before)
+    :unseen | :seen => have_same_answers(after, before)
+  }
+}
+
+// A star stays where it is, for as long as the word has its chip.
+spec fn keeps_star(spelling: SpellingId, before: Speaker, after: Speaker) -> Bool {
+  every chip: Chip {
+    (after.best(spelling) == chip) == (before.best(spelling) == chip and after.gave(spelling, chip))
+  }
+}
+
+// What a stroke round these chips has to do.
+pub spec fn is_stroke(
+  tool: Tool,
+  spelling: SpellingId,
+  chips: Set<Chip>,
+  before: Speaker,
+  after: Speaker,
+) -> Bool {
+  keeps_star(spelling, before, after) and every chip: Chip {
+    (gave, saw) = (before.gave(spelling, chip), before.saw(chip))
+    match tool {
+      :include => after.gave(spelling, chip) == (gave or (chips.has(chip) and saw))
+      :erase => after.gave(spelling, chip) == (gave and not chips.has(chip))
+      :star => after.gave(spelling, chip) == gave
+      :unseen => after.saw(chip) == (saw and (not chips.has(chip) or before.has_word_for(chip)))
+      :seen => after.saw(chip) == (saw or chips.has(chip))
+    }
+  }
+}
+
+// What a click on this chip has to do.
+pub spec fn is_click(
+  tool: Tool,
+  spelling: SpellingId,
+  chip: Chip,
+  before: Speaker,
+  after: Speaker,
+) -> Bool {
+  (gave, saw) = (before.gave(spelling, chip), before.saw(chip))
+  is_chip_right = match tool {
+    :include => after.gave(spelling, chip) == (saw and not gave)
+    :erase => not after.gave(spelling, chip)
+    :star => after.gave(spelling, chip) == saw
+    :unseen => after.saw(chip) == (not saw or before.has_word_for(chip))
+    :seen => after.saw(chip)
+  }
+
+  is_star_right = if tool == :star and saw {
+    after.best(spelling) == if before.best(spelling) == chip { none } else { some(chip) }
+  } else {
+    keeps_star(spelling, before, after)
+  }
+
+  is_chip_right and is_star_right and every other: Chip {
+    if other != chip {
+      after.gave(spelling, other) == before.gave(spelling, other)
+        and after.saw(other) == before.saw(other)
+    }
+  }
+}
+
 pub fn Tool.mark(self, edit speaker: Speaker, spelling: SpellingId, chips: Set<Chip>) {
+  claim is_stroke(self, spelling, chips, old speaker, speaker)
+  claim keeps_the_rest(self, spelling, old speaker, speaker)
+
   match self {
     :include => speaker.add(spelling, chips)
     :erase => speaker.erase(spelling, chips)
@@ -22,6 +96,9 @@ pub fn Tool.mark(self, edit speaker: Speaker, spelling: SpellingId, chips: Set<C
 
 // A second click on a chip takes back the first.
 pub fn Tool.click(self, edit speaker: Speaker, spelling: SpellingId, chip: Chip) {
+  claim is_click(self, spelling, chip, old speaker, speaker)
+  claim keeps_the_rest(self, spelling, old speaker, speaker)
+
   one = Set.of([chip])
   match self {
     :star => speaker.toggle_star(spelling, chip)

@@ -67,11 +67,13 @@ pub fn Speaker.territory(self, spellings: [SpellingId]) -> Set<Chip> {
 }
 
 // Words may overlap, so a change to one leaves every other as it was.
-spec fn differ_only_in(spelling: SpellingId, a: Speaker, b: Speaker) -> Bool {
+pub spec fn differ_only_in(spelling: SpellingId, a: Speaker, b: Speaker) -> Bool {
   a.shown == b.shown and every other: SpellingId {
     other == spelling or a.answers.get(other) == b.answers.get(other)
   }
 }
+
+pub spec fn have_same_answers(a: Speaker, b: Speaker) -> Bool { identical(a.answers, b.answers) }
 
 // A loop may be drawn round chips that weren't shown, and those are passed over.
 pub fn Speaker.add(edit self, spelling: SpellingId, chips: Set<Chip>) {

@@ -1,6 +1,8 @@
 // A study is a survey, which may be shared, and the team's own notes, which aren't.
 import json { Json }
+import ./chart { Chip }
 import ./lexicon { Lexicon }
+import ./marking { Tool, is_click, is_stroke, keeps_the_rest }
 import ./speaker { Speaker, SpellingId }
 
 pub type SpeakerId = distinct Int
@@ -48,8 +50,45 @@ pub fn Study.remove_speaker(edit self, id: SpeakerId) {
   @survey.speakers.retain((other, _) => other != id)
 }
 
-pub fn Study.change_speaker(edit self, id: SpeakerId, change: fn(edit Speaker)) {
-  if edit @survey.speakers.get(id) is some(speaker) { change(edit speaker) }
+// Nothing differs but what this speaker saw and gave.
+spec fn differ_only_for(id: SpeakerId, before: Study, after: Study) -> Bool {
+  (was, now) = (before.survey.speakers, after.survey.speakers)
+  identical(after.survey.lexicon, before.survey.lexicon)
+    and identical(after.notes, before.notes)
+    and after.survey.title == before.survey.title
+    and now.keys() == was.keys()
+    and every other: SpeakerId { other == id or identical(now.get(other), was.get(other)) }
+}
+
+// Another tab may have just removed the speaker or the spelling, and then nothing is recorded.
+pub fn Study.mark(edit self, id: SpeakerId, spelling: SpellingId, tool: Tool, chips: Set<Chip>) {
+  claim differ_only_for(id, old self, self)
+  claim if old @survey.speakers.get(id) is some(before)
+      and @survey.lexicon.spellings.has(spelling) {
+    @survey.speakers.get(id) is some(after)
+      and is_stroke(tool, spelling, chips, before, after)
+      and keeps_the_rest(tool, spelling, before, after)
+  } else {
+    identical(self, old self)
+  }
+
+  if not @survey.lexicon.spellings.has(spelling) { return }
+  if edit @survey.speakers.get(id) is some(speaker) { tool.mark(edit speaker, spelling, chips) }
+}
+
+pub fn Study.click(edit self, id: SpeakerId, spelling: SpellingId, tool: Tool, chip: Chip) {
+  claim differ_only_for(id, old self, self)
+  claim if old @survey.speakers.get(id) is some(before)
+      and @survey.lexicon.spellings.has(spelling) {
+    @survey.speakers.get(id) is some(after)
+      and is_click(tool, spelling, chip, before, after)
+      and keeps_the_rest(tool, spelling, before, after)
+  } else {
+    identical(self, old self)
+  }
+
+  if not @survey.lexicon.spellings.has(spelling) { return }
+  if edit @survey.speakers.get(id) is some(speaker) { tool.click(edit speaker, spelling, chip) }
 }
 
 pub fn Study.add_spelling(edit self, text: Str, gloss: Str) -> SpellingId {

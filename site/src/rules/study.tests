@@ -4,7 +4,7 @@ import ./fixtures { chips }
 fn small_study() -> Study {
   var study = Study("Upriver")
   (speaker, red) = (study.add_speaker(), study.add_spelling("kira", "red"))
-  study.change_speaker(speaker, it => it.add(red, chips("B2")))
+  study.mark(speaker, red, :include, chips("B2"))
   study.set_name(speaker, "Rosa")
   study.set_comment(speaker, red, "Like annatto")
   study

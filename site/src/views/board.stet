@@ -118,16 +118,12 @@ fn preview(speaker: Speaker, spelling: SpellingId, tool: Tool, chips: Set<Chip>)
 
 fn mark(id: SpeakerId, spelling: SpellingId, tool: Tool, chips: Set<Chip>) {
   explain_skips(id, tool, chips)
-  notebook.change(
-    study => study.change_speaker(id, speaker => tool.mark(edit speaker, spelling, chips))
-  )
+  notebook.change(study => study.mark(id, spelling, tool, chips))
 }
 
 fn click(id: SpeakerId, spelling: SpellingId, tool: Tool, chip: Chip) {
   explain_skips(id, tool, Set.of([chip]))
-  notebook.change(
-    study => study.change_speaker(id, speaker => tool.click(edit speaker, spelling, chip))
-  )
+  notebook.change(study => study.click(id, spelling, tool, chip))
 }
 
 fn explain_skips(id: SpeakerId, tool: Tool, chips: Set<Chip>) {

@@ -1,6 +1,9 @@
+import json
 import test_tabs { BrowserTab, css, open_tab }
 import ../drawing/layout { column_x, row_y }
-import ../page_helpers { open_study, pieces }
+import ../page_helpers { open_study, pieces, saved_study }
+import ../rules/fixtures { study_of }
+import ../rules/speaker { SpellingId }
 
 with test_tabs
 
@@ -146,4 +149,33 @@ test "a chip that wasn't shown has a slash in place of its color" {
   tab = open_board(["kira: F10; unseen: F11 F12"])
   expect pieces(tab, ".hatching") == 2
   expect tab.count(css(".tile[data-chip=F11]")) == 0 and tab.count(css(".tile[data-chip=F13]")) == 1
+}
+
+test "strokes and clicks are saved for the chosen speaker and spelling, and no other" {
+  tab = open_board(["kira: F10; wenko: F10", "kira: F10; wenko: F10", "kira: F10"])
+  tab.click("S02")
+  tab.click("wenko")
+  draw(tab, [(9, 4), (11, 4), (11, 5), (9, 5)])
+  draw(tab, [(9, 5)])
+  tab.press_in(board, "right")
+  tab.press("shift+right")
+  tab.click("Star")
+  tab.press_in(board, "space")
+  tab.click("Not shown")
+  draw(tab, [(19, 5)])
+  expect saved_study(tab) == study_of([
+    "kira: F10; wenko: F10",
+    "kira: F10; wenko: F1 *F2 F11 F12; unseen: F20",
+    "kira: F10",
+  ])
+}
+
+test "nothing is recorded for a word that another tab has just removed" {
+  tab = open_board(["kira: F10; wenko: F20"])
+  var study = study_of(["kira: F10; wenko: F20"])
+  study.remove_spelling(SpellingId(1))
+  tab.press_in(board, "right")
+  tab.store(:unsent, "study", json.encode(study), is_heard: false)
+  tab.press(each("space", "shift+right"))
+  expect saved_study(tab) == study
 }
