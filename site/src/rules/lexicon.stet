@@ -28,7 +28,33 @@ fn Lexicon.check_spelling(self, text: Str, except: SpellingId?) {
   }
 }
 
+// Every spelling but this one is written as it was, and is in a word with the same others.
+pub spec fn keeps_others(id: SpellingId, before: Lexicon, after: Lexicon) -> Bool {
+  every other: SpellingId {
+    other == id or after.spellings.get(other) == before.spellings.get(other)
+  }
+}
+
+// The same spellings are there, with the same texts and meanings.
+pub spec fn keeps_writing(before: Lexicon, after: Lexicon) -> Bool {
+  every id: SpellingId {
+    (was, now) = (before.spellings.get(id), after.spellings.get(id))
+    now?.text == was?.text and now?.gloss == was?.gloss
+  }
+}
+
 pub fn Lexicon.add(edit self, text: Str, gloss: Str) -> SpellingId {
+  claim if fails {
+    identical(self, old self)
+  } else {
+    not old @spellings.has(result) and keeps_others(result, old self, self)
+  }
+
+  // A new spelling is a word by itself.
+  claim if succeeds {
+    every other: SpellingId { @are_one_word(result, other) == (other == result) }
+  }
+
   @check_spelling(text, none)
   id = SpellingId(@next_id)
   @next_id += 1
@@ -37,17 +63,37 @@ pub fn Lexicon.add(edit self, text: Str, gloss: Str) -> SpellingId {
 }
 
 pub fn Lexicon.respell(edit self, id: SpellingId, text: Str, gloss: Str) {
+  claim if fails { identical(self, old self) }
+  claim keeps_others(id, old self, self)
+  claim every other: SpellingId { @are_one_word(id, other) == old @are_one_word(id, other) }
+
   @check_spelling(text, id)
   group = (@spellings.get(id) else return).group
   @spellings[id] = Spelling { text: unicode.trim(text), gloss: unicode.trim(gloss), group }
 }
 
-pub fn Lexicon.remove(edit self, id: SpellingId) { @spellings.retain((other, _) => other != id) }
+pub fn Lexicon.remove(edit self, id: SpellingId) {
+  claim not @spellings.has(id) and keeps_others(id, old self, self)
+
+  @spellings.retain((other, _) => other != id)
+}
 
 pub fn Lexicon.are_one_word(self, a: SpellingId, b: SpellingId) -> Bool {
   @spellings.get(a) is some(first)
     and @spellings.get(b) is some(second)
     and first.group == second.group
+}
+
+// Two spellings are one word if they already were, or if one is in each of the joined words.
+pub spec fn is_combining(a: SpellingId, b: SpellingId, before: Lexicon, after: Lexicon) -> Bool {
+  every x: SpellingId {
+    every y: SpellingId {
+      after.are_one_word(x, y)
+        == (before.are_one_word(x, y)
+          or (before.are_one_word(a, x) and before.are_one_word(b, y))
+          or (before.are_one_word(b, x) and before.are_one_word(a, y)))
+    }
+  }
 }
 
 // Joins the two spellings' words, and no others.
@@ -58,6 +104,8 @@ pub fn Lexicon.combine(edit self, a: SpellingId, b: SpellingId) {
     }
   }
 
+  claim is_combining(a, b, old self, self) and keeps_writing(old self, self)
+
   kept = copy (@spellings.get(a) else return).group
   joining = copy (@spellings.get(b) else return).group
   for _, edit spelling in @spellings {
@@ -65,16 +113,34 @@ pub fn Lexicon.combine(edit self, a: SpellingId, b: SpellingId) {
   }
 }
 
+// This spelling is a word by itself, and any other two are together just if they were before.
+pub spec fn is_separating(id: SpellingId, before: Lexicon, after: Lexicon) -> Bool {
+  every x: SpellingId {
+    every y: SpellingId {
+      after.are_one_word(x, y) == (before.are_one_word(x, y) and (x == id) == (y == id))
+    }
+  }
+}
+
 pub fn Lexicon.separate(edit self, id: SpellingId) {
   claim every other: SpellingId { other == id or not @are_one_word(id, other) }
+  claim is_separating(id, old self, self) and keeps_writing(old self, self)
 
   spelling = @spellings.get(id) else return
   @spellings[id] = Spelling { ..spelling, group: @next_id }
   @next_id += 1
 }
 
+// The word lists all of its spellings and no others, once each and in the order they were added.
+pub spec fn Lexicon.is_word(self, word: Word) -> Bool {
+  word.spellings.first() == word.id
+    and word.spellings == @spellings.keys().filter(other => @are_one_word(word.id, other))
+}
+
 // The word that this spelling is one way of writing.
 pub fn Lexicon.word(self, id: SpellingId) -> Word? {
+  claim (result is none) == not @spellings.has(id)
+  claim if result is some(word) { @is_word(word) }
   claim if result is some(word) {
     every other: SpellingId { word.spellings.has(other) == @are_one_word(id, other) }
   }
@@ -90,9 +156,28 @@ pub fn Lexicon.word(self, id: SpellingId) -> Word? {
   Word { id: try spellings.first(), spellings, label: texts.join(" / "), gloss: glosses.join("; ") }
 }
 
+spec fn Lexicon.first_of(self, id: SpellingId) -> SpellingId? {
+  claim if result is some(first) { @are_one_word(id, first) } else { not @spellings.has(id) }
+
+  @spellings.keys().filter(other => @are_one_word(id, other)).first()
+}
+
 pub fn Lexicon.words(self) -> List<Word> {
+  // Each spelling is in exactly one word, so no answer is left out or analyzed twice.
+  claim every id: SpellingId {
+    result.count(word => word.spellings.has(id)) == if @spellings.has(id) { 1 } else { 0 }
+  }
+
+  claim every word in result { @is_word(word) }
+
   var found = List<Word>()
   for id, _ in @spellings {
+    // A word is listed when the loop comes to its first spelling.
+    invariant every spelling: SpellingId {
+      found.count(word => word.spellings.has(spelling))
+        == if @first_of(spelling) is some(first) and not _rest.has(first) { 1 } else { 0 }
+    }
+
     if @word(id) is some(word) and word.id == id { found.push(word) }
   }
 

@@ -1,7 +1,7 @@
 // A study is a survey, which may be shared, and the team's own notes, which aren't.
 import json { Json }
 import ./chart { Chip }
-import ./lexicon { Lexicon }
+import ./lexicon { Lexicon, is_combining, is_separating, keeps_writing }
 import ./marking { Tool, is_click, is_stroke, keeps_the_rest }
 import ./speaker { Speaker, SpellingId }
 
@@ -101,12 +101,16 @@ pub fn Study.respell(edit self, id: SpellingId, text: Str, gloss: Str) {
 
 pub fn Study.combine(edit self, a: SpellingId, b: SpellingId) {
   claim identical(@survey.speakers, old @survey.speakers)
+  claim is_combining(a, b, old @survey.lexicon, @survey.lexicon)
+  claim keeps_writing(old @survey.lexicon, @survey.lexicon) and identical(@notes, old @notes)
 
   @survey.lexicon.combine(a, b)
 }
 
 pub fn Study.separate(edit self, id: SpellingId) {
   claim identical(@survey.speakers, old @survey.speakers)
+  claim is_separating(id, old @survey.lexicon, @survey.lexicon)
+  claim keeps_writing(old @survey.lexicon, @survey.lexicon) and identical(@notes, old @notes)
 
   @survey.lexicon.separate(id)
 }
