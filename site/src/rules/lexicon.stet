@@ -9,6 +9,14 @@ pub data Spelling { text: Text, gloss: Text, group: Int }
 
 pub type Lexicon { pub readonly spellings: Map<SpellingId, Spelling> = Map(), next_id: Int = 1 }
   claim every id, spelling in @spellings { Int(id) < @next_id and spelling.group < @next_id }
+  // No spelling is blank, and none is written down twice.
+  claim every _, spelling in @spellings { not unicode.name_key(spelling.text).is_empty() }
+  // allow(slow-guard): a language has a few dozen color words.
+  claim every id, spelling in @spellings {
+    every other_id, other in @spellings {
+      id == other_id or unicode.name_key(spelling.text) != unicode.name_key(other.text)
+    }
+  }
 
 pub Lexicon is Json
 
@@ -20,7 +28,15 @@ pub type SpellingProblem = blank | taken(SpellingId)
 pub fn Lexicon.new() -> Lexicon { Lexicon {} }
 
 // Capitals make no difference to a spelling, but accents do.
+pub spec fn Lexicon.is_free(self, text: Str, except: SpellingId?) -> Bool {
+  not unicode.name_key(text).is_empty() and every id, spelling in @spellings {
+    except == id or unicode.name_key(spelling.text) != unicode.name_key(text)
+  }
+}
+
 fn Lexicon.check_spelling(self, text: Str, except: SpellingId?) {
+  claim succeeds == @is_free(text, except)
+
   wanted = unicode.name_key(text)
   if wanted.is_empty() { fail SpellingProblem.blank }
   for id, spelling in @spellings {
@@ -43,33 +59,46 @@ pub spec fn keeps_writing(before: Lexicon, after: Lexicon) -> Bool {
   }
 }
 
+pub spec fn Lexicon.is_written(self, id: SpellingId, text: Str, gloss: Str) -> Bool {
+  @spellings.get(id) is some(it)
+    and it.text == unicode.trim(text)
+    and it.gloss == unicode.trim(gloss)
+}
+
 pub fn Lexicon.add(edit self, text: Str, gloss: Str) -> SpellingId {
+  claim succeeds == old @is_free(unicode.trim(text), none)
   claim if fails {
     identical(self, old self)
   } else {
     not old @spellings.has(result) and keeps_others(result, old self, self)
   }
 
+  claim if succeeds { @is_written(result, text, gloss) }
+
   // A new spelling is a word by itself.
   claim if succeeds {
     every other: SpellingId { @are_one_word(result, other) == (other == result) }
   }
 
-  @check_spelling(text, none)
+  trimmed = unicode.trim(text)
+  @check_spelling(trimmed, none)
   id = SpellingId(@next_id)
   @next_id += 1
-  @spellings[id] = Spelling { text: unicode.trim(text), gloss: unicode.trim(gloss), group: Int(id) }
+  @spellings[id] = Spelling { text: trimmed, gloss: unicode.trim(gloss), group: Int(id) }
   id
 }
 
 pub fn Lexicon.respell(edit self, id: SpellingId, text: Str, gloss: Str) {
+  claim succeeds == old @is_free(unicode.trim(text), id)
   claim if fails { identical(self, old self) }
+  claim if succeeds and old @spellings.has(id) { @is_written(id, text, gloss) }
   claim keeps_others(id, old self, self)
   claim every other: SpellingId { @are_one_word(id, other) == old @are_one_word(id, other) }
 
-  @check_spelling(text, id)
+  trimmed = unicode.trim(text)
+  @check_spelling(trimmed, id)
   group = (@spellings.get(id) else return).group
-  @spellings[id] = Spelling { text: unicode.trim(text), gloss: unicode.trim(gloss), group }
+  @spellings[id] = Spelling { text: trimmed, gloss: unicode.trim(gloss), group }
 }
 
 pub fn Lexicon.remove(edit self, id: SpellingId) {

@@ -1,5 +1,5 @@
 import json
-import ./fixtures { chips }
+import ./fixtures { chips, study_of }
 
 fn small_study() -> Study {
   var study = Study("Upriver")
@@ -31,4 +31,12 @@ test "a study reads back, unless it has been edited to break a rule" {
   expect json.try_decode<Study>(text.replace(`"shown":[0,1,`, `"shown":[0,`)) is none
   expect json.try_decode<Study>(text.replace(`"chips":[1]`, `"chips":[1],"best":2`)) is none
   expect json.try_decode<Study>(text.replace(`"chips":[1]`, `"chips":[330]`)) is none
+}
+
+test "a study with a blank spelling, or the same spelling twice, isn't read" {
+  text = json.encode(study_of(["kirá: F1; wenko: F20"]))
+  expect json.try_decode<Study>(text.replace("wenko", "kira")) is not none
+  for bad in ["", " \u{a0}", "kirá", " KIRA\u{301}"] {
+    expect json.try_decode<Study>(text.replace("wenko", bad)) is none
+  }
 }
