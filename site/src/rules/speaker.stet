@@ -54,6 +54,9 @@ pub fn Speaker.best(self, spelling: SpellingId) -> Chip? {
   (try @answers.get(spelling)).best
 }
 
+// The spellings that anything is recorded under, even if its chips have all been erased.
+pub fn Speaker.spellings(self) -> List<SpellingId> { @answers.keys() }
+
 // The chips that they gave for any of these spellings.
 pub fn Speaker.territory(self, spellings: [SpellingId]) -> Set<Chip> {
   claim every chip: Chip { result.has(chip) == spellings.any(id => @gave(id, chip)) }
@@ -153,7 +156,7 @@ pub fn Speaker.mark_seen(edit self, chips: Set<Chip>) {
 }
 
 pub fn Speaker.forget(edit self, spelling: SpellingId) {
-  claim not @knows(spelling)
+  claim not @knows(spelling) and not @spellings().has(spelling)
   claim differ_only_in(spelling, self, old self)
 
   @answers.retain((id, _) => id != spelling)

@@ -1,5 +1,6 @@
 // A study is a survey, which may be shared, and the team's own notes, which aren't.
 import json { Json }
+import unicode
 import ./chart { Chip }
 import ./lexicon { Lexicon, is_combining, is_separating, keeps_writing }
 import ./marking { Tool, is_click, is_stroke, keeps_the_rest }
@@ -25,8 +26,39 @@ pub type Study {
   claim every id, _ in @survey.speakers { Int(id) < @next_speaker }
   // Nothing is kept about a speaker who has been removed.
   claim every id, _ in @notes { @survey.speakers.has(id) }
+  // Every answer and comment is about a spelling in the study, so a new word can't inherit one.
+  claim every _, speaker in @survey.speakers {
+    every id in speaker.spellings() { @survey.lexicon.spellings.has(id) }
+  }
+  claim every _, notes in @notes {
+    every id, _ in notes.comments { @survey.lexicon.spellings.has(id) }
+  }
 
 pub Study is Json
+
+// A Study's fields, without its claims.
+data Unchecked {
+  survey: Survey,
+  notes: Map<SpeakerId, Notes> = Map(),
+  next_speaker: Int = 1,
+  is_example: Bool = false,
+}
+
+Unchecked is Json
+
+// Reads the browser's own copy. The first release could save chips or a comment for a word that
+// another tab had just removed. Nobody could see those, so they're dropped and the study is kept.
+pub fn read_saved(text: Str) -> Study? {
+  if json.try_decode<Study>(text) is some(study) { return study }
+  var found = try json.try_decode<Unchecked>(text)
+  known = copy found.survey.lexicon.spellings
+  for _, edit speaker in found.survey.speakers {
+    for id in speaker.spellings().filter(it => not known.has(it)) { speaker.forget(id) }
+  }
+
+  for _, edit notes in found.notes { notes.comments.retain((id, _) => known.has(id)) }
+  json.try_decode<Study>(json.encode(found))
+}
 
 pub fn Study.new(title: Str) -> Study {
   Study { survey: Survey { title, lexicon: Lexicon(), speakers: Map() } }
@@ -92,6 +124,16 @@ pub fn Study.click(edit self, id: SpeakerId, spelling: SpellingId, tool: Tool, c
 }
 
 pub fn Study.add_spelling(edit self, text: Str, gloss: Str) -> SpellingId {
+  claim succeeds == old @survey.lexicon.is_free(unicode.trim(text), none)
+  claim identical(@survey.speakers, old @survey.speakers) and identical(@notes, old @notes)
+
+  // Nobody has said anything about a new word.
+  claim if succeeds {
+    every id, speaker in @survey.speakers {
+      not speaker.knows(result) and @comment(id, result) == ""
+    }
+  }
+
   @survey.lexicon.add(text, gloss)
 }
 
@@ -116,9 +158,9 @@ pub fn Study.separate(edit self, id: SpellingId) {
 }
 
 pub fn Study.remove_spelling(edit self, id: SpellingId) {
-  @survey.lexicon.remove(id)
   for _, edit speaker in @survey.speakers { speaker.forget(id) }
   for _, edit notes in @notes { notes.comments.retain((other, _) => other != id) }
+  @survey.lexicon.remove(id)
 }
 
 pub fn Study.name(self, id: SpeakerId) -> Text { @notes.get(id)?.name else "" }
@@ -137,6 +179,6 @@ pub fn Study.comment(self, id: SpeakerId, spelling: SpellingId) -> Text {
 pub fn Study.set_comment(edit self, id: SpeakerId, spelling: SpellingId, comment: Str) {
   claim identical(@survey, old @survey)
 
-  if not @survey.speakers.has(id) { return }
+  if not @survey.speakers.has(id) or not @survey.lexicon.spellings.has(spelling) { return }
   @notes.get_or_insert(id, Notes {}).comments[spelling] = comment
 }

@@ -40,3 +40,32 @@ test "a study with a blank spelling, or the same spelling twice, isn't read" {
     expect json.try_decode<Study>(text.replace("wenko", bad)) is none
   }
 }
+
+// The study has spellings 1 and 2, and this moves S01's chips or comment for 2 to another id.
+fn with_stray(what: Str, id: Int) -> Text {
+  var study = study_of(["kira: F1; wenko: B2"])
+  study.set_comment(SpeakerId(1), SpellingId(2), "Leaves")
+  json.encode(study).replace("[2,{what}", "[{id},{what}")
+}
+
+test "chips or a comment for a spelling that isn't in the study aren't read" {
+  what = each(`{"chips"`, `"Leaves"`)
+  expect json.try_decode<Study>(with_stray(what, 2)) is not none
+  expect json.try_decode<Study>(with_stray(what, each(0, 3, 4))) is none
+}
+
+test "the browser's own copy loses those, and nothing else" {
+  id = each(0, 3, 4)
+  var without_chips = study_of(["kira: F1; wenko:"])
+  without_chips.set_comment(SpeakerId(1), SpellingId(2), "Leaves")
+  expect read_saved(with_stray(`{"chips"`, id)) == without_chips
+  expect read_saved(with_stray(`"Leaves"`, id))?.survey == study_of(["kira: F1; wenko: B2"]).survey
+  expect read_saved(with_stray(`"Leaves"`, id).replace(`"next_speaker":2`, `"next_speaker":1`))
+    is none
+}
+
+test "a comment on a spelling that's gone isn't kept" {
+  var study = small_study()
+  study.set_comment(SpeakerId(1), SpellingId(2), "Too late")
+  expect study == small_study()
+}

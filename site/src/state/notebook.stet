@@ -2,7 +2,7 @@
 import storage
 import extra/undo
 import ../example { example_study }
-import ../rules/study { Study }
+import ../rules/study { Study, read_saved }
 
 var history = undo.History<Study>.new(200)
 
@@ -13,6 +13,7 @@ var typing_in = ""
 live store = storage.slot(
   "study",
   example_study(),
+  from_text: read_saved,
   area: :unsent,
   shows_notice: false,
   on.outside_change: forget_history(),

@@ -1,5 +1,7 @@
+import json
 import test_tabs { BrowserTab, css, open_tab, role }
-import ../page_helpers { open_study }
+import ../page_helpers { open_study, saved_study }
+import ../rules/fixtures { study_of }
 
 with test_tabs
 
@@ -51,6 +53,31 @@ test "a file that isn't a backup changes nothing" {
   expect tab.has_text(role(:alert), "other.json isn't a backup")
   tab.click("Cancel")
   expect tab.texts(css(".word-card .term")) == ["kira"]
+}
+
+// S01 has chips under spelling 3, which would be the next one added.
+fn with_stray_chips() -> Text {
+  json.encode(study_of(["kira: F1; wenko: F20"])).replace(`[2,{"chips"`, `[3,{"chips"`)
+}
+
+test "a backup with chips for a word that isn't in it changes nothing" {
+  tab = open_study(["tsomi: F1"])
+  tab.add_file("edited.json", "application/json", with_stray_chips().bytes)
+  choose(tab, "Open a backup…")
+  tab.drop_files(css(".drop-zone"), ["edited.json"])
+  expect tab.has_text(role(:alert), "edited.json isn't a backup")
+  expect saved_study(tab) == study_of(["tsomi: F1"])
+}
+
+test "a study that was saved with such chips still opens, and a new word doesn't get them" {
+  tab = open_tab("/?screen=record")
+  tab.store(:unsent, "study", with_stray_chips())
+  tab.reload()
+  tab.click("Add word")
+  tab.type("Spelling", "tsomi")
+  tab.click("Save word")
+  expect tab.texts(css(".summary")) == ["No chips"]
+  expect saved_study(tab) == study_of(["kira: F1; wenko:; tsomi:"])
 }
 
 test "the example replaces a study only if that's confirmed" {
