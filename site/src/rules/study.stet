@@ -2,9 +2,9 @@
 import json { Json }
 import unicode
 import ./chart { Chip }
-import ./lexicon { Lexicon, is_combining, is_separating, keeps_writing }
+import ./lexicon { Lexicon, is_combining, is_separating, keeps_others, keeps_writing }
 import ./marking { Tool, is_click, is_stroke, keeps_the_rest }
-import ./speaker { Speaker, SpellingId }
+import ./speaker { Speaker, SpellingId, differ_only_in }
 
 pub type SpeakerId = distinct Int
 
@@ -24,6 +24,7 @@ pub type Study {
 }
   // A code is never given out again, since it may be on a map that has been printed.
   claim every id, _ in @survey.speakers { Int(id) < @next_speaker }
+  claim every method { @next_speaker >= old @next_speaker }
   // Nothing is kept about a speaker who has been removed.
   claim every id, _ in @notes { @survey.speakers.has(id) }
   // Every answer and comment is about a spelling in the study, so a new word can't inherit one.
@@ -64,10 +65,33 @@ pub fn Study.new(title: Str) -> Study {
   Study { survey: Survey { title, lexicon: Lexicon(), speakers: Map() } }
 }
 
-pub fn Study.set_title(edit self, title: Str) { @survey.title = title }
+pub fn Study.set_title(edit self, title: Str) {
+  claim @survey.title == title and identical(@survey.lexicon, old @survey.lexicon)
+  claim keeps_answers_and_notes(old self, self)
+
+  @survey.title = title
+}
+
+spec fn keeps_answers_and_notes(before: Study, after: Study) -> Bool {
+  identical(after.survey.speakers, before.survey.speakers) and identical(after.notes, before.notes)
+}
+
+// The words are as they were, and so are everyone else's answers and notes.
+spec fn keeps_other_speakers(id: SpeakerId, before: Study, after: Study) -> Bool {
+  identical(after.survey.lexicon, before.survey.lexicon) and every other: SpeakerId {
+    if other != id {
+      identical(after.survey.speakers.get(other), before.survey.speakers.get(other))
+        and identical(after.notes.get(other), before.notes.get(other))
+    }
+  }
+}
 
 pub fn Study.add_speaker(edit self) -> SpeakerId {
   claim not (old @survey).speakers.has(result) and @survey.speakers.has(result)
+  claim Int(result) == old @next_speaker and keeps_other_speakers(result, old self, self)
+  claim @survey.speakers.get(result) is some(speaker)
+    and speaker.spellings().is_empty()
+    and every chip: Chip { speaker.saw(chip) }
 
   id = SpeakerId(@next_speaker)
   @next_speaker += 1
@@ -76,7 +100,7 @@ pub fn Study.add_speaker(edit self) -> SpeakerId {
 }
 
 pub fn Study.remove_speaker(edit self, id: SpeakerId) {
-  claim not @survey.speakers.has(id)
+  claim not @survey.speakers.has(id) and keeps_other_speakers(id, old self, self)
 
   @notes.retain((other, _) => other != id)
   @survey.speakers.retain((other, _) => other != id)
@@ -84,12 +108,10 @@ pub fn Study.remove_speaker(edit self, id: SpeakerId) {
 
 // Nothing differs but what this speaker saw and gave.
 spec fn differ_only_for(id: SpeakerId, before: Study, after: Study) -> Bool {
-  (was, now) = (before.survey.speakers, after.survey.speakers)
-  identical(after.survey.lexicon, before.survey.lexicon)
+  keeps_other_speakers(id, before, after)
     and identical(after.notes, before.notes)
     and after.survey.title == before.survey.title
-    and now.keys() == was.keys()
-    and every other: SpeakerId { other == id or identical(now.get(other), was.get(other)) }
+    and after.survey.speakers.keys() == before.survey.speakers.keys()
 }
 
 // Another tab may have just removed the speaker or the spelling, and then nothing is recorded.
@@ -125,7 +147,11 @@ pub fn Study.click(edit self, id: SpeakerId, spelling: SpellingId, tool: Tool, c
 
 pub fn Study.add_spelling(edit self, text: Str, gloss: Str) -> SpellingId {
   claim succeeds == old @survey.lexicon.is_free(unicode.trim(text), none)
-  claim identical(@survey.speakers, old @survey.speakers) and identical(@notes, old @notes)
+  claim keeps_answers_and_notes(old self, self)
+  claim if succeeds {
+    @survey.lexicon.is_written(result, text, gloss)
+      and keeps_others(result, old @survey.lexicon, @survey.lexicon)
+  }
 
   // Nobody has said anything about a new word.
   claim if succeeds {
@@ -138,26 +164,42 @@ pub fn Study.add_spelling(edit self, text: Str, gloss: Str) -> SpellingId {
 }
 
 pub fn Study.respell(edit self, id: SpellingId, text: Str, gloss: Str) {
+  claim keeps_answers_and_notes(old self, self)
+    and keeps_others(id, old @survey.lexicon, @survey.lexicon)
+
   @survey.lexicon.respell(id, text, gloss)
 }
 
 pub fn Study.combine(edit self, a: SpellingId, b: SpellingId) {
-  claim identical(@survey.speakers, old @survey.speakers)
+  claim keeps_answers_and_notes(old self, self)
   claim is_combining(a, b, old @survey.lexicon, @survey.lexicon)
-  claim keeps_writing(old @survey.lexicon, @survey.lexicon) and identical(@notes, old @notes)
+  claim keeps_writing(old @survey.lexicon, @survey.lexicon)
 
   @survey.lexicon.combine(a, b)
 }
 
 pub fn Study.separate(edit self, id: SpellingId) {
-  claim identical(@survey.speakers, old @survey.speakers)
+  claim keeps_answers_and_notes(old self, self)
   claim is_separating(id, old @survey.lexicon, @survey.lexicon)
-  claim keeps_writing(old @survey.lexicon, @survey.lexicon) and identical(@notes, old @notes)
+  claim keeps_writing(old @survey.lexicon, @survey.lexicon)
 
   @survey.lexicon.separate(id)
 }
 
+// Only this spelling's chips and comments go, even if it's combined with others.
 pub fn Study.remove_spelling(edit self, id: SpellingId) {
+  claim not @survey.lexicon.spellings.has(id)
+    and keeps_others(id, old @survey.lexicon, @survey.lexicon)
+  claim every speaker, before in old @survey.speakers {
+    @survey.speakers.get(speaker) is some(after) and differ_only_in(id, after, before)
+  }
+
+  claim every speaker: SpeakerId {
+    @name(speaker) == old @name(speaker) and every other: SpellingId {
+      other == id or @comment(speaker, other) == old @comment(speaker, other)
+    }
+  }
+
   for _, edit speaker in @survey.speakers { speaker.forget(id) }
   for _, edit notes in @notes { notes.comments.retain((other, _) => other != id) }
   @survey.lexicon.remove(id)
