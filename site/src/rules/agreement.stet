@@ -8,8 +8,15 @@ import ./study { SpeakerId, Survey }
 pub type Stance = includes | leaves_out | not_shown | no_answer
 
 pub fn stance(speaker: Speaker, spellings: [SpellingId], chip: Chip) -> Stance {
-  claim (result == :includes) == spellings.any(id => speaker.gave(id, chip))
-  claim if result == :leaves_out { speaker.saw(chip) and spellings.any(id => speaker.knows(id)) }
+  spec gave_chip = spellings.any(id => speaker.gave(id, chip))
+  spec gave_word = spellings.any(id => speaker.knows(id))
+  claim (result == :includes) == gave_chip
+  claim (result == :leaves_out) == (gave_word and speaker.saw(chip) and not gave_chip)
+  claim (result == :not_shown) == (gave_word and not speaker.saw(chip))
+  claim (result == :no_answer) == not gave_word
+
+  // Nobody is said to have taken a side on a chip that they never saw.
+  claim if result is :includes | :leaves_out { speaker.saw(chip) }
 
   if spellings.any(id => speaker.gave(id, chip)) { return :includes }
   if not spellings.any(id => speaker.knows(id)) { return :no_answer }
@@ -96,7 +103,7 @@ pub fn Territory.new(survey: Survey, word: Word, threshold: Threshold) -> Territ
     result.votes(chip) == tally(survey.speakers, word.spellings, chip)
   }
 
-  claim result.threshold == threshold
+  claim result.threshold == threshold and result.word == word
 
   tallies = all_chips().map(chip => tally(survey.speakers, word.spellings, chip))
   Territory { word, tallies, threshold }
@@ -121,6 +128,8 @@ pub fn Territory.chips(self, wanted: Standing) -> Set<Chip> {
 
 // The chips that anyone includes.
 pub fn Territory.reach(self) -> Set<Chip> {
+  claim every chip: Chip { result.has(chip) == (@votes(chip).yes > 0) }
+
   Set.of(all_chips().filter(chip => @votes(chip).yes > 0))
 }
 
@@ -137,6 +146,16 @@ pub fn Territory.sharpest_disputes(self) -> List<Chip> {
 
 // The speakers who gave any chip for the word.
 pub fn users(survey: Survey, word: Word) -> List<SpeakerId> {
+  claim every id: SpeakerId {
+    result.has(id)
+      == (survey.speakers.get(id) is some(speaker)
+        and word.spellings.any(spelling => speaker.knows(spelling)))
+  }
+
+  // Nobody is listed twice, however many of its spellings they gave.
+  claim result.size == survey.speakers.values()
+    .count(speaker => word.spellings.any(spelling => speaker.knows(spelling)))
+
   var found = List<SpeakerId>()
   for id, speaker in survey.speakers {
     if word.spellings.any(spelling => speaker.knows(spelling)) { found.push(id) }
@@ -146,6 +165,15 @@ pub fn users(survey: Survey, word: Word) -> List<SpeakerId> {
 }
 
 pub fn speakers_with(wanted: Stance, survey: Survey, word: Word, chip: Chip) -> List<SpeakerId> {
+  claim every id: SpeakerId {
+    result.has(id)
+      == (survey.speakers.get(id) is some(speaker)
+        and stance(speaker, word.spellings, chip) == wanted)
+  }
+
+  claim result.size
+    == survey.speakers.values().count(speaker => stance(speaker, word.spellings, chip) == wanted)
+
   var found = List<SpeakerId>()
   for id, speaker in survey.speakers {
     if stance(speaker, word.spellings, chip) == wanted { found.push(id) }
@@ -154,16 +182,60 @@ pub fn speakers_with(wanted: Stance, survey: Survey, word: Word, chip: Chip) -> 
   found
 }
 
+// The codes that are listed for a chip add up to the figures beside them, and miss nobody.
+pub proof fn lists_match_counts(survey: Survey, word: Word, chip: Chip) {
+  spec votes = tally(survey.speakers, word.spellings, chip)
+  claim speakers_with(:includes, survey, word, chip).size == votes.yes
+  claim speakers_with(:leaves_out, survey, word, chip).size == votes.no
+  claim votes.yes + votes.no + speakers_with(:not_shown, survey, word, chip).size
+    == users(survey, word).size
+  claim users(survey, word).size + speakers_with(:no_answer, survey, word, chip).size
+    == survey.speakers.size
+}
+
 // A speaker has a best example for each spelling, but a chip that's starred twice is one chip.
 pub fn best_examples(speaker: Speaker, word: Word) -> Set<Chip> {
+  claim every chip: Chip {
+    result.has(chip) == word.spellings.any(id => speaker.best(id) == chip)
+  }
+
   Set.of(word.spellings.filter_map(spelling => speaker.best(spelling)))
 }
 
 // How many speakers starred each chip, for those that anyone did.
 pub fn stars(survey: Survey, word: Word) -> Map<Chip, Int> {
+  claim every chip: Chip {
+    (result.get(chip) else 0) == survey.speakers.values()
+      .count(speaker => word.spellings.any(id => speaker.best(id) == chip))
+  }
+
+  // No star is drawn for nobody, or for more speakers than include its chip.
+  claim every chip, count in result {
+    1 <= count <= tally(survey.speakers, word.spellings, chip).yes
+  }
+
   var counts = Map<Chip, Int>()
   for _, speaker in survey.speakers {
-    for chip in best_examples(speaker, word) { counts.get_or_insert(chip, 0) += 1 }
+    invariant every chip: Chip {
+      (counts.get(chip) else 0)
+        == survey.speakers.values()[..survey.speakers.size - _rest.size()]
+          .count(it => word.spellings.any(id => it.best(id) == chip))
+    }
+
+    invariant every _, count in counts { count >= 1 }
+
+    spec before = counts
+    starred = best_examples(speaker, word)
+    for chip in starred {
+      invariant every it: Chip {
+        (counts.get(it) else 0)
+          == (before.get(it) else 0) + Int(starred.has(it) and not _rest.has(it))
+      }
+
+      invariant every _, count in counts { count >= 1 }
+
+      counts.get_or_insert(chip, 0) += 1
+    }
   }
 
   counts
