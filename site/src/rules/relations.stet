@@ -1,15 +1,66 @@
 // How two words lie against each other. Each speaker's pair of territories is compared by itself,
 // since words can overlap across a community without overlapping for any one person.
 import ./agreement { Territory }
-import ./chart { Chip, all_chips }
+import ./chart { Chip, all_chips, chip_count }
 import ./lexicon { Word }
+import ./speaker { Speaker }
 import ./study { Survey }
+
+part proofs/relations
 
 // How the first word lies against the second, for one speaker.
 pub type Fit = inside | around | same | overlapping | apart
 
+// How many of the chart's chips pass the test.
+spec fn on_chart(passes: fn(Chip) -> Bool) -> Int {
+  range_list(0, chip_count).count(number => Chip.of(number) is some(chip) and passes(chip))
+}
+
+// The rule, for two words of these sizes that have `shared` chips in common.
+spec fn fit_by_sizes(first: Int, second: Int, shared: Int) -> Fit {
+  opaque
+
+  is_first_within = 10 * (first - shared) <= first
+  is_second_within = 10 * (second - shared) <= second
+  if shared == 0 { return :apart }
+  if is_first_within and is_second_within { return :same }
+  if is_first_within { return :inside }
+  if is_second_within { :around } else { :overlapping }
+}
+
+spec fn includes(speaker: Speaker, word: Word, chip: Chip) -> Bool {
+  word.spellings.any(id => speaker.gave(id, chip))
+}
+
+// How many chips the speaker gave for both words. For a word and itself, that's its size.
+spec fn in_common(speaker: Speaker, first: Word, second: Word) -> Int {
+  opaque
+
+  on_chart(chip => includes(speaker, first, chip) and includes(speaker, second, chip))
+}
+
+// The rule for one speaker's answers, which is none unless they gave both words.
+spec fn fit_for(speaker: Speaker, first: Word, second: Word) -> Fit? {
+  opaque
+
+  if not first.spellings.any(id => speaker.knows(id)) { return none }
+  if not second.spellings.any(id => speaker.knows(id)) { return none }
+  fit_by_sizes(
+    in_common(speaker, first, first),
+    in_common(speaker, second, second),
+    in_common(speaker, first, second),
+  )
+}
+
 // Borders are drawn by hand, so a word may stray outside another by a tenth of its chips.
 fn fit(first: Set<Chip>, second: Set<Chip>) -> Fit {
+  claim result == fit_by_sizes(first.size, second.size, first.count(chip => second.has(chip)))
+
+  // A word is never put inside one that's no larger, or apart from one that it shares a chip with.
+  claim if result == :inside { first.size < second.size }
+  claim if result == :around { first.size > second.size }
+  claim (result == :apart) == every chip in first { not second.has(chip) }
+
   shared = first.count(chip => second.has(chip))
   if shared == 0 { return :apart }
   match (10 * shared >= 9 * first.size, 10 * shared >= 9 * second.size) {
@@ -20,12 +71,23 @@ fn fit(first: Set<Chip>, second: Set<Chip>) -> Fit {
   }
 }
 
+fn speaker_fit(speaker: Speaker, first: Word, second: Word) -> Fit? {
+  claim result == fit_for(speaker, first, second)
+
+  (a, b) = (speaker.territory(first.spellings), speaker.territory(second.spellings))
+  proof counts_shared(speaker, first, first, a, a)
+  proof counts_shared(speaker, second, second, b, b)
+  proof counts_shared(speaker, first, second, a, b)
+  if a.is_empty() or b.is_empty() { none } else { fit(a, b) }
+}
+
 // Has a fit for each speaker who gave both words.
 pub fn fits(survey: Survey, first: Word, second: Word) -> List<Fit> {
+  claim result == survey.speakers.values().filter_map(speaker => fit_for(speaker, first, second))
+
   var found = List<Fit>()
   for _, speaker in survey.speakers {
-    (a, b) = (speaker.territory(first.spellings), speaker.territory(second.spellings))
-    if not a.is_empty() and not b.is_empty() { found.push(fit(a, b)) }
+    if speaker_fit(speaker, first, second) is some(it) { found.push(it) }
   }
 
   found

@@ -1,0 +1,40 @@
+part of relations
+
+// Counting along a list of different chips is the same as counting over the whole chart.
+proof fn counts_on_chart(chips: [Chip], passes: fn(Chip) -> Bool) {
+  require chips.all_distinct(chip => chip)
+  claim chips.count(passes) == on_chart(chip => chips.has(chip) and passes(chip))
+
+  last = chips.last() else return
+  others = chips[..chips.size - 1]
+  counts_on_chart(others, passes)
+  count_differs_at(
+    range_list(0, chip_count),
+    last,
+    number => Chip.of(number) is some(chip) and chips.has(chip) and passes(chip),
+    number => Chip.of(number) is some(chip) and others.has(chip) and passes(chip),
+  )
+}
+
+proof fn same_on_chart(f: fn(Chip) -> Bool, g: fn(Chip) -> Bool) {
+  require every chip: Chip { f(chip) == g(chip) }
+  claim on_chart(f) == on_chart(g)
+
+  count_same(
+    range_list(0, chip_count),
+    number => Chip.of(number) is some(chip) and f(chip),
+    number => Chip.of(number) is some(chip) and g(chip),
+  )
+}
+
+proof fn counts_shared(speaker: Speaker, first: Word, second: Word, a: Set<Chip>, b: Set<Chip>) {
+  require every chip: Chip { a.has(chip) == includes(speaker, first, chip) }
+  require every chip: Chip { b.has(chip) == includes(speaker, second, chip) }
+  claim a.count(chip => b.has(chip)) == in_common(speaker, first, second)
+
+  counts_on_chart(a.keys(), chip => b.has(chip))
+  same_on_chart(
+    chip => a.keys().has(chip) and b.has(chip),
+    chip => includes(speaker, first, chip) and includes(speaker, second, chip),
+  )
+}
