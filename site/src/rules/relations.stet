@@ -81,9 +81,20 @@ fn speaker_fit(speaker: Speaker, first: Word, second: Word) -> Fit? {
   if a.is_empty() or b.is_empty() { none } else { fit(a, b) }
 }
 
+spec fn gave_both(survey: Survey, first: Word, second: Word) -> Int {
+  survey.speakers.values().count(speaker => fit_for(speaker, first, second) is not none)
+}
+
+spec fn speakers_for(wanted: Fit, survey: Survey, first: Word, second: Word) -> Int {
+  survey.speakers.values().count(speaker => fit_for(speaker, first, second) == wanted)
+}
+
 // Has a fit for each speaker who gave both words.
 pub fn fits(survey: Survey, first: Word, second: Word) -> List<Fit> {
-  claim result == survey.speakers.values().filter_map(speaker => fit_for(speaker, first, second))
+  claim result.size == gave_both(survey, first, second)
+  claim every wanted: Fit {
+    result.count(it => it == wanted) == speakers_for(wanted, survey, first, second)
+  }
 
   var found = List<Fit>()
   for _, speaker in survey.speakers {
@@ -106,7 +117,38 @@ pub table Relation | phrase: Str {
 // `support` of the `speakers` who gave both words bear the relation out.
 pub data Verdict { relation: Relation, support: Int, speakers: Int }
 
+// The rule for the community, where so many of the speakers who gave both words have each fit.
+spec fn is_verdict(
+  it: Verdict,
+  speakers: Int,
+  inside: Int,
+  around: Int,
+  same: Int,
+  apart: Int,
+) -> Bool {
+  sharing = speakers - apart
+  has_no_pattern = 2 * max(inside, max(around, same)) <= speakers
+  it.speakers == speakers and (it.relation == :unknown) == (speakers < 2) and match it.relation {
+    :inside => it.support == inside and 2 * inside > speakers
+    :around => it.support == around and 2 * around > speakers
+    :same => it.support == same and 2 * same > speakers
+    :overlaps => it.support == sharing and 2 * sharing > speakers and has_no_pattern
+    :brushes => it.support == sharing and 0 < 2 * sharing <= speakers
+    :apart => it.support == speakers and sharing == 0
+    :unknown => it.support == 0
+  }
+}
+
 pub fn verdict(each: [Fit]) -> Verdict {
+  claim is_verdict(
+    result,
+    each.size,
+    each.count(it => it == :inside),
+    each.count(it => it == :around),
+    each.count(it => it == :same),
+    each.count(it => it == :apart),
+  )
+
   claim result.speakers == each.size
   claim (result.relation == :inside)
     == (each.size >= 2 and 2 * each.count(it => it == :inside) > each.size)
@@ -145,22 +187,88 @@ pub fn verdict(each: [Fit]) -> Verdict {
 
 pub data Finding { first: Word, second: Word, verdict: Verdict }
 
+// One word seems to sit inside another if it does for most of those who gave both, and two at
+// least.
+spec fn seems_inside(survey: Survey, inner: Word, outer: Word) -> Bool {
+  opaque
+
+  support = speakers_for(:inside, survey, inner, outer)
+  support >= 2 and 2 * support > gave_both(survey, inner, outer)
+}
+
+// The finding's relation and its figures are the ones that the speakers' answers give.
+spec fn is_borne_out(survey: Survey, finding: Finding) -> Bool {
+  opaque
+
+  (first, second) = (finding.first, finding.second)
+  is_verdict(
+    finding.verdict,
+    gave_both(survey, first, second),
+    speakers_for(:inside, survey, first, second),
+    speakers_for(:around, survey, first, second),
+    speakers_for(:same, survey, first, second),
+    speakers_for(:apart, survey, first, second),
+  )
+}
+
 fn compare(survey: Survey, first: Word, second: Word) -> Finding {
+  claim identical(result.first, first) and identical(result.second, second)
+  claim is_borne_out(survey, result)
+  claim (result.verdict.relation == :inside) == seems_inside(survey, first, second)
+  claim (result.verdict.relation == :around) == seems_inside(survey, second, first)
+
+  proof turning_round(survey, first, second)
   Finding { first, second, verdict: verdict(fits(survey, first, second)) }
 }
 
 // How a word lies against each of the others, with the closest relations first.
 pub fn findings_about(survey: Survey, word: Word) -> List<Finding> {
+  claim every it in result {
+    it.first == word and it.second.id != word.id and is_borne_out(survey, it)
+  }
+
+  claim if survey.lexicon.words() returns words {
+    every other in words { other.id == word.id or result.any(it => it.second == other) }
+  }
+
   others = survey.lexicon.words().filter(other => other.id != word.id)
   others.map(other => compare(survey, word, other)).sorted_by(it => Int(it.verdict.relation))
 }
 
+spec fn has_nesting(findings: [Finding], inner: Word, outer: Word) -> Bool {
+  findings.any(it => it.first == inner and it.second == outer and it.verdict.relation == :inside)
+}
+
 // Each pair that most speakers nest or overlap, given once, with the inner word first.
 pub fn main_findings(survey: Survey) -> List<Finding> {
+  claim every it in result {
+    is_borne_out(survey, it) and it.verdict.relation is :inside | :same | :overlaps
+  }
+
+  // Every nesting is reported, and none is reported the wrong way round.
+  claim every it in result { not seems_inside(survey, it.second, it.first) }
+  claim if survey.lexicon.words() returns listed {
+    every i, inner in listed {
+      every j, outer in listed {
+        if i != j and seems_inside(survey, inner, outer) { has_nesting(result, inner, outer) }
+      }
+    }
+  }
+
   words = survey.lexicon.words()
   var found = List<Finding>()
   for at, first in words {
-    for second in words[at + 1..] {
+    invariant every i in 0..at {
+      every j in i + 1..words.size { covers(found, survey, words[i], words[j]) }
+    }
+
+    for done, second in words[at + 1..] {
+      invariant every i in 0..at {
+        every j in i + 1..words.size { covers(found, survey, words[i], words[j]) }
+      }
+
+      invariant every j in at + 1..at + 1 + done { covers(found, survey, first, words[j]) }
+
       finding = compare(survey, first, second)
       match finding.verdict.relation {
         :inside | :same | :overlaps => found.push(finding)

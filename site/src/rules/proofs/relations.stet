@@ -38,3 +38,35 @@ proof fn counts_shared(speaker: Speaker, first: Word, second: Word, a: Set<Chip>
     chip => includes(speaker, first, chip) and includes(speaker, second, chip),
   )
 }
+
+proof fn turning_round_for(speaker: Speaker, first: Word, second: Word) {
+  claim (fit_for(speaker, first, second) is none) == (fit_for(speaker, second, first) is none)
+  claim (fit_for(speaker, first, second) == some(:around))
+    == (fit_for(speaker, second, first) == some(:inside))
+
+  same_on_chart(
+    chip => includes(speaker, first, chip) and includes(speaker, second, chip),
+    chip => includes(speaker, second, chip) and includes(speaker, first, chip),
+  )
+  prove in_common(speaker, first, second) == in_common(speaker, second, first)
+}
+
+// One word is around another for just the speakers who have the other inside it.
+proof fn turning_round(survey: Survey, first: Word, second: Word) {
+  claim gave_both(survey, first, second) == gave_both(survey, second, first)
+  claim speakers_for(:around, survey, first, second) == speakers_for(:inside, survey, second, first)
+
+  prove every speaker in survey.speakers.values() {
+    (fit_for(speaker, first, second) is none) == (fit_for(speaker, second, first) is none)
+      and (fit_for(speaker, first, second) == some(:around))
+        == (fit_for(speaker, second, first) == some(:inside))
+  } by {
+    turning_round_for(speaker, first, second)
+  }
+}
+
+// If either of these words sits inside the other, the findings say so.
+spec fn covers(findings: [Finding], survey: Survey, a: Word, b: Word) -> Bool {
+  (not seems_inside(survey, a, b) or has_nesting(findings, a, b))
+    and (not seems_inside(survey, b, a) or has_nesting(findings, b, a))
+}
