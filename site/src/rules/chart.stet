@@ -65,6 +65,13 @@ pub spec fn touches(a: Chip, b: Chip) -> Bool {
   row_of(a) == row_of(b) and (hue_a - hue_b).abs() is 1 | 39
 }
 
+// In every row, the last hue touches the first just as any other touches the next.
+pub proof fn hues_wrap(hue: Hue, row: Row) {
+  claim if colored_at(hue, row) is some(chip) {
+    colored_at(if hue == 39 { 0 } else { hue + 1 }, row) is some(next) and touches(chip, next)
+  }
+}
+
 pub fn neighbors(chip: Chip) -> List<Chip> {
   claim every other: Chip { result.has(other) == touches(chip, other) }
 

@@ -1,0 +1,164 @@
+// Compares the exported table with a plain model of a study, which is written from README.md and
+// shares no code with the rules.
+import json
+import ../rules/fixtures { chip, chips, study_of }
+import ../rules/marking { Tool }
+import ../rules/speaker { SpellingId }
+import ../rules/study { SpeakerId, Study }
+
+// With so few of each, steps often meet. Number 3 isn't in the study until a step adds it.
+type Few = Int where 1 <= it <= 3
+type Spot = Int where 0 <= it <= 2
+
+const spots = ["F1", "F40", "A0"]
+
+type Step =
+  | stroke(Few, Few, Tool, Spot, Spot)
+  | click(Few, Few, Tool, Spot)
+  | combine(Few, Few)
+  | separate(Few)
+  | add_speaker
+  | add_spelling
+  | remove_speaker(Few)
+  | remove_spelling(Few)
+
+type Steps = List<Step> where it.size <= 30
+
+data Mark { speaker: Int, spelling: Int, spot: Int }
+
+data Model {
+  speakers: List<Int>,
+  words: List<List<Int>>,
+  given: List<Mark>,
+  stars: List<Mark> = [],
+  unseen: List<(Int, Int)> = [],
+  last_speaker: Int = 2,
+  last_spelling: Int = 2,
+}
+
+fn Model.word_of(self, spelling: Int) -> List<Int> {
+  @words.first_where(word => word.has(spelling)) else []
+}
+
+fn Model.use_tool(edit self, tool: Tool, mark: Mark, is_click: Bool) {
+  if not @speakers.has(mark.speaker) or @word_of(mark.spelling).is_empty() { return }
+  place = (mark.speaker, mark.spot)
+  (was_shown, was_given, was_starred) = (not @unseen.has(place), @given.has(mark), @stars.has(mark))
+  if tool == :erase or (tool == :include and is_click and was_given) {
+    @given.retain(it => it != mark)
+    @stars.retain(it => it != mark)
+  } else if tool == :include and was_shown {
+    @given.push(mark)
+  } else if tool == :star and is_click and was_shown {
+    @given.push(mark)
+    @stars.retain(it => (it.speaker, it.spelling) != (mark.speaker, mark.spelling))
+    if not was_starred { @stars.push(mark) }
+  } else if tool == :seen or (tool == :unseen and is_click and not was_shown) {
+    @unseen.retain(it => it != place)
+  } else if tool == :unseen and not @given.any(it => (it.speaker, it.spot) == place) {
+    @unseen.push(place)
+  }
+}
+
+fn Model.leave_word(edit self, spelling: Int) {
+  for edit word in @words { word.retain(it => it != spelling) }
+  @words.retain(word => not word.is_empty())
+}
+
+fn Model.follow(edit self, step: Step) {
+  match step {
+    :stroke(speaker, spelling, tool, a, b) => for spot in [a, b] {
+      @use_tool(tool, Mark { speaker, spelling, spot }, false)
+    }
+    :click(speaker, spelling, tool, spot) => @use_tool(tool, Mark { speaker, spelling, spot }, true)
+    :combine(a, b) => {
+      (first, second) = (@word_of(a), @word_of(b))
+      if first.is_empty() or second.is_empty() or first == second { return }
+      @words.retain(word => word != first and word != second)
+      @words.push((first + second).sorted())
+    }
+    :separate(spelling) => if not @word_of(spelling).is_empty() {
+      @leave_word(spelling)
+      @words.push([spelling])
+    }
+    :add_speaker => {
+      @last_speaker += 1
+      @speakers.push(@last_speaker)
+    }
+    :add_spelling => {
+      @last_spelling += 1
+      @words.push([@last_spelling])
+    }
+    :remove_speaker(speaker) => @speakers.retain(it => it != speaker)
+    :remove_spelling(spelling) => {
+      @leave_word(spelling)
+      @given.retain(it => it.spelling != spelling)
+    }
+  }
+}
+
+fn Model.rows(self) -> List<Text> {
+  var rows = List<Text>()
+  for word in @words.sorted() {
+    label = word.map(it => "w{it}").join(" / ")
+    for speaker in @speakers {
+      given =
+        @given.filter(it => it.speaker == speaker and word.has(it.spelling)).map(it => it.spot)
+      stars =
+        @stars.filter(it => it.speaker == speaker and word.has(it.spelling)).map(it => it.spot)
+      if given.is_empty() { continue }
+      for spot, name in spots {
+        absence = if @unseen.has((speaker, spot)) { "not_shown" } else { "leaves_out" }
+        answer = if given.has(spot) { "includes" } else { absence }
+        is_best = if stars.has(spot) { "yes" } else { "no" }
+        rows.push("S{speaker.zero_pad(2)},{label},{name},{answer},{is_best}")
+      }
+    }
+  }
+
+  rows
+}
+
+// The model numbers spellings as they're added. One that hasn't been gets an id that none has.
+fn id_of(ids: [SpellingId], number: Few) -> SpellingId { ids.get(number - 1) else SpellingId(0) }
+
+fn follow(edit study: Study, edit ids: List<SpellingId>, step: Step) {
+  match step {
+    :stroke(speaker, spelling, tool, a, b) =>
+      study.mark(SpeakerId(speaker), id_of(ids, spelling), tool, chips("{spots[a]} {spots[b]}"))
+    :click(speaker, spelling, tool, spot) =>
+      study.click(SpeakerId(speaker), id_of(ids, spelling), tool, chip(spots[spot]))
+    :combine(a, b) => study.combine(id_of(ids, a), id_of(ids, b))
+    :separate(spelling) => study.separate(id_of(ids, spelling))
+    :add_speaker => _ = study.add_speaker()
+    :add_spelling => ids.push(study.add_spelling("w{ids.size + 1}", ""))
+    :remove_speaker(speaker) => study.remove_speaker(SpeakerId(speaker))
+    :remove_spelling(spelling) => study.remove_spelling(id_of(ids, spelling))
+  }
+}
+
+test "after any changes, the study reads back and its table is the model's" (steps: Steps) {
+  var study = study_of(["w1: F1; w2: F1", "w2: F40"])
+  var ids = study.survey.lexicon.spellings.keys()
+  var model = Model {
+    speakers: [1, 2],
+    words: [[1], [2]],
+    given: [
+      Mark { speaker: 1, spelling: 1, spot: 0 },
+      Mark { speaker: 1, spelling: 2, spot: 0 },
+      Mark { speaker: 2, spelling: 2, spot: 1 },
+    ],
+  }
+
+  for step in steps {
+    model.follow(step)
+    follow(edit study, edit ids, step)
+  }
+
+  expect json.try_decode<Study>(json.encode(study)) == study
+  rows = csv.rows(answers_csv(study.survey), ',')[1..]
+  marked = rows.filter(cells => spots.has(cells[2]))
+  expect marked.map(cells => "{cells[..3].join(",")},{cells[4..].join(",")}") == model.rows()
+  expect rows.size == marked.size * 110
+  expect rows.all(cells => spots.has(cells[2]) or cells[4..] == ["leaves_out", "no"])
+}
