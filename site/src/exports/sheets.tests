@@ -1,6 +1,6 @@
 import ../drawing/paint { color_of, hex }
 import ../example { example_study }
-import ../rules/fixtures { chip, study_of, word }
+import ../rules/fixtures { chip, names, spelling, study_of, word }
 import ./svg { booklet, to_svg }
 
 // The text between the tags, which is what a reader sees.
@@ -9,7 +9,7 @@ fn lines(paper: Paper) -> List<Text> {
     .text()
     .split('>')
     .list()
-    .map(part => "{part.cut('<').0.trim()}")
+    .map(part => part.cut('<').0.trim().replace("&#39;", "'"))
     .filter(it => it.size > 2)
 }
 
@@ -31,6 +31,60 @@ test "a speaker's sheet has only their own words" {
     "wenko",
     "2 chips in 1 region · no best example",
   ]
+}
+
+// The chips on each of the small maps, with the name and the caption below it.
+fn small_maps(paper: Paper) -> List<Text> {
+  var found = List<Text>()
+  for at, mark in paper.marks {
+    :map(picture, _, _, width) = mark else continue
+    if width == picture.layout.width() { continue }
+    [:text(name, _, _, _), :text(caption, _, _, _), ..] = paper.marks[at + 1..] else continue
+    found.push("{name}: {names(Set.of(picture.tiles.map(tile => tile.chip)))}: {caption}")
+  }
+
+  found
+}
+
+test "each code is below that speaker's own map, under all of the word's spellings" {
+  var study = study_of(["kira: *F1; quira: F1 *F2", "wenko: F20", "quira: F5"])
+  study.combine(spelling(study, "kira"), spelling(study, "quira"))
+  expect small_maps(sheet(study.survey, :word(word(study, "kira")), 75, Layout {})) == [
+    "S01: F1 F2: 2 chips in 1 region · best example F1 and F2",
+    "S03: F5: 1 chip in 1 region · no best example",
+  ]
+  expect small_maps(sheet(study.survey, :speaker(SpeakerId(3)), 75, Layout {}))
+    == ["kira / quira: F5: 1 chip in 1 region · no best example"]
+}
+
+test "a word's sheet asks about the four most divided chips, and no agreed one" {
+  study = study_of(["a: F1 F2 F3 F4 F5 F6", "a: F1 F5 F6", "a: F1", "a: F1"])
+  found = lines(sheet(study.survey, :word(word(study, "a")), 75, Layout {}))
+  expect found.filter(it => it.contains(": yes for")) == [
+    "F5: yes for S01, S02. No for S03, S04.",
+    "F6: yes for S01, S02. No for S03, S04.",
+    "F2: yes for S01. No for S02, S03, S04.",
+    "F3: yes for S01. No for S02, S03, S04.",
+  ]
+}
+
+test "a gap that too few were shown isn't reported as a sure split" {
+  study = study_of(["kira: F1 F2 F3", "kira: F1 F3; unseen: F2"])
+  found = lines(sheet(study.survey, :word(word(study, "kira")), 75, Layout {}))
+  expect found[2]
+    == "Core: 2 chips in 2 regions, which may join where chips weren't shown · 0 disputed · 1 heard from only one speaker"
+  expect speaker_summary(study.survey.speakers.values()[1], word(study, "kira"))
+    == "2 chips in 2 regions, which may join where chips weren't shown · no best example"
+}
+
+test "the community's map follows the threshold that its sheet states" {
+  study = study_of(["a: F1 F2", "a: F1 F2", "a: F1"])
+  (threshold, core) = each((65, "F1 F2"), (75, "F1"))
+  paper = sheet(study.survey, :community, Threshold(threshold), Layout {})
+  some(:map(picture, _, _, _)) =
+    paper.marks.first_where(it => it is :map(_, _, _, _)) else panic("the sheet has a map")
+  expect names(Set.of(picture.tiles.filter(it => it.width == 22).map(it => it.chip))) == core
+  expect lines(paper).any(it => it.contains("at least {threshold}%"))
 }
 
 fn whole_booklet(survey: Survey) -> Text {

@@ -24,6 +24,12 @@ test "nesting is reported once, from the inner word, and only over those who gav
   expect told(findings_about(study.survey, word(study, "big"))) == ["big around small 2/3"]
 }
 
+test "sameness and overlap are each reported once, after nesting" {
+  line = "a: F1 F2; b: F2 F3; c: F10; d: F10; e: F20 F21; f: F20"
+  expect told(main_findings(study_of([line, line]).survey))
+    == ["f inside e 2/2", "c same d 2/2", "a overlaps b 2/2"]
+}
+
 test "two people's different borders aren't an overlap" {
   study = study_of(["a: F1 F2; b: F3", "a: F1; b: F2 F3"])
   expect told(findings_about(study.survey, word(study, "a"))) == ["a apart b 2/2"]
@@ -37,11 +43,16 @@ expect verdict([:same, :same, :apart]) == Verdict { relation: :same, support: 2,
 test "a chip that one word's speakers never saw doesn't make two words less alike" {
   study = study_of(["kira: F1 F2 F3 F4", "quira: F1 F2; unseen: F3 F4"])
   found = territories(study.survey)
-  expect likeness(found[0], found[1]) == 100
+  expect likeness(found[0], found[1]) == 100 and likeness(found[1], found[0]) == 100
   expect lookalikes(study.survey, found).size == 1
 }
 
 test "words that speakers tell apart aren't offered as one" {
   study = study_of(["a: F1 F2 F3; b: F1 F2 F3 F4", "a: F1 F2 F3; b: F1 F2 F3 F4"])
   expect lookalikes(study.survey, territories(study.survey)).is_empty()
+}
+
+test "words that speakers use alike are offered as one" {
+  study = study_of(["a: F1 F2; b: F1 F2", "a: F1 F2; b: F1 F2"])
+  expect lookalikes(study.survey, territories(study.survey)).size == 1
 }

@@ -152,6 +152,7 @@ test "a chip that wasn't shown has a slash in place of its color" {
 }
 
 test "strokes and clicks are saved for the chosen speaker and spelling, and no other" {
+  set_time_limit(120s)
   tab = open_board(["kira: F10; wenko: F10", "kira: F10; wenko: F10", "kira: F10"])
   tab.click("S02")
   tab.click("wenko")

@@ -46,6 +46,19 @@ test "a run of typing is undone as one step" {
   expect tab.value("What S01 said") == "" and tab.value("Name of S01") == "Rosa"
 }
 
+test "the last 200 changes can be undone, and redone by the keys" {
+  set_time_limit(120s)
+  tab = open_study(["kira: F1"], "/?screen=record")
+  tab.press_in("Color chart", "right")
+  for _ in 0..201 { tab.press("space") }
+  for _ in 0..199 { tab.press("ctrl+z") }
+  expect tab.is_enabled("Undo")
+  tab.press("ctrl+z")
+  expect tab.is_disabled("Undo") and tab.texts(css(".summary")) == ["No chips"]
+  tab.press("ctrl+shift+z")
+  expect tab.texts(css(".summary")) == ["1 chip in 1 region · no best example"]
+}
+
 test "removing asks first, and can be undone" {
   tab = open_study(["kira: F1; wenko: F20", "kira: F2"], "/?screen=record&speaker=2&word=2")
   tab.click("Remove speaker")

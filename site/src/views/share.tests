@@ -1,6 +1,9 @@
 import csv
-import test_tabs { css }
+import json
+import test_tabs { css, open_tab }
 import ../page_helpers { open_study }
+import ../rules/fixtures { spelling, study_of }
+import ../rules/study { Study }
 
 with test_tabs
 
@@ -28,6 +31,33 @@ test "no download has a name or a comment in it" {
   }
 }
 
+fn every_download(study: Study, browser: Str) -> List<(Text, Text)> {
+  tab = open_tab("/", browser: browser)
+  tab.store(:unsent, "study", json.encode(study))
+  tab.visit("/?screen=share")
+  for subject in ["All the words", "kira", "S02"] {
+    tab.click(subject)
+    tab.click("Download this sheet (SVG)")
+  }
+
+  tab.click("Every sheet, to print (HTML)")
+  tab.click("Every answer (CSV)")
+  tab.downloads().map(file => (file.name, file.text()))
+}
+
+// A search for the name wouldn't notice initials, or speakers who are sorted by name.
+test "names and comments make no difference at all to a download" {
+  plain = study_of(["kira: F1 F2", "kira: F1"])
+  var named = copy plain
+  for at, id in plain.survey.speakers.keys() {
+    named.set_name(id, ["Rosa", "Abel"][at])
+    named.set_comment(id, spelling(plain, "kira"), ["Like annatto", "Blood"][at])
+  }
+
+  files = every_download(plain, "laptop")
+  expect files.size == 5 and every_download(named, "tablet") == files
+}
+
 test "the table tells a chip that wasn't shown from one that was left out" {
   tab = open_study(["kira: *A0; unseen: B0", "wenko: F20"], address: "/?screen=share")
   tab.click("Every answer (CSV)")
@@ -46,6 +76,8 @@ test "a sheet follows the threshold, and says which it used" {
   tab.click("kira")
   tab.type("Agreement needed for the core", "65")
   tab.click("Download this sheet (SVG)")
-  text = tab.downloads()[0].text()
-  expect text.contains("at least 65%") and text.contains("Core: 2 chips in 1 region · 0 disputed")
+  tab.click("Every sheet, to print (HTML)")
+  for text in [0, 1].map(at => tab.downloads()[at].text()) {
+    expect text.contains("at least 65%") and text.contains("Core: 2 chips in 1 region · 0 disputed")
+  }
 }

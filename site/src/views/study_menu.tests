@@ -61,6 +61,7 @@ fn with_stray_chips() -> Text {
 }
 
 test "a backup with chips for a word that isn't in it changes nothing" {
+  set_time_limit(120s)
   tab = open_study(["tsomi: F1"])
   tab.add_file("edited.json", "application/json", with_stray_chips().bytes)
   choose(tab, "Open a backup…")

@@ -128,6 +128,19 @@ test "combining counts a speaker once for each chip, and separating restores bot
   expect tab.texts(css(".disputes small")) == ["1 of 2"]
 }
 
+test "either spelling leads to a combined word, with the comments on both" {
+  set_time_limit(120s)
+  tab = open_study(["wenko: F20; kira: F1; quira: F2"], address: "/?screen=record&word=2")
+  tab.type("What S01 said", "Like annatto")
+  tab.click("quira")
+  tab.type("What S01 said", "Like blood")
+  tab.visit("/?screen=word&word=3")
+  tab.click("Combine with…")
+  tab.click(role(:menuitem, "kira"))
+  expect tab.texts(css("h1")) == ["kira / quira"]
+  expect tab.texts(css("blockquote")) == ["Like annatto", "Like blood"]
+}
+
 test "the border goes round the core, and a star grows with its speakers" {
   tab = open_word(village)
   expect pieces(tab, `.map .line[stroke-width="3"]:not(.dotted)`) == 6

@@ -1,0 +1,54 @@
+import ../rules/fixtures { names, spelling, study_of, word }
+import ../rules/study { Study }
+import ./atlas_map { atlas_map }
+
+// S01 gave both spellings and S02 only the second. Neither saw F3, and only S01 saw F4.
+fn village() -> Study {
+  var study = study_of(["kira: *F1; quira: *F1 F2; unseen: F3", "quira: *F1 F2; unseen: F3 F4"])
+  study.combine(spelling(study, "kira"), spelling(study, "quira"))
+  study
+}
+
+fn pieces(path: Str) -> Int { path.bytes.count(it => it == 'M') }
+
+fn full_size(picture: Picture) -> Text {
+  names(Set.of(picture.tiles.filter(tile => tile.width == 24).map(tile => tile.chip)))
+}
+
+// How many sides of chips each line runs along, for those that are dotted or for the others.
+fn sides(picture: Picture, is_dotted: Bool) -> List<Int> {
+  picture.lines.filter(line => line.is_dotted == is_dotted).map(line => pieces(line.path))
+}
+
+// The slash that's drawn in place of F3.
+const slash_at_f3 = "M115 192l14 -20"
+
+test "a speaker's map has all of a word's spellings, and slashes what they weren't shown" {
+  study = village()
+  picture = speaker_map(Layout {}, study.survey.speakers.values()[0], word(study, "kira"))
+  expect full_size(picture) == "F1 F2" and picture.stars.size == 1
+  expect picture.hatching == slash_at_f3
+  expect sides(picture, false) == [5, 5] and sides(picture, true) == [1]
+}
+
+test "the agreement map doesn't draw a chip that nobody saw as left out" {
+  study = village()
+  picture = agreement_map(Layout {}, study.survey, Territory(study.survey, word(study, "kira"), 75))
+  expect full_size(picture) == "F1 F2"
+  expect picture.hatching == slash_at_f3 and picture.tiles.size == 329
+  expect sides(picture, false) == [5, 5] and sides(picture, true) == [1]
+}
+
+test "each speaker's border goes round all of a word's spellings" {
+  study = village()
+  territory = Territory(study.survey, word(study, "kira"), 75)
+  picture = borders_map(Layout {}, study.survey, territory, none)
+  expect picture.hatching == slash_at_f3
+  expect sides(picture, false) == [5, 5] and sides(picture, true) == [1, 1]
+}
+
+test "the atlas slashes only the chips that nobody saw" {
+  study = village()
+  territory = Territory(study.survey, word(study, "kira"), 75)
+  expect atlas_map(Layout {}, study.survey, [territory]).hatching == slash_at_f3
+}
