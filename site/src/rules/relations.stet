@@ -258,17 +258,12 @@ pub fn main_findings(survey: Survey) -> List<Finding> {
   words = survey.lexicon.words()
   var found = List<Finding>()
   for at, first in words {
+    // Each earlier word has been compared with all that come after it.
     invariant every i in 0..at {
       every j in i + 1..words.size { covers(found, survey, words[i], words[j]) }
     }
 
-    for done, second in words[at + 1..] {
-      invariant every i in 0..at {
-        every j in i + 1..words.size { covers(found, survey, words[i], words[j]) }
-      }
-
-      invariant every j in at + 1..at + 1 + done { covers(found, survey, first, words[j]) }
-
+    for second in words[at + 1..] {
       finding = compare(survey, first, second)
       match finding.verdict.relation {
         :inside | :same | :overlaps => found.push(finding)

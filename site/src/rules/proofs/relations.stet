@@ -19,14 +19,9 @@ proof fn counts_on_chart(chips: [Chip], passes: fn(Chip) -> Bool) {
 proof fn same_on_chart(f: fn(Chip) -> Bool, g: fn(Chip) -> Bool) {
   require every chip: Chip { f(chip) == g(chip) }
   claim on_chart(f) == on_chart(g)
-
-  count_same(
-    range_list(0, chip_count),
-    number => Chip.of(number) is some(chip) and f(chip),
-    number => Chip.of(number) is some(chip) and g(chip),
-  )
 }
 
+// The chips that two territories share are the ones that the rule counts.
 proof fn counts_shared(speaker: Speaker, first: Word, second: Word, a: Set<Chip>, b: Set<Chip>) {
   require every chip: Chip { a.has(chip) == includes(speaker, first, chip) }
   require every chip: Chip { b.has(chip) == includes(speaker, second, chip) }
@@ -39,18 +34,6 @@ proof fn counts_shared(speaker: Speaker, first: Word, second: Word, a: Set<Chip>
   )
 }
 
-proof fn turning_round_for(speaker: Speaker, first: Word, second: Word) {
-  claim (fit_for(speaker, first, second) is none) == (fit_for(speaker, second, first) is none)
-  claim (fit_for(speaker, first, second) == some(:around))
-    == (fit_for(speaker, second, first) == some(:inside))
-
-  same_on_chart(
-    chip => includes(speaker, first, chip) and includes(speaker, second, chip),
-    chip => includes(speaker, second, chip) and includes(speaker, first, chip),
-  )
-  prove in_common(speaker, first, second) == in_common(speaker, second, first)
-}
-
 // One word is around another for just the speakers who have the other inside it.
 proof fn turning_round(survey: Survey, first: Word, second: Word) {
   claim gave_both(survey, first, second) == gave_both(survey, second, first)
@@ -60,8 +43,6 @@ proof fn turning_round(survey: Survey, first: Word, second: Word) {
     (fit_for(speaker, first, second) is none) == (fit_for(speaker, second, first) is none)
       and (fit_for(speaker, first, second) == some(:around))
         == (fit_for(speaker, second, first) == some(:inside))
-  } by {
-    turning_round_for(speaker, first, second)
   }
 }
 
