@@ -31,20 +31,34 @@ the screen or printer, so use one device for a whole study.
 
 ## The rules
 
-| Rule | How it's kept |
-|-|-|
-| The hue axis wraps, so a region that crosses the chart's edge is one region. | Proved: each chip of a set is in exactly one region, each region is connected, and touching chips are never split, where hue 40 touches hue 1. Drawing the border is only tested. |
-| A chip that was never shown isn't rejected. | Proved: a chip's votes against are exactly the speakers who saw it, gave the word, and left it out. Nobody's answer has a chip that they weren't shown. |
-| Words may overlap. | Proved: adding, erasing or starring chips for one spelling changes no other. |
-| Combined spellings count each speaker once per chip. | Proved: a chip's votes in favor are exactly the speakers who gave it under any of the spellings, and combining or separating changes nobody's answers. Counting stars once is only tested. |
-| A best example is one of the word's chips. | Proved. |
-| A chip is in the **core** if at least two speakers, and at least 75% of those asked, include it. It's **disputed** if someone includes it, but fewer than that share. The slider changes the share. | Proved, along with: no core chip is opposed by most, and no disputed chip lacks someone on each side. |
-| A word **seems to sit inside** another if it does for more than half of those who gave both, and for at least two. | Proved from each speaker's result. Finding that result (nine tenths of its chips are in the other, but not the reverse) is only tested. |
-| Sheets and the CSV show codes, and never a speaker's name or comments. | They're made from a type that has no place for either, and it's proved that writing a name or a comment leaves that unchanged. The downloads are also tested. The title, spellings and meanings are printed as they were typed. |
+| Rule | What's proved | What's only tested |
+|-|-|-|
+| The hue axis wraps, so a region that crosses the chart's edge is one region. | Hue 40 touches hue 1. Each chip of a set is in exactly one region, each region is connected, and touching chips are never split. | Drawing the border, and saying that regions may join where chips weren't shown. |
+| A chip that was never shown isn't rejected. | A chip's votes against are exactly the speakers who saw it, gave the word, and left it out. Nobody's answer has a chip that they weren't shown. | The slashes and dotted borders on maps, and leaving such chips out of the suggestions to combine. |
+| Words may overlap, and marking changes only what was marked. | What each tool does, by a stroke or a click. It changes one speaker, and either one spelling or what they were shown. If that speaker or spelling is gone, it changes nothing. | Which chips a gesture picks, and that the page passes on the chosen speaker, spelling and tool. |
+| A best example is one of the word's chips. | That, and a star stays until it's moved, taken off or its chip is erased. Starring takes no chip away. | |
+| Combined spellings count each speaker once per chip. | A chip's votes in favor are exactly the speakers who gave it under any of the spellings, and its stars are counted the same way. | That a speaker's own map has all of the spellings. |
+| Combining and separating lose nothing. | Combining joins two words and no others. Separating takes out one spelling and leaves the rest together. Neither changes an answer, a comment or how anything is written. The list of words has each spelling in exactly one word. | A word's label and meaning. |
+| The codes beside a chip say who is on each side. | Each list has exactly the speakers who include the chip, leave it out, weren't shown it or didn't give the word, once each. The lists add up to the chip's votes. | Printing them under the right heading, and each code below its own map. |
+| A chip is in the **core** if at least two speakers, and at least 75% of those asked, include it. It's **disputed** if someone includes it, but fewer than that share. The slider changes the share. | That, for any share. No core chip is opposed by most, and no disputed chip lacks someone on each side. | That the share begins at 75%, that the maps and sheets follow the slider, and the order of the most divided chips. |
+| A word **seems to sit inside** another if it does for more than half of those who gave both, and for at least two. It does for a speaker if nine tenths of its chips are in the other, but not the reverse. | Every finding's relation and figures follow from the speakers' answers. The findings for the atlas and the community's sheet have every nesting, with the inner word first. | That those also have every overlap and sameness, each pair once, and their order and wording. |
+| Every answer and comment belongs to a spelling in the study. No spelling is blank or there twice. | Every change to a study keeps to this, so a new word starts with no chips or comments. A spelling is refused only if it's blank or taken. | That the comparison ignores capitals and keeps accents. |
+| Removing takes only what it names. | Removing a speaker or a spelling leaves all other answers, names and comments. No change to a study gives a code out again. | That the page asks first. |
+| Sheets and the CSV show codes, and never a speaker's name or comments. | Writing a name or a comment doesn't change the survey, a type that has no place for either. | That downloads are made from the survey alone: they're the same, byte for byte, with and without names and comments. The title, spellings and meanings are printed as they were typed. |
 
-The rest is only tested: which chips a gesture picks, what the screens and sheets draw, the
-suggestions to combine, undo, saving and backups. Opening offline, printing, and a study of 30
-speakers and 25 words were tried by hand.
+The proofs are in site/src/rules, and stop there. What the screens, sheets and CSV show is only
+tested, and so are the suggestions to combine, undo, saving and backups. The CSV is compared with a
+plain model after random changes. Opening offline, printing, and a study of 30 speakers and 25 words
+were tried by hand.
+
+A proof says nothing about a call that panics, as when memory runs out. `stet prove` lists nothing as
+assumed, and no claim is left to tests.
+
+**A study that's read in is checked at run time.** A backup is refused if it has a chip that wasn't
+shown, a star outside its word, a blank or repeated spelling, or chips or a comment for a spelling
+that isn't in it. The browser's own copy is checked in the same way, except that such stray chips and
+comments are dropped, since the first release could save them. If it fails otherwise, the page
+offers it as a file.
 
 ## Decisions where the brief is silent
 
@@ -55,7 +69,8 @@ speakers and 25 words were tried by hand.
   more chips later, go over their earlier words again, or those chips count as left out.
 - A chip that a speaker gave for any word can't be marked as not shown.
 - Capitals make no difference to a spelling, but accents do.
-- Codes are given in order, and a removed speaker's code isn't used again.
+- Codes are given in order, and a removed speaker's code isn't used again. Undoing **Add speaker**,
+  or opening an older backup, goes back to before a code was given, so that one can come up again.
 - The page and its sheets are in English.
 
 ## The code
