@@ -39,6 +39,7 @@ test "the map draws core chips large, disputed ones small, and the rest as speck
 test "a lower threshold widens the core" {
   tab = open_study(["a: F1 F2", "a: F1 F2", "a: F1"])
   expect tab.texts(css(".word-card small")) == ["3 speakers · 1 core · 1 disputed"]
+  expect tab.value("Agreement needed for the core") == "75"
   tab.type("Agreement needed for the core", "65")
   expect tab.texts(css(".word-card small")) == ["3 speakers · 2 core · 0 disputed"]
 }
