@@ -35,6 +35,17 @@ test "two people's different borders aren't an overlap" {
   expect told(findings_about(study.survey, word(study, "a"))) == ["a apart b 2/2"]
 }
 
+test "those who weren't shown where two words differ don't outvote those who were" {
+  (saw, missed) = ("small: F1; big: F1 F2", "small: F1; big: F1; unseen: F2")
+  study = study_of([saw, saw, missed, missed, missed])
+  expect told(main_findings(study.survey)) == ["small inside big 2/2"]
+}
+
+test "those who weren't shown where two words meet don't count against the overlap" {
+  (saw, missed) = ("a: F1 F2; b: F2 F3", "a: F1; b: F3; unseen: F2")
+  expect told(main_findings(study_of([saw, saw, missed, missed]).survey)) == ["a overlaps b 2/2"]
+}
+
 expect verdict([:inside]).relation == :unknown
 expect verdict([:inside, :apart]) == Verdict { relation: :brushes, support: 1, speakers: 2 }
 expect verdict([:inside, :around]) == Verdict { relation: :overlaps, support: 2, speakers: 2 }
