@@ -46,6 +46,33 @@ test "those who weren't shown where two words meet don't count against the overl
   expect told(main_findings(study_of([saw, saw, missed, missed]).survey)) == ["a overlaps b 2/2"]
 }
 
+// Some of the chips F1 to F6, with a bit for each.
+type Patch = u8 where 1 <= it < 64
+type Gaps = List<Patch> where it.size <= 5
+
+fn listed(patch: u8) -> Text {
+  List.filled_by(6, at => if (patch >> at) & 1 == 1 { "F{at + 1}" } else { "" }).join(" ")
+}
+
+fn answers(a: Patch, b: Patch, unseen: u8) -> Text {
+  "a: {listed(a & ~unseen)}; b: {listed(b & ~unseen)}; unseen: {listed(unseen)}"
+}
+
+fn verdict_on_a(lines: [Text]) -> Verdict {
+  study = study_of(lines.map(line => line[..]))
+  findings_about(study.survey, word(study, "a"))[0].verdict
+}
+
+// Everyone here would answer alike, so any dissent could only come from a chip that wasn't shown.
+test "showing some speakers fewer chips never changes a finding" (a: Patch, b: Patch, gaps: Gaps) {
+  whole = List.filled(2, answers(a, b, 0))
+  found = verdict_on_a(whole + gaps.map(unseen => answers(a, b, unseen)))
+  expect found.relation == verdict_on_a(whole).relation and found.support == found.speakers
+
+  // Someone who missed only chips that neither word has is still counted.
+  expect found.speakers >= 2 + gaps.count(unseen => unseen & (a | b) == 0)
+}
+
 expect verdict([:inside]).relation == :unknown
 expect verdict([:inside, :apart]) == Verdict { relation: :brushes, support: 1, speakers: 2 }
 expect verdict([:inside, :around]) == Verdict { relation: :overlaps, support: 2, speakers: 2 }
