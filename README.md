@@ -34,14 +34,14 @@ the screen or printer, so use one device for a whole study.
 | Rule | What's proved | What's only tested |
 |-|-|-|
 | The hue axis wraps, so a region that crosses the chart's edge is one region. | Hue 40 touches hue 1. Each chip of a set is in exactly one region, each region is connected, and touching chips are never split. | Drawing the border, and saying that regions may join where chips weren't shown. |
-| A chip that was never shown isn't rejected. | A chip's votes against are exactly the speakers who saw it, gave the word, and left it out. Nobody's answer has a chip that they weren't shown. | The slashes and dotted borders on maps, and leaving such chips out of the suggestions to combine. |
+| A chip that was never shown isn't rejected. | A chip's votes against are exactly the speakers who saw it, gave the word, and left it out. Nobody's answer has a chip that they weren't shown. A speaker is left out of a finding if the words' usual chips that they weren't shown would change how the words lie for them. | That a community that agrees gets the same finding when some saw fewer chips. The slashes and dotted borders on maps, and leaving such chips out of the suggestions to combine. |
 | Words may overlap, and marking changes only what was marked. | What each tool does, by a stroke or a click. It changes one speaker, and either one spelling or what they were shown. If that speaker or spelling is gone, it changes nothing. | Which chips a gesture picks, and that the page passes on the chosen speaker, spelling and tool. |
 | A best example is one of the word's chips. | That, and a star stays until it's moved, taken off or its chip is erased. Starring takes no chip away. | |
 | Combined spellings count each speaker once per chip. | A chip's votes in favor are exactly the speakers who gave it under any of the spellings, and its stars are counted the same way. | That a speaker's own map has all of the spellings. |
 | Combining and separating lose nothing. | Combining joins two words and no others. Separating takes out one spelling and leaves the rest together. Neither changes an answer, a comment or how anything is written. The list of words has each spelling in exactly one word. | A word's label and meaning. |
 | The codes beside a chip say who is on each side. | Each list has exactly the speakers who include the chip, leave it out, weren't shown it or didn't give the word, once each. The lists add up to the chip's votes. | Printing them under the right heading, and each code below its own map. |
 | A chip is in the **core** if at least two speakers, and at least 75% of those asked, include it. It's **disputed** if someone includes it, but fewer than that share. The slider changes the share. | That, for any share. No core chip is opposed by most, and no disputed chip lacks someone on each side. | That the share begins at 75%, that the maps and sheets follow the slider, and the order of the most divided chips. |
-| A word **seems to sit inside** another if it does for more than half of those who gave both, and for at least two. It does for a speaker if nine tenths of its chips are in the other, but not the reverse. | Every finding's relation and figures follow from the speakers' answers. The findings for the atlas and the community's sheet have every nesting, with the inner word first. | That those also have every overlap and sameness, each pair once, and their order and wording. |
+| A word **seems to sit inside** another if it does for more than half of those who gave both and saw enough to tell, and for at least two. It does for a speaker if nine tenths of its chips are in the other, but not the reverse. | Every finding's relation and figures follow from the speakers' answers. The findings for the atlas and the community's sheet have every nesting, with the inner word first. | That those also have every overlap and sameness, each pair once, and their order and wording. |
 | Every answer and comment belongs to a spelling in the study. No spelling is blank or there twice. | Every change to a study keeps to this, so a new word starts with no chips or comments. A spelling is refused only if it's blank or taken. | That the comparison ignores capitals and keeps accents. |
 | Removing takes only what it names. | Removing a speaker or a spelling leaves all other answers, names and comments. No change to a study gives a code out again. | That the page asks first. |
 | Sheets and the CSV show codes, and never a speaker's name or comments. | Writing a name or a comment doesn't change the survey, a type that has no place for either. | That downloads are made from the survey alone: they're the same, byte for byte, with and without names and comments. The title, spellings and meanings are printed as they were typed. |
@@ -64,6 +64,8 @@ offers it as a file.
 
 - Someone who gave no chips for a word has no vote on it, since they may never have been asked.
 - A chip that only one speaker was asked about is neither core nor disputed, and is drawn round.
+- A word's usual chips are those that most of the people asked include. They only decide whether a
+  speaker saw enough to compare two words, and are never counted as that speaker's answer.
 - Chips touch along their sides, and not at their corners. Grays touch only grays.
 - What was shown is recorded for each speaker, and begins as the whole chart. If you show someone
   more chips later, go over their earlier words again, or those chips count as left out.

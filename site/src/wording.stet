@@ -3,15 +3,17 @@ import ./rules/agreement { Territory, best_examples }
 import ./rules/chart { Chip, chip_name }
 import ./rules/lexicon { Word }
 import ./rules/regions { fewest_regions, regions }
-import ./rules/relations { Verdict }
+import ./rules/relations { Finding }
 import ./rules/speaker { Speaker }
 import ./rules/study { SpeakerId, code }
 
-pub fn evidence(verdict: Verdict) -> Text {
-  match verdict.speakers {
-    0 => "No speaker gave both"
-    1 => "Only one speaker gave both"
-    else => "For {verdict.support} of the {verdict.speakers} speakers who gave both"
+pub fn evidence(finding: Finding) -> Text {
+  (support, speakers) = (finding.verdict.support, finding.verdict.speakers)
+  who = if speakers < finding.gave_both { "gave both and saw enough to tell" } else { "gave both" }
+  match speakers {
+    0 => "No speaker {who}"
+    1 => "Only one speaker {who}"
+    else => "For {support} of the {speakers} speakers who {who}"
   }
 }
 

@@ -61,7 +61,7 @@ fn add_community(edit paper: Paper, survey: Survey, threshold: Threshold, layout
   if not findings.is_empty() { paper.heading("To talk about") }
   for it in findings {
     paper.write(
-      "{it.first.label} {it.verdict.relation.phrase} {it.second.label}. {evidence(it.verdict)}.",
+      "{it.first.label} {it.verdict.relation.phrase} {it.second.label}. {evidence(it)}.",
       :body,
     )
   }

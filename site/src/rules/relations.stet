@@ -1,6 +1,6 @@
 // How two words lie against each other. Each speaker's pair of territories is compared by itself,
 // since words can overlap across a community without overlapping for any one person.
-import ./agreement { Territory }
+import ./agreement { Territory, tally }
 import ./chart { Chip, all_chips, chip_count }
 import ./lexicon { Word }
 import ./speaker { Speaker }
@@ -39,17 +39,72 @@ spec fn in_common(speaker: Speaker, first: Word, second: Word) -> Int {
   on_chart(chip => includes(speaker, first, chip) and includes(speaker, second, chip))
 }
 
-// The rule for one speaker's answers, which is none unless they gave both words.
-spec fn fit_for(speaker: Speaker, first: Word, second: Word) -> Fit? {
+// Most of those who were asked about the chip include it.
+fn is_usual(survey: Survey, word: Word, chip: Chip) -> Bool {
+  votes = tally(survey.speakers, word.spellings, chip)
+  votes.yes > votes.no
+}
+
+// The speaker gave the chip, or wasn't shown it and might well have.
+spec fn might_include(survey: Survey, speaker: Speaker, word: Word, chip: Chip) -> Bool {
+  includes(speaker, word, chip) or (not speaker.saw(chip) and is_usual(survey, word, chip))
+}
+
+spec fn might_share(survey: Survey, speaker: Speaker, first: Word, second: Word) -> Int {
   opaque
 
-  if not first.spellings.any(id => speaker.knows(id)) { return none }
-  if not second.spellings.any(id => speaker.knows(id)) { return none }
+  on_chart(
+    chip => might_include(survey, speaker, first, chip)
+      and might_include(survey, speaker, second, chip)
+  )
+}
+
+fn gave_each(speaker: Speaker, first: Word, second: Word) -> Bool {
+  first.spellings.any(id => speaker.knows(id)) and second.spellings.any(id => speaker.knows(id))
+}
+
+spec fn fit_as_given(speaker: Speaker, first: Word, second: Word) -> Fit {
+  opaque
+
   fit_by_sizes(
     in_common(speaker, first, first),
     in_common(speaker, second, second),
     in_common(speaker, first, second),
   )
+}
+
+spec fn fit_if_shown(survey: Survey, speaker: Speaker, first: Word, second: Word) -> Fit {
+  opaque
+
+  fit_by_sizes(
+    might_share(survey, speaker, first, first),
+    might_share(survey, speaker, second, second),
+    might_share(survey, speaker, first, second),
+  )
+}
+
+// The rule for one speaker's answers, which is none unless they gave both words. It's also none if
+// the chips that they might have included would change it, since it then rests on taking those as
+// rejected.
+spec fn fit_for(survey: Survey, speaker: Speaker, first: Word, second: Word) -> Fit? {
+  opaque
+
+  given = fit_as_given(speaker, first, second)
+  is_sure = given == fit_if_shown(survey, speaker, first, second)
+  if gave_each(speaker, first, second) and is_sure { given } else { none }
+}
+
+// A word with its usual chips, which are found once since it's compared with every other word.
+data Usage { word: Word, usual: Set<Chip> }
+
+spec fn is_usage(survey: Survey, it: Usage) -> Bool {
+  every chip: Chip { it.usual.has(chip) == is_usual(survey, it.word, chip) }
+}
+
+fn usage(survey: Survey, word: Word) -> Usage {
+  claim identical(result.word, word) and is_usage(survey, result)
+
+  Usage { word, usual: Set.of(all_chips().filter(chip => is_usual(survey, word, chip))) }
 }
 
 // Borders are drawn by hand, so a word may stray outside another by a tenth of its chips.
@@ -71,34 +126,68 @@ fn fit(first: Set<Chip>, second: Set<Chip>) -> Fit {
   }
 }
 
-fn speaker_fit(speaker: Speaker, first: Word, second: Word) -> Fit? {
-  claim result == fit_for(speaker, first, second)
+// The chips that the speaker gave, with the word's usual ones that they weren't shown.
+fn widened(speaker: Speaker, it: Usage, given: Set<Chip>) -> Set<Chip> {
+  claim every chip: Chip {
+    result.has(chip) == (given.has(chip) or (it.usual.has(chip) and not speaker.saw(chip)))
+  }
 
-  (a, b) = (speaker.territory(first.spellings), speaker.territory(second.spellings))
-  proof counts_shared(speaker, first, first, a, a)
-  proof counts_shared(speaker, second, second, b, b)
-  proof counts_shared(speaker, first, second, a, b)
-  if a.is_empty() or b.is_empty() { none } else { fit(a, b) }
+  claim if it.usual.all(chip => speaker.saw(chip)) { identical(result, given) }
+
+  var chips = copy given
+  for chip in it.usual {
+    if not speaker.saw(chip) { chips.add(chip) }
+  }
+
+  chips
 }
 
-spec fn gave_both(survey: Survey, first: Word, second: Word) -> Int {
-  survey.speakers.values().count(speaker => fit_for(speaker, first, second) is not none)
+fn speaker_fit(survey: Survey, speaker: Speaker, first: Usage, second: Usage) -> Fit? {
+  proved require is_usage(survey, first) and is_usage(survey, second)
+  claim result == fit_for(survey, speaker, first.word, second.word)
+
+  // Nobody is said to keep two words apart if they weren't shown a chip where those usually meet.
+  claim if result == some(:apart) {
+    every chip in first.usual { speaker.saw(chip) or not second.usual.has(chip) }
+  }
+
+  // Someone who gave both words, and was shown their usual chips, is always counted.
+  claim if gave_each(speaker, first.word, second.word) and result is none {
+    any chip: Chip {
+      not speaker.saw(chip) and (first.usual.has(chip) or second.usual.has(chip))
+    }
+  }
+
+  if not gave_each(speaker, first.word, second.word) { return none }
+  (a, b) = (speaker.territory(first.word.spellings), speaker.territory(second.word.spellings))
+  (wider_a, wider_b) = (widened(speaker, first, a), widened(speaker, second, b))
+  proof is_fit_as_given(speaker, first.word, second.word, a, b)
+  proof is_fit_if_shown(survey, speaker, first.word, second.word, wider_a, wider_b)
+  (given, if_shown) = (fit(a, b), fit(wider_a, wider_b))
+  prove given == fit_as_given(speaker, first.word, second.word)
+  prove if_shown == fit_if_shown(survey, speaker, first.word, second.word)
+  if given == if_shown { given } else { none }
+}
+
+spec fn compared(survey: Survey, first: Word, second: Word) -> Int {
+  survey.speakers.values().count(speaker => fit_for(survey, speaker, first, second) is not none)
 }
 
 spec fn speakers_for(wanted: Fit, survey: Survey, first: Word, second: Word) -> Int {
-  survey.speakers.values().count(speaker => fit_for(speaker, first, second) == wanted)
+  survey.speakers.values().count(speaker => fit_for(survey, speaker, first, second) == wanted)
 }
 
-// Has a fit for each speaker who gave both words.
-pub fn fits(survey: Survey, first: Word, second: Word) -> List<Fit> {
-  claim result.size == gave_both(survey, first, second)
+// Has a fit for each speaker who gave both words, and saw enough to tell.
+fn fits(survey: Survey, first: Usage, second: Usage) -> List<Fit> {
+  proved require is_usage(survey, first) and is_usage(survey, second)
+  claim result.size == compared(survey, first.word, second.word)
   claim every wanted: Fit {
-    result.count(it => it == wanted) == speakers_for(wanted, survey, first, second)
+    result.count(it => it == wanted) == speakers_for(wanted, survey, first.word, second.word)
   }
 
   var found = List<Fit>()
   for _, speaker in survey.speakers {
-    if speaker_fit(speaker, first, second) is some(it) { found.push(it) }
+    if speaker_fit(survey, speaker, first, second) is some(it) { found.push(it) }
   }
 
   found
@@ -114,10 +203,10 @@ pub table Relation | phrase: Str {
   unknown          | "can't yet be compared with"
 }
 
-// `support` of the `speakers` who gave both words bear the relation out.
+// `support` of the `speakers` who could be compared bear the relation out.
 pub data Verdict { relation: Relation, support: Int, speakers: Int }
 
-// The rule for the community, where so many of the speakers who gave both words have each fit.
+// The rule for the community, where so many of the speakers have each fit.
 spec fn is_verdict(
   it: Verdict,
   speakers: Int,
@@ -185,15 +274,16 @@ pub fn verdict(each: [Fit]) -> Verdict {
   Verdict { relation: :apart, support: speakers, speakers }
 }
 
-pub data Finding { first: Word, second: Word, verdict: Verdict }
+// `gave_both` also counts the speakers who didn't see enough to be in the verdict.
+pub data Finding { first: Word, second: Word, verdict: Verdict, gave_both: Int }
 
-// One word seems to sit inside another if it does for most of those who gave both, and two at
-// least.
+// One word seems to sit inside another if it does for most of those who could be compared, and
+// two at least.
 spec fn seems_inside(survey: Survey, inner: Word, outer: Word) -> Bool {
   opaque
 
   support = speakers_for(:inside, survey, inner, outer)
-  support >= 2 and 2 * support > gave_both(survey, inner, outer)
+  support >= 2 and 2 * support > compared(survey, inner, outer)
 }
 
 // The finding's relation and its figures are the ones that the speakers' answers give.
@@ -201,24 +291,32 @@ spec fn is_borne_out(survey: Survey, finding: Finding) -> Bool {
   opaque
 
   (first, second) = (finding.first, finding.second)
-  is_verdict(
-    finding.verdict,
-    gave_both(survey, first, second),
-    speakers_for(:inside, survey, first, second),
-    speakers_for(:around, survey, first, second),
-    speakers_for(:same, survey, first, second),
-    speakers_for(:apart, survey, first, second),
-  )
+  finding.gave_both == survey.speakers.values().count(speaker => gave_each(speaker, first, second))
+    and is_verdict(
+      finding.verdict,
+      compared(survey, first, second),
+      speakers_for(:inside, survey, first, second),
+      speakers_for(:around, survey, first, second),
+      speakers_for(:same, survey, first, second),
+      speakers_for(:apart, survey, first, second),
+    )
 }
 
-fn compare(survey: Survey, first: Word, second: Word) -> Finding {
-  claim identical(result.first, first) and identical(result.second, second)
+fn compare(survey: Survey, first: Usage, second: Usage) -> Finding {
+  proved require is_usage(survey, first) and is_usage(survey, second)
+  claim identical(result.first, first.word) and identical(result.second, second.word)
   claim is_borne_out(survey, result)
-  claim (result.verdict.relation == :inside) == seems_inside(survey, first, second)
-  claim (result.verdict.relation == :around) == seems_inside(survey, second, first)
+  claim (result.verdict.relation == :inside) == seems_inside(survey, first.word, second.word)
+  claim (result.verdict.relation == :around) == seems_inside(survey, second.word, first.word)
 
-  proof turning_round(survey, first, second)
-  Finding { first, second, verdict: verdict(fits(survey, first, second)) }
+  proof turning_round(survey, first.word, second.word)
+  gave_both = survey.speakers.count((_, speaker) => gave_each(speaker, first.word, second.word))
+  Finding {
+    first: first.word,
+    second: second.word,
+    verdict: verdict(fits(survey, first, second)),
+    gave_both,
+  }
 }
 
 // How a word lies against each of the others, with the closest relations first.
@@ -232,7 +330,10 @@ pub fn findings_about(survey: Survey, word: Word) -> List<Finding> {
   }
 
   others = survey.lexicon.words().filter(other => other.id != word.id)
-  others.map(other => compare(survey, word, other)).sorted_by(it => Int(it.verdict.relation))
+  own = usage(survey, word)
+  others
+    .map(other => compare(survey, own, usage(survey, other)))
+    .sorted_by(it => Int(it.verdict.relation))
 }
 
 spec fn has_nesting(findings: [Finding], inner: Word, outer: Word) -> Bool {
@@ -256,14 +357,15 @@ pub fn main_findings(survey: Survey) -> List<Finding> {
   }
 
   words = survey.lexicon.words()
+  usages = words.map(word => usage(survey, word))
   var found = List<Finding>()
-  for at, first in words {
+  for at, first in usages {
     // Each earlier word has been compared with all that come after it.
     invariant every i in 0..at {
       every j in i + 1..words.size { covers(found, survey, words[i], words[j]) }
     }
 
-    for second in words[at + 1..] {
+    for second in usages[at + 1..] {
       finding = compare(survey, first, second)
       match finding.verdict.relation {
         :inside | :same | :overlaps => found.push(finding)
@@ -299,9 +401,8 @@ pub fn lookalikes(survey: Survey, territories: [Territory]) -> List<(Word, Word)
   for at, first in territories {
     for second in territories[at + 1..] {
       if likeness(first, second) < striking_likeness { continue }
-      if compare(survey, first.word, second.word).verdict.relation is :unknown | :same {
-        found.push((first.word, second.word))
-      }
+      finding = compare(survey, usage(survey, first.word), usage(survey, second.word))
+      if finding.verdict.relation is :unknown | :same { found.push((first.word, second.word)) }
     }
   }
 

@@ -131,7 +131,7 @@ view Findings() {
               " {finding.verdict.relation.phrase} "
               <Term word={finding.second}/>
             </span>
-            <small>{evidence(finding.verdict)}</small>
+            <small>{evidence(finding)}</small>
           </div>
         </li>
       }

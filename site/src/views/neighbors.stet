@@ -18,7 +18,7 @@ pub view Relations(word: Word) {
     id: Int(finding.second.id),
     relation: finding.verdict.relation.phrase,
     other: finding.second.label,
-    evidence: evidence(finding.verdict),
+    evidence: evidence(finding),
   })
 
   live columns = [

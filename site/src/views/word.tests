@@ -115,6 +115,14 @@ test "the table says how the word lies against each other one" {
   ]
 }
 
+test "the table says when someone who gave both words didn't see enough to be counted" {
+  (saw, missed) = ("a: F1 F2; b: F2 F3", "a: F1; b: F3; unseen: F2")
+  expect open_word([saw, saw, missed]).texts(css("tbody td"))
+    == ["overlaps", "b", "For 2 of the 2 speakers who gave both and saw enough to tell"]
+  expect open_word([saw, missed]).texts(css("tbody td"))
+    == ["can't yet be compared with", "b", "Only one speaker gave both and saw enough to tell"]
+}
+
 test "combining counts a speaker once for each chip, and separating restores both spellings" {
   tab = open_word(["kira: F1 F2; quira: F1 F2", "quira: F1", "kira: F1"])
   tab.click("Combine with…")

@@ -34,15 +34,68 @@ proof fn counts_shared(speaker: Speaker, first: Word, second: Word, a: Set<Chip>
   )
 }
 
+// The same, once the chips that the speaker might have included are added.
+proof fn counts_might_share(
+  survey: Survey,
+  speaker: Speaker,
+  first: Word,
+  second: Word,
+  a: Set<Chip>,
+  b: Set<Chip>,
+) {
+  require every chip: Chip { a.has(chip) == might_include(survey, speaker, first, chip) }
+  require every chip: Chip { b.has(chip) == might_include(survey, speaker, second, chip) }
+  claim a.count(chip => b.has(chip)) == might_share(survey, speaker, first, second)
+
+  counts_on_chart(a.keys(), chip => b.has(chip))
+  same_on_chart(
+    chip => a.keys().has(chip) and b.has(chip),
+    chip => might_include(survey, speaker, first, chip)
+      and might_include(survey, speaker, second, chip),
+  )
+}
+
+// The three counts that a fit goes by, for the chips that were given.
+proof fn is_fit_as_given(speaker: Speaker, first: Word, second: Word, a: Set<Chip>, b: Set<Chip>) {
+  require every chip: Chip { a.has(chip) == includes(speaker, first, chip) }
+  require every chip: Chip { b.has(chip) == includes(speaker, second, chip) }
+  claim fit_as_given(speaker, first, second)
+    == fit_by_sizes(a.size, b.size, a.count(chip => b.has(chip)))
+
+  counts_shared(speaker, first, first, a, a)
+  counts_shared(speaker, second, second, b, b)
+  counts_shared(speaker, first, second, a, b)
+}
+
+// The same, for the chips that might have been.
+proof fn is_fit_if_shown(
+  survey: Survey,
+  speaker: Speaker,
+  first: Word,
+  second: Word,
+  a: Set<Chip>,
+  b: Set<Chip>,
+) {
+  require every chip: Chip { a.has(chip) == might_include(survey, speaker, first, chip) }
+  require every chip: Chip { b.has(chip) == might_include(survey, speaker, second, chip) }
+  claim fit_if_shown(survey, speaker, first, second)
+    == fit_by_sizes(a.size, b.size, a.count(chip => b.has(chip)))
+
+  counts_might_share(survey, speaker, first, first, a, a)
+  counts_might_share(survey, speaker, second, second, b, b)
+  counts_might_share(survey, speaker, first, second, a, b)
+}
+
 // One word is around another for just the speakers who have the other inside it.
 proof fn turning_round(survey: Survey, first: Word, second: Word) {
-  claim gave_both(survey, first, second) == gave_both(survey, second, first)
+  claim compared(survey, first, second) == compared(survey, second, first)
   claim speakers_for(:around, survey, first, second) == speakers_for(:inside, survey, second, first)
 
   prove every speaker in survey.speakers.values() {
-    (fit_for(speaker, first, second) is none) == (fit_for(speaker, second, first) is none)
-      and (fit_for(speaker, first, second) == some(:around))
-        == (fit_for(speaker, second, first) == some(:inside))
+    (fit_for(survey, speaker, first, second) is none)
+        == (fit_for(survey, speaker, second, first) is none)
+      and (fit_for(survey, speaker, first, second) == some(:around))
+        == (fit_for(survey, speaker, second, first) == some(:inside))
   }
 }
 
