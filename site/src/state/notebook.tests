@@ -1,5 +1,7 @@
 import test_tabs { BrowserTab, css, open_tab }
 import ../page_helpers { open_study, saved_study }
+import ../rules/speaker { SpellingId }
+import ../rules/study { SpeakerId }
 
 with test_tabs
 
@@ -12,4 +14,40 @@ test "Undo after a failed save doesn't erase what another tab has saved since" {
   other.click("Add speaker")
   tab.click("Undo")
   expect other.texts(css(".pill")) == ["S01", "S02", "kira"]
+}
+
+type Move = write | undo | redo
+
+// Each of the two tabs is sitting with the speaker of its own number.
+type Seat = Int where 1 <= it <= 2
+
+data Turn { seat: Seat, move: Move, is_full: Bool }
+type Turns = List<Turn> where it.size <= 8
+
+fn click_if_enabled(tab: BrowserTab, button: Str) {
+  if tab.is_enabled(button) { tab.click(button) }
+}
+
+fn saved_comment(tab: BrowserTab, speaker: Int) -> Text? {
+  saved_study(tab)?.comment(SpeakerId(speaker), SpellingId(1))
+}
+
+test "nothing that one tab does changes what the other has saved" (turns: Turns) {
+  set_time_limit(120s)
+  tabs = [
+    open_study(["kira: F1", "kira: F2"], address: "/?screen=record&speaker=1"),
+    open_tab("/?screen=record&speaker=2"),
+  ]
+  for at, turn in turns {
+    tab = tabs[turn.seat - 1]
+    theirs = saved_comment(tab, 3 - turn.seat)
+    tab.set_storage_full(turn.is_full)
+    match turn.move {
+      :write => tab.type("What S0{turn.seat} said", "{at}")
+      :undo => click_if_enabled(tab, "Undo")
+      :redo => click_if_enabled(tab, "Redo")
+    }
+
+    expect saved_comment(tab, 3 - turn.seat) == theirs
+  }
 }
