@@ -47,16 +47,20 @@ pub fn change<R: Owned, E>(make_change: pure fn(edit Study) -> R fails E, field:
   outcome
 }
 
+// The slot's `set` would write over another tab's work, which this tab doesn't hear of while its
+// own save has failed.
+fn save(version: Study) { @store.change(study => study = copy version) }
+
 pub fn go_back() {
   @store.read_again()
   var earlier = copy @study
-  if @history.undo(edit earlier) { @store.set(earlier) }
+  if @history.undo(edit earlier) { save(earlier) }
   @typing_in = ""
 }
 
 pub fn go_forward() {
   @store.read_again()
   var later = copy @study
-  if @history.redo(edit later) { @store.set(later) }
+  if @history.redo(edit later) { save(later) }
   @typing_in = ""
 }
