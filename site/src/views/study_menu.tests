@@ -112,3 +112,14 @@ test "a saved study that can't be read is offered as a file" {
   tab.click("Download what was saved")
   expect tab.downloads()[0].text() == "half a study"
 }
+
+test "an unreadable study is still offered once a new one has been saved in its place" {
+  tab = open_tab("/")
+  tab.store(:unsent, "study", "half a study")
+  tab.reload()
+  tab.click("Start your own study")
+  tab.type("Community or language", "Upriver")
+  tab.click("Start")
+  tab.click("Download what was saved")
+  expect tab.downloads()[0].text() == "half a study"
+}
