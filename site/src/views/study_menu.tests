@@ -123,3 +123,33 @@ test "an unreadable study is still offered once a new one has been saved in its 
   tab.click("Download what was saved")
   expect tab.downloads()[0].text() == "half a study"
 }
+
+// Each way in which a study comes to be saved.
+type Save = typing | clicking | undoing | replacing | other_tab
+
+fn save_by(how: Save, tab: BrowserTab) {
+  match how {
+    :typing => tab.type("Name of S01", "Ana")
+    :clicking => tab.click("Add speaker")
+    :undoing => for button in ["Add speaker", "Undo"] { tab.click(button) }
+    :replacing => {
+      choose(tab, "Open the example…")
+      tab.click("Replace")
+    }
+    :other_tab => open_tab("/?screen=record").click("Add speaker")
+  }
+}
+
+test "whatever is saved over an unreadable study, its text can be had, even after a reload" {
+  set_time_limit(120s)
+  text = each("half a study", json.encode(study_of(["kira: F1; mɨtsá: F2"])).replace("kira", ""))
+  tab = open_tab("/?screen=record")
+  tab.store(:unsent, "study", text)
+  tab.reload()
+  save_by(each(Save.all), tab)
+  expect saved_study(tab) is not none
+  tab.click("Download what was saved")
+  tab.reload()
+  tab.click("Download what was saved")
+  expect tab.downloads().map(file => file.text()) == [text, text]
+}
