@@ -58,7 +58,7 @@ assumed, and no claim is left to tests.
 shown, a star outside its word, a blank or repeated spelling, or chips or a comment for a spelling
 that isn't in it. The browser's own copy is checked in the same way, except that such stray chips and
 comments are dropped, since the first release could save them. If it fails otherwise, the page
-offers it as a file.
+offers it as a file until it's deleted, even after another study has been saved in its place.
 
 ## Decisions where the brief is silent
 

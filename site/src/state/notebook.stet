@@ -19,6 +19,17 @@ live store = storage.slot(
   on.outside_change: forget_history(),
 )
 
+// Before a slot saves over text that it can't read, it copies that text to this key.
+const unread_key = "study.unread"
+
+live unread = storage.slot(
+  unread_key,
+  "",
+  from_text: text => some(Text(text)),
+  to_text: text => text,
+  area: :unsent,
+)
+
 pub live study = @store.value
 pub live survey = @study.survey
 pub live words = @survey.lexicon.words()
@@ -26,8 +37,11 @@ pub live can_undo = @history.can_undo()
 pub live can_redo = @history.can_redo()
 pub live has_save_failed = @store.has_failed
 pub live is_unreadable = @store.is_unreadable
+pub live unread_text = @unread.found
 
 pub fn saved_text() -> Text { Storage.get(:unsent, "study") else "" }
+
+pub fn delete_unread() { _ = Storage.set(:unsent, unread_key, none) }
 
 fn forget_history() {
   @history.clear()

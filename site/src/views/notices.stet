@@ -1,4 +1,5 @@
 // What has to be said about the study as a whole, on any screen.
+import widgets/dialog
 import ../state/notebook
 import ./share { download }
 import ./study_menu { ask_for_new_study, download_backup }
@@ -16,14 +17,34 @@ pub view SavingProblems() {
     <p class="alert danger" role="alert">
       <span>
         "The study that's saved in this browser can't be read, so the example is shown in its place. "
-        <button
-          class="link"
-          on.click={download("unreadable study", "json", "application/json", notebook.saved_text())}
-        >
+        <button class="link" on.click={download_unreadable(notebook.saved_text())}>
           "Download what was saved"
         </button>
       </span>
     </p>
+  }
+  if notebook.unread_text is some(text) {
+    <p class="alert warning">
+      <span>
+        "This browser still has an earlier study that couldn't be read. "
+        <button class="link" on.click={download_unreadable(text)}>"Download what was saved"</button>
+        " · "
+        <button class="link" on.click={await delete_unreadable()}>"Delete it"</button>
+      </span>
+    </p>
+  }
+}
+
+fn download_unreadable(text: Str) { download("unreadable study", "json", "application/json", text) }
+
+fn delete_unreadable() {
+  if await dialog.confirm(
+    "Delete the study that couldn't be read?",
+    detail: "This can't be undone. Download it first if you want to keep it.",
+    accept: "Delete",
+    is_destructive: true,
+  ) {
+    notebook.delete_unread()
   }
 }
 

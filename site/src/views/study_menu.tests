@@ -133,8 +133,9 @@ fn save_by(how: Save, tab: BrowserTab) {
     :clicking => tab.click("Add speaker")
     :undoing => for button in ["Add speaker", "Undo"] { tab.click(button) }
     :replacing => {
-      choose(tab, "Open the example…")
-      tab.click("Replace")
+      choose(tab, "Start a new study…")
+      tab.type("Community or language", "Upriver")
+      tab.click("Start")
     }
     :other_tab => open_tab("/?screen=record").click("Add speaker")
   }
@@ -152,4 +153,16 @@ test "whatever is saved over an unreadable study, its text can be had, even afte
   tab.reload()
   tab.click("Download what was saved")
   expect tab.downloads().map(file => file.text()) == [text, text]
+}
+
+test "an unreadable study is deleted only if that's confirmed" {
+  tab = open_tab("/?screen=record")
+  tab.store(:unsent, "study", "half a study")
+  tab.reload()
+  tab.click("Add speaker")
+  tab.click("Delete it")
+  tab.click("Cancel")
+  tab.click("Delete it")
+  tab.click("Delete")
+  expect not tab.is_visible("Download what was saved") and tab.stored_keys(:unsent) == ["study"]
 }
