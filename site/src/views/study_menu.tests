@@ -105,6 +105,22 @@ test "work that can't be saved stays on the page, and can be backed up" {
   expect tab.texts(css(".pill")) == ["S01", "S02", "S03", "kira"]
 }
 
+test "the warning is in sight of someone who is typing a comment that can't be saved" {
+  tab = open_study(["kira: F1"], address: "/?screen=record")
+  tab.resize(1024, 600)
+  tab.set_storage_full(true)
+  tab.type("What S01 said", "Like annatto")
+  expect tab.bounding_box(role(:alert)).y >= 0.0
+}
+
+test "the browser asks before a reload loses work that couldn't be saved" {
+  tab = open_study(["kira: F1"], address: "/?screen=record")
+  tab.set_storage_full(true)
+  tab.type("What S01 said", "Like annatto")
+  tab.reload()
+  expect tab.browser_messages() == ["Leave site?"]
+}
+
 test "a saved study that can't be read is offered as a file" {
   tab = open_tab("/")
   tab.store(:unsent, "study", "half a study")
