@@ -121,6 +121,34 @@ test "the browser asks before a reload loses work that couldn't be saved" {
   expect tab.browser_messages() == ["Leave site?"]
 }
 
+test "on any screen, the page warns and asks before it's left just while there's work to be saved" {
+  set_time_limit(120s)
+  (screen, is_saved_later) = (each("Atlas", "Words", "Record", "Share"), each(false, true))
+  tab = open_study(["kira: F1; wenko: F20"], address: "/?screen=record")
+  (width, height) = each((1024, 500), (360, 640))
+  tab.resize(width, height)
+  tab.set_storage_full(true)
+  tab.click("Add speaker")
+  if is_saved_later {
+    tab.set_storage_full(false)
+    tab.click("Add speaker")
+  }
+
+  // Moving between screens loses nothing, so that isn't asked about.
+  tab.click(screen)
+  expect tab.browser_messages().is_empty() and tab.count(role(:alert)) == Int(not is_saved_later)
+  if not is_saved_later {
+    tab.scroll_by(css("main"), 0.0, 5000.0)
+    expect tab.bounding_box(css("main")).y < 0.0
+    warning = tab.bounding_box(role(:alert))
+    expect warning.y >= 0.0 and warning.y + warning.height <= F64(height)
+    expect not warning.overlaps(tab.bounding_box(css(".shell > header")))
+  }
+
+  tab.reload()
+  expect tab.browser_messages() == if is_saved_later { [] } else { ["Leave site?"] }
+}
+
 test "a saved study that can't be read is offered as a file" {
   tab = open_tab("/")
   tab.store(:unsent, "study", "half a study")
