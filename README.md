@@ -23,7 +23,8 @@ The first visit shows an invented example. **Start your own study** replaces it.
 - **Share.** Download a sheet for the community, a word or a speaker, all of them to print, or the
   answers as CSV.
 - **Study** has backups. A browser holds one study and may clear it, so download one often. A backup
-  has names and comments in it, and neither it nor the browser's copy is encrypted.
+  has names and comments in it, and neither it nor the browser's copy is encrypted. If a change
+  can't be saved, a warning stays in sight, and the browser asks before the tab is closed.
 
 The chart has 40 hues at 8 lightnesses, and 10 grays. It's laid out and numbered like the World
 Color Survey's, but its colors are generated in Oklab. They aren't Munsell chips, and they vary with

@@ -12,7 +12,7 @@ h1, h2, h3, .brand { font-family: var(--font-heading); }
 h1 { font-size: 2.1rem; overflow-wrap: anywhere; }
 h2 { font-size: 1.25rem; }
 section > h2 { margin-block-end: 0.75rem; }
-main.flow { display: grid; grid-template-columns: minmax(0, 1fr); align-content: start; gap: 1.5rem; }
+main.flow { display: flex; flex-direction: column; gap: 1.5rem; }
 main.flow > * { margin-block: 0; }
 figure { margin: 0; min-width: 0; }
 

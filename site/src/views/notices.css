@@ -11,3 +11,6 @@
 
 .example p { flex: 1 1 20rem; max-width: none; margin: 0; font-size: 0.9rem; }
 .example b { font-weight: 600; }
+
+/* Whoever is recording has to see this, however far down the page they are. */
+.unsaved { position: sticky; top: 3.75rem; z-index: 1; box-shadow: 0 2px 12px #0004; }

@@ -1,4 +1,5 @@
 // What has to be said about the study as a whole, on any screen.
+import browser
 import widgets/dialog
 import ../state/notebook
 import ./share { download }
@@ -6,7 +7,7 @@ import ./study_menu { ask_for_new_study, download_backup }
 
 pub view SavingProblems() {
   if notebook.has_save_failed {
-    <p class="alert danger" role="alert">
+    <p class="alert danger unsaved" role="alert" on.mount={ask_before_closing()}>
       <span>
         "This browser couldn't save your latest change. "
         <button class="link" on.click={download_backup()}>"Download a backup now"</button>
@@ -34,6 +35,9 @@ pub view SavingProblems() {
     </p>
   }
 }
+
+// The router's way would also ask at each move between screens, which loses nothing.
+fn ask_before_closing() { window.on_beforeunload(leaving => leaving.prevent_default()) }
 
 fn download_unreadable(text: Str) { download("unreadable study", "json", "application/json", text) }
 

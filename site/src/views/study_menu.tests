@@ -142,7 +142,8 @@ test "on any screen, the page warns and asks before it's left just while there's
     expect tab.bounding_box(css("main")).y < 0.0
     warning = tab.bounding_box(role(:alert))
     expect warning.y >= 0.0 and warning.y + warning.height <= F64(height)
-    expect not warning.overlaps(tab.bounding_box(css(".shell > header")))
+    expect tab.bounding_boxes(css(".shell > header, header > nav"))
+      .all(bar => not warning.overlaps(bar))
   }
 
   tab.reload()
