@@ -92,3 +92,11 @@ test "a look at the atlas doesn't lose the session's speaker" {
   tab.click("Record")
   expect chosen(tab) == ["S02", "wenko"]
 }
+
+test "Record it, on a word's screen, stays with the session's speaker" {
+  tab = open_study(["kira:", "kira:"], address: "/?screen=record")
+  tab.click("S02")
+  tab.click("Words")
+  tab.click("Record it")
+  expect chosen(tab) == ["S02", "kira"]
+}
