@@ -100,3 +100,21 @@ test "Record it, on a word's screen, stays with the session's speaker" {
   tab.click("Record it")
   expect chosen(tab) == ["S02", "kira"]
 }
+
+// The links are found on the page, so that one that's added later is tried too.
+test "every link to Record that doesn't name a speaker goes on with the session" {
+  set_time_limit(120s)
+  lines = each(["", ""], ["kira:", "kira:"], ["kira: F1", "kira: F2"])
+  tab = open_study(lines, address: "/?screen=record")
+  tab.click("S02")
+  tab.click(each("Atlas", "Words", "Share"))
+  if each(false, true) { tab.reload() }
+  links = tab.texts(css(`a[href*="screen=record"]`))
+  expect links.has("Record")
+  for label in links {
+    tab.click(label)
+    expect chosen(tab)[0] == if label == "S01" { "S01" } else { "S02" }
+    tab.click("S02")
+    tab.back()
+  }
+}
