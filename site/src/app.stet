@@ -39,7 +39,7 @@ view Page() {
       <nav>
         <a href="?screen=atlas" aria-current={current(:atlas)}><Icon name={icons.map}/>"Atlas"</a>
         <a href="?screen=word" aria-current={current(:word)}><Icon name={icons.blend}/>"Words"</a>
-        <a href={address.session_link} aria-current={current(:record)}>
+        <a href={address.record_link(none, none)} aria-current={current(:record)}>
           <Icon name={icons.lasso}/>"Record"
         </a>
         <a href="?screen=share" aria-current={current(:share)}>

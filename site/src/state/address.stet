@@ -1,6 +1,7 @@
 // Where the person is. It's kept in the query string, so that Back and a reload both work wherever
 // the page is hosted.
 import router
+import storage
 import ../rules/speaker { SpellingId }
 import ../rules/study { SpeakerId }
 
@@ -10,18 +11,24 @@ pub live screen = Screen.from_name(router.query("screen") else "") else Screen.a
 pub live speaker = router.query("speaker")?.to_int().map(number => SpeakerId(number))
 pub live spelling = router.query("word")?.to_int().map(number => SpellingId(number))
 
-// Where the Record tab leads. Someone who looks at a map in the middle of a session has to come
-// back to the same speaker, or they'd draw on another's chart.
-pub var session_link = record_link(none, none)
+// Someone who looks at a map in the middle of a session has to come back to the same speaker, or
+// they'd draw on another's chart. Each tab has its own session, which outlasts a reload.
+live last_speaker = storage.slot("speaker", 0, area: :session, shows_notice: false)
+live last_spelling = storage.slot("word", 0, area: :session, shows_notice: false)
 
 task remember_session {
   restart on @screen, @speaker, @spelling
 
-  if @screen == :record { @session_link = record_link(@speaker, @spelling) }
+  if @screen != :record { return }
+  if @speaker is some(id) { @last_speaker.set(Int(id)) }
+  if @spelling is some(id) { @last_spelling.set(Int(id)) }
 }
 
+// A speaker or a spelling that isn't given is the session's.
 pub fn record_link(speaker: SpeakerId?, spelling: SpellingId?) -> Href {
-  "?screen=record&speaker={speaker.map(id => Int(id)) else 0}&word={spelling.map(id => Int(id)) else 0}"
+  who = speaker.map(id => Int(id)) else @last_speaker.value
+  word = spelling.map(id => Int(id)) else @last_spelling.value
+  "?screen=record&speaker={who}&word={word}"
 }
 
 pub fn word_link(spelling: SpellingId) -> Href { "?screen=word&word={Int(spelling)}" }
