@@ -46,6 +46,16 @@ test "a run of typing is undone as one step" {
   expect tab.value("What S01 said") == "" and tab.value("Name of S01") == "Rosa"
 }
 
+test "a comment that's typed over on a later visit comes back with Undo" {
+  tab = open_study(["kira: F1; wenko: F20"], "/?screen=record")
+  tab.type("What S01 said", "Like annatto")
+  tab.click("wenko")
+  tab.click("kira")
+  tab.type("What S01 said", "x")
+  tab.click("Undo")
+  expect tab.value("What S01 said") == "Like annatto"
+}
+
 test "the last 200 changes can be undone, and redone by the keys" {
   set_time_limit(120s)
   tab = open_study(["kira: F1"], "/?screen=record")
