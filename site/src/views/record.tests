@@ -56,6 +56,29 @@ test "a comment that's typed over on a later visit comes back with Undo" {
   expect tab.value("What S01 said") == "Like annatto"
 }
 
+type Pause = other_field | other_speaker | other_screen | selecting
+
+test "after any pause in typing, Undo and Redo reach both what was there and what replaced it" {
+  set_time_limit(120s)
+  field = each("What S01 said", "Name of S01")
+  tab = open_study(["kira: F1", "kira: F2"], "/?screen=record")
+  tab.type(field, "Rosa")
+  match each(Pause.all) {
+    :other_field => tab.focus("Color chart")
+    :other_speaker => for code in ["S02", "S01"] { tab.click(code) }
+    :other_screen => for screen in ["Atlas", "Record"] { tab.click(screen) }
+    :selecting => tab.press("ctrl+a")
+  }
+
+  for key in ["backspace", "x"] { tab.press_in(field, key) }
+  typed = tab.value(field)
+  expect typed != "Rosa"
+  tab.click("Undo")
+  expect tab.value(field) == "Rosa"
+  tab.click("Redo")
+  expect tab.value(field) == typed
+}
+
 test "the last 200 changes can be undone, and redone by the keys" {
   set_time_limit(120s)
   tab = open_study(["kira: F1"], "/?screen=record")
