@@ -43,9 +43,12 @@ pub fn saved_text() -> Text { Storage.get(:unsent, "study") else "" }
 
 pub fn delete_unread() { _ = Storage.set(:unsent, unread_key, none) }
 
+// Call it when a field is entered or its text is selected, so that Undo can bring that text back.
+pub fn end_typing() { @typing_in = "" }
+
 fn forget_history() {
   @history.clear()
-  @typing_in = ""
+  end_typing()
 }
 
 pub fn change<R: Owned, E>(make_change: pure fn(edit Study) -> R fails E, field: Str = "") -> R
@@ -69,12 +72,12 @@ pub fn go_back() {
   @store.read_again()
   var earlier = copy @study
   if @history.undo(edit earlier) { save(earlier) }
-  @typing_in = ""
+  end_typing()
 }
 
 pub fn go_forward() {
   @store.read_again()
   var later = copy @study
   if @history.redo(edit later) { save(later) }
-  @typing_in = ""
+  end_typing()
 }

@@ -115,6 +115,8 @@ view Comment(id: SpeakerId, spelling: SpellingId) {
       placeholder="Comparisons, doubts, things that have this color…"
       value={notebook.study.comment(id, spelling)}
       on.input={write_comment(id, spelling, value)}
+      on.focus={notebook.end_typing()}
+      on.select={notebook.end_typing()}
     ></textarea>
   </label>
 }
@@ -142,6 +144,8 @@ view SpeakerDetails(id: SpeakerId) {
         placeholder="Optional, and never on a map"
         value={notebook.study.name(id)}
         on.input={write_name(id, value)}
+        on.focus={notebook.end_typing()}
+        on.select={notebook.end_typing()}
       />
     </label>
     <button class="ghost small" on.click={await remove_speaker(id)}>
