@@ -51,3 +51,11 @@ test "nothing that one tab does changes what the other has saved" (turns: Turns)
     expect saved_comment(tab, 3 - turn.seat) == theirs
   }
 }
+
+fn codes(tab: BrowserTab) -> List<Text> { tab.texts(css(".pill:not(.term)")) }
+
+test "a code isn't given again after Add speaker is undone" {
+  tab = open_study(["kira: F1"], address: "/?screen=record")
+  for button in ["Add speaker", "Undo", "Add speaker"] { tab.click(button) }
+  expect codes(tab) == ["S01", "S03"]
+}
