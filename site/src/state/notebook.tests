@@ -1,5 +1,7 @@
+import json
 import test_tabs { BrowserTab, css, open_tab }
 import ../page_helpers { open_study, saved_study }
+import ../rules/fixtures { study_of }
 import ../rules/speaker { SpellingId }
 import ../rules/study { SpeakerId }
 
@@ -58,4 +60,44 @@ test "a code isn't given again after Add speaker is undone" {
   tab = open_study(["kira: F1"], address: "/?screen=record")
   for button in ["Add speaker", "Undo", "Add speaker"] { tab.click(button) }
   expect codes(tab) == ["S01", "S03"]
+}
+
+fn open_backup(tab: BrowserTab, text: Str) {
+  tab.add_file("backup.json", "application/json", text.bytes)
+  for button in ["Study", "Open a backup…"] { tab.click(button) }
+  tab.type(css("input[type=file]"), "backup.json")
+  tab.click("Record")
+}
+
+type Rewind = undo | redo | older_backup
+
+test "however a study is taken back, the next speaker gets a code that nobody has had" {
+  set_time_limit(120s)
+  tab = open_study(["kira: F1"], address: "/?screen=record")
+  for _ in 0..2 { tab.click("Add speaker") }
+  for _ in 0..3 {
+    match each(Rewind.all) {
+      :undo => click_if_enabled(tab, "Undo")
+      :redo => click_if_enabled(tab, "Redo")
+      :older_backup => open_backup(tab, json.encode(study_of(["kira: F1"])))
+    }
+  }
+
+  tab.reload()
+  tab.click("Add speaker")
+  expect codes(tab).last() == "S04"
+}
+
+test "another study has its own codes, even after Undo and Redo have gone between the two" {
+  set_time_limit(120s)
+  tab = open_study(["kira: F1", "kira: F2", "kira: F3"], address: "/?screen=record")
+  var other = study_of(["wenko: F20"])
+  other.set_title("Downriver")
+  open_backup(tab, json.encode(other))
+  for button in ["Undo", "Redo", "Add speaker"] { tab.click(button) }
+  expect codes(tab) == ["S01", "S02"]
+  for _ in 0..4 { tab.click("Add speaker") }
+  for _ in 0..6 { tab.click("Undo") }
+  tab.click("Add speaker")
+  expect codes(tab) == ["S01", "S02", "S03", "S04"]
 }
