@@ -44,7 +44,7 @@ the screen or printer, so use one device for a whole study.
 | A chip is in the **core** if at least two speakers, and at least 75% of those asked, include it. It's **disputed** if someone includes it, but fewer than that share. The slider changes the share. | That, for any share. No core chip is opposed by most, and no disputed chip lacks someone on each side. | That the share begins at 75%, that the maps and sheets follow the slider, and the order of the most divided chips. |
 | A word **seems to sit inside** another if it does for more than half of those who gave both and saw enough to tell, and for at least two. It does for a speaker if nine tenths of its chips are in the other, but not the reverse. | Every finding's relation and figures follow from the speakers' answers. The findings for the atlas and the community's sheet have every nesting, with the inner word first. | That those also have every overlap and sameness, each pair once, and their order and wording. |
 | Every answer and comment belongs to a spelling in the study. No spelling is blank or there twice. | Every change to a study keeps to this, so a new word starts with no chips or comments. A spelling is refused only if it's blank or taken. | That the comparison ignores capitals and keeps accents. |
-| Removing takes only what it names. | Removing a speaker or a spelling leaves all other answers, names and comments. No change to a study gives a code out again. | That the page asks first. |
+| Removing takes only what it names. | Removing a speaker or a spelling leaves all other answers, names and comments. No change to a study gives a code out again, and nor does restoring another version of it. | That the page asks first, and that Undo, Redo and backups restore in that way. |
 | Sheets and the CSV show codes, and never a speaker's name or comments. | Writing a name or a comment doesn't change the survey, a type that has no place for either. | That downloads are made from the survey alone: they're the same, byte for byte, with and without names and comments. The title, spellings and meanings are printed as they were typed. |
 
 The proofs are in site/src/rules, and stop there. What the screens, sheets and CSV show is only
@@ -72,8 +72,8 @@ offers it as a file until it's deleted, even after another study has been saved 
   more chips later, go over their earlier words again, or those chips count as left out.
 - A chip that a speaker gave for any word can't be marked as not shown.
 - Capitals make no difference to a spelling, but accents do.
-- Codes are given in order, and a removed speaker's code isn't used again. Undoing **Add speaker**,
-  or opening an older backup, goes back to before a code was given, so that one can come up again.
+- Codes are given in order, and a removed speaker's code isn't used again. Nor is one after Undo,
+  or after an older backup is opened over a study with the same title.
 - The page and its sheets are in English.
 
 ## The code

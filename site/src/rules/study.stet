@@ -99,6 +99,13 @@ pub fn Study.add_speaker(edit self) -> SpeakerId {
   id
 }
 
+// Takes another version of this study, without forgetting the codes that this one has given.
+pub fn Study.restore(edit self, version: Study) {
+  claim identical(self, Study { ..version, next_speaker: max(version.next_speaker, old @next_speaker) })
+
+  self = Study { ..version, next_speaker: max(version.next_speaker, @next_speaker) }
+}
+
 pub fn Study.remove_speaker(edit self, id: SpeakerId) {
   claim not @survey.speakers.has(id) and keeps_other_speakers(id, old self, self)
 

@@ -4,7 +4,12 @@ import extra/undo
 import ../example { example_study }
 import ../rules/study { Study, read_saved }
 
-var history = undo.History<Study>.new(200)
+// Goes up when one study replaces another. Undo keeps a study's codes used, but not the next one's.
+var study_number = 0
+
+data Version { study: Study, study_number: Int }
+
+var history = undo.History<Version>.new(200)
 
 // The field that the latest change was typed in, so that a run of typing is one step to undo.
 var typing_in = ""
@@ -54,9 +59,9 @@ fn forget_history() {
 pub fn change<R: Owned, E>(make_change: pure fn(edit Study) -> R fails E, field: Str = "") -> R
     fails E {
   @store.read_again()
-  before = copy @study
+  before = current_version()
   outcome = @store.change(make_change)
-  if @study != before {
+  if @study != before.study {
     if field.is_empty() or field != @typing_in { @history.record(before) }
     @typing_in = field
   }
@@ -64,20 +69,43 @@ pub fn change<R: Owned, E>(make_change: pure fn(edit Study) -> R fails E, field:
   outcome
 }
 
+pub fn replace_study(next: Study) {
+  change(study => study = copy next)
+  @study_number += 1
+}
+
+// A backup with the open study's title is taken to be a version of it.
+pub fn load_backup(backup: Study) {
+  if backup.survey.title == @survey.title {
+    change(study => study.restore(backup))
+  } else {
+    replace_study(backup)
+  }
+}
+
+fn current_version() -> Version { Version { study: @study, study_number: @study_number } }
+
 // The slot's `set` would write over another tab's work, which this tab doesn't hear of while its
 // own save has failed.
-fn save(version: Study) { @store.change(study => study = copy version) }
+fn go_to(version: Version) {
+  if version.study_number == @study_number {
+    @store.change(study => study.restore(version.study))
+  } else {
+    @store.change(study => study = copy version.study)
+    @study_number = version.study_number
+  }
+}
 
 pub fn go_back() {
   @store.read_again()
-  var earlier = copy @study
-  if @history.undo(edit earlier) { save(earlier) }
+  var earlier = current_version()
+  if @history.undo(edit earlier) { go_to(earlier) }
   end_typing()
 }
 
 pub fn go_forward() {
   @store.read_again()
-  var later = copy @study
-  if @history.redo(edit later) { save(later) }
+  var later = current_version()
+  if @history.redo(edit later) { go_to(later) }
   end_typing()
 }

@@ -27,11 +27,6 @@ pub fn download_backup() {
   )
 }
 
-fn replace_study(next: Study) {
-  notebook.change(study => study = copy next)
-  @open_dialog = none
-}
-
 action offer_example() {
   skip if running
 
@@ -42,7 +37,7 @@ action offer_example() {
     accept: "Replace",
     is_destructive: true,
   ) {
-    replace_study(example_study())
+    notebook.replace_study(example_study())
     router.push("?screen=atlas")
   }
 }
@@ -71,12 +66,13 @@ pub view StudyDialogs() {
 
 fn save_title(title: Str, is_new: Bool) {
   if is_new {
-    replace_study(Study(title))
+    notebook.replace_study(Study(title))
     router.push(record_link(none, none))
   } else {
     notebook.change(study => study.set_title(title))
-    @open_dialog = none
   }
+
+  @open_dialog = none
 }
 
 view TitleDialog(is_new: Bool) {
@@ -117,7 +113,8 @@ view OpenDialog() {
 
     toasts.show("Opened {study.survey.title}.", kind: :success)
     router.push("?screen=atlas")
-    replace_study(study)
+    notebook.load_backup(study)
+    @open_dialog = none
   }
 
   <dialog.Dialog aria-label="Open a backup" on.close={@open_dialog = none}>
