@@ -48,7 +48,7 @@ pub fn saved_text() -> Text { Storage.get(:unsent, "study") else "" }
 
 pub fn delete_unread() { _ = Storage.set(:unsent, unread_key, none) }
 
-// Call it when a field is entered or its text is selected, so that Undo can bring that text back.
+// Call it when a field is entered or typed over, so that Undo can bring its text back.
 pub fn end_typing() { @typing_in = "" }
 
 fn forget_history() {

@@ -102,7 +102,24 @@ view WordPicker() {
   }
 }
 
+// Whether an edit takes away more than one character, as typing over a selection does.
+fn is_typed_over(before: Str, after: Str) -> Bool {
+  (was, now) = (before.chars.list(), after.chars.list())
+  most = min(was.size, now.size)
+  var head = 0, tail = 0
+  while head < most and was[head] == now[head] { head += 1 }
+  while head + tail < most and was[was.size - 1 - tail] == now[now.size - 1 - tail] { tail += 1 }
+  was.size - head - tail > 1
+}
+
+expect ["", "R", "Ana María"].all(after => is_typed_over("Rosa", after))
+
+expect ["mɨtsá", "mtsá", "mɨts", "mɨɨtsá", "a mɨtsá"].all(
+  after => not is_typed_over("mɨtsá", after)
+)
+
 fn write_comment(id: SpeakerId, spelling: SpellingId, comment: Str) {
+  if is_typed_over(notebook.study.comment(id, spelling), comment) { notebook.end_typing() }
   field = "comment {Int(id)} {Int(spelling)}"
   notebook.change(study => study.set_comment(id, spelling, comment), field: field)
 }
@@ -116,12 +133,12 @@ view Comment(id: SpeakerId, spelling: SpellingId) {
       value={notebook.study.comment(id, spelling)}
       on.input={write_comment(id, spelling, value)}
       on.focus={notebook.end_typing()}
-      on.select={notebook.end_typing()}
     ></textarea>
   </label>
 }
 
 fn write_name(id: SpeakerId, name: Str) {
+  if is_typed_over(notebook.study.name(id), name) { notebook.end_typing() }
   notebook.change(study => study.set_name(id, name), field: "name {Int(id)}")
 }
 
@@ -145,7 +162,6 @@ view SpeakerDetails(id: SpeakerId) {
         value={notebook.study.name(id)}
         on.input={write_name(id, value)}
         on.focus={notebook.end_typing()}
-        on.select={notebook.end_typing()}
       />
     </label>
     <button class="ghost small" on.click={await remove_speaker(id)}>
