@@ -60,14 +60,14 @@ fn with_stray_chips() -> Text {
   json.encode(study_of(["kira: F1; wenko: F20"])).replace(`[2,{"chips"`, `[3,{"chips"`)
 }
 
-test "a backup with chips for a word that isn't in it changes nothing" {
+test "a backup with chips for a word that isn't in it opens without them, and says so" {
   set_time_limit(120s)
   tab = open_study(["tsomi: F1"])
   tab.add_file("edited.json", "application/json", with_stray_chips().bytes)
   choose(tab, "Open a backup…")
   tab.drop_files(css(".drop-zone"), ["edited.json"])
-  expect tab.has_text(role(:alert), "edited.json isn't a backup")
-  expect saved_study(tab) == study_of(["tsomi: F1"])
+  expect saved_study(tab) == study_of(["kira: F1; wenko:"])
+  expect tab.is_visible("Opened Test, without the chips or comments for a word that isn't in it.")
 }
 
 test "a study that was saved with such chips still opens, and a new word doesn't get them" {
