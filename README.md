@@ -56,9 +56,9 @@ A proof says nothing about a call that panics, as when memory runs out. `stet pr
 assumed, and no claim is left to tests.
 
 **A study that's read in is checked at run time.** A backup is refused if it has a chip that wasn't
-shown, a star outside its word, a blank or repeated spelling, or chips or a comment for a spelling
-that isn't in it. The browser's own copy is checked in the same way, except that such stray chips and
-comments are dropped, since the first release could save them. If it fails otherwise, the page
+shown, a star outside its word, or a blank or repeated spelling. Chips or a comment for a spelling
+that isn't in it are dropped, since the first release could save them, and the page says so. The
+browser's own copy is read in the same way, but without that message. If it can't be read, the page
 offers it as a file until it's deleted, even after another study has been saved in its place.
 
 ## Decisions where the brief is silent

@@ -47,8 +47,8 @@ data Unchecked {
 
 Unchecked is Json
 
-// Reads the browser's own copy. The first release could save chips or a comment for a word that
-// another tab had just removed. Nobody could see those, so they're dropped and the study is kept.
+// Reads a backup or the browser's own copy. The first release could save chips or a comment for a
+// word that another tab had just removed. Nobody could see those, so they're dropped.
 pub fn read_saved(text: Str) -> Study? {
   if json.try_decode<Study>(text) is some(study) { return study }
   var found = try json.try_decode<Unchecked>(text)

@@ -54,7 +54,7 @@ test "chips or a comment for a spelling that isn't in the study aren't read" {
   expect json.try_decode<Study>(with_stray(what, each(0, 3, 4))) is none
 }
 
-test "the browser's own copy loses those, and nothing else" {
+test "a saved study loses those, and nothing else" {
   id = each(0, 3, 4)
   var without_chips = study_of(["kira: F1; wenko:"])
   without_chips.set_comment(SpeakerId(1), SpellingId(2), "Leaves")

@@ -7,7 +7,7 @@ import widgets/dialog
 import widgets/menus
 import widgets/toasts
 import ../example { example_study }
-import ../rules/study { Study }
+import ../rules/study { Study, read_saved }
 import ../state/address { record_link }
 import ../state/notebook
 import ./share { download }
@@ -105,13 +105,20 @@ view OpenDialog() {
     restart if running
 
     text = await Files.read_text(file) else ""
-    study = json.try_decode<Study>(text) else {
+    study = read_saved(text) else {
       @problem =
         "{Files.name(file)} isn't a backup from this page, or it's damaged. Nothing has changed."
       return
     }
 
-    toasts.show("Opened {study.survey.title}.", kind: :success)
+    if json.try_decode<Study>(text) is none {
+      toasts.show(
+        "Opened {study.survey.title}, without the chips or comments for a word that isn't in it."
+      )
+    } else {
+      toasts.show("Opened {study.survey.title}.", kind: :success)
+    }
+
     router.push("?screen=atlas")
     notebook.load_backup(study)
     @open_dialog = none
