@@ -1,5 +1,8 @@
+import json
 import test_tabs { BrowserTab, css, role }
-import ../page_helpers { open_study }
+import ../page_helpers { open_study, saved_study }
+import ../rules/fixtures { study_of }
+import ../rules/study { Study }
 
 with test_tabs
 
@@ -105,6 +108,20 @@ test "removing asks first, and can be undone" {
   tab.click("Undo")
   tab.click("Undo")
   expect tab.texts(css(".pill")) == ["S01", "S02", "kira", "wenko"]
+}
+
+fn other_study() -> Study {
+  var study = study_of(["tsomi: F7"])
+  study.set_title("Downriver")
+  study
+}
+
+test "a yes to removing a word doesn't remove one from a study that another tab has opened" {
+  tab = open_study(["kira: F1"], "/?screen=record")
+  tab.click("Remove word")
+  tab.store(:unsent, "study", json.encode(other_study()))
+  if tab.is_visible("Remove") { tab.click("Remove") }
+  expect saved_study(tab) == other_study()
 }
 
 test "a spelling is corrected" {
