@@ -124,6 +124,26 @@ test "a yes to removing a word doesn't remove one from a study that another tab 
   expect saved_study(tab) == other_study()
 }
 
+test "no question about one study stays open over another" {
+  set_time_limit(120s)
+  tab = open_study(["kira: F1"], "/?screen=record")
+  steps: List<Str> = each(
+    ["Remove word"],
+    ["Remove speaker"],
+    ["Edit spelling"],
+    ["Add word"],
+    ["Study", "Rename…"],
+    ["Study", "Open the example…"],
+  )
+  for button in steps { tab.click(button) }
+
+  // Another tab's work on the same study doesn't interrupt.
+  tab.store(:unsent, "study", json.encode(study_of(["kira: F1 F2"])))
+  expect tab.count(css("dialog[open]")) == 1
+  tab.store(:unsent, "study", json.encode(other_study()))
+  expect tab.count(css("dialog[open]")) == 0 and saved_study(tab) == other_study()
+}
+
 test "a spelling is corrected" {
   tab = open_study(["kira: F1"], "/?screen=record")
   tab.click("Edit spelling")
