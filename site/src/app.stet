@@ -54,7 +54,8 @@ view Page() {
       match address.screen {
         :atlas => <Atlas/>
         :word => <WordScreen/>
-        :record => <Record/>
+        // The key drops a stroke or a word's dialog if another tab opens a different study.
+        :record => <Record key={notebook.survey.title}/>
         :share => <Share/>
       }
     </main>

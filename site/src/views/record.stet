@@ -142,7 +142,9 @@ fn write_name(id: SpeakerId, name: Str) {
   notebook.change(study => study.set_name(id, name), field: "name {Int(id)}")
 }
 
-fn remove_speaker(id: SpeakerId) {
+action remove_speaker(id: SpeakerId) {
+  skip if running
+
   if await confirm_removal(code(id), "Their chips, comments and name will go too.") {
     notebook.change(study => study.remove_speaker(id))
   }
@@ -150,6 +152,14 @@ fn remove_speaker(id: SpeakerId) {
 
 fn confirm_removal(what: Str, detail: Str) -> Bool {
   await dialog.confirm("Remove {what}?", detail: detail, accept: "Remove", is_destructive: true)
+}
+
+// Another tab may open a different study, in which the same id is someone or something else.
+task drop_questions {
+  restart on notebook.survey.title
+
+  remove_speaker.stop()
+  remove_word.stop()
 }
 
 view SpeakerDetails(id: SpeakerId) {
@@ -164,13 +174,15 @@ view SpeakerDetails(id: SpeakerId) {
         on.focus={notebook.end_typing()}
       />
     </label>
-    <button class="ghost small" on.click={await remove_speaker(id)}>
+    <button class="ghost small" on.click={remove_speaker(id)}>
       <Icon name={icons.trash_2}/>"Remove speaker"
     </button>
   </div>
 }
 
-fn remove_word(id: SpellingId, text: Str) {
+action remove_word(id: SpellingId, text: Text) {
+  skip if running
+
   if await confirm_removal(
     text,
     "Every speaker's chips and comments for this spelling will go too.",
@@ -190,7 +202,7 @@ view WordDetails(id: SpellingId) {
     <button class="ghost small" on.click={@is_editing = true}>
       <Icon name={icons.pencil}/>"Edit spelling"
     </button>
-    <button class="ghost small" on.click={await remove_word(id, @text)}>
+    <button class="ghost small" on.click={remove_word(id, @text)}>
       <Icon name={icons.trash_2}/>"Remove word"
     </button>
   </div>

@@ -120,7 +120,7 @@ test "a yes to removing a word doesn't remove one from a study that another tab 
   tab = open_study(["kira: F1"], "/?screen=record")
   tab.click("Remove word")
   tab.store(:unsent, "study", json.encode(other_study()))
-  if tab.is_visible("Remove") { tab.click("Remove") }
+  if tab.is_visible(role(:button, "Remove")) { tab.click("Remove") }
   expect saved_study(tab) == other_study()
 }
 

@@ -42,6 +42,14 @@ action offer_example() {
   }
 }
 
+// Another tab may open a different study, and an answer here was meant for the last one.
+task drop_questions {
+  restart on notebook.survey.title
+
+  @open_dialog = none
+  offer_example.stop()
+}
+
 pub view StudyMenu() {
   <menus.Menu class="ghost" aria-label="Study">
     view label() {
