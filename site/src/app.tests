@@ -56,6 +56,13 @@ test "lookalikes can be combined, which is undone, redone and saved" {
   expect tab.count(css(".word-card")) == 7
 }
 
+test "a double click on Combine combines only its own pair" {
+  line = "a: F1 F2; b: F1 F2; c: F10; d: F10"
+  tab = open_study([line, line])
+  tab.double_click("Combine a and b")
+  expect tab.texts(css(".word-card .term")) == ["a / b", "c", "d"]
+}
+
 test "a chip says which words it has, the most given first" {
   tab = open_study(["a: F1; b: F1", "a: F9; b: F1", "a: F9; unseen: F1"])
   tab.press_in("Map of all the words", "right")
