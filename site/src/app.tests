@@ -1,5 +1,7 @@
+import json
 import test_tabs { css, open_tab }
-import ./page_helpers { open_study, pieces }
+import ./page_helpers { open_study, pieces, saved_study }
+import ./rules/fixtures { spelling, study_of }
 
 with test_tabs
 
@@ -61,6 +63,22 @@ test "a double click on Combine combines only its own pair" {
   tab = open_study([line, line])
   tab.double_click("Combine a and b")
   expect tab.texts(css(".word-card .term")) == ["a / b", "c", "d"]
+}
+
+test "in any list that a button shortens, a double click does just what a click does" {
+  set_time_limit(120s)
+  line = "a: F1; b: F1; c: F10; d: F10; e: F20; f: F20; g: F30; h: F31; i: F32; j: F33"
+  var study = study_of([line, line])
+  for text in ["h", "i", "j"] { study.combine(spelling(study, "g"), spelling(study, text)) }
+  (address, button) = each(
+    ("/", each("Combine a and b", "Combine c and d", "Combine e and f")),
+    ("/?screen=word&word=7", each("Separate g", "Separate h", "Separate i", "Separate j")),
+  )
+  (once, twice) = (open_tab(address, browser: "laptop"), open_tab(address, browser: "tablet"))
+  for tab in [once, twice] { tab.store(:unsent, "study", json.encode(study)) }
+  once.click(button)
+  twice.double_click(button)
+  expect saved_study(once) != study and saved_study(twice) == saved_study(once)
 }
 
 test "a chip says which words it has, the most given first" {
