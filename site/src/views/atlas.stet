@@ -8,7 +8,7 @@ import ../state/notebook
 import ../state/viewing
 import ../wording { evidence }
 import ./neighbors { combine }
-import ./parts { Swatch, Term, ThresholdSlider, TurnButtons, Wheel }
+import ./parts { Swatch, Term, ThresholdSlider, TurnButtons, Wheel, is_single }
 import ./pickable_map { PickableMap }
 
 pub view Atlas() {
@@ -117,7 +117,7 @@ view Findings() {
           <button
             class="small"
             aria-label="Combine {first.label} and {second.label}"
-            on.click={combine(first, second)}
+            on.click={if is_single(event) { combine(first, second) }}
           >
             "Combine"
           </button>

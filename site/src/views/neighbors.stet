@@ -9,6 +9,7 @@ import ../rules/speaker { SpellingId }
 import ../state/address { word_link }
 import ../state/notebook
 import ../wording { evidence }
+import ./parts { is_single }
 
 data Row { id: Int, relation: Text, other: Text, evidence: Text }
 Row is fields.Fields
@@ -62,7 +63,7 @@ pub view Spellings(word: Word) {
             <b class="term">{text}</b><small>{speakers.with_noun("speaker", "speakers")}</small>
           </div>
           if word.spellings.size > 1 {
-            <button class="small" aria-label="Separate {text}" on.click={separate(id)}>
+            <button class="small" aria-label="Separate {text}" on.click={if is_single(event) { separate(id) }}>
               "Separate"
             </button>
           }
