@@ -55,6 +55,17 @@ test "a file that isn't a backup changes nothing" {
   expect tab.texts(css(".word-card .term")) == ["kira"]
 }
 
+test "a backup whose count of codes is at the largest number is refused" {
+  set_time_limit(120s)
+  tab = open_study(["tsomi: F1"])
+  text = json.encode(study_of(["kira: F1"]))
+    .replace(`"next_speaker":2`, "\"next_speaker\":{Int.max_value()}")
+  tab.add_file("edited.json", "application/json", text.bytes)
+  choose(tab, "Open a backup…")
+  tab.drop_files(css(".drop-zone"), ["edited.json"])
+  expect saved_study(tab) == study_of(["tsomi: F1"])
+}
+
 // S01 has chips under spelling 3, which would be the next one added.
 fn with_stray_chips() -> Text {
   json.encode(study_of(["kira: F1; wenko: F20"])).replace(`[2,{"chips"`, `[3,{"chips"`)
