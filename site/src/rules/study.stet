@@ -61,6 +61,8 @@ pub fn read_saved(text: Str) -> Study? {
   json.try_decode<Study>(json.encode(found))
 }
 
+pub fn read_backup(text: Str) -> Study? { read_saved(text) }
+
 pub fn Study.new(title: Str) -> Study {
   Study { survey: Survey { title, lexicon: Lexicon(), speakers: Map() } }
 }
@@ -101,7 +103,10 @@ pub fn Study.add_speaker(edit self) -> SpeakerId {
 
 // Takes another version of this study, without forgetting the codes that this one has given.
 pub fn Study.restore(edit self, version: Study) {
-  claim identical(self, Study { ..version, next_speaker: max(version.next_speaker, old @next_speaker) })
+  claim identical(self, Study {
+    ..version,
+    next_speaker: max(version.next_speaker, old @next_speaker),
+  })
 
   self = Study { ..version, next_speaker: max(version.next_speaker, @next_speaker) }
 }

@@ -69,3 +69,16 @@ test "a comment on a spelling that's gone isn't kept" {
   study.set_comment(SpeakerId(1), SpellingId(2), "Too late")
   expect study == small_study()
 }
+
+test "a backup that opens can take more speakers and words, whatever its counts" (count: Int) {
+  field = each("next_speaker", "next_id")
+  text = json.encode(study_of(["kira: F1"])).replace("\"{field}\":2", "\"{field}\":{count}")
+  var study = read_backup(text) else {
+    expect count < 2 or count > 1_000_000_000
+    return
+  }
+
+  (speaker, spelling) = (study.add_speaker(), study.add_spelling("wenko", ""))
+  study.separate(spelling)
+  expect study.survey.speakers.has(speaker) and read_saved(json.encode(study)) == study
+}

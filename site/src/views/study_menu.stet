@@ -7,7 +7,7 @@ import widgets/dialog
 import widgets/menus
 import widgets/toasts
 import ../example { example_study }
-import ../rules/study { Study, read_saved }
+import ../rules/study { Study, read_backup }
 import ../state/address { record_link }
 import ../state/notebook
 import ./share { download }
@@ -113,7 +113,7 @@ view OpenDialog() {
     restart if running
 
     text = await Files.read_text(file) else ""
-    study = read_saved(text) else {
+    study = read_backup(text) else {
       @problem =
         "{Files.name(file)} isn't a backup from this page, or it's damaged. Nothing has changed."
       return
