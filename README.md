@@ -55,11 +55,11 @@ were tried by hand.
 A proof says nothing about a call that panics, as when memory runs out. `stet prove` lists nothing as
 assumed, and no claim is left to tests.
 
-**A study that's read in is checked at run time.** A backup is refused if it has a chip that wasn't
-shown, a star outside its word, or a blank or repeated spelling. Chips or a comment for a spelling
-that isn't in it are dropped, since the first release could save them, and the page says so. The
-browser's own copy is read in the same way, but without that message. If it can't be read, the page
-offers it as a file until it's deleted, even after another study has been saved in its place.
+**A study that's read in is checked at run time.** It's refused if it has a chip that wasn't
+shown, a star outside its word, or a blank or repeated spelling, and a backup also if it counts over a
+billion speakers or spellings. Chips or a comment for a spelling that isn't in it are dropped, since
+the first release could save them, and for a backup the page says so. If the browser's own copy can't
+be read, the page offers it as a file until it's deleted, even after another is saved in its place.
 
 ## Decisions where the brief is silent
 

@@ -61,7 +61,13 @@ pub fn read_saved(text: Str) -> Study? {
   json.try_decode<Study>(json.encode(found))
 }
 
-pub fn read_backup(text: Str) -> Study? { read_saved(text) }
+// Ids count up from 1, a click at a time, so only a damaged file has a count outside this range.
+// Near the largest Int, one would leave no id for the next speaker or word.
+pub fn read_backup(text: Str) -> Study? {
+  study = try read_saved(text)
+  counts = [study.next_speaker, study.survey.lexicon.next_id]
+  if counts.all(count => 1 <= count <= 1_000_000_000) { study } else { none }
+}
 
 pub fn Study.new(title: Str) -> Study {
   Study { survey: Survey { title, lexicon: Lexicon(), speakers: Map() } }
