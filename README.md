@@ -44,8 +44,9 @@ the screen or printer, so use one device for a whole study.
 | A chip is in the **core** if at least two speakers, and at least 75% of those asked, include it. It's **disputed** if someone includes it, but fewer than that share. The slider changes the share. | That, for any share. No core chip is opposed by most, and no disputed chip lacks someone on each side. | That the share begins at 75%, that the maps and sheets follow the slider, and the order of the most divided chips. |
 | A word **seems to sit inside** another if it does for more than half of those who gave both and saw enough to tell, and for at least two. It does for a speaker if nine tenths of its chips are in the other, but not the reverse. | Every finding's relation and figures follow from the speakers' answers. The findings for the atlas and the community's sheet have every nesting, with the inner word first. | That those also have every overlap and sameness, each pair once, and their order and wording. |
 | Every answer and comment belongs to a spelling in the study. No spelling is blank or there twice. | Every change to a study keeps to this, so a new word starts with no chips or comments. A spelling is refused only if it's blank or taken. | That the comparison ignores capitals and keeps accents. |
+| What's typed is kept where it was typed. | Writing a name or a comment stores exactly that text, and changes nobody's other names or comments. Correcting a spelling leaves it in its word, with its answers. | That the page passes on the chosen speaker and spelling, and that Undo brings back text that was typed over. |
 | Removing takes only what it names. | Removing a speaker or a spelling leaves all other answers, names and comments. No change to a study gives a code out again, and nor does restoring another version of it. | That the page asks first, and that Undo, Redo and backups restore in that way. |
-| Sheets and the CSV show codes, and never a speaker's name or comments. | Writing a name or a comment doesn't change the survey, a type that has no place for either. | That downloads are made from the survey alone: they're the same, byte for byte, with and without names and comments. The title, spellings and meanings are printed as they were typed. |
+| Sheets and the CSV show codes, and never a speaker's name or comments. | Writing a name or a comment doesn't change the survey, a type that has no place for either. No two speakers of a study have the same code. | That downloads are made from the survey alone: they're the same, byte for byte, with and without names and comments. The title, spellings and meanings are printed as they were typed, except that the CSV puts a ' before one that a spreadsheet would run as a formula. |
 
 The proofs are in site/src/rules, and stop there. What the screens, sheets and CSV show is only
 tested, and so are the suggestions to combine, undo, saving and backups. The CSV is compared with a
