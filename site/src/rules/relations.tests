@@ -73,6 +73,25 @@ test "showing some speakers fewer chips never changes a finding" (a: Patch, b: P
   expect found.speakers >= 2 + gaps.count(unseen => unseen & (a | b) == 0)
 }
 
+type Trio = (Patch, Patch, Patch)
+type Trios = List<Trio> where 1 <= it.size <= 4
+
+test "the atlas has just the nestings, samenesses and overlaps in the words' tables, once each" (
+  speakers: Trios,
+) {
+  lines = speakers.map(((a, b, c)) => "a: {listed(a)}; b: {listed(b)}; c: {listed(c)}")
+  survey = study_of(lines.map(line => line[..])).survey
+  wanted = survey.lexicon.words()
+    .flat_map(it => findings_about(survey, it))
+    .filter(it => match it.verdict.relation {
+      :inside => true
+      :same | :overlaps => it.first.label < it.second.label
+      else => false
+    })
+
+  expect told(main_findings(survey)).sorted() == told(wanted).sorted()
+}
+
 expect verdict([:inside]).relation == :unknown
 expect verdict([:inside, :apart]) == Verdict { relation: :brushes, support: 1, speakers: 2 }
 expect verdict([:inside, :around]) == Verdict { relation: :overlaps, support: 2, speakers: 2 }
