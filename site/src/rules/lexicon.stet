@@ -7,7 +7,10 @@ import ./speaker { SpellingId }
 // The spellings that share a `group` are one word.
 pub data Spelling { text: Text, gloss: Text, group: Int }
 
-pub type Lexicon { pub readonly spellings: Map<SpellingId, Spelling> = Map(), pub readonly next_id: Int = 1 }
+pub type Lexicon {
+  pub readonly spellings: Map<SpellingId, Spelling> = Map(),
+  pub readonly next_id: Int = 1,
+}
   claim every id, spelling in @spellings { Int(id) < @next_id and spelling.group < @next_id }
   // No spelling is blank, and none is written down twice.
   claim every _, spelling in @spellings { not unicode.name_key(spelling.text).is_empty() }

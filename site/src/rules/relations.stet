@@ -41,6 +41,14 @@ spec fn in_common(speaker: Speaker, first: Word, second: Word) -> Int {
 
 // Most of those who were asked about the chip include it.
 fn is_usual(survey: Survey, word: Word, chip: Chip) -> Bool {
+  spec speakers = survey.speakers.values()
+  claim result
+    == (speakers.count(speaker => includes(speaker, word, chip)) > speakers.count(
+      speaker => speaker.saw(chip)
+        and word.spellings.any(id => speaker.knows(id))
+        and not includes(speaker, word, chip)
+    ))
+
   votes = tally(survey.speakers, word.spellings, chip)
   votes.yes > votes.no
 }
@@ -60,6 +68,10 @@ spec fn might_share(survey: Survey, speaker: Speaker, first: Word, second: Word)
 }
 
 fn gave_each(speaker: Speaker, first: Word, second: Word) -> Bool {
+  claim result
+    == ((any chip: Chip { includes(speaker, first, chip) })
+      and (any chip: Chip { includes(speaker, second, chip) }))
+
   first.spellings.any(id => speaker.knows(id)) and second.spellings.any(id => speaker.knows(id))
 }
 

@@ -11,9 +11,7 @@ pub type SpeakerId = distinct Int
 // Codes are handed out in order, so that one can't be made from a person's initials.
 pub fn code(id: SpeakerId) -> Text { "S{Int(id).zero_pad(2)}" }
 
-pub proof fn codes_differ(a: SpeakerId, b: SpeakerId) {
-  claim (code(a) == code(b)) == (a == b)
-}
+pub proof fn codes_differ(a: SpeakerId, b: SpeakerId) { claim (code(a) == code(b)) == (a == b) }
 
 // The analysis and the exports are given only this, which has no names and no comments.
 pub data Survey { title: Text, lexicon: Lexicon, speakers: Map<SpeakerId, Speaker> }
@@ -190,7 +188,10 @@ pub fn Study.respell(edit self, id: SpellingId, text: Str, gloss: Str) {
     and keeps_others(id, old @survey.lexicon, @survey.lexicon)
   claim succeeds == old @survey.lexicon.is_free(unicode.trim(text), id)
   claim if fails { identical(self, old self) }
-  claim if succeeds and old @survey.lexicon.spellings.has(id) { @survey.lexicon.is_written(id, text, gloss) }
+  claim if succeeds and old @survey.lexicon.spellings.has(id) {
+    @survey.lexicon.is_written(id, text, gloss)
+  }
+
   claim every other: SpellingId {
     @survey.lexicon.are_one_word(id, other) == old @survey.lexicon.are_one_word(id, other)
   }
@@ -238,11 +239,14 @@ pub fn Study.name(self, id: SpeakerId) -> Text { @notes.get(id)?.name else "" }
 pub fn Study.set_name(edit self, id: SpeakerId, name: Str) {
   claim identical(@survey, old @survey)
   claim every speaker: SpeakerId {
-    @name(speaker) == if speaker == id and @survey.speakers.has(id) { name } else { old @name(speaker) }
+    @name(speaker)
+      == if speaker == id and @survey.speakers.has(id) { name } else { old @name(speaker) }
   }
 
   claim every speaker: SpeakerId {
-    every spelling: SpellingId { @comment(speaker, spelling) == old @comment(speaker, spelling) }
+    every spelling: SpellingId {
+      @comment(speaker, spelling) == old @comment(speaker, spelling)
+    }
   }
 
   if @survey.speakers.has(id) { @notes.get_or_insert(id, Notes {}).name = name }
@@ -259,7 +263,12 @@ pub fn Study.set_comment(edit self, id: SpeakerId, spelling: SpellingId, comment
   claim every speaker: SpeakerId { @name(speaker) == old @name(speaker) }
   claim every speaker: SpeakerId {
     every about: SpellingId {
-      @comment(speaker, about) == if is_known and speaker == id and about == spelling { comment } else { old @comment(speaker, about) }
+      @comment(speaker, about)
+        == if is_known and speaker == id and about == spelling {
+          comment
+        } else {
+          old @comment(speaker, about)
+        }
     }
   }
 

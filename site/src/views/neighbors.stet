@@ -63,7 +63,11 @@ pub view Spellings(word: Word) {
             <b class="term">{text}</b><small>{speakers.with_noun("speaker", "speakers")}</small>
           </div>
           if word.spellings.size > 1 {
-            <button class="small" aria-label="Separate {text}" on.click={if is_single(event) { separate(id) }}>
+            <button
+              class="small"
+              aria-label="Separate {text}"
+              on.click={if is_single(event) { separate(id) }}
+            >
               "Separate"
             </button>
           }

@@ -39,7 +39,9 @@ pub view SavingProblems() {
 // The router's way would also ask at each move between screens, which loses nothing.
 fn ask_before_closing() { window.on_beforeunload(leaving => leaving.prevent_default()) }
 
-fn download_unreadable(text: Str) { download("unreadable study", "json", "application/json", text) }
+fn download_unreadable(text: Str) {
+  download("unreadable study", "json", "application/json", text)
+}
 
 fn delete_unreadable() {
   if await dialog.confirm(
