@@ -162,3 +162,8 @@ test "after any changes, the study reads back and its table is the model's" (ste
   expect rows.size == marked.size * 110
   expect rows.all(cells => spots.has(cells[2]) or cells[4..] == ["leaves_out", "no"])
 }
+
+test "a spelling that a spreadsheet would run gets a quote, and a glottal stop is left alone" {
+  rows = csv.rows(answers_csv(study_of(["=ri: F1; -ri: F2; 'a'a: F3"]).survey), ',')
+  expect [1, 331, 661].map(at => rows[at][1]) == ["'=ri", "'-ri", "'a'a"]
+}
