@@ -9,6 +9,23 @@ It's written in Stet, whose pages are experimental. It has been tried only in Ch
     stet run --watch    # serves it at http://127.0.0.1:8080
     stet release        # writes the site to site/dist, which works in any folder
 
+## Open questions for the owner
+
+1. **Should what was shown be recorded for each word?** It's recorded for each speaker. If S03 is
+   shown more chips in a later session, those count as left out of all their earlier words until the
+   words are gone over again, and the page doesn't warn of it. A chip that 2 of 2 included becomes 2
+   of 3, and leaves the core. Recording it for each word would mend that, but changes what's saved.
+2. **Who has seen enough to compare two words?** A speaker is left out of a finding if it would come
+   out differently for them had they included the usual chips that they weren't shown. Any other
+   unshown chip is ignored, so words that meet only on chips shown to nobody "never overlap". The
+   alternative is to count only those who saw all of both words, which gives fewer findings.
+3. **Should a study have an id?** Its title stands in for one. So a code can still be given twice if
+   an older backup is opened under another title or in another browser, or two devices record at once.
+4. **Should the example be closed to real speakers?** They can be added beside the invented ones, and
+   its sheets and CSV don't say that it's invented.
+5. **Where should Record go when its speaker is removed or undone?** It shows the first speaker's
+   chart, ready to draw on. It could ask who is next instead.
+
 ## Using it
 
 The first visit shows an invented example. **Start your own study** replaces it.
@@ -35,7 +52,7 @@ the screen or printer, so use one device for a whole study.
 | Rule | What's proved | What's only tested |
 |-|-|-|
 | The hue axis wraps, so a region that crosses the chart's edge is one region. | Hue 40 touches hue 1. Each chip of a set is in exactly one region, each region is connected, and touching chips are never split. | Drawing the border, and saying that regions may join where chips weren't shown. |
-| A chip that was never shown isn't rejected. | A chip's votes against are exactly the speakers who saw it, gave the word, and left it out. Nobody's answer has a chip that they weren't shown. A speaker is left out of a finding if the words' usual chips that they weren't shown would change how the words lie for them. | That a community that agrees gets the same finding when some saw fewer chips. The slashes and dotted borders on maps, and leaving such chips out of the suggestions to combine. |
+| A chip that was never shown isn't rejected. | A chip's votes against are exactly the speakers who saw it, gave the word, and left it out. Nobody's answer has a chip that they weren't shown. A speaker who gave two words is left out of their comparison just if the usual chips that they weren't shown would change it. | That a community that agrees gets the same finding when some saw fewer chips. The slashes and dotted borders on maps, and leaving such chips out of the suggestions to combine. |
 | Words may overlap, and marking changes only what was marked. | What each tool does, by a stroke or a click. It changes one speaker, and either one spelling or what they were shown. If that speaker or spelling is gone, it changes nothing. | Which chips a gesture picks, and that the page passes on the chosen speaker, spelling and tool. |
 | A best example is one of the word's chips. | That, and a star stays until it's moved, taken off or its chip is erased. Starring takes no chip away. | |
 | Combined spellings count each speaker once per chip. | A chip's votes in favor are exactly the speakers who gave it under any of the spellings, and its stars are counted the same way. | That a speaker's own map has all of the spellings. |
@@ -56,11 +73,12 @@ were tried by hand.
 A proof says nothing about a call that panics, as when memory runs out. `stet prove` lists nothing as
 assumed, and no claim is left to tests.
 
-**A study that's read in is checked at run time.** It's refused if it has a chip that wasn't
-shown, a star outside its word, or a blank or repeated spelling, and a backup also if it counts over a
-billion speakers or spellings. Chips or a comment for a spelling that isn't in it are dropped, since
-the first release could save them, and for a backup the page says so. If the browser's own copy can't
-be read, the page offers it as a file until it's deleted, even after another is saved in its place.
+**A study that's read in is checked at run time.** It's refused if it has a chip that wasn't shown,
+a star outside its word, or a blank or repeated spelling. So is a backup whose next code or spelling
+isn't numbered from 1 to a billion. Chips or a comment for a spelling that isn't in the study are
+dropped, since the first release could save them, and for a backup the page says so. If the browser's
+own copy can't be read, the page offers it as a file until it's deleted, even after another study is
+saved in its place.
 
 ## Decisions where the brief is silent
 
