@@ -6,8 +6,13 @@ import ./rules/study { Study }
 
 // Opens the page on a study that's written as `study_of` takes it.
 pub fn open_study(lines: [Str], address: Str = "/") -> BrowserTab {
+  open_saved(json.encode(study_of(lines)), address)
+}
+
+// Opens the page in a browser that has this text as its own copy of a study.
+pub fn open_saved(text: Str, address: Str) -> BrowserTab {
   tab = open_tab("/")
-  tab.store(:unsent, "study", json.encode(study_of(lines)))
+  tab.store(:unsent, "study", text)
   tab.visit(address)
   tab
 }

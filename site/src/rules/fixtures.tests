@@ -1,5 +1,5 @@
 // Helpers that let tests name chips as the chart does, and write out a small study.
-import ./chart { Chip, all_chips, chip_name }
+import ./chart { Chip, all_chips, chip_name, hue_count }
 import ./lexicon { Word }
 import ./speaker { SpellingId }
 import ./study { Study }
@@ -8,8 +8,17 @@ pub fn chip(name: Str) -> Chip {
   all_chips().first_where(it => chip_name(it) == name) else panic("no chip has that name")
 }
 
-// Takes names with spaces between them, such as "F40 F1".
-pub fn chips(names: Str) -> Set<Chip> { Set.of(names.words().list().map(name => chip(name))) }
+// Takes one chip's name, or two corners such as "E16-G25".
+fn block(name: Str) -> List<Chip> {
+  (start, some(end)) = name.cut('-') else return [chip(name)]
+  (first, last) = (chip(start), chip(end))
+  all_chips().filter(
+    it => first <= it <= last and first % hue_count <= it % hue_count <= last % hue_count
+  )
+}
+
+// Takes chips and blocks with spaces between them, such as "F40 E1-G2".
+pub fn chips(names: Str) -> Set<Chip> { Set.of(names.words().list().flat_map(name => block(name))) }
 
 pub fn names(found: Set<Chip>) -> Text { found.keys().sorted().map(it => chip_name(it)).join(" ") }
 
@@ -38,6 +47,11 @@ pub fn study_of(lines: [Str]) -> Study {
   }
 
   study
+}
+
+// S03 gave kira without seeing hues 21 to 30, and nobody has been asked about suki yet.
+pub fn first_visit() -> Study {
+  study_of(["kira: E16-G25; suki:", "kira: E16-G25", "unseen: B21-I30; kira: E16-G20"])
 }
 
 fn find_spelling(study: Study, text: Str) -> SpellingId? {
