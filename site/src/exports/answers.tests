@@ -31,7 +31,8 @@ data Model {
   words: List<List<Int>>,
   given: List<Mark>,
   stars: List<Mark> = [],
-  unseen: List<(Int, Int)> = [],
+  ever_given: List<Mark>,
+  unseen: List<Mark> = [],
   last_speaker: Int = 2,
   last_spelling: Int = 2,
 }
@@ -40,10 +41,23 @@ fn Model.word_of(self, spelling: Int) -> List<Int> {
   @words.first_where(word => word.has(spelling)) else []
 }
 
+// What Shown and Not shown change: the spelling on screen, and any for which the speaker has never
+// given a chip, whether or not it's in the study yet.
+fn Model.reached(self, mark: Mark) -> List<Mark> {
+  [1, 2, 3]
+    .map(spelling => Mark { ..mark, spelling })
+    .filter(
+      it => it == mark
+        or not @ever_given.any(
+          given => (given.speaker, given.spelling) == (it.speaker, it.spelling)
+        )
+    )
+}
+
 fn Model.use_tool(edit self, tool: Tool, mark: Mark, is_click: Bool) {
   if not @speakers.has(mark.speaker) or @word_of(mark.spelling).is_empty() { return }
-  place = (mark.speaker, mark.spot)
-  (was_shown, was_given, was_starred) = (not @unseen.has(place), @given.has(mark), @stars.has(mark))
+  reached = @reached(mark)
+  (was_shown, was_given, was_starred) = (not @unseen.has(mark), @given.has(mark), @stars.has(mark))
   if tool == :erase or (tool == :include and is_click and was_given) {
     @given.retain(it => it != mark)
     @stars.retain(it => it != mark)
@@ -54,10 +68,12 @@ fn Model.use_tool(edit self, tool: Tool, mark: Mark, is_click: Bool) {
     @stars.retain(it => (it.speaker, it.spelling) != (mark.speaker, mark.spelling))
     if not was_starred { @stars.push(mark) }
   } else if tool == :seen or (tool == :unseen and is_click and not was_shown) {
-    @unseen.retain(it => it != place)
-  } else if tool == :unseen and not @given.any(it => (it.speaker, it.spot) == place) {
-    @unseen.push(place)
+    @unseen.retain(it => not reached.has(it))
+  } else if tool == :unseen and not reached.any(it => @given.has(it)) {
+    @unseen.extend(reached)
   }
+
+  if @given.has(mark) { @ever_given.push(mark) }
 }
 
 fn Model.leave_word(edit self, spelling: Int) {
@@ -102,14 +118,14 @@ fn Model.rows(self) -> List<Text> {
   for word in @words.sorted() {
     label = word.map(it => "w{it}").join(" / ")
     for speaker in @speakers {
-      given =
-        @given.filter(it => it.speaker == speaker and word.has(it.spelling)).map(it => it.spot)
+      given = @given.filter(it => it.speaker == speaker and word.has(it.spelling))
       stars =
         @stars.filter(it => it.speaker == speaker and word.has(it.spelling)).map(it => it.spot)
       if given.is_empty() { continue }
       for spot, name in spots {
-        absence = if @unseen.has((speaker, spot)) { "not_shown" } else { "leaves_out" }
-        answer = if given.has(spot) { "includes" } else { absence }
+        was_shown = given.any(it => not @unseen.has(Mark { ..it, spot }))
+        absence = if was_shown { "leaves_out" } else { "not_shown" }
+        answer = if given.any(it => it.spot == spot) { "includes" } else { absence }
         is_best = if stars.has(spot) { "yes" } else { "no" }
         rows.push("S{speaker.zero_pad(2)},{label},{name},{answer},{is_best}")
       }
@@ -140,15 +156,12 @@ fn follow(edit study: Study, edit ids: List<SpellingId>, step: Step) {
 test "after any changes, the study reads back and its table is the model's" (steps: Steps) {
   var study = study_of(["w1: F1; w2: F1", "w2: F40"])
   var ids = study.survey.lexicon.spellings.keys()
-  var model = Model {
-    speakers: [1, 2],
-    words: [[1], [2]],
-    given: [
-      Mark { speaker: 1, spelling: 1, spot: 0 },
-      Mark { speaker: 1, spelling: 2, spot: 0 },
-      Mark { speaker: 2, spelling: 2, spot: 1 },
-    ],
-  }
+  given: List<Mark> = [
+    Mark { speaker: 1, spelling: 1, spot: 0 },
+    Mark { speaker: 1, spelling: 2, spot: 0 },
+    Mark { speaker: 2, spelling: 2, spot: 1 },
+  ]
+  var model = Model { speakers: [1, 2], words: [[1], [2]], given, ever_given: given }
 
   for step in steps {
     model.follow(step)

@@ -1,4 +1,5 @@
 // What each of the recording tools does to the chips that it picks.
+import ./agreement { stance }
 import ./chart { Chip }
 import ./speaker { Speaker, SpellingId, differ_only_in, have_same_answers }
 
@@ -81,9 +82,19 @@ pub spec fn is_click(
   }
 }
 
+// The speaker's side on every chip is as it was, for each of the other spellings that they gave.
+pub spec fn keeps_other_answers(spelling: SpellingId, before: Speaker, after: Speaker) -> Bool {
+  every other: SpellingId {
+    if other != spelling and before.knows(other) {
+      every chip: Chip { stance(after, [other], chip) == stance(before, [other], chip) }
+    }
+  }
+}
+
 pub fn Tool.mark(self, edit speaker: Speaker, spelling: SpellingId, chips: Set<Chip>) {
   claim is_stroke(self, spelling, chips, old speaker, speaker)
   claim keeps_the_rest(self, spelling, old speaker, speaker)
+  claim keeps_other_answers(spelling, old speaker, speaker)
 
   match self {
     :include => speaker.add(spelling, chips)
@@ -98,6 +109,7 @@ pub fn Tool.mark(self, edit speaker: Speaker, spelling: SpellingId, chips: Set<C
 pub fn Tool.click(self, edit speaker: Speaker, spelling: SpellingId, chip: Chip) {
   claim is_click(self, spelling, chip, old speaker, speaker)
   claim keeps_the_rest(self, spelling, old speaker, speaker)
+  claim keeps_other_answers(spelling, old speaker, speaker)
 
   one = Set.of([chip])
   match self {
