@@ -51,7 +51,7 @@ pub fn core_and_edge(territory: Territory) -> Text {
 }
 
 pub fn speaker_summary(speaker: Speaker, word: Word) -> Text {
-  "{extent(speaker.territory(word.spellings), speaker.unseen())} · {best_example(best_examples(speaker, word))}"
+  "{extent(speaker.territory(word.spellings), speaker.unseen_for(word.spellings))} · {best_example(best_examples(speaker, word))}"
 }
 
 pub fn codes(speakers: [SpeakerId]) -> Text { speakers.map(id => code(id)).join(", ") }

@@ -9,7 +9,7 @@ import ./picture { Label, Line, Picture, speck }
 
 // Each word's core has a border and a label. A chip that's only in a disputed edge is drawn small.
 pub fn atlas_map(layout: Layout, survey: Survey, territories: [Territory]) -> Picture {
-  unseen = Set.of(all_chips().filter(chip => not survey.speakers.any((_, it) => it.saw(chip))))
+  unseen = Set.of(all_chips().filter(chip => not survey.speakers.any((_, it) => it.ever_saw(chip))))
   var picture = Picture(layout, unseen, chip => {
     if territories.any(it => it.standing(chip) == :core) { return 0.92 }
     if territories.any(it => it.votes(chip).yes > 0) { 0.45 } else { speck }

@@ -19,7 +19,7 @@ fn add_border(edit picture: Picture, chips: Set<Chip>, unseen: Set<Chip>) {
 
 // The chart that a speaker points at, on which every chip is large enough to judge.
 pub fn recording_map(layout: Layout, speaker: Speaker, spelling: SpellingId) -> Picture {
-  (chips, unseen) = (speaker.territory([spelling]), speaker.unseen())
+  (chips, unseen) = (speaker.territory([spelling]), speaker.unseen_for([spelling]))
   var picture = Picture(layout, unseen, chip => if chips.has(chip) { 1.0 } else { 0.76 })
   add_border(edit picture, chips, unseen)
   if speaker.best(spelling) is some(best) { picture.add_star(best, 2) }
@@ -28,7 +28,7 @@ pub fn recording_map(layout: Layout, speaker: Speaker, spelling: SpellingId) -> 
 
 // One speaker's territory, to be drawn small beside the others'.
 pub fn speaker_map(layout: Layout, speaker: Speaker, word: Word) -> Picture {
-  (chips, unseen) = (speaker.territory(word.spellings), speaker.unseen())
+  (chips, unseen) = (speaker.territory(word.spellings), speaker.unseen_for(word.spellings))
   var picture = Picture(layout, unseen, chip => if chips.has(chip) { 1.0 } else { 0.0 })
   add_border(edit picture, chips, unseen)
   for best in best_examples(speaker, word) { picture.add_star(best, 5) }
@@ -98,7 +98,8 @@ pub fn borders_map(
 
   for at, id in users(survey, territory.word) {
     speaker = survey.speakers.get(id) else panic("a user is a speaker")
-    border = outline(layout, speaker.territory(spellings), speaker.unseen(), 2 * (at % 8) - 6)
+    border =
+      outline(layout, speaker.territory(spellings), speaker.unseen_for(spellings), 2 * (at % 8) - 6)
     width = if lifted is none { 2 } else if lifted == id { 4 } else { 1 }
     picture.lines.push(Line { path: border.sure, color: pen_of(id), width })
     picture.lines.push(Line { path: border.unsure, color: pen_of(id), width, is_dotted: true })

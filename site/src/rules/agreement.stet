@@ -10,17 +10,18 @@ pub type Stance = includes | leaves_out | not_shown | no_answer
 pub fn stance(speaker: Speaker, spellings: [SpellingId], chip: Chip) -> Stance {
   spec gave_chip = spellings.any(id => speaker.gave(id, chip))
   spec gave_word = spellings.any(id => speaker.knows(id))
+  spec was_shown = spellings.any(id => speaker.knows(id) and speaker.saw(id, chip))
   claim (result == :includes) == gave_chip
-  claim (result == :leaves_out) == (gave_word and speaker.saw(chip) and not gave_chip)
-  claim (result == :not_shown) == (gave_word and not speaker.saw(chip))
+  claim (result == :leaves_out) == (was_shown and not gave_chip)
+  claim (result == :not_shown) == (gave_word and not was_shown)
   claim (result == :no_answer) == not gave_word
 
-  // Nobody is said to have taken a side on a chip that they never saw.
-  claim if result is :includes | :leaves_out { speaker.saw(chip) }
+  // Nobody is said to have taken a side on a chip that they weren't shown for this word.
+  claim if result is :includes | :leaves_out { spellings.any(id => speaker.saw(id, chip)) }
 
   if spellings.any(id => speaker.gave(id, chip)) { return :includes }
   if not spellings.any(id => speaker.knows(id)) { return :no_answer }
-  if speaker.saw(chip) { :leaves_out } else { :not_shown }
+  if speaker.saw_for(spellings, chip) { :leaves_out } else { :not_shown }
 }
 
 // A Map holds no more speakers than this, so a percentage of them can't overflow.
@@ -34,13 +35,13 @@ pub fn tally(speakers: Map<SpeakerId, Speaker>, spellings: [SpellingId], chip: C
   claim result.yes
     == speakers.values().count(speaker => spellings.any(id => speaker.gave(id, chip)))
   claim result.no == speakers.values().count(
-    speaker => speaker.saw(chip)
-      and spellings.any(id => speaker.knows(id))
+    speaker => spellings.any(id => speaker.knows(id) and speaker.saw(id, chip))
       and not spellings.any(id => speaker.gave(id, chip))
   )
 
   // However many spellings there are, there are never more votes than people who saw the chip.
-  claim result.yes + result.no <= speakers.values().count(speaker => speaker.saw(chip))
+  claim result.yes + result.no
+    <= speakers.values().count(speaker => spellings.any(id => speaker.saw(id, chip)))
 
   var yes = 0, no = 0
   for _, speaker in speakers {

@@ -12,9 +12,8 @@ pub fn chip(name: Str) -> Chip {
 fn block(name: Str) -> List<Chip> {
   (start, some(end)) = name.cut('-') else return [chip(name)]
   (first, last) = (chip(start), chip(end))
-  all_chips().filter(
-    it => first <= it <= last and first % hue_count <= it % hue_count <= last % hue_count
-  )
+  all_chips()
+    .filter(it => first <= it <= last and first % hue_count <= it % hue_count <= last % hue_count)
 }
 
 // Takes chips and blocks with spaces between them, such as "F40 E1-G2".
@@ -31,8 +30,7 @@ pub fn study_of(lines: [Str]) -> Study {
       (label, some(listed)) = part.trim().cut(':') else continue
       given = chips(listed.replace("*", ""))
       if label == "unseen" {
-        first = study.survey.lexicon.spellings.keys().first() else panic("a word comes first")
-        study.mark(speaker, first, :unseen, given)
+        for id in study.survey.lexicon.spellings.keys() { study.mark(speaker, id, :unseen, given) }
         continue
       }
 
@@ -52,6 +50,26 @@ pub fn study_of(lines: [Str]) -> Study {
 // S03 gave kira without seeing hues 21 to 30, and nobody has been asked about suki yet.
 pub fn first_visit() -> Study {
   study_of(["kira: E16-G25; suki:", "kira: E16-G25", "unseen: B21-I30; kira: E16-G20"])
+}
+
+fn numbers(listed: [Chip]) -> Text { listed.map(it => "{it}").join(",") }
+
+// The same study as the page saved it when what was shown was kept once for each speaker.
+pub fn first_visit_in_old_format() -> Text {
+  speakers = [(1, "", "E16-G25"), (2, "", "E16-G25"), (3, "B21-I30", "E16-G20")].map(
+    ((id, unseen, given)) => {
+      hidden = chips(unseen)
+      `[ID,{"shown":[SHOWN],"answers":[[1,{"chips":[GIVEN]}]]}]`
+        .replace("ID", "{id}")
+        .replace("SHOWN", numbers(all_chips().filter(it => not hidden.has(it))))
+        .replace("GIVEN", numbers(block(given)))
+    }
+  )
+
+  `{"survey":{"title":"Test","lexicon":{"spellings":[[1,{"text":"kira","gloss":"","group":1}],`
+    + `[2,{"text":"suki","gloss":"","group":2}]],"next_id":3},"speakers":[`
+    + speakers.join(",")
+    + `]},"notes":[],"next_speaker":4,"is_example":false}`
 }
 
 fn find_spelling(study: Study, text: Str) -> SpellingId? {

@@ -1,17 +1,17 @@
 // What each of the recording tools does to the chips that it picks.
 import ./agreement { stance }
 import ./chart { Chip }
-import ./speaker { Speaker, SpellingId, differ_only_in, have_same_answers }
+import ./speaker { Speaker, SpellingId, changes_only_chips, have_same_answers }
 
 pub table Tool | label: Str  | hint: Str {
   include      | "Include"   | "Draw round the chips that this word covers, or click one to add or remove it."
   erase        | "Erase"     | "Draw round chips to take them out of this word."
   star         | "Star"      | "Click the best example of this word."
-  unseen       | "Not shown" | "Draw round chips that this speaker never saw. They won't count for or against any word."
-  seen         | "Shown"     | "Draw round chips to mark them as shown to this speaker, for all of their words."
+  unseen       | "Not shown" | "Draw round chips that this speaker wasn't shown, so that they don't count against a word."
+  seen         | "Shown"     | "Draw round chips to mark them as shown to this speaker."
 }
 
-// A tool changes either one spelling or what was shown, and never both.
+// A tool changes either one spelling's chips or what was shown, and never both.
 pub spec fn keeps_the_rest(
   tool: Tool,
   spelling: SpellingId,
@@ -19,7 +19,7 @@ pub spec fn keeps_the_rest(
   after: Speaker,
 ) -> Bool {
   match tool {
-    :include | :erase | :star => differ_only_in(spelling, after, before)
+    :include | :erase | :star => changes_only_chips(spelling, before, after)
     :unseen | :seen => have_same_answers(after, before)
   }
 }
@@ -31,6 +31,24 @@ spec fn keeps_star(spelling: SpellingId, before: Speaker, after: Speaker) -> Boo
   }
 }
 
+// The chip is now shown, or isn't, for just the spellings that follow the one on screen.
+spec fn sets_shown(
+  is_shown: Bool,
+  spelling: SpellingId,
+  chip: Chip,
+  before: Speaker,
+  after: Speaker,
+) -> Bool {
+  every other: SpellingId {
+    after.saw(other, chip)
+      == if before.follows(spelling, other) { is_shown } else { before.saw(other, chip) }
+  }
+}
+
+spec fn keeps_shown(chip: Chip, before: Speaker, after: Speaker) -> Bool {
+  every spelling: SpellingId { after.saw(spelling, chip) == before.saw(spelling, chip) }
+}
+
 // What a stroke round these chips has to do.
 pub spec fn is_stroke(
   tool: Tool,
@@ -40,13 +58,14 @@ pub spec fn is_stroke(
   after: Speaker,
 ) -> Bool {
   keeps_star(spelling, before, after) and every chip: Chip {
-    (gave, saw) = (before.gave(spelling, chip), before.saw(chip))
+    (gave, saw) = (before.gave(spelling, chip), before.saw(spelling, chip))
     match tool {
       :include => after.gave(spelling, chip) == (gave or (chips.has(chip) and saw))
       :erase => after.gave(spelling, chip) == (gave and not chips.has(chip))
       :star => after.gave(spelling, chip) == gave
-      :unseen => after.saw(chip) == (saw and (not chips.has(chip) or before.has_word_for(chip)))
-      :seen => after.saw(chip) == (saw or chips.has(chip))
+      :unseen if chips.has(chip) and not gave => sets_shown(false, spelling, chip, before, after)
+      :seen if chips.has(chip) => sets_shown(true, spelling, chip, before, after)
+      :unseen | :seen => keeps_shown(chip, before, after)
     }
   }
 }
@@ -59,13 +78,14 @@ pub spec fn is_click(
   before: Speaker,
   after: Speaker,
 ) -> Bool {
-  (gave, saw) = (before.gave(spelling, chip), before.saw(chip))
+  (gave, saw) = (before.gave(spelling, chip), before.saw(spelling, chip))
   is_chip_right = match tool {
     :include => after.gave(spelling, chip) == (saw and not gave)
     :erase => not after.gave(spelling, chip)
     :star => after.gave(spelling, chip) == saw
-    :unseen => after.saw(chip) == (not saw or before.has_word_for(chip))
-    :seen => after.saw(chip)
+    :unseen if gave => keeps_shown(chip, before, after)
+    :unseen => sets_shown(not saw, spelling, chip, before, after)
+    :seen => sets_shown(true, spelling, chip, before, after)
   }
 
   is_star_right = if tool == :star and saw {
@@ -77,7 +97,7 @@ pub spec fn is_click(
   is_chip_right and is_star_right and every other: Chip {
     if other != chip {
       after.gave(spelling, other) == before.gave(spelling, other)
-        and after.saw(other) == before.saw(other)
+        and keeps_shown(other, before, after)
     }
   }
 }
@@ -86,7 +106,9 @@ pub spec fn is_click(
 pub spec fn keeps_other_answers(spelling: SpellingId, before: Speaker, after: Speaker) -> Bool {
   every other: SpellingId {
     if other != spelling and before.knows(other) {
-      every chip: Chip { stance(after, [other], chip) == stance(before, [other], chip) }
+      every chip: Chip {
+        stance(after, [other], chip) == stance(before, [other], chip)
+      }
     }
   }
 }
@@ -100,8 +122,8 @@ pub fn Tool.mark(self, edit speaker: Speaker, spelling: SpellingId, chips: Set<C
     :include => speaker.add(spelling, chips)
     :erase => speaker.erase(spelling, chips)
     :star => {}
-    :unseen => speaker.mark_unseen(chips)
-    :seen => speaker.mark_seen(chips)
+    :unseen => speaker.mark_unseen(spelling, chips)
+    :seen => speaker.mark_seen(spelling, chips)
   }
 }
 
@@ -115,16 +137,16 @@ pub fn Tool.click(self, edit speaker: Speaker, spelling: SpellingId, chip: Chip)
   match self {
     :star => speaker.toggle_star(spelling, chip)
     :include if speaker.gave(spelling, chip) => speaker.erase(spelling, one)
-    :unseen if not speaker.saw(chip) => speaker.mark_seen(one)
+    :unseen if not speaker.saw(spelling, chip) => speaker.mark_seen(spelling, one)
     else => @mark(edit speaker, spelling, one)
   }
 }
 
 // How many of these chips the tool has to pass over.
-pub fn Tool.skipped(self, speaker: Speaker, chips: Set<Chip>) -> Int {
+pub fn Tool.skipped(self, speaker: Speaker, spelling: SpellingId, chips: Set<Chip>) -> Int {
   match self {
-    :include | :star => chips.count(chip => not speaker.saw(chip))
-    :unseen => chips.count(chip => speaker.has_word_for(chip))
+    :include | :star => chips.count(chip => not speaker.saw(spelling, chip))
+    :unseen => chips.count(chip => speaker.gave(spelling, chip))
     :erase | :seen => 0
   }
 }

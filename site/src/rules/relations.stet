@@ -44,8 +44,7 @@ fn is_usual(survey: Survey, word: Word, chip: Chip) -> Bool {
   spec speakers = survey.speakers.values()
   claim result
     == (speakers.count(speaker => includes(speaker, word, chip)) > speakers.count(
-      speaker => speaker.saw(chip)
-        and word.spellings.any(id => speaker.knows(id))
+      speaker => word.spellings.any(id => speaker.knows(id) and speaker.saw(id, chip))
         and not includes(speaker, word, chip)
     ))
 
@@ -53,9 +52,10 @@ fn is_usual(survey: Survey, word: Word, chip: Chip) -> Bool {
   votes.yes > votes.no
 }
 
-// The speaker gave the chip, or wasn't shown it and might well have.
+// The speaker gave the chip, or wasn't shown it for this word and might well have.
 spec fn might_include(survey: Survey, speaker: Speaker, word: Word, chip: Chip) -> Bool {
-  includes(speaker, word, chip) or (not speaker.saw(chip) and is_usual(survey, word, chip))
+  includes(speaker, word, chip)
+    or (not speaker.saw_for(word.spellings, chip) and is_usual(survey, word, chip))
 }
 
 spec fn might_share(survey: Survey, speaker: Speaker, first: Word, second: Word) -> Int {
@@ -141,14 +141,17 @@ fn fit(first: Set<Chip>, second: Set<Chip>) -> Fit {
 // The chips that the speaker gave, with the word's usual ones that they weren't shown.
 fn widened(speaker: Speaker, it: Usage, given: Set<Chip>) -> Set<Chip> {
   claim every chip: Chip {
-    result.has(chip) == (given.has(chip) or (it.usual.has(chip) and not speaker.saw(chip)))
+    result.has(chip)
+      == (given.has(chip) or (it.usual.has(chip) and not speaker.saw_for(it.word.spellings, chip)))
   }
 
-  claim if it.usual.all(chip => speaker.saw(chip)) { identical(result, given) }
+  claim if it.usual.all(chip => speaker.saw_for(it.word.spellings, chip)) {
+    identical(result, given)
+  }
 
   var chips = copy given
   for chip in it.usual {
-    if not speaker.saw(chip) { chips.add(chip) }
+    if not speaker.saw_for(it.word.spellings, chip) { chips.add(chip) }
   }
 
   chips
@@ -160,13 +163,18 @@ fn speaker_fit(survey: Survey, speaker: Speaker, first: Usage, second: Usage) ->
 
   // Nobody is said to keep two words apart if they weren't shown a chip where those usually meet.
   claim if result == some(:apart) {
-    every chip in first.usual { speaker.saw(chip) or not second.usual.has(chip) }
+    every chip in first.usual {
+      not second.usual.has(chip)
+        or speaker.saw_for(first.word.spellings, chip)
+        or speaker.saw_for(second.word.spellings, chip)
+    }
   }
 
-  // Someone who gave both words, and was shown their usual chips, is always counted.
+  // Someone who gave both words, and was shown each one's usual chips, is always counted.
   claim if gave_each(speaker, first.word, second.word) and result is none {
     any chip: Chip {
-      not speaker.saw(chip) and (first.usual.has(chip) or second.usual.has(chip))
+      (first.usual.has(chip) and not speaker.saw_for(first.word.spellings, chip))
+        or (second.usual.has(chip) and not speaker.saw_for(second.word.spellings, chip))
     }
   }
 

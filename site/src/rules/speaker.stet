@@ -1,42 +1,115 @@
-// What one speaker was shown, and the chips that they gave for each spelling.
+// The chips that one speaker was shown and gave, for each spelling.
 import json { Json }
 import ./chart { Chip, all_chips }
 
 pub type SpellingId = distinct Int
 
-pub type Answer { pub readonly chips: Set<Chip> = Set(), pub readonly best: Chip? = none }
+pub type Answer {
+  pub readonly chips: Set<Chip> = Set(),
+  pub readonly best: Chip? = none,
+  unseen: Set<Chip>,
+}
   // The best example of a word is one of its chips.
   claim if @best is some(chip) { @chips.has(chip) }
+  // Nobody gives a chip that they weren't shown for that spelling.
+  claim every chip in @chips { not @unseen.has(chip) }
 
-// There's no field for a name or a comment, so nothing that's made from a Speaker can give one
-// away.
-pub type Speaker { shown: Set<Chip>, answers: Map<SpellingId, Answer> = Map() }
-  // Nobody gives a chip that they weren't shown.
+// A spelling gets an answer with its first chip, and keeps it even if every chip is erased. Until
+// then it goes by `unseen`. There's no field for a name or a comment, so nothing that's made from a
+// Speaker can give one away.
+pub type Speaker { unseen: Set<Chip>, answers: Map<SpellingId, Answer> = Map() }
+
+pub Answer is Json
+
+pub Speaker is Json {
+  version = 2
+
+  fn upgrade(take old: SpeakerV1) -> Speaker { upgraded(old) }
+}
+
+// A speaker as earlier releases saved one, with the same chips shown for every spelling.
+type SpeakerV1 { shown: Set<Chip>, answers: Map<SpellingId, AnswerV1> = Map() }
   claim every _, answer in @answers {
     every chip in answer.chips { @shown.has(chip) }
   }
 
-pub Answer is Json
-pub Speaker is Json
+type AnswerV1 { chips: Set<Chip> = Set(), best: Chip? = none }
+  claim if @best is some(chip) { @chips.has(chip) }
+
+pub SpeakerV1 is Json
+pub AnswerV1 is Json
+
+fn upgraded(saved: SpeakerV1) -> Speaker {
+  claim every spelling: SpellingId {
+    was = saved.answers.get(spelling)
+    result.has_answered(spelling) == (was is not none)
+      and result.best(spelling) == was?.best
+      and every chip: Chip {
+        result.saw(spelling, chip) == saved.shown.has(chip)
+          and result.gave(spelling, chip) == (was is some(answer) and answer.chips.has(chip))
+      }
+  }
+
+  unseen = Set.of(all_chips().filter(chip => not saved.shown.has(chip)))
+  var answers = Map<SpellingId, Answer>()
+  for spelling, answer in saved.answers {
+    answers[spelling] = Answer { chips: answer.chips, best: answer.best, unseen }
+  }
+
+  Speaker { unseen, answers }
+}
 
 // A new speaker is taken to have the whole chart in front of them.
 pub fn Speaker.new() -> Speaker {
-  claim every chip: Chip { result.saw(chip) }
-  claim every spelling: SpellingId { not result.knows(spelling) }
+  claim every spelling: SpellingId {
+    not result.has_answered(spelling) and every chip: Chip { result.saw(spelling, chip) }
+  }
 
-  Speaker { shown: Set.of(all_chips()) }
+  Speaker { unseen: Set() }
 }
 
-pub fn Speaker.saw(self, chip: Chip) -> Bool { @shown.has(chip) }
+// Whether they've ever given a chip for it, even one that has been erased.
+pub fn Speaker.has_answered(self, spelling: SpellingId) -> Bool { @answers.has(spelling) }
 
-pub fn Speaker.unseen(self) -> Set<Chip> {
-  claim every chip: Chip { result.has(chip) == not @saw(chip) }
+fn Speaker.answer(self, spelling: SpellingId) -> Answer {
+  @answers.get(spelling) else Answer { unseen: @unseen }
+}
 
-  Set.of(all_chips().filter(chip => not @saw(chip)))
+pub fn Speaker.saw(self, spelling: SpellingId, chip: Chip) -> Bool {
+  if @answers.get(spelling) is some(answer) {
+    not answer.unseen.has(chip)
+  } else {
+    not @unseen.has(chip)
+  }
+}
+
+// Whether it was shown for the word that has these spellings. If they have chips under some of
+// those, the others have no say.
+pub fn Speaker.saw_for(self, spellings: [SpellingId], chip: Chip) -> Bool {
+  claim result
+    == if spellings.any(id => @knows(id)) {
+      spellings.any(id => @knows(id) and @saw(id, chip))
+    } else {
+      spellings.any(id => @saw(id, chip))
+    }
+
+  has_chips = spellings.any(id => @knows(id))
+  spellings.any(id => @saw(id, chip) and (@knows(id) or not has_chips))
+}
+
+pub fn Speaker.unseen_for(self, spellings: [SpellingId]) -> Set<Chip> {
+  claim every chip: Chip { result.has(chip) == not @saw_for(spellings, chip) }
+
+  Set.of(all_chips().filter(chip => not @saw_for(spellings, chip)))
+}
+
+// Whether it was shown for any spelling, including those that they have yet to answer.
+pub fn Speaker.ever_saw(self, chip: Chip) -> Bool {
+  not @unseen.has(chip) or @answers.any((_, answer) => not answer.unseen.has(chip))
 }
 
 pub fn Speaker.gave(self, spelling: SpellingId, chip: Chip) -> Bool {
-  claim if result { @saw(chip) }
+  claim if result { @saw(spelling, chip) }
 
   @answers.get(spelling) is some(answer) and answer.chips.has(chip)
 }
@@ -71,26 +144,41 @@ pub fn Speaker.territory(self, spellings: [SpellingId]) -> Set<Chip> {
 
 // Words may overlap, so a change to one leaves every other as it was.
 pub spec fn differ_only_in(spelling: SpellingId, a: Speaker, b: Speaker) -> Bool {
-  a.shown == b.shown and every other: SpellingId {
+  a.unseen == b.unseen and every other: SpellingId {
     other == spelling or a.answers.get(other) == b.answers.get(other)
   }
 }
 
-pub spec fn have_same_answers(a: Speaker, b: Speaker) -> Bool { identical(a.answers, b.answers) }
+// Nothing differs but the chips and the star that are given for this spelling. Its first chip makes
+// it answered, and it stays that way.
+pub spec fn changes_only_chips(spelling: SpellingId, before: Speaker, after: Speaker) -> Bool {
+  differ_only_in(spelling, after, before)
+    and after.has_answered(spelling) == (before.has_answered(spelling) or after.knows(spelling))
+    and every chip: Chip { after.saw(spelling, chip) == before.saw(spelling, chip) }
+}
+
+// Nothing differs but what was shown.
+pub spec fn have_same_answers(a: Speaker, b: Speaker) -> Bool {
+  a.spellings() == b.spellings() and every spelling: SpellingId {
+    a.best(spelling) == b.best(spelling)
+      and every chip: Chip { a.gave(spelling, chip) == b.gave(spelling, chip) }
+  }
+}
 
 // A loop may be drawn round chips that weren't shown, and those are passed over.
 pub fn Speaker.add(edit self, spelling: SpellingId, chips: Set<Chip>) {
   claim every chip: Chip {
-    @gave(spelling, chip) == (old @gave(spelling, chip) or (chips.has(chip) and @saw(chip)))
+    @gave(spelling, chip)
+      == (old @gave(spelling, chip) or (chips.has(chip) and @saw(spelling, chip)))
   }
 
   claim @best(spelling) == old @best(spelling)
-  claim differ_only_in(spelling, self, old self)
+  claim changes_only_chips(spelling, old self, self)
 
-  added = chips.intersection(@shown)
+  before = @answer(spelling)
+  added = chips.difference(before.unseen)
   if added.is_empty() { return }
-  before = @answers.get(spelling) else Answer {}
-  @answers[spelling] = Answer { chips: added.union(before.chips), best: before.best }
+  @answers[spelling] = Answer { ..before, chips: added.union(before.chips) }
 }
 
 pub fn Speaker.erase(edit self, spelling: SpellingId, chips: Set<Chip>) {
@@ -103,56 +191,85 @@ pub fn Speaker.erase(edit self, spelling: SpellingId, chips: Set<Chip>) {
     (@best(spelling) == chip) == (old @best(spelling) == chip and not chips.has(chip))
   }
 
-  claim differ_only_in(spelling, self, old self)
+  claim changes_only_chips(spelling, old self, self)
 
   before = @answers.get(spelling) else return
   best = if before.best is some(chip) and not chips.has(chip) { chip } else { none }
-  @answers[spelling] = Answer { chips: before.chips.difference(chips), best }
+  @answers[spelling] = Answer {
+    chips: before.chips.difference(chips),
+    best,
+    unseen: copy before.unseen,
+  }
 }
 
 // Starring a chip adds it to the word, and starring it again takes only the star away.
 pub fn Speaker.toggle_star(edit self, spelling: SpellingId, chip: Chip) {
-  claim if @saw(chip) {
+  claim if @saw(spelling, chip) {
     @best(spelling) == if old @best(spelling) == chip { none } else { some(chip) }
   } else {
     identical(self, old self)
   }
 
   claim every other: Chip {
-    @gave(spelling, other) == (old @gave(spelling, other) or (other == chip and @saw(chip)))
+    @gave(spelling, other)
+      == (old @gave(spelling, other) or (other == chip and @saw(spelling, chip)))
   }
 
-  claim differ_only_in(spelling, self, old self)
+  claim changes_only_chips(spelling, old self, self)
 
-  if not @saw(chip) { return }
-  before = @answers.get(spelling) else Answer {}
+  if not @saw(spelling, chip) { return }
+  before = @answer(spelling)
   var chips = copy before.chips
   chips.add(chip)
-  @answers[spelling] = Answer { chips, best: if before.best == chip { none } else { chip } }
+  @answers[spelling] = Answer {
+    ..before,
+    chips,
+    best: if before.best == chip { none } else { chip },
+  }
 }
 
-pub fn Speaker.has_word_for(self, chip: Chip) -> Bool {
-  claim result == any spelling: SpellingId { @gave(spelling, chip) }
-
-  @answers.any((_, answer) => answer.chips.has(chip))
+// Whether a change to what was shown, made with `spelling` on screen, applies to `other`.
+pub spec fn Speaker.follows(self, spelling: SpellingId, other: SpellingId) -> Bool {
+  other == spelling or not @has_answered(other)
 }
 
-// A chip that they gave for some word was evidently shown, so it stays that way.
-pub fn Speaker.mark_unseen(edit self, chips: Set<Chip>) {
-  claim every chip: Chip {
-    @saw(chip) == (old @saw(chip) and (not chips.has(chip) or @has_word_for(chip)))
+// A chip that they gave for this spelling was evidently shown, so it's passed over.
+pub fn Speaker.mark_unseen(edit self, spelling: SpellingId, chips: Set<Chip>) {
+  claim every other: SpellingId {
+    every chip: Chip {
+      is_hidden =
+        chips.has(chip) and old @follows(spelling, other) and not old @gave(spelling, chip)
+      @saw(other, chip) == (old @saw(other, chip) and not is_hidden)
+    }
   }
 
-  claim identical(@answers, old @answers)
+  claim have_same_answers(self, old self)
 
-  @shown = @shown.filter(chip => not chips.has(chip) or @has_word_for(chip))
+  hidden = chips.filter(chip => not @gave(spelling, chip))
+  @unseen.add_all(hidden)
+  for id, edit answer in @answers {
+    if id == spelling {
+      answer = Answer { ..answer, unseen: answer.unseen.union(hidden) }
+    }
+  }
 }
 
-pub fn Speaker.mark_seen(edit self, chips: Set<Chip>) {
-  claim every chip: Chip { @saw(chip) == (old @saw(chip) or chips.has(chip)) }
-  claim identical(@answers, old @answers)
+pub fn Speaker.mark_seen(edit self, spelling: SpellingId, chips: Set<Chip>) {
+  claim every other: SpellingId {
+    every chip: Chip {
+      @saw(other, chip)
+        == (old @saw(other, chip) or (chips.has(chip) and old @follows(spelling, other)))
+    }
+  }
 
-  @shown.add_all(chips)
+  claim have_same_answers(self, old self)
+
+  @unseen.remove_all(chips)
+  for id, edit answer in @answers {
+    if id == spelling {
+      answer = Answer { ..answer, unseen: answer.unseen.difference(chips) }
+    }
+  }
 }
 
 pub fn Speaker.forget(edit self, spelling: SpellingId) {

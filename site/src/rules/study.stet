@@ -37,7 +37,7 @@ pub type Study {
     every id, _ in notes.comments { @survey.lexicon.spellings.has(id) }
   }
 
-pub Study is Json
+pub Study is Json { is_saved = true }
 
 // A Study's fields, without its claims.
 data Unchecked {
@@ -47,7 +47,7 @@ data Unchecked {
   is_example: Bool = false,
 }
 
-Unchecked is Json
+Unchecked is Json { is_saved = true }
 
 // Reads a backup or the browser's own copy. The first release could save chips or a comment for a
 // word that another tab had just removed. Nobody could see those, so they're dropped.
@@ -101,7 +101,9 @@ pub fn Study.add_speaker(edit self) -> SpeakerId {
   claim Int(result) == old @next_speaker and keeps_other_speakers(result, old self, self)
   claim @survey.speakers.get(result) is some(speaker)
     and speaker.spellings().is_empty()
-    and every chip: Chip { speaker.saw(chip) }
+    and every spelling: SpellingId {
+      every chip: Chip { speaker.saw(spelling, chip) }
+    }
 
   id = SpeakerId(@next_speaker)
   @next_speaker += 1

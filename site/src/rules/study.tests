@@ -1,5 +1,5 @@
 import json
-import ./fixtures { chips, study_of }
+import ./fixtures { chips, first_visit, first_visit_in_old_format, study_of }
 
 fn small_study() -> Study {
   var study = Study("Upriver")
@@ -28,9 +28,17 @@ test "a removed spelling takes its answers and comments with it" {
 test "a study reads back, unless it has been edited to break a rule" {
   text = json.encode(small_study())
   expect json.try_decode<Study>(text) == small_study()
-  expect json.try_decode<Study>(text.replace(`"shown":[0,1,`, `"shown":[0,`)) is none
+  expect json.try_decode<Study>(text.replace(`"unseen":[]`, `"unseen":[1]`)) is none
   expect json.try_decode<Study>(text.replace(`"chips":[1]`, `"chips":[1],"best":2`)) is none
   expect json.try_decode<Study>(text.replace(`"chips":[1]`, `"chips":[330]`)) is none
+}
+
+test "a study in the old format is read, and is held to the same rules" {
+  text = first_visit_in_old_format()
+  expect read_backup(text) == first_visit()
+  expect read_backup(text.replace(`"chips":[135,`, `"chips":[20,135,`)) is none
+  expect read_backup(text.replace(`"chips":[135,`, `"best":2,"chips":[135,`)) is none
+  expect read_backup(text.replace(`"answers":[`, `"answers":[[3,{"chips":[1]}],`)) == first_visit()
 }
 
 test "a study with a blank spelling, or the same spelling twice, isn't read" {

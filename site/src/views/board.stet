@@ -117,24 +117,24 @@ fn preview(speaker: Speaker, spelling: SpellingId, tool: Tool, chips: Set<Chip>)
 }
 
 fn mark(id: SpeakerId, spelling: SpellingId, tool: Tool, chips: Set<Chip>) {
-  explain_skips(id, tool, chips)
+  explain_skips(id, spelling, tool, chips)
   notebook.change(study => study.mark(id, spelling, tool, chips))
 }
 
 fn click(id: SpeakerId, spelling: SpellingId, tool: Tool, chip: Chip) {
-  explain_skips(id, tool, Set.of([chip]))
+  explain_skips(id, spelling, tool, Set.of([chip]))
   notebook.change(study => study.click(id, spelling, tool, chip))
 }
 
-fn explain_skips(id: SpeakerId, tool: Tool, chips: Set<Chip>) {
-  count = tool.skipped(notebook.survey.speakers.get(id) else return, chips)
+fn explain_skips(id: SpeakerId, spelling: SpellingId, tool: Tool, chips: Set<Chip>) {
+  count = tool.skipped(notebook.survey.speakers.get(id) else return, spelling, chips)
   if count == 0 { return }
   reason = if tool == :unseen { "gave for a word" } else { "wasn't shown" }
   toasts.show("Skipped {count.with_noun("chip", "chips")} that this speaker {reason}.")
 }
 
 fn summary(speaker: Speaker, spelling: SpellingId) -> Text {
-  unseen = speaker.unseen()
+  unseen = speaker.unseen_for([spelling])
   var parts: List<Text> = [extent(speaker.territory([spelling]), unseen)]
   if speaker.knows(spelling) {
     parts.push(best_example(Set.of([spelling].filter_map(it => speaker.best(it)))))
@@ -145,7 +145,7 @@ fn summary(speaker: Speaker, spelling: SpellingId) -> Text {
 }
 
 fn describe(speaker: Speaker, spelling: SpellingId, chip: Chip) -> Text {
-  if not speaker.saw(chip) { return "{chip_name(chip)}, not shown" }
+  if not speaker.saw(spelling, chip) { return "{chip_name(chip)}, not shown" }
   if speaker.gave(spelling, chip) { "{chip_name(chip)}, included" } else { chip_name(chip) }
 }
 

@@ -2,8 +2,9 @@ import json
 import test_tabs { BrowserTab, css, open_tab }
 import ../drawing/layout { column_x, row_y }
 import ../page_helpers { open_study, pieces, saved_study }
-import ../rules/fixtures { study_of }
+import ../rules/fixtures { chips, study_of }
 import ../rules/speaker { SpellingId }
+import ../rules/study { SpeakerId }
 
 with test_tabs
 
@@ -66,19 +67,19 @@ test "after the hues are turned, a click lands on the chip that's drawn there" {
   expect readout(tab) == "1 chip in 1 region · best example F37"
 }
 
-test "chips that weren't shown are skipped, and those with a word stay shown" {
+test "chips that weren't shown are skipped, and those given for this word stay shown" {
   tab = open_board(["kira: F10; wenko: E12"])
   tab.click("Box")
   tab.click("Not shown")
-  draw(tab, [(10, 4), (11, 5)])
+  draw(tab, [(9, 4), (11, 5)])
   expect tab.is_visible("Skipped 1 chip that this speaker gave for a word.")
   tab.click("Include")
   draw(tab, [(9, 5), (12, 5)])
   expect tab.is_visible("Skipped 2 chips that this speaker wasn't shown.")
   expect readout(tab)
-    == "2 chips in 2 regions, which may join where chips weren't shown · no best example · 3 not shown"
+    == "2 chips in 2 regions, which may join where chips weren't shown · no best example · 5 not shown"
   tab.click("Shown")
-  draw(tab, [(10, 4), (11, 5)])
+  draw(tab, [(9, 4), (11, 5)])
   expect readout(tab) == "2 chips in 2 regions · no best example"
 }
 
@@ -164,11 +165,9 @@ test "strokes and clicks are saved for the chosen speaker and spelling, and no o
   tab.press_in(board, "space")
   tab.click("Not shown")
   draw(tab, [(19, 5)])
-  expect saved_study(tab) == study_of([
-    "kira: F10; wenko: F10",
-    "kira: F10; wenko: F1 *F2 F11 F12; unseen: F20",
-    "kira: F10",
-  ])
+  var wanted = study_of(["kira: F10; wenko: F10", "kira: F10; wenko: F1 *F2 F11 F12", "kira: F10"])
+  wanted.mark(SpeakerId(2), SpellingId(2), :unseen, chips("F20"))
+  expect saved_study(tab) == wanted
 }
 
 test "nothing is recorded for a word that another tab has just removed" {
