@@ -17,6 +17,14 @@ pub fn open_saved(text: Str, address: Str) -> BrowserTab {
   tab
 }
 
+// Opens this text as a backup, and goes to Record.
+pub fn open_backup(tab: BrowserTab, text: Str) {
+  tab.add_file("backup.json", "application/json", text.bytes)
+  for button in ["Study", "Open a backup…"] { tab.click(button) }
+  tab.type(css("input[type=file]"), "backup.json")
+  tab.click("Record")
+}
+
 pub fn saved_study(tab: BrowserTab) -> Study? {
   json.try_decode<Study>(try tab.stored(:unsent, "study"))
 }

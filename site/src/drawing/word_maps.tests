@@ -1,4 +1,4 @@
-import ../rules/fixtures { names, spelling, study_of, word }
+import ../rules/fixtures { chips, names, spelling, study_of, word }
 import ../rules/study { Study }
 import ./atlas_map { atlas_map }
 
@@ -51,4 +51,17 @@ test "the atlas slashes only the chips that nobody saw" {
   study = village()
   territory = Territory(study.survey, word(study, "kira"), 75)
   expect atlas_map(Layout {}, study.survey, [territory]).hatching == slash_at_f3
+}
+
+test "a chip that's shown for one word is still slashed on another's maps, but not on the atlas" {
+  var study = study_of(["kira: F1 F2; suki: F9; unseen: F3"])
+  study.mark(SpeakerId(1), spelling(study, "suki"), :seen, chips("F3"))
+  (survey, speaker) = (study.survey, study.survey.speakers.values()[0])
+  (text, hatching) = each(("kira", slash_at_f3), ("suki", ""))
+  territory = Territory(survey, word(study, text), 75)
+  expect recording_map(Layout {}, speaker, territory.word.id).hatching == hatching
+  expect speaker_map(Layout {}, speaker, territory.word).hatching == hatching
+  expect agreement_map(Layout {}, survey, territory).hatching == hatching
+  expect sides(borders_map(Layout {}, survey, territory, none), true) == [pieces(hatching)]
+  expect atlas_map(Layout {}, survey, [territory]).hatching == ""
 }

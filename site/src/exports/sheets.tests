@@ -1,6 +1,6 @@
 import ../drawing/paint { color_of, hex }
 import ../example { example_study }
-import ../rules/fixtures { chip, names, spelling, study_of, word }
+import ../rules/fixtures { chip, chips, names, spelling, study_of, word }
 import ./svg { booklet, to_svg }
 
 // The text between the tags, which is what a reader sees.
@@ -20,6 +20,17 @@ test "a word's sheet says who is on each side of a dispute" {
   expect found.has("F2: yes for S01. No for S02. Not shown to S03.")
   expect found.filter(it => it.starts_with("S0")) == ["S01", "S02", "S03"]
   expect found.has("3 chips in 1 region · best example F1")
+}
+
+test "a sheet goes by what was shown for its own word" {
+  var study = study_of(["kira: F1 F2 F3", "kira: F1 F3", "unseen: F2; kira: F1 F3; suki: F1 F3"])
+  study.mark(SpeakerId(3), spelling(study, "suki"), :seen, chips("F2"))
+  expect lines(sheet(study.survey, :word(word(study, "kira")), 75, Layout {}))
+    .has("F2: yes for S01. No for S02. Not shown to S03.")
+  found = lines(sheet(study.survey, :speaker(SpeakerId(3)), 75, Layout {}))
+  expect found[3..].join(" ").starts_with(
+    "kira 2 chips in 2 regions, which may join where chips weren't shown · no best example suki 2 chips in 2 regions · no best example"
+  )
 }
 
 test "a speaker's sheet has only their own words" {

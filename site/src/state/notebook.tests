@@ -1,6 +1,6 @@
 import json
 import test_tabs { BrowserTab, css, open_tab }
-import ../page_helpers { open_study, saved_study }
+import ../page_helpers { open_backup, open_study, saved_study }
 import ../rules/fixtures { study_of }
 import ../rules/speaker { SpellingId }
 import ../rules/study { SpeakerId }
@@ -60,13 +60,6 @@ test "a code isn't given again after Add speaker is undone" {
   tab = open_study(["kira: F1"], address: "/?screen=record")
   for button in ["Add speaker", "Undo", "Add speaker"] { tab.click(button) }
   expect codes(tab) == ["S01", "S03"]
-}
-
-fn open_backup(tab: BrowserTab, text: Str) {
-  tab.add_file("backup.json", "application/json", text.bytes)
-  for button in ["Study", "Open a backup…"] { tab.click(button) }
-  tab.type(css("input[type=file]"), "backup.json")
-  tab.click("Record")
 }
 
 type Rewind = undo | redo | older_backup
