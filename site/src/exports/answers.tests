@@ -3,7 +3,7 @@
 import json
 import ../rules/fixtures { chip, chips, study_of }
 import ../rules/marking { Tool }
-import ../rules/speaker { SpellingId }
+import ../rules/speaker { Scope, SpellingId }
 import ../rules/study { SpeakerId, Study }
 
 // With so few of each, steps often meet. Number 3 isn't in the study until a step adds it.
@@ -13,8 +13,8 @@ type Spot = Int where 0 <= it <= 2
 const spots = ["F1", "F40", "A0"]
 
 type Step =
-  | stroke(Few, Few, Tool, Spot, Spot)
-  | click(Few, Few, Tool, Spot)
+  | stroke(Few, Few, Tool, Spot, Spot, Scope)
+  | click(Few, Few, Tool, Spot, Scope)
   | combine(Few, Few)
   | separate(Few)
   | add_speaker
@@ -42,21 +42,23 @@ fn Model.word_of(self, spelling: Int) -> List<Int> {
 }
 
 // What Shown and Not shown change: the spelling on screen, and any for which the speaker has never
-// given a chip, whether or not it's in the study yet.
-fn Model.reached(self, mark: Mark) -> List<Mark> {
+// given a chip, whether or not it's in the study yet. With "All their words", they change every
+// one.
+fn Model.reached(self, mark: Mark, scope: Scope) -> List<Mark> {
   [1, 2, 3]
     .map(spelling => Mark { ..mark, spelling })
     .filter(
-      it => it == mark
+      it => scope == :all_words
+        or it == mark
         or not @ever_given.any(
           given => (given.speaker, given.spelling) == (it.speaker, it.spelling)
         )
     )
 }
 
-fn Model.use_tool(edit self, tool: Tool, mark: Mark, is_click: Bool) {
+fn Model.use_tool(edit self, tool: Tool, mark: Mark, scope: Scope, is_click: Bool) {
   if not @speakers.has(mark.speaker) or @word_of(mark.spelling).is_empty() { return }
-  reached = @reached(mark)
+  reached = @reached(mark, scope)
   (was_shown, was_given, was_starred) = (not @unseen.has(mark), @given.has(mark), @stars.has(mark))
   if tool == :erase or (tool == :include and is_click and was_given) {
     @given.retain(it => it != mark)
@@ -83,10 +85,11 @@ fn Model.leave_word(edit self, spelling: Int) {
 
 fn Model.follow(edit self, step: Step) {
   match step {
-    :stroke(speaker, spelling, tool, a, b) => for spot in [a, b] {
-      @use_tool(tool, Mark { speaker, spelling, spot }, false)
+    :stroke(speaker, spelling, tool, a, b, scope) => for spot in [a, b] {
+      @use_tool(tool, Mark { speaker, spelling, spot }, scope, false)
     }
-    :click(speaker, spelling, tool, spot) => @use_tool(tool, Mark { speaker, spelling, spot }, true)
+    :click(speaker, spelling, tool, spot, scope) =>
+      @use_tool(tool, Mark { speaker, spelling, spot }, scope, true)
     :combine(a, b) => {
       (first, second) = (@word_of(a), @word_of(b))
       if first.is_empty() or second.is_empty() or first == second { return }
@@ -140,10 +143,15 @@ fn id_of(ids: [SpellingId], number: Few) -> SpellingId { ids.get(number - 1) els
 
 fn follow(edit study: Study, edit ids: List<SpellingId>, step: Step) {
   match step {
-    :stroke(speaker, spelling, tool, a, b) =>
-      study.mark(SpeakerId(speaker), id_of(ids, spelling), tool, chips("{spots[a]} {spots[b]}"))
-    :click(speaker, spelling, tool, spot) =>
-      study.click(SpeakerId(speaker), id_of(ids, spelling), tool, chip(spots[spot]))
+    :stroke(speaker, spelling, tool, a, b, scope) => study.mark(
+      SpeakerId(speaker),
+      id_of(ids, spelling),
+      tool,
+      chips("{spots[a]} {spots[b]}"),
+      scope: scope,
+    )
+    :click(speaker, spelling, tool, spot, scope) =>
+      study.click(SpeakerId(speaker), id_of(ids, spelling), tool, chip(spots[spot]), scope: scope)
     :combine(a, b) => study.combine(id_of(ids, a), id_of(ids, b))
     :separate(spelling) => study.separate(id_of(ids, spelling))
     :add_speaker => _ = study.add_speaker()

@@ -21,7 +21,8 @@ pub fn chips(names: Str) -> Set<Chip> { Set.of(names.words().list().flat_map(nam
 
 pub fn names(found: Set<Chip>) -> Text { found.keys().sorted().map(it => chip_name(it)).join(" ") }
 
-// Makes a study from a line for each speaker, such as "kira: F1 *F2; unseen: F3". A * is a star.
+// Makes a study from a line for each speaker, such as "kira: F1 *F2; unseen: F3". A * is a star,
+// and the unseen chips are for all of their words.
 pub fn study_of(lines: [Str]) -> Study {
   var study = Study("Test")
   for line in lines {
@@ -30,7 +31,8 @@ pub fn study_of(lines: [Str]) -> Study {
       (label, some(listed)) = part.trim().cut(':') else continue
       given = chips(listed.replace("*", ""))
       if label == "unseen" {
-        for id in study.survey.lexicon.spellings.keys() { study.mark(speaker, id, :unseen, given) }
+        first = study.survey.lexicon.spellings.keys().first() else panic("a word comes first")
+        study.mark(speaker, first, :unseen, given, scope: :all_words)
         continue
       }
 

@@ -228,37 +228,51 @@ pub fn Speaker.toggle_star(edit self, spelling: SpellingId, chip: Chip) {
   }
 }
 
-// Whether a change to what was shown, made with `spelling` on screen, applies to `other`.
-pub spec fn Speaker.follows(self, spelling: SpellingId, other: SpellingId) -> Bool {
-  other == spelling or not @has_answered(other)
+// How far a change to what was shown goes. `this_word` takes in the spellings that have yet to be
+// answered, as well as the one on screen.
+pub type Scope = this_word | all_words
+
+// Whether such a change, made with `spelling` on screen, applies to `other`.
+pub spec fn Speaker.follows(self, scope: Scope, spelling: SpellingId, other: SpellingId) -> Bool {
+  scope == :all_words or other == spelling or not @has_answered(other)
 }
 
-// A chip that they gave for this spelling was evidently shown, so it's passed over.
-pub fn Speaker.mark_unseen(edit self, spelling: SpellingId, chips: Set<Chip>) {
+// A chip that they gave was evidently shown, so it can't be marked as not shown for that spelling.
+pub fn Speaker.must_have_seen(self, scope: Scope, spelling: SpellingId, chip: Chip) -> Bool {
+  claim result == any other: SpellingId { @follows(scope, spelling, other) and @gave(other, chip) }
+
+  match scope {
+    :this_word => @gave(spelling, chip)
+    :all_words => @answers.any((_, answer) => answer.chips.has(chip))
+  }
+}
+
+pub fn Speaker.mark_unseen(edit self, scope: Scope, spelling: SpellingId, chips: Set<Chip>) {
   claim every other: SpellingId {
     every chip: Chip {
-      is_hidden =
-        chips.has(chip) and old @follows(spelling, other) and not old @gave(spelling, chip)
+      is_hidden = chips.has(chip)
+        and old @follows(scope, spelling, other)
+        and not old @must_have_seen(scope, spelling, chip)
       @saw(other, chip) == (old @saw(other, chip) and not is_hidden)
     }
   }
 
   claim have_same_answers(self, old self)
 
-  hidden = chips.filter(chip => not @gave(spelling, chip))
+  hidden = chips.filter(chip => not @must_have_seen(scope, spelling, chip))
   @unseen.add_all(hidden)
   for id, edit answer in @answers {
-    if id == spelling {
+    if scope == :all_words or id == spelling {
       answer = Answer { ..answer, unseen: answer.unseen.union(hidden) }
     }
   }
 }
 
-pub fn Speaker.mark_seen(edit self, spelling: SpellingId, chips: Set<Chip>) {
+pub fn Speaker.mark_seen(edit self, scope: Scope, spelling: SpellingId, chips: Set<Chip>) {
   claim every other: SpellingId {
     every chip: Chip {
       @saw(other, chip)
-        == (old @saw(other, chip) or (chips.has(chip) and old @follows(spelling, other)))
+        == (old @saw(other, chip) or (chips.has(chip) and old @follows(scope, spelling, other)))
     }
   }
 
@@ -266,7 +280,7 @@ pub fn Speaker.mark_seen(edit self, spelling: SpellingId, chips: Set<Chip>) {
 
   @unseen.remove_all(chips)
   for id, edit answer in @answers {
-    if id == spelling {
+    if scope == :all_words or id == spelling {
       answer = Answer { ..answer, unseen: answer.unseen.difference(chips) }
     }
   }

@@ -4,7 +4,7 @@ import unicode
 import ./chart { Chip }
 import ./lexicon { Lexicon, is_combining, is_separating, keeps_others, keeps_writing }
 import ./marking { Tool, is_click, is_stroke, keeps_the_rest }
-import ./speaker { Speaker, SpellingId, differ_only_in }
+import ./speaker { Scope, Speaker, SpellingId, differ_only_in }
 
 pub type SpeakerId = distinct Int
 
@@ -137,34 +137,52 @@ spec fn differ_only_for(id: SpeakerId, before: Study, after: Study) -> Bool {
 }
 
 // Another tab may have just removed the speaker or the spelling, and then nothing is recorded.
-pub fn Study.mark(edit self, id: SpeakerId, spelling: SpellingId, tool: Tool, chips: Set<Chip>) {
+pub fn Study.mark(
+  edit self,
+  id: SpeakerId,
+  spelling: SpellingId,
+  tool: Tool,
+  chips: Set<Chip>,
+  scope: Scope = :this_word,
+) {
   claim differ_only_for(id, old self, self)
   claim if old @survey.speakers.get(id) is some(before)
       and @survey.lexicon.spellings.has(spelling) {
     @survey.speakers.get(id) is some(after)
-      and is_stroke(tool, spelling, chips, before, after)
+      and is_stroke(tool, scope, spelling, chips, before, after)
       and keeps_the_rest(tool, spelling, before, after)
   } else {
     identical(self, old self)
   }
 
   if not @survey.lexicon.spellings.has(spelling) { return }
-  if edit @survey.speakers.get(id) is some(speaker) { tool.mark(edit speaker, spelling, chips) }
+  if edit @survey.speakers.get(id) is some(speaker) {
+    tool.mark(edit speaker, spelling, chips, scope)
+  }
 }
 
-pub fn Study.click(edit self, id: SpeakerId, spelling: SpellingId, tool: Tool, chip: Chip) {
+pub fn Study.click(
+  edit self,
+  id: SpeakerId,
+  spelling: SpellingId,
+  tool: Tool,
+  chip: Chip,
+  scope: Scope = :this_word,
+) {
   claim differ_only_for(id, old self, self)
   claim if old @survey.speakers.get(id) is some(before)
       and @survey.lexicon.spellings.has(spelling) {
     @survey.speakers.get(id) is some(after)
-      and is_click(tool, spelling, chip, before, after)
+      and is_click(tool, scope, spelling, chip, before, after)
       and keeps_the_rest(tool, spelling, before, after)
   } else {
     identical(self, old self)
   }
 
   if not @survey.lexicon.spellings.has(spelling) { return }
-  if edit @survey.speakers.get(id) is some(speaker) { tool.click(edit speaker, spelling, chip) }
+  if edit @survey.speakers.get(id) is some(speaker) {
+    tool.click(edit speaker, spelling, chip, scope)
+  }
 }
 
 pub fn Study.add_spelling(edit self, text: Str, gloss: Str) -> SpellingId {

@@ -1,6 +1,7 @@
 .board { display: grid; grid-template-columns: minmax(0, 1fr); gap: 0.6rem; }
 .toolbar { display: flex; flex-wrap: wrap; align-items: center; gap: 0.5rem 1rem; }
 .toolbar > :global(.turn) { margin-inline-start: auto; }
+.scope { font-size: 0.9rem; font-weight: 400; }
 .drawable { cursor: crosshair; touch-action: none; }
 .stroke { fill: #fff4; stroke: #201e1c; stroke-width: 1.5; stroke-dasharray: 5 4; }
 .seam { stroke: #777; }

@@ -7,8 +7,8 @@ import ../drawing/stroke { Shape, Stroke }
 import ../drawing/word_maps { recording_map }
 import ../rules/chart { Chip, chip_name, hue_count }
 import ../rules/marking { Tool }
-import ../rules/speaker { Speaker, SpellingId }
-import ../rules/study { SpeakerId }
+import ../rules/speaker { Scope, Speaker, SpellingId }
+import ../rules/study { SpeakerId, code }
 import ../state/notebook
 import ../state/viewing
 import ../wording { best_example, extent }
@@ -23,14 +23,24 @@ live layout = Layout { ..viewing.layout, repeats: 4 }
 data Gesture { pointer: Int, stroke: Stroke }
 
 // Give it a key, so that a stroke or a tool is never carried over to another speaker or word.
-pub view Board(id: SpeakerId, speaker: Speaker, spelling: SpellingId) {
+// `choices` goes up whenever one of those is chosen, even if it's the same one again.
+pub view Board(id: SpeakerId, speaker: Speaker, spelling: SpellingId, choices: Int) {
   var tool = Tool.include
+  var is_for_all_words = false
   var gesture: Gesture? = none
   var cursor: Chip? = none
 
+  live scope = if @is_for_all_words { Scope.all_words } else { Scope.this_word }
+
+  task return_to_one_word {
+    restart on choices
+
+    @is_for_all_words = false
+  }
+
   // The chart shows what letting go would do.
   live draft = if @gesture is some(held) {
-    preview(speaker, spelling, @tool, held.stroke.chips(@layout))
+    preview(speaker, spelling, @tool, held.stroke.chips(@layout), @scope)
   } else {
     speaker
   }
@@ -53,9 +63,9 @@ pub view Board(id: SpeakerId, speaker: Speaker, spelling: SpellingId) {
     if @gesture?.pointer != event.id { return }
     stroke = (@gesture.take() else return).stroke
     if stroke.clicked(@layout) is some(chip) {
-      click(id, spelling, @tool, chip)
+      click(id, spelling, @tool, chip, @scope)
     } else {
-      mark(id, spelling, @tool, stroke.chips(@layout))
+      mark(id, spelling, @tool, stroke.chips(@layout), @scope)
     }
   }
 
@@ -63,18 +73,21 @@ pub view Board(id: SpeakerId, speaker: Speaker, spelling: SpellingId) {
     if event.ctrl or event.meta or event.alt { return }
     if move_cursor(@layout, @cursor, event.key) is some(next) {
       event.prevent_default()
-      if event.shift and @cursor is some(from) { mark(id, spelling, @tool, Set.of([from, next])) }
+      if event.shift and @cursor is some(from) {
+        mark(id, spelling, @tool, Set.of([from, next]), @scope)
+      }
+
       @cursor = next
     } else if event.key is " " | "Enter" and @cursor is some(chip) {
       event.prevent_default()
-      if not event.repeat { click(id, spelling, @tool, chip) }
+      if not event.repeat { click(id, spelling, @tool, chip, @scope) }
     } else if event.key == "Escape" {
       (@gesture, @cursor) = (none, none)
     }
   }
 
   <div class="board">
-    <Toolbar tool={edit @tool}/>
+    <Toolbar tool={edit @tool} is_for_all_words={edit @is_for_all_words}/>
     <div class="chart-frame">
       <Chart
         picture={recording_map(@layout, @draft, spelling)}
@@ -97,6 +110,7 @@ pub view Board(id: SpeakerId, speaker: Speaker, spelling: SpellingId) {
     <div class="readout">
       <p id="tool-hint" class="muted">
         {@tool.hint}
+        if @tool.marks_shown() { " " <b>{words_changed(id, spelling, @scope)}</b> }
         <span class="turn-hint">" Turn the chart to reach the other hues."</span>
         <span class="keys">
           " Or move with the arrow keys, and mark with Space or Shift. Home goes to the grays."
@@ -110,24 +124,38 @@ pub view Board(id: SpeakerId, speaker: Speaker, spelling: SpellingId) {
   </div>
 }
 
-fn preview(speaker: Speaker, spelling: SpellingId, tool: Tool, chips: Set<Chip>) -> Speaker {
+fn words_changed(id: SpeakerId, spelling: SpellingId, scope: Scope) -> Text {
+  if scope == :all_words { return "This changes all of {code(id)}'s words." }
+  text = notebook.survey.lexicon.spellings.get(spelling)?.text else "this word"
+  "This changes {text}, and any word that {code(id)} has never given a chip for."
+}
+
+fn preview(
+  speaker: Speaker,
+  spelling: SpellingId,
+  tool: Tool,
+  chips: Set<Chip>,
+  scope: Scope,
+) -> Speaker {
   var marked = copy speaker
-  tool.mark(edit marked, spelling, chips)
+  tool.mark(edit marked, spelling, chips, scope)
   marked
 }
 
-fn mark(id: SpeakerId, spelling: SpellingId, tool: Tool, chips: Set<Chip>) {
-  explain_skips(id, spelling, tool, chips)
-  notebook.change(study => study.mark(id, spelling, tool, chips))
+fn mark(id: SpeakerId, spelling: SpellingId, tool: Tool, chips: Set<Chip>, scope: Scope) {
+  speaker = notebook.survey.speakers.get(id) else return
+  explain_skips(tool, tool.skipped(speaker, spelling, chips, scope))
+  notebook.change(study => study.mark(id, spelling, tool, chips, scope: scope))
 }
 
-fn click(id: SpeakerId, spelling: SpellingId, tool: Tool, chip: Chip) {
-  explain_skips(id, spelling, tool, Set.of([chip]))
-  notebook.change(study => study.click(id, spelling, tool, chip))
+fn click(id: SpeakerId, spelling: SpellingId, tool: Tool, chip: Chip, scope: Scope) {
+  speaker = notebook.survey.speakers.get(id) else return
+  used = tool.when_clicked(speaker, spelling, chip)
+  explain_skips(used, used.skipped(speaker, spelling, Set.of([chip]), scope))
+  notebook.change(study => study.click(id, spelling, tool, chip, scope: scope))
 }
 
-fn explain_skips(id: SpeakerId, spelling: SpellingId, tool: Tool, chips: Set<Chip>) {
-  count = tool.skipped(notebook.survey.speakers.get(id) else return, spelling, chips)
+fn explain_skips(tool: Tool, count: Int) {
   if count == 0 { return }
   reason = if tool == :unseen { "gave for a word" } else { "wasn't shown" }
   toasts.show("Skipped {count.with_noun("chip", "chips")} that this speaker {reason}.")
@@ -157,7 +185,7 @@ view Seam() {
   <text class="seam-label" x={x + 6} y={row_y(9) + 4}>"hues repeat"</text>
 }
 
-view Toolbar(edit tool: Tool) {
+view Toolbar(edit tool: Tool, edit is_for_all_words: Bool) {
   <div class="toolbar">
     <div class="segmented" role="group" aria-label="Tool">
       for choice in Tool.all {
@@ -175,6 +203,9 @@ view Toolbar(edit tool: Tool) {
         </button>
       }
     </div>
+    <label class="scope">
+      <input type="checkbox" checked={edit @is_for_all_words}/>"All their words"
+    </label>
     <div class="segmented" role="group" aria-label="Shape">
       <button aria-pressed={@shape == :loop_round} on.click={@shape = :loop_round}>
         <Icon name={icons.lasso}/>"Loop"

@@ -179,3 +179,47 @@ test "nothing is recorded for a word that another tab has just removed" {
   tab.press(each("space", "shift+right"))
   expect saved_study(tab) == study
 }
+
+test "All their words is off whenever a speaker or a word is chosen, even the same one" {
+  tab = open_board(["kira: F10; wenko: F20", "kira: F10"])
+  expect not tab.is_checked("All their words")
+  tab.click("All their words")
+  tab.click("Shown")
+  tab.press_in(board, "right")
+  tab.press("space")
+  expect tab.is_checked("All their words")
+  tab.click(each("S01", "S02", "kira", "wenko", "Add speaker"))
+  expect not tab.is_checked("All their words")
+}
+
+test "the hint says which words Shown and Not shown will change" {
+  tab = open_study(["kira: F10; wenko:", "kira:"], address: "/?screen=record&speaker=2&word=2")
+  tab.click(each("Shown", "Not shown"))
+  expect tab.texts(css("#tool-hint b"))
+    == ["This changes wenko, and any word that S02 has never given a chip for."]
+  tab.click("All their words")
+  expect tab.texts(css("#tool-hint b")) == ["This changes all of S02's words."]
+  tab.click("Erase")
+  expect tab.count(css("#tool-hint b")) == 0
+}
+
+test "the keyboard follows All their words too" {
+  tab = open_board(["kira: F10; wenko: F20"])
+  for button in ["Not shown", "All their words"] { tab.click(button) }
+  tab.press_in(board, "right")
+  for key in ["shift+right", "right", "space"] { tab.press(key) }
+  expect saved_study(tab) == study_of(["kira: F10; wenko: F20; unseen: F1 F2 F3"])
+}
+
+test "a click that takes back Not shown doesn't say that it skipped another word's chip" {
+  tab = open_board(["kira: F10; wenko: F1"])
+  tab.click("Not shown")
+  tab.press_in(board, "right")
+  tab.press("space")
+  expect readout(tab).ends_with("1 not shown")
+  tab.click("All their words")
+  tab.press_in(board, "space")
+  expect not tab.has_text(css("body"), "Skipped") and not readout(tab).contains("not shown")
+  tab.press("space")
+  expect tab.has_text(css("body"), "Skipped 1 chip") and not readout(tab).contains("not shown")
+}

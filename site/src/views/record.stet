@@ -23,15 +23,22 @@ live spelling_id =
 
 live speaker = if @speaker_id is some(id) { @speakers.get(id) } else { none }
 
-fn choose_speaker(id: SpeakerId) { router.replace(record_link(id, @spelling_id)) }
+var choices = 0
 
-fn choose_spelling(id: SpellingId) { router.replace(record_link(@speaker_id, id)) }
+fn choose(speaker: SpeakerId?, spelling: SpellingId?) {
+  @choices += 1
+  router.replace(record_link(speaker, spelling))
+}
+
+fn choose_speaker(id: SpeakerId) { choose(id, @spelling_id) }
+
+fn choose_spelling(id: SpellingId) { choose(@speaker_id, id) }
 
 pub view Record() {
   <h1 class="sr-only">"Record a session"</h1>
   <div class="pickers"><SpeakerPicker/><WordPicker/></div>
   if @speaker_id is some(id) and @spelling_id is some(spelling) and @speaker is some(speaker) {
-    <Board id={id} speaker={speaker} spelling={spelling} key={(id, spelling)}/>
+    <Board id={id} speaker={speaker} spelling={spelling} choices={@choices} key={(id, spelling)}/>
     <div class="notes">
       <Comment id={id} spelling={spelling} key={(id, spelling)}/>
       <SpeakerDetails id={id} key={id}/>

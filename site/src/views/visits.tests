@@ -3,7 +3,7 @@ import codec
 import csv
 import json
 import sha256
-import test_tabs { BrowserTab, css, open_tab, role }
+import test_tabs { BrowserTab, css, open_tab, role, wait }
 import ../drawing/layout { column_x, row_y }
 import ../page_helpers { open_backup, open_saved, pieces }
 import ../rules/chart { hue_of, row_of }
@@ -182,4 +182,24 @@ test "a study in the old format gives the CSV that it did, and takes a second vi
   expect digest(answers(tab)) == "74e2d53ff9c66ecf7b07ca21c731b78a91e62660e9180e120f0d36cafc52d54b"
   show_more_for_suki(tab)
   expect_each_word_has_its_own_chips(tab)
+}
+
+test "All their words changes every spelling, and skips the chips given for any" {
+  set_time_limit(120s)
+  tab = second_visit()
+  tab.click("All their words")
+  draw_box(tab, "Shown", "B21", "I30")
+  expect figures(tab, "kira") == "15 core · 15 disputed"
+  tab.click("All their words")
+  draw_box(tab, "Not shown", "B21", "I30")
+  expect tab.is_visible("Skipped 5 chips that this speaker gave for a word.")
+  expect figures(tab, "kira") == "28 core · 2 disputed"
+  wait(1m)
+
+  click_each(tab, ["All their words", "S01"])
+  draw_box(tab, "Not shown", "B16", "I30")
+  expect not tab.has_text(css("body"), "Skipped") and readout(tab) == "No chips · 120 not shown"
+  tab.click("kira")
+  expect readout(tab) == "30 chips in 1 region · no best example"
+  expect figures(tab, "kira") == "28 core · 2 disputed"
 }
