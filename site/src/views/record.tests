@@ -1,7 +1,7 @@
 import json
 import test_tabs { BrowserTab, css, role }
-import ../page_helpers { open_study, saved_study }
-import ../rules/fixtures { study_of }
+import ../page_helpers { open_saved, open_study, saved_study }
+import ../rules/fixtures { first_visit, study_of }
 import ../rules/study { Study }
 
 with test_tabs
@@ -187,4 +187,25 @@ test "every link to Record that doesn't name a speaker goes on with the session"
     tab.click("S02")
     tab.back()
   }
+}
+
+// Whether there's anything to draw on or type in.
+fn is_recording(tab: BrowserTab) -> Bool {
+  tab.count(css(".drawable, main input, main textarea")) > 0
+}
+
+test "when the chosen speaker or word is gone, Record asks for another" {
+  set_time_limit(120s)
+  tab = open_saved(json.encode(first_visit()), "/?screen=record")
+  for button in ["Add speaker", "Undo"] { tab.click(button) }
+  expect chosen(tab) == ["kira"] and not is_recording(tab)
+  expect tab.texts(css(".empty :is(h2, p)"))
+    == ["Who are you sitting with?", "Choose a speaker above, or add one."]
+  for button in ["S02", "suki", "Remove word", "Remove"] { tab.click(button) }
+  expect chosen(tab) == ["S02"] and not is_recording(tab)
+  expect tab.texts(css(".empty :is(h2, p)"))
+    == ["Which word are you asking about?", "Choose a word above, or add one."]
+  tab.click("kira")
+  expect is_recording(tab)
+    and tab.texts(css(".summary")) == ["30 chips in 1 region · no best example"]
 }
