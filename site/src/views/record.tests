@@ -1,6 +1,6 @@
 import json
-import test_tabs { BrowserTab, css, role }
-import ../page_helpers { open_saved, open_study, saved_study }
+import test_tabs { BrowserTab, css, open_tab, role }
+import ../page_helpers { open_backup, open_saved, open_study, saved_study }
 import ../rules/fixtures { first_visit, study_of }
 import ../rules/study { Study }
 
@@ -208,4 +208,61 @@ test "when the chosen speaker or word is gone, Record asks for another" {
   tab.click("kira")
   expect is_recording(tab)
     and tab.texts(css(".summary")) == ["30 chips in 1 region · no best example"]
+}
+
+// Each way in which the speaker or the word on screen can go.
+type Loss = remove_speaker | remove_word | undo_speaker | undo_word | other_tab | older_backup
+
+fn add_word(tab: BrowserTab, text: Str) {
+  tab.click("Add word")
+  tab.type("Spelling", text)
+  tab.click("Save word")
+}
+
+// Returns whichever of the two is left.
+fn lose(loss: Loss, tab: BrowserTab) -> List<Text> {
+  (who, word) = (chosen(tab)[0], chosen(tab)[1])
+  match loss {
+    :remove_speaker => for button in ["Remove speaker", "Remove"] { tab.click(button) }
+    :remove_word => for button in ["Remove word", "Remove"] { tab.click(button) }
+    :undo_speaker => for button in ["Add speaker", "Undo"] { tab.click(button) }
+    :undo_word => {
+      add_word(tab, "wana")
+      tab.click("Undo")
+    }
+    :other_tab => {
+      other = open_tab(tab.address())
+      for button in ["Remove speaker", "Remove", "S03", "Remove word", "Remove"] {
+        other.click(button)
+      }
+    }
+    :older_backup => open_backup(tab, json.encode(study_of([])))
+  }
+
+  match loss {
+    :remove_speaker | :undo_speaker => [word]
+    :remove_word | :undo_word => [who]
+    :other_tab | :older_backup => []
+  }
+}
+
+test "however the chart's speaker or word goes, no other takes its place until it's chosen" {
+  set_time_limit(120s)
+  tab = open_study(["kira: F1; suki: F2; wenko: F3", "kira: F1", "kira: F1"])
+  tab.click("Record")
+  expect chosen(tab) == ["S01", "kira"] and is_recording(tab)
+  if each(false, true) {
+    for button in ["S02", "suki"] { tab.click(button) }
+  }
+
+  left = lose(each(Loss.all), tab)
+  expect chosen(tab) == left and not is_recording(tab)
+  other = open_tab("/?screen=record")
+  other.click("Add speaker")
+  add_word(other, "tsomi")
+  expect chosen(tab) == left and not is_recording(tab)
+  tab.click("Atlas")
+  tab.reload()
+  tab.click("Record")
+  expect chosen(tab) == left and not is_recording(tab)
 }
