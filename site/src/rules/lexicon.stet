@@ -30,6 +30,13 @@ pub type SpellingProblem = blank | taken(SpellingId)
 
 pub fn Lexicon.new() -> Lexicon { Lexicon {} }
 
+// Goes on from this id, unless it has already been passed.
+pub fn Lexicon.skip_to(edit self, next_id: Int) {
+  claim identical(@spellings, old @spellings) and @next_id == max(old @next_id, next_id)
+
+  @next_id = max(@next_id, next_id)
+}
+
 // Capitals make no difference to a spelling, but accents do.
 pub spec fn Lexicon.is_free(self, text: Str, except: SpellingId?) -> Bool {
   not unicode.name_key(text).is_empty() and every id, spelling in @spellings {

@@ -111,14 +111,19 @@ pub fn Study.add_speaker(edit self) -> SpeakerId {
   id
 }
 
-// Takes another version of this study, without forgetting the codes that this one has given.
+// Takes another version of this study, without forgetting the codes and ids that this one has
+// given. A tab may still have one of those chosen, and mustn't find someone or something else under
+// it.
 pub fn Study.restore(edit self, version: Study) {
-  claim identical(self, Study {
-    ..version,
-    next_speaker: max(version.next_speaker, old @next_speaker),
-  })
+  claim @next_speaker == max(version.next_speaker, old @next_speaker)
+  claim @survey.lexicon.next_id == max(version.survey.lexicon.next_id, old @survey.lexicon.next_id)
+  claim keeps_answers_and_notes(version, self)
+    and identical(@survey.lexicon.spellings, version.survey.lexicon.spellings)
+  claim @survey.title == version.survey.title and @is_example == version.is_example
 
-  self = Study { ..version, next_speaker: max(version.next_speaker, @next_speaker) }
+  var survey = copy version.survey
+  survey.lexicon.skip_to(@survey.lexicon.next_id)
+  self = Study { ..version, survey, next_speaker: max(version.next_speaker, @next_speaker) }
 }
 
 pub fn Study.remove_speaker(edit self, id: SpeakerId) {

@@ -8,8 +8,14 @@ import ../rules/study { SpeakerId }
 pub type Screen = atlas | word | record | share
 
 pub live screen = Screen.from_name(router.query("screen") else "") else Screen.atlas
-pub live speaker = router.query("speaker")?.to_int().map(number => SpeakerId(number))
-pub live spelling = router.query("word")?.to_int().map(number => SpellingId(number))
+pub live speaker = chosen_id(router.query("speaker")).map(number => SpeakerId(number))
+pub live spelling = chosen_id(router.query("word")).map(number => SpellingId(number))
+
+// Ids begin at 1, and 0 says that none has been chosen.
+fn chosen_id(text: Text?) -> Int? {
+  number = try text?.to_int()
+  if number == 0 { none } else { number }
+}
 
 // Someone who looks at a map in the middle of a session has to come back to the same speaker, or
 // they'd draw on another's chart. Each tab has its own session, which outlasts a reload.

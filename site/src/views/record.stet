@@ -14,14 +14,24 @@ import ./spelling_dialog { SpellingDialog }
 live speakers = notebook.survey.speakers
 live spellings = notebook.survey.lexicon.spellings
 
-// The address may name a speaker or a word that's gone, and then the first one stands in.
+// The first opens only if none was ever chosen. Nothing stands in for one that's gone, since the
+// next stroke would alter the wrong answer.
 live speaker_id =
-  @speakers.keys().first_where(id => address.speaker == id) else @speakers.keys().first()
+  @speakers.keys().first_where(id => address.speaker is none or address.speaker == id)
 
 live spelling_id =
-  @spellings.keys().first_where(id => address.spelling == id) else @spellings.keys().first()
+  @spellings.keys().first_where(id => address.spelling is none or address.spelling == id)
 
 live speaker = if @speaker_id is some(id) { @speakers.get(id) } else { none }
+
+// Once the first has opened it counts as chosen, or removing it would open the second.
+task keep_first {
+  run while address.screen == :record
+  restart on address.speaker, address.spelling, @speaker_id, @spelling_id
+
+  (who, word) = (address.speaker else @speaker_id, address.spelling else @spelling_id)
+  if (who, word) != (address.speaker, address.spelling) { router.replace(record_link(who, word)) }
+}
 
 var choices = 0
 
@@ -45,17 +55,26 @@ pub view Record() {
       <WordDetails id={spelling} key={spelling}/>
     </div>
   } else {
+    (question, advice) = what_to_choose()
     <div class="empty">
       <div class="emblem"><Wheel chips={Set.of(all_chips())}/></div>
-      <h2>
-        if @speaker_id is none {
-          "Who are you sitting with?"
-        } else {
-          "What's their first color word?"
-        }
-      </h2>
-      <p>"Add a speaker and a word above, and the chart will appear here."</p>
+      <h2>{question}</h2>
+      <p>{advice}</p>
     </div>
+  }
+}
+
+fn what_to_choose() -> (Str, Str) {
+  begin = "Add a speaker and a word above, and the chart will appear here."
+  if @speaker_id is none {
+    (
+      "Who are you sitting with?",
+      if @speakers.is_empty() { begin } else { "Choose a speaker above, or add one." },
+    )
+  } else if @spellings.is_empty() {
+    ("What's their first color word?", begin)
+  } else {
+    ("Which word are you asking about?", "Choose a word above, or add one.")
   }
 }
 

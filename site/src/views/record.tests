@@ -102,6 +102,7 @@ test "removing asks first, and can be undone" {
   expect chosen(tab) == ["S02", "wenko"]
   tab.click("Remove speaker")
   tab.click("Remove")
+  tab.click("S01")
   tab.click("Remove word")
   tab.click("Remove")
   expect tab.texts(css(".pill")) == ["S01", "kira"]
