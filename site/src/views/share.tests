@@ -81,3 +81,27 @@ test "a sheet follows the threshold, and says which it used" {
     expect text.contains("at least 65%") and text.contains("Core: 2 chips in 1 region · 0 disputed")
   }
 }
+
+const notice = "Includes invented example speakers"
+
+test "the example's downloads say that it's invented, even after it's renamed" {
+  set_time_limit(120s)
+  tab = open_tab("/?screen=share")
+  for button in ["Study", "Rename…"] { tab.click(button) }
+  tab.type("Community or language", "Test")
+  tab.click("Rename")
+  for subject in ["All the words", "wenko", "S03"] {
+    tab.click(subject)
+    expect tab.texts(css(".sheet > text")).has(notice)
+    tab.click("Download this sheet (SVG)")
+  }
+
+  tab.click("Every sheet, to print (HTML)")
+  tab.click("Every answer (CSV)")
+  files = tab.downloads()
+  expect files.map(file => file.text().split_text(notice).list().size - 1) == [1, 1, 1, 17, 0]
+  expect files.map(file => file.name) == [
+    "invented-test-all-the-words.svg", "invented-test-wenko.svg", "invented-test-speaker-s03.svg",
+    "invented-test-sheets.html", "invented-test-answers.csv",
+  ]
+}
