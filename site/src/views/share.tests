@@ -1,9 +1,10 @@
 import csv
 import json
 import test_tabs { css, open_tab }
-import ../page_helpers { open_study }
+import ../example { example_study }
+import ../page_helpers { open_saved, open_study }
 import ../rules/fixtures { spelling, study_of }
-import ../rules/study { Study }
+import ../rules/study { SpeakerId, Study }
 
 with test_tabs
 
@@ -104,4 +105,26 @@ test "the example's downloads say that it's invented, even after it's renamed" {
     "invented-test-all-the-words.svg", "invented-test-wenko.svg", "invented-test-speaker-s03.svg",
     "invented-test-sheets.html", "invented-test-answers.csv",
   ]
+}
+
+// The buttons are found on the page, so that a download that's added later is tried too.
+test "every download is marked just while an invented speaker remains, whatever the title" {
+  set_time_limit(120s)
+  (is_example, kept) = each((true, 1), (true, 8), (true, 0), (false, 1))
+  var study = if is_example { example_study() } else { study_of(["kira: F1"]) }
+  for id in study.survey.speakers.keys().filter(it => Int(it) != kept) { study.remove_speaker(id) }
+  study.set_name(SpeakerId(kept), "Ana")
+  _ = study.add_speaker()
+  study.set_title(each("Río Imaginario", "Upriver ".repeat(20)))
+  is_invented = is_example and kept != 0
+
+  tab = open_saved(json.encode(study), "/?screen=share")
+  for button in tab.texts(css(".desk .stack > button")) { tab.click(button) }
+  expect tab.downloads().size >= 3
+  for file in tab.downloads() {
+    expect file.name.contains("invented") == is_invented
+    sheets = file.text().split_text("<svg xmlns").list()[1..]
+    expect sheets.is_empty() == file.name.ends_with(".csv")
+    expect sheets.all(it => it.contains(notice) == is_invented)
+  }
 }
