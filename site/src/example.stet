@@ -66,6 +66,11 @@ fn circle(edit study: Study, id: SpeakerId, spelling: SpellingId, oval: Oval) {
   study.click(id, spelling, :star, best)
 }
 
+// The invented speakers have the first codes, and nobody who is added later gets one of those.
+pub fn has_invented_speakers(study: Study) -> Bool {
+  study.is_example and study.survey.speakers.any((id, _) => Int(id) <= names.size)
+}
+
 pub fn example_study() -> Study {
   var study = Study("Río Imaginario")
   var rng = random.new(7)

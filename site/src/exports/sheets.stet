@@ -30,8 +30,15 @@ pub fn subjects(survey: Survey) -> List<Subject> {
 }
 
 // A word's sheet has its hues turned to put the word in the middle. The others follow `layout`.
-pub fn sheet(survey: Survey, subject: Subject, threshold: Threshold, layout: Layout) -> Paper {
+pub fn sheet(
+  survey: Survey,
+  subject: Subject,
+  threshold: Threshold,
+  layout: Layout,
+  is_invented: Bool = false,
+) -> Paper {
   var paper = Paper()
+  if is_invented { paper.write("Includes invented example speakers", :heading) }
   paper.write(survey.title, :body)
   paper.write(subject.title(), :title)
   match subject {

@@ -3,6 +3,7 @@ import icons { Icon }
 import ../drawing/layout { chart_height }
 import ../drawing/paint { board, color_of }
 import ../drawing/picture { Picture }
+import ../example { has_invented_speakers }
 import ../exports/answers { answers_csv }
 import ../exports/file_names { file_name }
 import ../exports/paper { Paper, paper_width }
@@ -18,24 +19,37 @@ pub fn download(title: Str, extension: Str, content_type: Str, text: Str) {
   Files.download(Files.from_bytes(file_name(title, extension), content_type, text.bytes))
 }
 
+live needs_warning = has_invented_speakers(notebook.study)
+
+// A long name is cut short at its end, so the warning comes first.
+live file_stem = if @needs_warning {
+  "invented {notebook.survey.title}"
+} else {
+  notebook.survey.title
+}
+
+fn sheet_for(subject: Subject) -> Paper {
+  sheet(notebook.survey, subject, viewing.threshold, viewing.layout, is_invented: @needs_warning)
+}
+
 pub view Share() {
   var picked = Subject.community
   live survey = notebook.survey
   live choices = subjects(@survey)
   live subject = if @choices.has(@picked) { @picked } else { Subject.community }
-  live paper = sheet(@survey, @subject, viewing.threshold, viewing.layout)
+  live paper = sheet_for(@subject)
 
   fn download_sheet() {
-    download("{@survey.title} {@subject.title()}", "svg", "image/svg+xml", to_svg(@paper).xml())
+    download("{@file_stem} {@subject.title()}", "svg", "image/svg+xml", to_svg(@paper).xml())
   }
 
   fn download_booklet() {
-    sheets = @choices.map(it => sheet(@survey, it, viewing.threshold, viewing.layout))
-    download("{@survey.title} sheets", "html", "text/html", booklet(@survey.title, sheets).text())
+    sheets = @choices.map(it => sheet_for(it))
+    download("{@file_stem} sheets", "html", "text/html", booklet(@survey.title, sheets).text())
   }
 
   fn download_answers() {
-    download("{@survey.title} answers", "csv", "text/csv", answers_csv(@survey))
+    download("{@file_stem} answers", "csv", "text/csv", answers_csv(@survey))
   }
 
   <header>
