@@ -1,6 +1,6 @@
 // Helpers for the tests that open the page.
 import json
-import test_tabs { BrowserTab, css, open_tab }
+import test_tabs { BoundingBox, BrowserTab, css, open_tab }
 import ./rules/fixtures { study_of }
 import ./rules/study { Study }
 
@@ -34,4 +34,9 @@ pub fn saved_study(tab: BrowserTab) -> Study? {
 pub fn pieces(tab: BrowserTab, selector: Str) -> Int {
   path = tab.attribute(css(selector), "d") else panic("that isn't a path")
   path.bytes.count(it => it == 'M')
+}
+
+pub fn is_within(inner: BoundingBox, outer: BoundingBox) -> Bool {
+  outer.x <= inner.x and inner.x + inner.width <= outer.x + outer.width
+    and outer.y <= inner.y and inner.y + inner.height <= outer.y + outer.height
 }

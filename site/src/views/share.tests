@@ -1,8 +1,8 @@
 import csv
 import json
-import test_tabs { css, open_tab }
+import test_tabs { BrowserTab, css, open_tab }
 import ../example { example_study }
-import ../page_helpers { open_saved, open_study }
+import ../page_helpers { is_within, open_saved, open_study }
 import ../rules/fixtures { spelling, study_of }
 import ../rules/study { SpeakerId, Study }
 
@@ -127,4 +127,25 @@ test "every download is marked just while an invented speaker remains, whatever 
     expect sheets.is_empty() == file.name.ends_with(".csv")
     expect sheets.all(it => it.contains(notice) == is_invented)
   }
+}
+
+// Whether the browser draws all of the sheet's text within the sheet's edges.
+fn is_text_on_sheet(tab: BrowserTab) -> Bool {
+  page = tab.bounding_box(css(".sheet"))
+  tab.bounding_boxes(css(".sheet text")).all(it => is_within(it, page))
+}
+
+test "a heading of three long spellings stays on its sheet" {
+  set_time_limit(120s)
+  var study = study_of(["mamawamomawa: F1; mamawamomaua: F1; mamawamomava: F1"])
+  for text in ["mamawamomaua", "mamawamomava"] {
+    study.combine(spelling(study, "mamawamomawa"), spelling(study, text))
+  }
+
+  tab = open_saved(json.encode(study), "/?screen=share")
+  expect is_text_on_sheet(tab)
+  tab.click("mamawamomawa / mamawamomaua / mamawamomava")
+  expect is_text_on_sheet(tab)
+  expect tab.texts(css(`.sheet > text[font-size="44"]`)).join(" ")
+    == "mamawamomawa / mamawamomaua / mamawamomava"
 }
