@@ -149,3 +149,26 @@ test "a heading of three long spellings stays on its sheet" {
   expect tab.texts(css(`.sheet > text[font-size="44"]`)).join(" ")
     == "mamawamomawa / mamawamomaua / mamawamomava"
 }
+
+fn letters(texts: [Text]) -> Text { texts.join("").replace(" ", "") }
+
+// The word is at the chart's edge, where its label on the community's map has the least room.
+test "whatever is typed, every sheet shows all of it within its edges" {
+  set_time_limit(120s)
+  text =
+    each("m", "W", "n", "r", "ɨ́", "Ж", "@", "😀", "mama wo ").repeat(70).trim().first_bytes(280)
+  var study = study_of(["kira: {each("F1", "F40")}"])
+  study.respell(spelling(study, "kira"), text, text)
+  study.set_title(text)
+  tab = open_saved(json.encode(study), "/?screen=share")
+
+  map = tab.bounding_box(css(".sheet g > rect:first-child"))
+  expect tab.bounding_boxes(css(".place-name")).all(it => is_within(it, map))
+  expect letters(tab.texts(css(".place-name"))) == letters([text])
+  for (subject, times) in [("All the words", 1), (text, 3), ("S01", 2)] {
+    tab.click(subject)
+    expect is_text_on_sheet(tab)
+    shown = letters(tab.texts(css(".sheet > text")))
+    expect shown.split_text(letters([text])).list().size - 1 == times
+  }
+}
