@@ -1,11 +1,13 @@
 // The map of all of a community's words at once.
+import colors { Color }
 import ../rules/agreement { Territory }
 import ../rules/chart { Chip, all_chips, hue_of }
 import ../rules/study { Survey }
-import ./layout { Layout, Place }
+import ./layout { Layout, Place, chart_height }
 import ./outline { outline }
 import ./paint { shade_of, white }
 import ./picture { Label, Line, Picture, speck }
+import ./typesetting { Font }
 
 // Each word's core has a border and a label. A chip that's only in a disputed edge is drawn small.
 pub fn atlas_map(layout: Layout, survey: Survey, territories: [Territory]) -> Picture {
@@ -22,16 +24,32 @@ pub fn atlas_map(layout: Layout, survey: Survey, territories: [Territory]) -> Pi
     picture.lines.push(Line { path, color: white, width: 6 })
     picture.lines.push(Line { path, color, width: 3, is_dotted: territory.chips(:core).is_empty() })
     place = label_place(layout, cores[at], cores, picture.labels) else continue
-    text = territory.word.label
-    margin = label_width(text) / 2 + 4
-    x = max(margin, min(place.x, layout.width() - margin))
-    picture.labels.push(Label { text, x, y: place.y, color })
+    add_label(edit picture, territory.word.label, place, color)
   }
 
   picture
 }
 
-// This is an estimate, since an exported map may be opened with any font.
+const label_font = Font { size: 18, is_bold: true }
+const label_height = 26
+
+// What a label needs on each side of its text, for its plate and a gap.
+const label_padding = 13
+
+// A label is moved in from the map's edges, and takes several lines if it's wider than the map.
+fn add_label(edit picture: Picture, label: Str, place: Place, color: Color) {
+  width = picture.layout.width()
+  lines = label_font.wrap(label, width - 2 * label_padding)
+  top = max(0, min(place.y - label_height / 2, chart_height - lines.size * label_height))
+  for at, text in lines {
+    margin = label_font.widest(text) / 2 + label_padding
+    x = max(margin, min(place.x, width - margin))
+    picture.labels.push(Label { text, x, y: top + at * label_height + label_height / 2, color })
+  }
+}
+
+// The width of a label's plate. This is an estimate, since an exported map may be opened with any
+// font.
 pub fn label_width(text: Str) -> Int { 10 * text.char_count() + 18 }
 
 // A label goes deep inside its core, clear of earlier labels and of other cores if it can be.

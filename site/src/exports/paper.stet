@@ -1,6 +1,7 @@
 // A sheet that's filled from the top down, and grows to fit.
 import ../drawing/layout { chart_height }
 import ../drawing/picture { Picture, Tile }
+import ../drawing/typesetting { Font }
 import ../rules/chart { Chip }
 
 const margin = 40
@@ -31,26 +32,9 @@ pub fn height_at(width: Int, picture: Picture) -> Int {
   chart_height * width / picture.layout.width()
 }
 
-// Breaks text between words, going by a generous guess at a letter's width.
-fn wrap(words: Str, width: Int, style: Lettering) -> List<Text> {
-  most = width * 100 / (52 * style.size)
-  var lines = List<Text>(), line = ""
-  for word in words.words() {
-    if not line.is_empty() and line.char_count() + 1 + word.char_count() > most {
-      lines.push(replace(edit line, ""))
-    }
-
-    line.add(if line.is_empty() { "{word}" } else { " {word}" })
-  }
-
-  if not line.is_empty() { lines.push(line) }
-  lines
-}
-
-expect wrap("one two three four", 70, :note) == ["one two", "three four"]
-
 fn Paper.write_at(edit self, words: Str, style: Lettering, x: Int, width: Int) {
-  for line in wrap(words, width, style) {
+  font = Font { size: style.size, is_bold: style.weight > 400 }
+  for line in font.wrap(words, width) {
     @marks.push(:text(line, x, @y + style.size, style))
     @y += style.size * 7 / 5
   }

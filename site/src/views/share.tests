@@ -156,7 +156,7 @@ fn letters(texts: [Text]) -> Text { texts.join("").replace(" ", "") }
 test "whatever is typed, every sheet shows all of it within its edges" {
   set_time_limit(120s)
   text =
-    each("m", "W", "n", "r", "ɨ́", "Ж", "@", "😀", "mama wo ").repeat(70).trim().first_bytes(280)
+    each("m", "W", "n", "r", "ɨ́", "Ж", "@", "😀", "mama wo ").repeat(70).first_bytes(280).trim()
   var study = study_of(["kira: {each("F1", "F40")}"])
   study.respell(spelling(study, "kira"), text, text)
   study.set_title(text)
