@@ -40,3 +40,13 @@ pub fn is_within(inner: BoundingBox, outer: BoundingBox) -> Bool {
   outer.x <= inner.x and inner.x + inner.width <= outer.x + outer.width
     and outer.y <= inner.y and inner.y + inner.height <= outer.y + outer.height
 }
+
+// Whether the chip that's picked out on a chart shows, in a window of this height. The chart's frame
+// may have scrolled it away, or the page's bars may cover it.
+pub fn is_ring_in_sight(tab: BrowserTab, height: Int) -> Bool {
+  frame = tab.bounding_box(css(".chart-frame"))
+  sight = BoundingBox { ..frame, y: 0.0, height: F64(height) }
+  bars = tab.bounding_boxes(css(".shell > header, header > nav"))
+  tab.bounding_boxes(css(".ring:not(.halo)"))
+    .any(ring => is_within(ring, sight) and bars.all(bar => not ring.overlaps(bar)))
+}

@@ -1,7 +1,7 @@
 import json
 import test_tabs { BrowserTab, css, open_tab }
 import ../drawing/layout { column_x, row_y }
-import ../page_helpers { open_study, pieces, saved_study }
+import ../page_helpers { is_ring_in_sight, open_study, pieces, saved_study }
 import ../rules/fixtures { chips, study_of }
 import ../rules/speaker { SpellingId }
 import ../rules/study { SpeakerId }
@@ -222,4 +222,15 @@ test "a click that takes back Not shown doesn't say that it skipped another word
   expect not tab.has_text(css("body"), "Skipped") and not readout(tab).contains("not shown")
   tab.press("space")
   expect tab.has_text(css("body"), "Skipped 1 chip") and not readout(tab).contains("not shown")
+}
+
+test "in a narrow window, the cursor is in sight all the way round the hues" {
+  set_time_limit(120s)
+  tab = open_board(["kira:"])
+  tab.resize(420, 800)
+  tab.focus(board)
+  for _ in 0..45 {
+    tab.press("right")
+    expect is_ring_in_sight(tab, 800)
+  }
 }
