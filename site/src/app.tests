@@ -1,6 +1,6 @@
 import json
 import test_tabs { css, open_tab }
-import ./page_helpers { open_study, pieces, saved_study }
+import ./page_helpers { is_ring_in_sight, open_study, pieces, saved_study }
 import ./rules/fixtures { spelling, study_of }
 
 with test_tabs
@@ -96,6 +96,22 @@ test "every screen fits a phone" {
   for screen in ["Atlas", "Words", "Record", "Share"] {
     tab.click(screen)
     expect not tab.overflows_horizontally(css("html"))
+  }
+}
+
+test "on every chart, the keyboard's chip is in sight wherever it goes" {
+  set_time_limit(120s)
+  tab = open_study(village, address: "/?screen={each("record", "atlas", "word")}")
+  (width, height) = each((420, 640), (900, 300))
+  tab.resize(width, height)
+  tab.focus(css("[role=application]"))
+  for (key, times) in [
+    ("left", 4), ("down", 3), ("home", 1), ("down", 1), ("up", 9), ("right", 2),
+  ] {
+    for _ in 0..times {
+      tab.press(key)
+      expect is_ring_in_sight(tab, height)
+    }
   }
 }
 

@@ -234,3 +234,19 @@ test "in a narrow window, the cursor is in sight all the way round the hues" {
     expect is_ring_in_sight(tab, 800)
   }
 }
+
+test "the cursor stays in sight as the hues are turned, and comes back when its chip is marked" {
+  set_time_limit(120s)
+  tab = open_board(["kira:"])
+  tab.resize(420, 800)
+  tab.press_in(board, "right")
+  for _ in 0..3 {
+    tab.click("Turn left")
+    expect is_ring_in_sight(tab, 800)
+  }
+
+  tab.scroll_by(css(".chart-frame"), -1000.0, 0.0)
+  expect not is_ring_in_sight(tab, 800)
+  tab.press_in(board, "space")
+  expect is_ring_in_sight(tab, 800)
+}
