@@ -38,6 +38,12 @@ pub view Board(id: SpeakerId, speaker: Speaker, spelling: SpellingId, choices: I
     @is_for_all_words = false
   }
 
+  task follow_turns {
+    restart on @layout
+
+    if @cursor is not none { chart_view.reveal_ring() }
+  }
+
   // The chart shows what letting go would do.
   live draft = if @gesture is some(held) {
     preview(speaker, spelling, @tool, held.stroke.chips(@layout), @scope)
@@ -78,9 +84,11 @@ pub view Board(id: SpeakerId, speaker: Speaker, spelling: SpellingId, choices: I
       }
 
       @cursor = next
+      chart_view.reveal_ring()
     } else if event.key is " " | "Enter" and @cursor is some(chip) {
       event.prevent_default()
       if not event.repeat { click(id, spelling, @tool, chip, @scope) }
+      chart_view.reveal_ring()
     } else if event.key == "Escape" {
       (@gesture, @cursor) = (none, none)
     }

@@ -17,7 +17,8 @@
 .dotted { stroke-dasharray: 0.1 6; }
 .star { fill: #fff; stroke: #201e1c; stroke-width: 1.5; stroke-linejoin: round; }
 .ring { fill: none; stroke: #fff; stroke-width: 2.5; }
-.ring.halo { stroke: #201e1c; stroke-width: 6; }
+/* The margin clears the page's bars, and shows which chips come next. */
+.ring.halo { stroke: #201e1c; stroke-width: 6; scroll-margin: 5rem 3rem; }
 .plate { fill: #fff; stroke-width: 1.5; }
 .place-name { font: 700 18px var(--font-heading); text-anchor: middle; }
 

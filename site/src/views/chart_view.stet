@@ -62,9 +62,17 @@ pub view Shapes(picture: Picture, has_ticks: Bool) {
 // Picks out one chip of a Chart.
 pub view Ring(layout: Layout, chip: Chip) {
   for i, place in layout.places().filter(it => it.chip == chip) key i {
-    <rect class="ring halo" x={place.x - 14} y={place.y - 18} width="28" height="36" rx="7"/>
+    <rect class="ring halo" id={if i == 0 { "ring" }} x={place.x - 14} y={place.y - 18} width="28" height="36" rx="7"/>
     <rect class="ring" x={place.x - 14} y={place.y - 18} width="28" height="36" rx="7"/>
   }
+}
+
+// A chart takes the arrow keys for itself, so the browser doesn't scroll to follow them.
+pub action reveal_ring() {
+  restart if running
+
+  await next_draw()
+  Window.scroll_into_view("ring")
 }
 
 // Where a Chart's pointer event happened, in the picture's coordinates.

@@ -14,6 +14,7 @@ pub view PickableMap(picture: Picture, label: Str, chip: Chip?, on.pick: Chip) {
     if event.ctrl or event.meta or event.alt { return }
     on.pick(move_cursor(picture.layout, chip, event.key) else return)
     event.prevent_default()
+    chart_view.reveal_ring()
   }
 
   <div class="chart-frame">
