@@ -70,6 +70,7 @@ figure { margin: 0; min-width: 0; }
 .pill {
   max-width: 100%;
   padding-inline: 0.8rem;
+  white-space: normal;
   background: var(--card);
   border: 1px solid var(--input);
   border-radius: 2rem;

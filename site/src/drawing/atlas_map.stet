@@ -33,24 +33,22 @@ pub fn atlas_map(layout: Layout, survey: Survey, territories: [Territory]) -> Pi
 const label_font = Font { size: 18, is_bold: true }
 const label_height = 26
 
-// What a label needs on each side of its text, for its plate and a gap.
-const label_padding = 13
+// The room that a label's plate has on each side of its text, and then to the map's edge.
+const label_gap = 4
+
+pub fn label_width(text: Str) -> Int { label_font.widest(text) + 2 * label_gap }
 
 // A label is moved in from the map's edges, and takes several lines if it's wider than the map.
 fn add_label(edit picture: Picture, label: Str, place: Place, color: Color) {
   width = picture.layout.width()
-  lines = label_font.wrap(label, width - 2 * label_padding)
+  lines = label_font.wrap(label, width - 4 * label_gap)
   top = max(0, min(place.y - label_height / 2, chart_height - lines.size * label_height))
   for at, text in lines {
-    margin = label_font.widest(text) / 2 + label_padding
+    margin = label_width(text) / 2 + label_gap
     x = max(margin, min(place.x, width - margin))
     picture.labels.push(Label { text, x, y: top + at * label_height + label_height / 2, color })
   }
 }
-
-// The width of a label's plate. This is an estimate, since an exported map may be opened with any
-// font.
-pub fn label_width(text: Str) -> Int { 10 * text.char_count() + 18 }
 
 // A label goes deep inside its core, clear of earlier labels and of other cores if it can be.
 fn label_place(layout: Layout, core: Set<Chip>, cores: [Set<Chip>], labels: [Label]) -> Place? {

@@ -6,7 +6,7 @@
 .stroke { fill: #fff4; stroke: #201e1c; stroke-width: 1.5; stroke-dasharray: 5 4; }
 .seam { stroke: #777; }
 .seam-label { font-size: 11px; fill: #5d5d5d; }
-.readout p { margin: 0; max-width: none; font-size: 0.9rem; }
+.readout p { margin: 0; max-width: none; font-size: 0.9rem; overflow-wrap: anywhere; }
 .summary { font-weight: 600; font-variant-numeric: tabular-nums; }
 
 .turn-hint { display: none; }
