@@ -37,12 +37,14 @@ pub fn pieces(tab: BrowserTab, selector: Str) -> Int {
 }
 
 pub fn is_within(inner: BoundingBox, outer: BoundingBox) -> Bool {
-  outer.x <= inner.x and inner.x + inner.width <= outer.x + outer.width
-    and outer.y <= inner.y and inner.y + inner.height <= outer.y + outer.height
+  outer.x <= inner.x
+    and inner.x + inner.width <= outer.x + outer.width
+    and outer.y <= inner.y
+    and inner.y + inner.height <= outer.y + outer.height
 }
 
-// Whether the chip that's picked out on a chart shows, in a window of this height. The chart's frame
-// may have scrolled it away, or the page's bars may cover it.
+// Whether the chip that's picked out on a chart shows, in a window of this height. The chart's
+// frame may have scrolled it away, or the page's bars may cover it.
 pub fn is_ring_in_sight(tab: BrowserTab, height: Int) -> Bool {
   frame = tab.bounding_box(css(".chart-frame"))
   sight = BoundingBox { ..frame, y: 0.0, height: F64(height) }

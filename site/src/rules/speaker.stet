@@ -93,8 +93,10 @@ pub fn Speaker.saw_for(self, spellings: [SpellingId], chip: Chip) -> Bool {
       spellings.any(id => @saw(id, chip))
     }
 
-  has_chips = spellings.any(id => @knows(id))
-  spellings.any(id => @saw(id, chip) and (@knows(id) or not has_chips))
+  // Every figure comes through here, so the usual case looks up an answer only once.
+  spellings.any(
+    id => @answers.get(id) is some(it) and not it.chips.is_empty() and not it.unseen.has(chip)
+  ) or (not spellings.any(id => @knows(id)) and spellings.any(id => @saw(id, chip)))
 }
 
 pub fn Speaker.unseen_for(self, spellings: [SpellingId]) -> Set<Chip> {

@@ -62,7 +62,15 @@ pub view Shapes(picture: Picture, has_ticks: Bool) {
 // Picks out one chip of a Chart.
 pub view Ring(layout: Layout, chip: Chip) {
   for i, place in layout.places().filter(it => it.chip == chip) key i {
-    <rect class="ring halo" id={if i == 0 { "ring" }} x={place.x - 14} y={place.y - 18} width="28" height="36" rx="7"/>
+    <rect
+      class="ring halo"
+      id={if i == 0 { "ring" }}
+      x={place.x - 14}
+      y={place.y - 18}
+      width="28"
+      height="36"
+      rx="7"
+    />
     <rect class="ring" x={place.x - 14} y={place.y - 18} width="28" height="36" rx="7"/>
   }
 }
