@@ -14,6 +14,18 @@ pub type Answer {
   // Nobody gives a chip that they weren't shown for that spelling.
   claim every chip in @chips { not @unseen.has(chip) }
 
+fn Answer.hide(edit self, chips: Set<Chip>) {
+  proved require every chip in chips { not @chips.has(chip) }
+  claim identical(self, Answer { ..old self, unseen: @unseen })
+  claim every chip: Chip {
+    @unseen.has(chip) == (old @unseen.has(chip) or chips.has(chip))
+  }
+
+  @unseen.add_all(chips)
+}
+
+fn Answer.show(edit self, chips: Set<Chip>) { @unseen.remove_all(chips) }
+
 // A spelling gets an answer with its first chip, and keeps it even if every chip is erased. Until
 // then it goes by `unseen`. There's no field for a name or a comment, so nothing that's made from a
 // Speaker can give one away.
@@ -53,6 +65,17 @@ fn upgraded(saved: SpeakerV1) -> Speaker {
   unseen = Set.of(all_chips().filter(chip => not saved.shown.has(chip)))
   var answers = Map<SpellingId, Answer>()
   for spelling, answer in saved.answers {
+    invariant every id: SpellingId {
+      if saved.answers.get(id) is some(was) and not _rest.has(id) {
+        answers.get(id) is some(it)
+          and identical(it.chips, was.chips)
+          and it.best == was.best
+          and identical(it.unseen, unseen)
+      } else {
+        not answers.has(id)
+      }
+    }
+
     answers[spelling] = Answer { chips: answer.chips, best: answer.best, unseen }
   }
 
@@ -263,9 +286,16 @@ pub fn Speaker.mark_unseen(edit self, scope: Scope, spelling: SpellingId, chips:
 
   hidden = chips.filter(chip => not @must_have_seen(scope, spelling, chip))
   @unseen.add_all(hidden)
-  for id, edit answer in @answers {
-    if scope == :all_words or id == spelling {
-      answer = Answer { ..answer, unseen: answer.unseen.union(hidden) }
+  match scope {
+    :this_word => if edit @answers.get(spelling) is some(answer) { answer.hide(hidden) }
+    :all_words => for _, edit answer in @answers { answer.hide(hidden) }
+  }
+
+  prove every other: SpellingId {
+    every chip: Chip {
+      @saw(other, chip)
+        == (old @saw(other, chip)
+          and not (hidden.has(chip) and old @follows(scope, spelling, other)))
     }
   }
 }
@@ -281,10 +311,9 @@ pub fn Speaker.mark_seen(edit self, scope: Scope, spelling: SpellingId, chips: S
   claim have_same_answers(self, old self)
 
   @unseen.remove_all(chips)
-  for id, edit answer in @answers {
-    if scope == :all_words or id == spelling {
-      answer = Answer { ..answer, unseen: answer.unseen.difference(chips) }
-    }
+  match scope {
+    :this_word => if edit @answers.get(spelling) is some(answer) { answer.show(chips) }
+    :all_words => for _, edit answer in @answers { answer.show(chips) }
   }
 }
 

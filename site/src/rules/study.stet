@@ -201,7 +201,7 @@ pub fn Study.add_spelling(edit self, text: Str, gloss: Str) -> SpellingId {
   // Nobody has said anything about a new word.
   claim if succeeds {
     every id, speaker in @survey.speakers {
-      not speaker.knows(result) and @comment(id, result) == ""
+      not speaker.knows(result) and not speaker.has_answered(result) and @comment(id, result) == ""
     }
   }
 
