@@ -1,4 +1,6 @@
-import ./fixtures { chips, study_of, word }
+import ./fixtures { chips, spelling, study_of, word }
+import ./marking { Tool }
+import ./study { SpeakerId }
 
 fn told(findings: [Finding]) -> List<Text> {
   findings.map(
@@ -44,6 +46,17 @@ test "those who weren't shown where two words differ don't outvote those who wer
 test "those who weren't shown where two words meet don't count against the overlap" {
   (saw, missed) = ("a: F1 F2; b: F2 F3", "a: F1; b: F3; unseen: F2")
   expect told(main_findings(study_of([saw, saw, missed, missed]).survey)) == ["a overlaps b 2/2"]
+}
+
+test "a chip that was shown for only one of two words leaves a speaker out if it's usual for the other" {
+  (first, missed) = (each("big: F1-F4", "big: F1-F3"), "big: F1-F3; small:; unseen: F4")
+  var study = study_of(["{first}; small: F3 F4", "{first}; small: F3 F4", missed])
+  for tool in [Tool.seen, Tool.include] {
+    study.mark(SpeakerId(3), spelling(study, "small"), tool, chips("F3 F4"))
+  }
+
+  expect told(main_findings(study.survey))
+    == [if first == "big: F1-F4" { "small inside big 2/2" } else { "big overlaps small 3/3" }]
 }
 
 // Some of the chips F1 to F6, with a bit for each.
