@@ -9,30 +9,15 @@ It's written in Stet, whose pages are experimental. It has been tried only in Ch
     stet run --watch    # serves it at http://127.0.0.1:8080
     stet release        # writes the site to site/dist, which works in any folder
 
-## Open questions for the owner
-
-1. **Should what was shown be recorded for each word?** It's recorded for each speaker. If S03 is
-   shown more chips in a later session, those count as left out of all their earlier words until the
-   words are gone over again, and the page doesn't warn of it. A chip that 2 of 2 included becomes 2
-   of 3, and leaves the core. Recording it for each word would mend that, but changes what's saved.
-2. **Who has seen enough to compare two words?** A speaker is left out of a finding if it would come
-   out differently for them had they included the usual chips that they weren't shown. Any other
-   unshown chip is ignored, so words that meet only on chips shown to nobody "never overlap". The
-   alternative is to count only those who saw all of both words, which gives fewer findings.
-3. **Should a study have an id?** Its title stands in for one. So a code can still be given twice if
-   an older backup is opened under another title or in another browser, or two devices record at once.
-4. **Should the example be closed to real speakers?** They can be added beside the invented ones, and
-   its sheets and CSV don't say that it's invented.
-5. **Where should Record go when its speaker is removed or undone?** It shows the first speaker's
-   chart, ready to draw on. It could ask who is next instead.
-
 ## Using it
 
-The first visit shows an invented example. **Start your own study** replaces it.
+The first visit shows an invented example, which is open for practice. **Start your own study**
+replaces it.
 
 - **Record.** Choose a speaker and a word. Draw round the chips with a loop, a box or a brush, star
   the best example, and note what was said. Mark any chips that the speaker wasn't shown. The arrow
-  keys and Space work too, and the last 200 changes can be undone until the page is reloaded.
+  keys and Space work too, and the chart scrolls to keep their chip in sight. The last 200 changes
+  can be undone until the page is reloaded.
 - **Atlas.** Every word's core is on one map, above the words that nest, overlap, or look like two
   spellings of one. Click a chip to see what people call it.
 - **Words.** See one word's core and disputed edge, each speaker's border, and who is on each side
@@ -47,23 +32,39 @@ The chart has 40 hues at 8 lightnesses, and 10 grays. It's laid out and numbered
 Color Survey's, but its colors are generated in Oklab. They aren't Munsell chips, and they vary with
 the screen or printer, so use one device for a whole study.
 
+## What was shown
+
+It's kept for each speaker's answer for each spelling, and begins as the whole chart.
+
+- **Shown** and **Not shown** change the spelling on screen, and every spelling for which that
+  speaker has never given a chip, including those added later. Not shown skips the chips that they
+  gave for the spelling on screen, and a skipped chip stays as it was for every spelling.
+- With **All their words**, those tools change all of the speaker's spellings, and Not shown skips
+  the chips given for any. It's off again whenever a speaker or a word is chosen.
+- A click with Not shown, on a chip that the spelling on screen has as not shown, acts as Shown.
+- Once a speaker has given a chip for a spelling, erasing its chips doesn't change what was shown.
+- For combined spellings, a speaker includes a chip if they gave it under any. Otherwise they leave
+  it out if it was shown under any spelling for which they have chips. Otherwise it wasn't shown.
+- The atlas slashes a chip only if nobody was shown it for anything.
+
 ## The rules
 
 | Rule | What's proved | What's only tested |
 |-|-|-|
 | The hue axis wraps, so a region that crosses the chart's edge is one region. | Hue 40 touches hue 1. Each chip of a set is in exactly one region, each region is connected, and touching chips are never split. | Drawing the border, and saying that regions may join where chips weren't shown. |
-| A chip that was never shown isn't rejected. | A chip's votes against are exactly the speakers who saw it, gave the word, and left it out. Nobody's answer has a chip that they weren't shown. A speaker who gave two words is left out of their comparison just if the usual chips that they weren't shown would change it. | That a community that agrees gets the same finding when some saw fewer chips. The slashes and dotted borders on maps, and leaving such chips out of the suggestions to combine. |
-| Words may overlap, and marking changes only what was marked. | What each tool does, by a stroke or a click. It changes one speaker, and either one spelling or what they were shown. If that speaker or spelling is gone, it changes nothing. | Which chips a gesture picks, and that the page passes on the chosen speaker, spelling and tool. |
+| A chip that a speaker wasn't shown for a word isn't a vote against that word. | A chip's votes against are exactly the speakers who left it out, and saw it under a spelling of the word for which they have chips. Nobody's answer has a chip that they weren't shown for it. A speaker who gave two words is left out of their comparison just if each word's usual chips that they weren't shown for it would change it. | That a community that agrees gets the same finding when some saw fewer chips. The slashes and dotted borders on maps, and leaving such chips out of the suggestions to combine. |
+| Words may overlap, and marking changes only what was marked. | What each tool does, by a stroke or a click. It changes one speaker, and either one spelling's chips or what they were shown. Without All their words, it changes nothing about another spelling that they've answered. If that speaker or spelling is gone, it changes nothing. | Which chips a gesture picks, and that the page passes on the chosen speaker, spelling, tool and All their words. |
 | A best example is one of the word's chips. | That, and a star stays until it's moved, taken off or its chip is erased. Starring takes no chip away. | |
 | Combined spellings count each speaker once per chip. | A chip's votes in favor are exactly the speakers who gave it under any of the spellings, and its stars are counted the same way. | That a speaker's own map has all of the spellings. |
-| Combining and separating lose nothing. | Combining joins two words and no others. Separating takes out one spelling and leaves the rest together. Neither changes an answer, a comment or how anything is written. The list of words has each spelling in exactly one word. | A word's label and meaning. |
+| Combining and separating lose nothing. | Combining joins two words and no others. Separating takes out one spelling and leaves the rest together. Neither changes an answer, what was shown, a comment or how anything is written. The list of words has each spelling in exactly one word. | A word's label and meaning. |
 | The codes beside a chip say who is on each side. | Each list has exactly the speakers who include the chip, leave it out, weren't shown it or didn't give the word, once each. The lists add up to the chip's votes. | Printing them under the right heading, and each code below its own map. |
 | A chip is in the **core** if at least two speakers, and at least 75% of those asked, include it. It's **disputed** if someone includes it, but fewer than that share. The slider changes the share. | That, for any share. No core chip is opposed by most, and no disputed chip lacks someone on each side. | That the share begins at 75%, that the maps and sheets follow the slider, and the order of the most divided chips. |
 | A word **seems to sit inside** another if it does for more than half of those who gave both and saw enough to tell, and for at least two. It does for a speaker if nine tenths of its chips are in the other, but not the reverse. | Every finding's relation and figures follow from the speakers' answers. The findings for the atlas and the community's sheet have every nesting, with the inner word first. | That those also have every overlap and sameness, each pair once, and their order and wording. |
 | Every answer and comment belongs to a spelling in the study. No spelling is blank or there twice. | Every change to a study keeps to this, so a new word starts with no chips or comments. A spelling is refused only if it's blank or taken. | That the comparison ignores capitals and keeps accents. |
 | What's typed is kept where it was typed. | Writing a name or a comment stores exactly that text, and changes nobody's other names or comments. Correcting a spelling leaves it in its word, with its answers. | That the page passes on the chosen speaker and spelling, and that Undo brings back text that was typed over. |
 | Removing takes only what it names. | Removing a speaker or a spelling leaves all other answers, names and comments. No change to a study gives a code out again, and nor does restoring another version of it. | That the page asks first, and that Undo, Redo and backups restore in that way. |
-| Sheets and the CSV show codes, and never a speaker's name or comments. | Writing a name or a comment doesn't change the survey, a type that has no place for either. No two speakers of a study have the same code. | That downloads are made from the survey alone: they're the same, byte for byte, with and without names and comments. The title, spellings and meanings are printed as they were typed, except that the CSV puts a ' before one that a spreadsheet would run as a formula. |
+| Sheets and the CSV show codes, and never a speaker's name or comments. | Writing a name or a comment doesn't change the survey, a type that has no place for either. No two speakers of a study have the same code. | That downloads are made from the survey, and whether it has invented speakers, alone: they're the same, byte for byte, with and without names and comments. The title, spellings and meanings are printed as they were typed, except that the CSV puts a ' before one that a spreadsheet would run as a formula. |
+| A study from an earlier release opens with the same figures. | Converting one of its speakers keeps their chips and stars, and gives every spelling the chips that they were shown. | Reading the file, and that its CSV is the same, byte for byte. |
 
 The proofs are in site/src/rules, and stop there. What the screens, sheets and CSV show is only
 tested, and so are the suggestions to combine, undo, saving and backups. The CSV is compared with a
@@ -78,21 +79,35 @@ a star outside its word, or a blank or repeated spelling. So is a backup whose n
 isn't numbered from 1 to a billion. Chips or a comment for a spelling that isn't in the study are
 dropped, since the first release could save them, and for a backup the page says so. If the browser's
 own copy can't be read, the page offers it as a file until it's deleted, even after another study is
-saved in its place.
+saved in its place. That's also how an earlier release treats a study that this one has saved, so
+reload any tab that was left open.
 
-## Decisions where the brief is silent
+## Other rules
 
 - Someone who gave no chips for a word has no vote on it, since they may never have been asked.
 - A chip that only one speaker was asked about is neither core nor disputed, and is drawn round.
 - A word's usual chips are those that most of the people asked include. They only decide whether a
-  speaker saw enough to compare two words, and are never counted as that speaker's answer.
+  speaker **saw enough to tell** how two words compare, and are never counted as their answer. A
+  speaker is left out of a finding if it would come out differently for them had they included each
+  word's usual chips that they weren't shown for it. No other unshown chip leaves them out. So two
+  words that could meet only on chips that nobody was shown for one of them "never overlap", and
+  such a chip counts as outside that word when they're compared.
 - Chips touch along their sides, and not at their corners. Grays touch only grays.
-- What was shown is recorded for each speaker, and begins as the whole chart. If you show someone
-  more chips later, go over their earlier words again, or those chips count as left out.
-- A chip that a speaker gave for any word can't be marked as not shown.
 - Capitals make no difference to a spelling, but accents do.
 - Codes are given in order, and a removed speaker's code isn't used again. Nor is one after Undo,
-  or after an older backup is opened over a study with the same title.
+  or after an older backup is opened over a study with the same title. A study has no id, and its
+  title stands in for one. So a code can still be given twice if an older backup is opened under
+  another title or in another browser, or two devices record at once.
+- Record opens the first speaker and word if none was ever chosen, and they then count as chosen.
+  When the chosen one is gone, it shows no chart or fields, and asks for another. The choice is kept
+  by number, so after a different study is opened it's that study's speaker with the same code.
+- While any of the example's invented speakers remains, whatever is renamed, each sheet says
+  "Includes invented example speakers", and the sheets' and the CSV's file names begin with "invented".
+- A sheet's text is broken into lines that fit, within a word if need be. Each character is allowed
+  about its width in DejaVu, a wide font: from 0.34 of the font's size for i to 1 for m or a capital,
+  1.3 for anything but a plain or accented Latin letter, a digit or common punctuation, and 0.15 more
+  in bold. A wider font, or a run of wider characters such as Ǆ, can still go over the edge. A
+  word's label on the community's map has room for 12 lines.
 - The page and its sheets are in English.
 
 ## The code
