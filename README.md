@@ -47,6 +47,41 @@ It's kept for each speaker's answer for each spelling, and begins as the whole c
   it out if it was shown under any spelling for which they have chips. Otherwise it wasn't shown.
 - The atlas slashes a chip only if nobody was shown it for anything.
 
+## Bringing in another device's work
+
+**Bring in another device's backup…**, under Study, checks the file as Open a backup does, and
+previews what's new and what differs. Nothing changes until that's accepted, which is one step to
+undo. Your title stays. If your study changes meanwhile, the preview starts again. It's refused if
+either study has invented speakers.
+
+- **Each speaker has a hidden identity,** which is random, travels in backups, and alone decides who
+  is the same person. Speakers from an earlier release get theirs when their study or backup is
+  opened. A backup without them can't be brought in: download it again from the device that has it.
+- **New speakers** get your next unused codes, in the order of their codes in the file. The preview
+  warns if one's name matches one of yours, ignoring capitals and blank names. Record shows their
+  code in that file, and its title. No sheet or CSV has those, or an identity.
+- **A speaker whom you removed** isn't brought back, and the preview only counts them. Their identity
+  is all that's kept. If the file's study removed one of yours, the preview says who, and they stay.
+  Undo doesn't count as removing.
+- **Spellings** match by text, ignoring capitals. Yours keep their text and meaning, but a blank
+  meaning takes the file's. New ones follow yours, in the file's order. One that the file combines
+  with some of yours joins your word for the first of those, in the file's order. Other new ones stay
+  combined as in the file. No two of yours are combined or separated.
+- **Unticking** a new speaker or spelling leaves out its answers and comments this time, and uses no
+  code.
+- **An answer** is its chips, star and what was shown, and moves whole. The file's is taken where
+  the speaker has never answered that spelling here. An answer whose chips were all erased is still
+  an answer. A blank name or comment takes the file's too. Where both studies have an answer, a name
+  or a comment, and they differ, you choose, starting on yours.
+- For unanswered spellings, a new speaker keeps what the file says they were shown, and a known one
+  keeps yours.
+
+Its limits:
+
+- A person who was added on two devices is two speakers. So is one in an old backup that was opened
+  on two, or twice on one.
+- A spelling that you corrected or removed returns as new, unless you untick it.
+
 ## The rules
 
 | Rule | What's proved | What's only tested |
@@ -89,9 +124,10 @@ reload any tab that was left open.
 - A word's usual chips are those that most of the people asked include. They only decide whether a
   speaker **saw enough to tell** how two words compare, and are never counted as their answer. A
   speaker is left out of a finding if it would come out differently for them had they included each
-  word's usual chips that they weren't shown for it. No other unshown chip leaves them out. So two
-  words that could meet only on chips that nobody was shown for one of them "never overlap", and
-  such a chip counts as outside that word when they're compared.
+  word's usual chips that they weren't shown for it. As a second, separate test, they're left out if
+  it would differ had each word included the chips that they gave for the other and weren't shown for
+  it. No other unshown chip leaves them out. So two words that could meet only on chips that nobody
+  was shown for either "never overlap".
 - Chips touch along their sides, and not at their corners. Grays touch only grays.
 - Capitals make no difference to a spelling, but accents do.
 - Codes are given in order, and a removed speaker's code isn't used again. Nor is one after Undo,
