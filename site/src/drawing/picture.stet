@@ -9,6 +9,9 @@ pub data Line { path: Text, color: Color, width: Int, is_dotted: Bool = false }
 pub data Star { chip: Chip, path: Text }
 pub data Label { text: Text, x: Int, y: Int, color: Color }
 
+// The middle of its cell, whatever its size. No other tile of the picture has the same.
+pub fn Tile.middle(self) -> (Int, Int) { (@x + @width / 2, @y + @height / 2) }
+
 pub data Picture {
   layout: Layout,
   tiles: List<Tile>,

@@ -65,3 +65,15 @@ test "a chip that's shown for one word is still slashed on another's maps, but n
   expect sides(borders_map(Layout {}, survey, territory, none), true) == [pieces(hatching)]
   expect atlas_map(Layout {}, survey, [territory]).hatching == ""
 }
+
+test "a tile's middle is its cell's, whatever its size and whichever chips weren't shown" {
+  study = study_of(["kira: F1-F4", "kira: F1 F2; unseen: F4 C11-D20"])
+  (kira, layout) = (word(study, "kira"), Layout { repeats: 4 })
+  picture = each(
+    recording_map(layout, study.survey.speakers.values()[1], kira.id),
+    agreement_map(layout, study.survey, Territory(study.survey, kira, 75)),
+  )
+  cells = layout.places().map(it => (it.chip, (it.x, it.y)))
+  expect picture.tiles.all(tile => cells.has((tile.chip, tile.middle())))
+  expect Set.of(picture.tiles.map(tile => tile.middle())).size == picture.tiles.size
+}

@@ -19,7 +19,8 @@ pub view Shapes(picture: Picture, has_ticks: Bool) {
       <text class="tick" x={tick.x} y={tick.y}>{tick.text}</text>
     }
   }
-  for i, tile in picture.tiles key i {
+  // A tile's changes are animated, so one that stood for another cell would slide there.
+  for tile in picture.tiles key tile.middle() {
     <rect
       class="tile"
       data-chip={chip_name(tile.chip)}
