@@ -14,7 +14,7 @@ const village = [
 
 test "the first visit shows a map of the example" {
   tab = open_tab("/")
-  expect tab.count(css(".tile")) == 330
+  expect tab.count(css(".tile")) == 330 and tab.count(css(".chart rect")) == 330
   expect tab.texts(css(".place-name"))
     == ["kirá", "quirá", "tsomi", "wenko", "ñaipa", "mɨtsá", "yorɨ", "pashe"]
 }

@@ -33,10 +33,10 @@ pub fn atlas_map(layout: Layout, survey: Survey, territories: [Territory]) -> Pi
 const label_font = Font { size: 18, is_bold: true }
 const label_height = 26
 
-// The room that a label's plate has on each side of its text, and then to the map's edge.
+// The room that a label has on each side of its text, and then to the map's edge.
 const label_gap = 4
 
-pub fn label_width(text: Str) -> Int { label_font.widest(text) + 2 * label_gap }
+fn label_width(text: Str) -> Int { label_font.widest(text) + 2 * label_gap }
 
 // A label is moved in from the map's edges, and takes several lines if it's wider than the map.
 fn add_label(edit picture: Picture, label: Str, place: Place, color: Color) {

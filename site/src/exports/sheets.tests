@@ -98,6 +98,15 @@ test "the community's map follows the threshold that its sheet states" {
   expect lines(paper).any(it => it.contains("at least {threshold}%"))
 }
 
+test "a label on the community's map is only its letters and their white edge" {
+  text = to_svg(sheet(study_of(["kira: F10"]).survey, :community, 75, Layout {})).into_text()
+
+  // The only rectangles are the paper, the chart's surround and the chips.
+  expect text.split_text("<rect").list().size - 1 == 2 + 330
+  labels = text.lines().filter(it => it.ends_with(">kira</text>"))
+  expect labels.map(it => it.contains(`stroke="#fff"`)) == [true, false]
+}
+
 fn whole_booklet(survey: Survey) -> Text {
   booklet(survey.title, subjects(survey).map(it => sheet(survey, it, 75, Layout {}))).into_text()
 }

@@ -1,6 +1,5 @@
 // Writes a sheet as SVG that needs no style sheet, so that any program can open it.
 import markup
-import ../drawing/atlas_map { label_width }
 import ../drawing/layout { chart_height }
 import ../drawing/paint { board, color_of, hex }
 import ../drawing/picture { Label, Line, Picture, Tile }
@@ -31,11 +30,13 @@ fn star(path: Str) -> Html {
     """
 }
 
+// The letters' white edge is a text of its own, since not every program knows paint-order.
 fn label(it: Label) -> Html {
-  (width, color) = (label_width(it.text), hex(it.color))
   """
-    <rect x="{it.x - width / 2}" y="{it.y - 13}" width="{width}" height="26" rx="13" fill="#fff" stroke="{color}" stroke-width="1.5"/>
-    <text x="{it.x}" y="{it.y + 6}" font-size="18" font-family="{Lettering.heading.family}" font-weight="700" text-anchor="middle" fill="{color}">{it.text}</text>
+    <g font-size="18" font-family="{Lettering.heading.family}" font-weight="700" text-anchor="middle">
+    <text x="{it.x}" y="{it.y + 6}" fill="#fff" stroke="#fff" stroke-width="4" stroke-linejoin="round" aria-hidden="true">{it.text}</text>
+    <text x="{it.x}" y="{it.y + 6}" fill="{hex(it.color)}">{it.text}</text>
+    </g>
     """
 }
 

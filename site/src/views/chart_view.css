@@ -19,8 +19,16 @@
 .ring { fill: none; stroke: #fff; stroke-width: 2.5; }
 /* The margin clears the page's bars, and shows which chips come next. */
 .ring.halo { stroke: #201e1c; stroke-width: 6; scroll-margin: 5rem 3rem; }
-.plate { fill: #fff; stroke-width: 1.5; }
-.place-name { font: 700 18px var(--font-heading); text-anchor: middle; }
+
+/* A white edge keeps the letters legible, and lets the chips show round them. */
+.place-name {
+  font: 700 18px var(--font-heading);
+  text-anchor: middle;
+  stroke: #fff;
+  stroke-width: 4;
+  stroke-linejoin: round;
+  paint-order: stroke;
+}
 
 @media (prefers-reduced-motion: no-preference) {
   .tile { transition: x 120ms, y 120ms, width 120ms, height 120ms; }

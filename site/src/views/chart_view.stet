@@ -1,4 +1,3 @@
-import ../drawing/atlas_map { label_width }
 import ../drawing/layout { Layout, chart_height }
 import ../drawing/paint { color_of }
 import ../drawing/picture { Picture }
@@ -19,6 +18,7 @@ pub view Shapes(picture: Picture, has_ticks: Bool) {
       <text class="tick" x={tick.x} y={tick.y}>{tick.text}</text>
     }
   }
+
   // A tile's changes are animated, so one that stood for another cell would slide there.
   for tile in picture.tiles key tile.middle() {
     <rect
@@ -46,16 +46,6 @@ pub view Shapes(picture: Picture, has_ticks: Bool) {
     <path class="star" data-chip={chip_name(star.chip)} d={star.path}/>
   }
   for i, label in picture.labels key i {
-    width = label_width(label.text)
-    <rect
-      class="plate"
-      x={label.x - width / 2}
-      y={label.y - 13}
-      width={width}
-      height="26"
-      rx="13"
-      stroke="{label.color}"
-    />
     <text class="place-name" x={label.x} y={label.y + 6} fill="{label.color}">{label.text}</text>
   }
 }

@@ -144,7 +144,10 @@ test "a heading of three long spellings stays on its sheet" {
 
   tab = open_saved(json.encode(study), "/?screen=share")
   expect is_text_on_sheet(tab)
-  expect is_within(tab.bounding_box(css(".place-name")), tab.bounding_box(css(".plate")))
+  expect is_within(
+    tab.bounding_box(css(".place-name")),
+    tab.bounding_box(css(".sheet g > rect:first-child")),
+  )
   tab.click("mamawamomawa / mamawamomaua / mamawamomava")
   expect is_text_on_sheet(tab)
   expect tab.texts(css(`.sheet > text[font-size="44"]`)).join(" ")
