@@ -67,6 +67,12 @@ spec fn might_share(survey: Survey, speaker: Speaker, first: Word, second: Word)
   )
 }
 
+// The speaker gave the chip for this word, or gave it for the other and wasn't shown it for this.
+spec fn might_borrow(speaker: Speaker, word: Word, other: Word, chip: Chip) -> Bool {
+  includes(speaker, word, chip)
+    or (not speaker.saw_for(word.spellings, chip) and includes(speaker, other, chip))
+}
+
 fn gave_each(speaker: Speaker, first: Word, second: Word) -> Bool {
   claim result
     == ((any chip: Chip { includes(speaker, first, chip) })
@@ -95,14 +101,28 @@ spec fn fit_if_shown(survey: Survey, speaker: Speaker, first: Word, second: Word
   )
 }
 
+spec fn fit_if_borrowed(speaker: Speaker, first: Word, second: Word) -> Fit {
+  opaque
+
+  fit_by_sizes(
+    on_chart(chip => might_borrow(speaker, first, second, chip)),
+    on_chart(chip => might_borrow(speaker, second, first, chip)),
+    on_chart(
+      chip => might_borrow(speaker, first, second, chip)
+        and might_borrow(speaker, second, first, chip)
+    ),
+  )
+}
+
 // The rule for one speaker's answers, which is none unless they gave both words. It's also none if
 // the chips that they might have included would change it, since it then rests on taking those as
-// rejected.
+// rejected. That's tried with each word's usual chips, and again with their own for the other word.
 spec fn fit_for(survey: Survey, speaker: Speaker, first: Word, second: Word) -> Fit? {
   opaque
 
   given = fit_as_given(speaker, first, second)
   is_sure = given == fit_if_shown(survey, speaker, first, second)
+    and given == fit_if_borrowed(speaker, first, second)
   if gave_each(speaker, first, second) and is_sure { given } else { none }
 }
 
@@ -127,7 +147,11 @@ fn fit(first: Set<Chip>, second: Set<Chip>) -> Fit {
   claim if result == :inside { first.size < second.size }
   claim if result == :around { first.size > second.size }
   claim (result == :apart) == every chip in first { not second.has(chip) }
+  claim if not first.is_empty() and first.has_all(second) and second.has_all(first) {
+    result == :same
+  }
 
+  proof same_chips_same_size(first, second)
   shared = first.count(chip => second.has(chip))
   if shared == 0 { return :apart }
   match (10 * shared >= 9 * first.size, 10 * shared >= 9 * second.size) {
@@ -138,20 +162,19 @@ fn fit(first: Set<Chip>, second: Set<Chip>) -> Fit {
   }
 }
 
-// The chips that the speaker gave, with the word's usual ones that they weren't shown.
-fn widened(speaker: Speaker, it: Usage, given: Set<Chip>) -> Set<Chip> {
+// The chips that the speaker gave for the word, with the likely ones that they weren't shown for
+// it.
+fn widened(speaker: Speaker, word: Word, given: Set<Chip>, likely: Set<Chip>) -> Set<Chip> {
   claim every chip: Chip {
     result.has(chip)
-      == (given.has(chip) or (it.usual.has(chip) and not speaker.saw_for(it.word.spellings, chip)))
+      == (given.has(chip) or (likely.has(chip) and not speaker.saw_for(word.spellings, chip)))
   }
 
-  claim if it.usual.all(chip => speaker.saw_for(it.word.spellings, chip)) {
-    identical(result, given)
-  }
+  claim if likely.all(chip => speaker.saw_for(word.spellings, chip)) { identical(result, given) }
 
   var chips = copy given
-  for chip in it.usual {
-    if not speaker.saw_for(it.word.spellings, chip) { chips.add(chip) }
+  for chip in likely {
+    if not speaker.saw_for(word.spellings, chip) { chips.add(chip) }
   }
 
   chips
@@ -170,23 +193,44 @@ fn speaker_fit(survey: Survey, speaker: Speaker, first: Usage, second: Usage) ->
     }
   }
 
-  // Someone who gave both words, and was shown each one's usual chips, is always counted.
+  // Nobody is said to tell two words apart if those agree wherever both were shown.
+  claim if result is some(it) and it != :same {
+    any chip: Chip {
+      speaker.saw_for(first.word.spellings, chip)
+        and speaker.saw_for(second.word.spellings, chip)
+        and includes(speaker, first.word, chip) != includes(speaker, second.word, chip)
+    }
+  }
+
+  // Someone who gave both words is always counted, if for each they were shown its usual chips and
+  // those that they gave for the other.
   claim if gave_each(speaker, first.word, second.word) and result is none {
     any chip: Chip {
-      (first.usual.has(chip) and not speaker.saw_for(first.word.spellings, chip))
-        or (second.usual.has(chip) and not speaker.saw_for(second.word.spellings, chip))
+      ((first.usual.has(chip) or includes(speaker, second.word, chip))
+          and not speaker.saw_for(first.word.spellings, chip))
+        or ((second.usual.has(chip) or includes(speaker, first.word, chip))
+          and not speaker.saw_for(second.word.spellings, chip))
     }
   }
 
   if not gave_each(speaker, first.word, second.word) { return none }
   (a, b) = (speaker.territory(first.word.spellings), speaker.territory(second.word.spellings))
-  (wider_a, wider_b) = (widened(speaker, first, a), widened(speaker, second, b))
+  (wider_a, wider_b) =
+    (widened(speaker, first.word, a, first.usual), widened(speaker, second.word, b, second.usual))
+  (a_with_b, b_with_a) = (widened(speaker, first.word, a, b), widened(speaker, second.word, b, a))
   proof is_fit_as_given(speaker, first.word, second.word, a, b)
   proof is_fit_if_shown(survey, speaker, first.word, second.word, wider_a, wider_b)
-  (given, if_shown) = (fit(a, b), fit(wider_a, wider_b))
+  proof is_fit_if_borrowed(speaker, first.word, second.word, a_with_b, b_with_a)
+  (given, if_shown, if_borrowed) = (fit(a, b), fit(wider_a, wider_b), fit(a_with_b, b_with_a))
   prove given == fit_as_given(speaker, first.word, second.word)
   prove if_shown == fit_if_shown(survey, speaker, first.word, second.word)
-  if given == if_shown { given } else { none }
+  prove if_borrowed == fit_if_borrowed(speaker, first.word, second.word)
+  prove not a_with_b.is_empty()
+  prove if if_borrowed != :same {
+    any chip: Chip { a_with_b.has(chip) != b_with_a.has(chip) }
+  }
+
+  if given == if_shown and given == if_borrowed { given } else { none }
 }
 
 spec fn compared(survey: Survey, first: Word, second: Word) -> Int {

@@ -48,7 +48,7 @@ test "those who weren't shown where two words meet don't count against the overl
   expect told(main_findings(study_of([saw, saw, missed, missed]).survey)) == ["a overlaps b 2/2"]
 }
 
-test "a chip that was shown for only one of two words leaves a speaker out if it's usual for the other" {
+test "a chip that was shown for only one of two words leaves a speaker out, whether or not it's usual for the other" {
   (first, missed) = (each("big: F1-F4", "big: F1-F3"), "big: F1-F3; small:; unseen: F4")
   var study = study_of(["{first}; small: F3 F4", "{first}; small: F3 F4", missed])
   for tool in [Tool.seen, Tool.include] {
@@ -56,7 +56,22 @@ test "a chip that was shown for only one of two words leaves a speaker out if it
   }
 
   expect told(main_findings(study.survey))
-    == [if first == "big: F1-F4" { "small inside big 2/2" } else { "big overlaps small 3/3" }]
+    == [if first == "big: F1-F4" { "small inside big 2/2" } else { "big overlaps small 2/2" }]
+}
+
+test "words that agree wherever both were shown aren't said to nest, overlap or be apart" {
+  var study = study_of(["a:; b:", "a:; b:"])
+  (a, b) = each(("F1-F4", "F1 F2"), ("F1 F2", "F1-F4"), ("F1-F3", "F2-F4"), ("F1 F2", "F3 F4"))
+  for id in study.survey.speakers.keys() {
+    for (text, given) in [("a", a), ("b", b)] {
+      study.mark(id, spelling(study, text), :unseen, chips("F1-F4"))
+      for tool in [Tool.seen, Tool.include] {
+        study.mark(id, spelling(study, text), tool, chips(given))
+      }
+    }
+  }
+
+  expect told(findings_about(study.survey, word(study, "a"))) == ["a unknown b 0/0"]
 }
 
 // Some of the chips F1 to F6, with a bit for each.

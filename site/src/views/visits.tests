@@ -5,7 +5,7 @@ import json
 import sha256
 import test_tabs { BrowserTab, css, open_tab, role, wait }
 import ../drawing/layout { column_x, row_y }
-import ../page_helpers { open_backup, open_saved, pieces }
+import ../page_helpers { open_backup, open_saved, open_study, pieces }
 import ../rules/chart { hue_of, row_of }
 import ../rules/fixtures { chip, first_visit, first_visit_in_old_format }
 
@@ -163,6 +163,30 @@ test "who saw enough to compare two words goes by each word's own unshown chips"
     "kira seems to sit inside wana",
     "For 2 of the 2 speakers who gave both and saw enough to tell",
   ]
+}
+
+test "a word isn't put inside another just for being shown fewer chips" {
+  set_time_limit(120s)
+  line = "kira: E16-G25; wana:"
+  tab = open_study([line, line, line], address: "/?screen=record&word=2")
+  for code in ["S01", "S02", "S03"] {
+    tab.click(code)
+    draw_box(tab, "Not shown", "B21", "I40")
+    draw_box(tab, "Include", "E16", "G20")
+  }
+
+  tab.click("Atlas")
+  expect tab.texts(css(".findings li > div > span")) == ["kira and wana may be one word"]
+  expect not download(tab, ["Share", "Download this sheet (SVG)"]).contains("To talk about")
+  for code in ["S01", "S02", "S03"] {
+    click_each(tab, ["Record", code])
+    draw_box(tab, "Erase", "E19", "G20")
+  }
+
+  tab.click("Atlas")
+  expect tab.texts(css(".findings li > div > *"))
+    == ["wana seems to sit inside kira", "For 3 of the 3 speakers who gave both"]
+  expect download(tab, ["Share", "Download this sheet (SVG)"]).contains("To talk about")
 }
 
 fn digest(text: Str) -> Text { codec.hex(sha256.sha256(text)) }

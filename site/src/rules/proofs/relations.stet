@@ -86,6 +86,46 @@ proof fn is_fit_if_shown(
   counts_might_share(survey, speaker, first, second, a, b)
 }
 
+// The same, once each word has the other's chips that weren't shown for it.
+proof fn is_fit_if_borrowed(
+  speaker: Speaker,
+  first: Word,
+  second: Word,
+  a: Set<Chip>,
+  b: Set<Chip>,
+) {
+  require every chip: Chip { a.has(chip) == might_borrow(speaker, first, second, chip) }
+  require every chip: Chip { b.has(chip) == might_borrow(speaker, second, first, chip) }
+  claim fit_if_borrowed(speaker, first, second)
+    == fit_by_sizes(a.size, b.size, a.count(chip => b.has(chip)))
+
+  counts_as(a, a, chip => might_borrow(speaker, first, second, chip))
+  counts_as(b, b, chip => might_borrow(speaker, second, first, chip))
+  counts_as(
+    a,
+    b,
+    chip => might_borrow(speaker, first, second, chip)
+      and might_borrow(speaker, second, first, chip),
+  )
+}
+
+proof fn counts_as(a: Set<Chip>, b: Set<Chip>, is_shared: fn(Chip) -> Bool) {
+  require every chip: Chip { is_shared(chip) == (a.has(chip) and b.has(chip)) }
+  claim a.count(chip => b.has(chip)) == on_chart(is_shared)
+
+  counts_on_chart(a.keys(), chip => b.has(chip))
+  same_on_chart(chip => a.keys().has(chip) and b.has(chip), is_shared)
+}
+
+proof fn same_chips_same_size(a: Set<Chip>, b: Set<Chip>) {
+  claim if a.has_all(b) and b.has_all(a) { a.size == b.size }
+
+  if a.has_all(b) and b.has_all(a) {
+    counts_as(a, a, chip => a.has(chip))
+    counts_as(b, b, chip => a.has(chip))
+  }
+}
+
 // One word is around another for just the speakers who have the other inside it.
 proof fn turning_round(survey: Survey, first: Word, second: Word) {
   claim compared(survey, first, second) == compared(survey, second, first)
