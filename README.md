@@ -55,8 +55,9 @@ undo. Your title stays. If your study changes meanwhile, the preview starts agai
 either study has invented speakers.
 
 - **Each speaker has a hidden identity,** which is random, travels in backups, and alone decides who
-  is the same person. Speakers from an earlier release get theirs when their study or backup is
-  opened. A backup without them can't be brought in: download it again from the device that has it.
+  is the same person. Speakers from an earlier release get theirs when their backup is opened, or
+  when the browser's own study is first changed or backed up. A backup without them can't be brought
+  in: download it again from the device that has it.
 - **New speakers** get your next unused codes, in the order of their codes in the file. The preview
   warns if one's name matches one of yours, ignoring capitals and blank names. Record shows their
   code in that file, and its title. No sheet or CSV has those, or an identity.

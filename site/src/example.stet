@@ -2,7 +2,7 @@
 import random
 import ./rules/chart { Chip, all_chips, hue_count, hue_of, row_of }
 import ./rules/speaker { SpellingId }
-import ./rules/study { SpeakerId, Study }
+import ./rules/study { Identity, SpeakerId, Study }
 
 // An oval on the chart. `play` is how far speakers differ about it.
 data Oval {
@@ -75,8 +75,8 @@ pub fn example_study() -> Study {
   var study = Study("Río Imaginario")
   var rng = random.new(7)
   study.is_example = true
-  for name in names {
-    id = study.add_speaker()
+  for at, name in names {
+    id = study.add_speaker(Identity { high: 0, low: u64(at) })
     study.set_name(id, name)
   }
 

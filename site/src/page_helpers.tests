@@ -25,6 +25,11 @@ pub fn open_backup(tab: BrowserTab, text: Str) {
   tab.click("Record")
 }
 
+pub fn download_backup(tab: BrowserTab) -> Text {
+  for button in ["Study", "Download a backup, with names"] { tab.click(button) }
+  tab.downloads().last()?.text() else panic("nothing was downloaded")
+}
+
 pub fn saved_study(tab: BrowserTab) -> Study? {
   json.try_decode<Study>(try tab.stored(:unsent, "study"))
 }

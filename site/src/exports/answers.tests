@@ -1,6 +1,7 @@
 // Compares the exported table with a plain model of a study, which is written from README.md and
 // shares no code with the rules.
 import json
+import uuid
 import ../rules/fixtures { chip, chips, study_of }
 import ../rules/marking { Tool }
 import ../rules/speaker { Scope, SpellingId }
@@ -154,7 +155,7 @@ fn follow(edit study: Study, edit ids: List<SpellingId>, step: Step) {
       study.click(SpeakerId(speaker), id_of(ids, spelling), tool, chip(spots[spot]), scope: scope)
     :combine(a, b) => study.combine(id_of(ids, a), id_of(ids, b))
     :separate(spelling) => study.separate(id_of(ids, spelling))
-    :add_speaker => _ = study.add_speaker()
+    :add_speaker => _ = study.add_speaker(uuid.v4(Random.bytes(16)))
     :add_spelling => ids.push(study.add_spelling("w{ids.size + 1}", ""))
     :remove_speaker(speaker) => study.remove_speaker(SpeakerId(speaker))
     :remove_spelling(spelling) => study.remove_spelling(id_of(ids, spelling))

@@ -2,7 +2,7 @@
 import ./chart { Chip, all_chips, chip_name, hue_count }
 import ./lexicon { Word }
 import ./speaker { SpellingId }
-import ./study { Study }
+import ./study { Identity, Study }
 
 pub fn chip(name: Str) -> Chip {
   all_chips().first_where(it => chip_name(it) == name) else panic("no chip has that name")
@@ -21,12 +21,24 @@ pub fn chips(names: Str) -> Set<Chip> { Set.of(names.words().list().flat_map(nam
 
 pub fn names(found: Set<Chip>) -> Text { found.keys().sorted().map(it => chip_name(it)).join(" ") }
 
+// The identity that `study_of` gives the speaker with this number.
+pub fn person(number: Int, device: u64 = 1) -> Identity {
+  Identity { high: device, low: u64(number) }
+}
+
+// Gives a study from an earlier release the identities that `study_of` would.
+pub fn identified(found: Study?) -> Study? {
+  var study = try found
+  for id in study.unidentified() { study.identify(id, person(Int(id))) }
+  study
+}
+
 // Makes a study from a line for each speaker, such as "kira: F1 *F2; unseen: F3". A * is a star,
 // and the unseen chips are for all of their words.
-pub fn study_of(lines: [Str]) -> Study {
+pub fn study_of(lines: [Str], device: u64 = 1) -> Study {
   var study = Study("Test")
-  for line in lines {
-    speaker = study.add_speaker()
+  for at, line in lines {
+    speaker = study.add_speaker(person(at + 1, device: device))
     for part in line.split(';') {
       (label, some(listed)) = part.trim().cut(':') else continue
       given = chips(listed.replace("*", ""))
@@ -73,6 +85,9 @@ pub fn first_visit_in_old_format() -> Text {
     + speakers.join(",")
     + `]},"notes":[],"next_speaker":4,"is_example":false}`
 }
+
+// As the last release before identities saved it.
+pub const backup_without_identities = `{"survey":{"title":"Upriver","lexicon":{"spellings":[[1,{"text":"kira","gloss":"red","group":1}]],"next_id":2},"speakers":[[1,{"stet_version":2,"unseen":[],"answers":[[1,{"chips":[1],"unseen":[]}]]}]]},"notes":[[1,{"name":"Rosa","comments":[[1,"Like annatto"]]}]],"next_speaker":2,"is_example":false}`
 
 fn find_spelling(study: Study, text: Str) -> SpellingId? {
   spellings = study.survey.lexicon.spellings

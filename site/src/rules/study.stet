@@ -1,6 +1,7 @@
 // A study is a survey, which may be shared, and the team's own notes, which aren't.
 import json { Json }
 import unicode
+import uuid { Uuid }
 import ./chart { Chip }
 import ./lexicon { Lexicon, is_combining, is_separating, keeps_others, keeps_writing }
 import ./marking { Tool, is_click, is_stroke, keeps_the_rest }
@@ -13,6 +14,9 @@ pub fn code(id: SpeakerId) -> Text { "S{Int(id).zero_pad(2)}" }
 
 pub proof fn codes_differ(a: SpeakerId, b: SpeakerId) { claim (code(a) == code(b)) == (a == b) }
 
+// Says who is the same person in two studies, where their codes may differ. It's never shown.
+pub type Identity = Uuid
+
 // The analysis and the exports are given only this, which has no names and no comments.
 pub data Survey { title: Text, lexicon: Lexicon, speakers: Map<SpeakerId, Speaker> }
 
@@ -23,12 +27,20 @@ pub type Study {
   notes: Map<SpeakerId, Notes> = Map(),
   next_speaker: Int = 1,
   pub is_example: Bool = false,
+  // Speakers from an earlier release have none until `identify` gives them theirs.
+  identities: Map<SpeakerId, Identity> = Map(),
 }
   // A code is never given out again, since it may be on a map that has been printed.
   claim every id, _ in @survey.speakers { Int(id) < @next_speaker }
   claim every method { @next_speaker >= old @next_speaker }
   // Nothing is kept about a speaker who has been removed.
   claim every id, _ in @notes { @survey.speakers.has(id) }
+  claim every id, _ in @identities { @survey.speakers.has(id) }
+  // Nobody is in a study twice.
+  // allow(slow-guard): a study has a few dozen speakers.
+  claim every id, identity in @identities {
+    every other_id, other in @identities { id == other_id or identity != other }
+  }
   // Every answer and comment is about a spelling in the study, so a new word can't inherit one.
   claim every _, speaker in @survey.speakers {
     every id in speaker.spellings() { @survey.lexicon.spellings.has(id) }
@@ -37,7 +49,38 @@ pub type Study {
     every id, _ in notes.comments { @survey.lexicon.spellings.has(id) }
   }
 
-pub Study is Json { is_saved = true }
+// The version keeps an earlier release from reading this, and saving it without its identities.
+pub Study is Json {
+  is_saved = true
+  version = 2
+
+  fn upgrade(take old: StudyV1) -> Study {
+    Study {
+      survey: old.survey,
+      notes: old.notes,
+      next_speaker: old.next_speaker,
+      is_example: old.is_example,
+    }
+  }
+}
+
+// A study as earlier releases saved one.
+type StudyV1 {
+  survey: Survey,
+  notes: Map<SpeakerId, Notes> = Map(),
+  next_speaker: Int = 1,
+  is_example: Bool = false,
+}
+  claim every id, _ in @survey.speakers { Int(id) < @next_speaker }
+  claim every id, _ in @notes { @survey.speakers.has(id) }
+  claim every _, speaker in @survey.speakers {
+    every id in speaker.spellings() { @survey.lexicon.spellings.has(id) }
+  }
+  claim every _, notes in @notes {
+    every id, _ in notes.comments { @survey.lexicon.spellings.has(id) }
+  }
+
+pub StudyV1 is Json
 
 // A Study's fields, without its claims.
 data Unchecked {
@@ -45,9 +88,31 @@ data Unchecked {
   notes: Map<SpeakerId, Notes> = Map(),
   next_speaker: Int = 1,
   is_example: Bool = false,
+  identities: Map<SpeakerId, Identity> = Map(),
 }
 
-Unchecked is Json { is_saved = true }
+Unchecked is Json {
+  is_saved = true
+  version = 2
+
+  fn upgrade(take old: UncheckedV1) -> Unchecked {
+    Unchecked {
+      survey: old.survey,
+      notes: old.notes,
+      next_speaker: old.next_speaker,
+      is_example: old.is_example,
+    }
+  }
+}
+
+data UncheckedV1 {
+  survey: Survey,
+  notes: Map<SpeakerId, Notes> = Map(),
+  next_speaker: Int = 1,
+  is_example: Bool = false,
+}
+
+UncheckedV1 is Json
 
 // Reads a backup or the browser's own copy. The first release could save chips or a comment for a
 // word that another tab had just removed. Nobody could see those, so they're dropped.
@@ -83,7 +148,9 @@ pub fn Study.set_title(edit self, title: Str) {
 }
 
 spec fn keeps_answers_and_notes(before: Study, after: Study) -> Bool {
-  identical(after.survey.speakers, before.survey.speakers) and identical(after.notes, before.notes)
+  identical(after.survey.speakers, before.survey.speakers)
+    and identical(after.notes, before.notes)
+    and identical(after.identities, before.identities)
 }
 
 // The words are as they were, and so are everyone else's answers and notes.
@@ -92,11 +159,45 @@ spec fn keeps_other_speakers(id: SpeakerId, before: Study, after: Study) -> Bool
     if other != id {
       identical(after.survey.speakers.get(other), before.survey.speakers.get(other))
         and identical(after.notes.get(other), before.notes.get(other))
+        and after.identity(other) == before.identity(other)
     }
   }
 }
 
-pub fn Study.add_speaker(edit self) -> SpeakerId {
+pub fn Study.identity(self, id: SpeakerId) -> Identity? { @identities.get(id) }
+
+pub fn Study.speaker_with(self, identity: Identity) -> SpeakerId? {
+  claim every id: SpeakerId { (result == id) == (@identity(id) == identity) }
+
+  for id, other in @identities {
+    if other == identity { return id }
+  }
+
+  none
+}
+
+pub fn Study.unidentified(self) -> List<SpeakerId> {
+  claim every id: SpeakerId {
+    result.has(id) == (@survey.speakers.has(id) and @identity(id) is none)
+  }
+
+  @survey.speakers.keys().filter(id => not @identities.has(id))
+}
+
+// An identity lasts, so a speaker who already has one keeps it.
+pub fn Study.identify(edit self, id: SpeakerId, identity: Identity) {
+  require @speaker_with(identity) is none
+  claim identical(@survey, old @survey)
+    and identical(@notes, old @notes)
+    and keeps_other_speakers(id, old self, self)
+  claim if @survey.speakers.has(id) { @identity(id) == (old @identity(id) else identity) }
+
+  if @survey.speakers.has(id) and not @identities.has(id) { @identities[id] = identity }
+}
+
+pub fn Study.add_speaker(edit self, identity: Identity) -> SpeakerId {
+  require @speaker_with(identity) is none
+  claim @identity(result) == identity
   claim not (old @survey).speakers.has(result) and @survey.speakers.has(result)
   claim Int(result) == old @next_speaker and keeps_other_speakers(result, old self, self)
   claim @survey.speakers.get(result) is some(speaker)
@@ -108,6 +209,7 @@ pub fn Study.add_speaker(edit self) -> SpeakerId {
   id = SpeakerId(@next_speaker)
   @next_speaker += 1
   @survey.speakers[id] = Speaker()
+  @identities[id] = identity
   id
 }
 
@@ -129,6 +231,7 @@ pub fn Study.restore(edit self, version: Study) {
 pub fn Study.remove_speaker(edit self, id: SpeakerId) {
   claim not @survey.speakers.has(id) and keeps_other_speakers(id, old self, self)
 
+  @identities.retain((other, _) => other != id)
   @notes.retain((other, _) => other != id)
   @survey.speakers.retain((other, _) => other != id)
 }
@@ -137,6 +240,7 @@ pub fn Study.remove_speaker(edit self, id: SpeakerId) {
 spec fn differ_only_for(id: SpeakerId, before: Study, after: Study) -> Bool {
   keeps_other_speakers(id, before, after)
     and identical(after.notes, before.notes)
+    and identical(after.identities, before.identities)
     and after.survey.title == before.survey.title
     and after.survey.speakers.keys() == before.survey.speakers.keys()
 }

@@ -1,9 +1,12 @@
 import json
-import ./fixtures { chips, first_visit, first_visit_in_old_format, study_of }
+import ./fixtures {
+  backup_without_identities, chips, first_visit, first_visit_in_old_format, identified, person,
+  study_of,
+}
 
 fn small_study() -> Study {
   var study = Study("Upriver")
-  (speaker, red) = (study.add_speaker(), study.add_spelling("kira", "red"))
+  (speaker, red) = (study.add_speaker(person(1)), study.add_spelling("kira", "red"))
   study.mark(speaker, red, :include, chips("B2"))
   study.set_name(speaker, "Rosa")
   study.set_comment(speaker, red, "Like annatto")
@@ -15,7 +18,7 @@ test "a removed speaker leaves no notes, and their code isn't used again" {
   expect json.encode(study).contains("Rosa")
   study.remove_speaker(SpeakerId(1))
   expect not json.encode(study).contains("Rosa") and not json.encode(study).contains("annatto")
-  expect code(study.add_speaker()) == "S02"
+  expect code(study.add_speaker(person(2))) == "S02"
 }
 
 test "a removed spelling takes its answers and comments with it" {
@@ -35,10 +38,24 @@ test "a study reads back, unless it has been edited to break a rule" {
 
 test "a study in the old format is read, and is held to the same rules" {
   text = first_visit_in_old_format()
-  expect read_backup(text) == first_visit()
+  expect identified(read_backup(text)) == first_visit()
   expect read_backup(text.replace(`"chips":[135,`, `"chips":[20,135,`)) is none
   expect read_backup(text.replace(`"chips":[135,`, `"best":2,"chips":[135,`)) is none
-  expect read_backup(text.replace(`"answers":[`, `"answers":[[3,{"chips":[1]}],`)) == first_visit()
+  expect identified(read_backup(text.replace(`"answers":[`, `"answers":[[3,{"chips":[1]}],`)))
+    == first_visit()
+}
+
+test "a study without identities is read, and keeps the first that it's given" {
+  expect read_backup(backup_without_identities)?.unidentified() == [SpeakerId(1)]
+  var study = identified(read_backup(backup_without_identities)) else panic("it was just read")
+  study.identify(SpeakerId(1), person(2))
+  expect study == small_study()
+}
+
+test "a study that has an identity twice isn't read" {
+  text = json.encode(study_of(["kira: F1", "kira: F2"]))
+  expect read_saved(text.replace("{person(2)}", "{person(3)}")) is not none
+  expect read_saved(text.replace("{person(2)}", "{person(1)}")) is none
 }
 
 test "a study with a blank spelling, or the same spelling twice, isn't read" {
@@ -86,7 +103,7 @@ test "a backup that opens can take more speakers and words, whatever its counts"
     return
   }
 
-  (speaker, spelling) = (study.add_speaker(), study.add_spelling("wenko", ""))
+  (speaker, spelling) = (study.add_speaker(person(2)), study.add_spelling("wenko", ""))
   study.separate(spelling)
   expect study.survey.speakers.has(speaker) and read_saved(json.encode(study)) == study
 }

@@ -1,8 +1,10 @@
 // The study that's open. It's saved in the browser at each change, and each change can be undone.
+import json
 import storage
+import uuid
 import extra/undo
 import ../example { example_study }
-import ../rules/study { Study, read_saved }
+import ../rules/study { Identity, SpeakerId, Study, read_saved }
 
 // Goes up when one study replaces another. Undo keeps a study's codes used, but not the next one's.
 var study_number = 0
@@ -59,6 +61,7 @@ fn forget_history() {
 pub fn change<R: Owned, E>(make_change: pure fn(edit Study) -> R fails E, field: Str = "") -> R
     fails E {
   @store.read_again()
+  identify_speakers()
   before = current_version()
   outcome = @store.change(make_change)
   if @study != before.study {
@@ -69,13 +72,36 @@ pub fn change<R: Owned, E>(make_change: pure fn(edit Study) -> R fails E, field:
   outcome
 }
 
+fn new_identity() -> Identity { uuid.v4(Random.bytes(16)) }
+
+pub fn add_speaker() -> SpeakerId {
+  identity = new_identity()
+  change(study => study.add_speaker(identity))
+}
+
+// An earlier release's speakers get identities before any backup or step to undo could lack them.
+// Saving those as the page opens could write over work that's still being recovered from a crash.
+fn identify_speakers() {
+  fresh = @study.unidentified().map(id => (id, new_identity()))
+  if fresh.is_empty() { return }
+  @store.change(study => {
+    for (id, identity) in fresh { study.identify(id, identity) }
+  })
+}
+
+pub fn make_backup() -> Text {
+  identify_speakers()
+  json.encode(@study)
+}
+
 pub fn replace_study(next: Study) {
   change(study => study = copy next)
   @study_number += 1
 }
 
 // A backup with the open study's title is taken to be a version of it.
-pub fn load_backup(backup: Study) {
+pub fn load_backup(take backup: Study) {
+  for id in backup.unidentified() { backup.identify(id, new_identity()) }
   if backup.survey.title == @survey.title {
     change(study => study.restore(backup))
   } else {

@@ -1,9 +1,9 @@
 import json
 import test_tabs { BrowserTab, css, open_tab }
-import ../page_helpers { open_backup, open_study, saved_study }
-import ../rules/fixtures { study_of }
+import ../page_helpers { download_backup, open_backup, open_saved, open_study, saved_study }
+import ../rules/fixtures { backup_without_identities, study_of }
 import ../rules/speaker { SpellingId }
-import ../rules/study { SpeakerId }
+import ../rules/study { Identity, SpeakerId }
 
 with test_tabs
 
@@ -93,4 +93,35 @@ test "another study has its own codes, even after Undo and Redo have gone betwee
   for _ in 0..6 { tab.click("Undo") }
   tab.click("Add speaker")
   expect codes(tab) == ["S01", "S02", "S03", "S04"]
+}
+
+fn identity_in_backup(tab: BrowserTab, speaker: Int) -> Identity {
+  read_saved(download_backup(tab))?.identity(SpeakerId(speaker)) else panic("they have no identity")
+}
+
+test "an earlier release's speakers get identities that last, and so does one who is added" {
+  set_time_limit(120s)
+  is_backup = each(false, true)
+  tab = if is_backup {
+    open_tab("/")
+  } else {
+    open_saved(backup_without_identities, "/?screen=record")
+  }
+
+  if is_backup { open_backup(tab, backup_without_identities) }
+  tab.click("Add speaker")
+  (first, second) = (identity_in_backup(tab, 1), identity_in_backup(tab, 2))
+  expect first != second
+  tab.click("Undo")
+  expect identity_in_backup(tab, 1) == first and tab.is_enabled("Undo") == is_backup
+  tab.click("Redo")
+  tab.reload()
+  expect (identity_in_backup(tab, 1), identity_in_backup(tab, 2)) == (first, second)
+}
+
+test "two tabs that hear of an earlier release's study agree on its identities" {
+  set_time_limit(120s)
+  tabs = [open_tab("/?screen=record"), open_tab("/?screen=record")]
+  tabs[0].store(:unsent, "study", backup_without_identities)
+  expect identity_in_backup(tabs[0], 1) == identity_in_backup(tabs[1], 1)
 }

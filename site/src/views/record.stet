@@ -86,10 +86,7 @@ view SpeakerPicker() {
         {code(id)}
       </button>
     }
-    <button
-      class="ghost small"
-      on.click={choose_speaker(notebook.change(study => study.add_speaker()))}
-    >
+    <button class="ghost small" on.click={choose_speaker(notebook.add_speaker())}>
       <Icon name={icons.plus}/>"Add speaker"
     </button>
   </div>

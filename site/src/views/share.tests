@@ -3,7 +3,7 @@ import json
 import test_tabs { BrowserTab, css, open_tab }
 import ../example { example_study }
 import ../page_helpers { is_within, open_saved, open_study }
-import ../rules/fixtures { spelling, study_of }
+import ../rules/fixtures { person, spelling, study_of }
 import ../rules/study { SpeakerId, Study }
 
 with test_tabs
@@ -114,7 +114,7 @@ test "every download is marked just while an invented speaker remains, whatever 
   var study = if is_example { example_study() } else { study_of(["kira: F1"]) }
   for id in study.survey.speakers.keys().filter(it => Int(it) != kept) { study.remove_speaker(id) }
   study.set_name(SpeakerId(kept), "Ana")
-  _ = study.add_speaker()
+  _ = study.add_speaker(person(2))
   study.set_title(each("Río Imaginario", "Upriver ".repeat(20)))
   is_invented = is_example and kept != 0
 

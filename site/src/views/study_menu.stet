@@ -19,12 +19,8 @@ var open_dialog: Purpose? = none
 pub fn ask_for_new_study() { @open_dialog = :start }
 
 pub fn download_backup() {
-  download(
-    "{notebook.survey.title} private backup",
-    "json",
-    "application/json",
-    json.encode(notebook.study),
-  )
+  text = notebook.make_backup()
+  download("{notebook.survey.title} private backup", "json", "application/json", text)
 }
 
 action offer_example() {
