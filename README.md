@@ -63,7 +63,8 @@ either study has invented speakers.
   code in that file, and its title. No sheet or CSV has those, or an identity.
 - **A speaker whom you removed** isn't brought back, and the preview only counts them. Their identity
   is all that's kept. If the file's study removed one of yours, the preview says who, and they stay.
-  Undo doesn't count as removing.
+  Undo doesn't count as removing. Opening a backup with the same title keeps your removals, except
+  of those who are in it. Any other study has only its own.
 - **Spellings** match by text, ignoring capitals. Yours keep their text and meaning, but a blank
   meaning takes the file's. New ones follow yours, in the file's order. One that the file combines
   with some of yours joins your word for the first of those, in the file's order. Other new ones stay

@@ -29,13 +29,16 @@ pub type Study {
   pub is_example: Bool = false,
   // Speakers from an earlier release have none until `identify` gives them theirs.
   identities: Map<SpeakerId, Identity> = Map(),
+  // They may have withdrawn their consent, so another device's backup mustn't bring them back.
+  removed: Set<Identity> = Set(),
 }
   // A code is never given out again, since it may be on a map that has been printed.
   claim every id, _ in @survey.speakers { Int(id) < @next_speaker }
   claim every method { @next_speaker >= old @next_speaker }
-  // Nothing is kept about a speaker who has been removed.
+  // Nothing is kept about a speaker who has been removed, but their identity in `removed`.
   claim every id, _ in @notes { @survey.speakers.has(id) }
   claim every id, _ in @identities { @survey.speakers.has(id) }
+  claim every _, identity in @identities { not @removed.has(identity) }
   // Nobody is in a study twice.
   // allow(slow-guard): a study has a few dozen speakers.
   claim every id, identity in @identities {
@@ -89,6 +92,7 @@ data Unchecked {
   next_speaker: Int = 1,
   is_example: Bool = false,
   identities: Map<SpeakerId, Identity> = Map(),
+  removed: Set<Identity> = Set(),
 }
 
 Unchecked is Json {
@@ -151,6 +155,7 @@ spec fn keeps_answers_and_notes(before: Study, after: Study) -> Bool {
   identical(after.survey.speakers, before.survey.speakers)
     and identical(after.notes, before.notes)
     and identical(after.identities, before.identities)
+    and identical(after.removed, before.removed)
 }
 
 // The words are as they were, and so are everyone else's answers and notes.
@@ -176,6 +181,11 @@ pub fn Study.speaker_with(self, identity: Identity) -> SpeakerId? {
   none
 }
 
+// Whether this is someone who isn't in the study, and wasn't removed from it.
+fn Study.is_stranger(self, identity: Identity) -> Bool {
+  @speaker_with(identity) is none and not @removed.has(identity)
+}
+
 pub fn Study.unidentified(self) -> List<SpeakerId> {
   claim every id: SpeakerId {
     result.has(id) == (@survey.speakers.has(id) and @identity(id) is none)
@@ -186,7 +196,7 @@ pub fn Study.unidentified(self) -> List<SpeakerId> {
 
 // An identity lasts, so a speaker who already has one keeps it.
 pub fn Study.identify(edit self, id: SpeakerId, identity: Identity) {
-  require @speaker_with(identity) is none
+  require @is_stranger(identity)
   claim identical(@survey, old @survey)
     and identical(@notes, old @notes)
     and keeps_other_speakers(id, old self, self)
@@ -196,7 +206,7 @@ pub fn Study.identify(edit self, id: SpeakerId, identity: Identity) {
 }
 
 pub fn Study.add_speaker(edit self, identity: Identity) -> SpeakerId {
-  require @speaker_with(identity) is none
+  require @is_stranger(identity)
   claim @identity(result) == identity
   claim not (old @survey).speakers.has(result) and @survey.speakers.has(result)
   claim Int(result) == old @next_speaker and keeps_other_speakers(result, old self, self)
@@ -228,9 +238,29 @@ pub fn Study.restore(edit self, version: Study) {
   self = Study { ..version, survey, next_speaker: max(version.next_speaker, @next_speaker) }
 }
 
+// An older backup doesn't know who has been removed since. They stay removed, unless they're in it.
+pub fn Study.restore_backup(edit self, backup: Study) {
+  claim identical(@survey.speakers, backup.survey.speakers)
+    and identical(@notes, backup.notes)
+    and identical(@identities, backup.identities)
+  claim every identity: Identity {
+    @removed.has(identity)
+      == (backup.removed.has(identity)
+        or (old @removed.has(identity) and backup.speaker_with(identity) is none))
+  }
+
+  since = @removed.filter(identity => backup.is_stranger(identity))
+  @restore(backup)
+  @removed.add_all(since)
+}
+
 pub fn Study.remove_speaker(edit self, id: SpeakerId) {
   claim not @survey.speakers.has(id) and keeps_other_speakers(id, old self, self)
+  claim every identity: Identity {
+    @removed.has(identity) == (old @removed.has(identity) or old @identity(id) == identity)
+  }
 
+  if @identity(id) is some(identity) { @removed.add(identity) }
   @identities.retain((other, _) => other != id)
   @notes.retain((other, _) => other != id)
   @survey.speakers.retain((other, _) => other != id)
@@ -241,6 +271,7 @@ spec fn differ_only_for(id: SpeakerId, before: Study, after: Study) -> Bool {
   keeps_other_speakers(id, before, after)
     and identical(after.notes, before.notes)
     and identical(after.identities, before.identities)
+    and identical(after.removed, before.removed)
     and after.survey.title == before.survey.title
     and after.survey.speakers.keys() == before.survey.speakers.keys()
 }

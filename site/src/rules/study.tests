@@ -21,6 +21,22 @@ test "a removed speaker leaves no notes, and their code isn't used again" {
   expect code(study.add_speaker(person(2))) == "S02"
 }
 
+test "a removal is remembered, until it's undone or a backup that has the speaker is opened" {
+  (older, before) = (study_of(["kira: F1"]), study_of(["kira: F1", "kira: F2"]))
+  var study = copy before
+  study.remove_speaker(SpeakerId(2))
+  study.restore_backup(older)
+  expect read_saved(json.encode(study))?.removed == Set.of([person(2)])
+  if each(false, true) { study.restore_backup(before) } else { study.restore(before) }
+  expect study == before
+}
+
+test "a study that has someone whom it removed isn't read" {
+  var study = study_of(["kira: F1", "kira: F2"])
+  study.remove_speaker(SpeakerId(2))
+  expect read_saved(json.encode(study).replace("{person(2)}", "{person(1)}")) is none
+}
+
 test "a removed spelling takes its answers and comments with it" {
   var study = small_study()
   study.remove_spelling(SpellingId(1))

@@ -103,7 +103,7 @@ pub fn replace_study(next: Study) {
 pub fn load_backup(take backup: Study) {
   for id in backup.unidentified() { backup.identify(id, new_identity()) }
   if backup.survey.title == @survey.title {
-    change(study => study.restore(backup))
+    change(study => study.restore_backup(backup))
   } else {
     replace_study(backup)
   }
