@@ -222,3 +222,63 @@ pub fn Lexicon.words(self) -> List<Word> {
 
   found
 }
+
+// The spelling that's written this way, apart from its capitals.
+pub fn Lexicon.find(self, text: Str) -> SpellingId? {
+  claim every id: SpellingId {
+    (result == id)
+      == (@spellings.get(id) is some(it) and unicode.name_key(it.text) == unicode.name_key(text))
+  }
+
+  wanted = unicode.name_key(text)
+  for id, spelling in @spellings {
+    if unicode.name_key(spelling.text) == wanted { return id }
+  }
+
+  none
+}
+
+// The group here of the first spelling that the file has in this group of its own.
+fn Lexicon.group_for(self, file: Lexicon, group: Int) -> Int? {
+  claim if result is some(found) { found < @next_id }
+
+  for _, theirs in file.spellings {
+    if theirs.group == group and @find(theirs.text) is some(id) { return @spellings.get(id)?.group }
+  }
+
+  none
+}
+
+pub fn is_unwritten(text: Str) -> Bool { unicode.trim(text).is_empty() }
+
+// Each spelling has the text and the group that it had, and any meaning that was written for it.
+pub spec fn keeps_spellings(before: Lexicon, after: Lexicon) -> Bool {
+  every id, was in before.spellings {
+    after.spellings.get(id) is some(now)
+      and now.text == was.text
+      and now.group == was.group
+      and (now.gloss == was.gloss or is_unwritten(was.gloss))
+  }
+}
+
+// Adds another study's new spellings, but for those that are left out, and fills in blank meanings.
+pub fn Lexicon.bring_in(edit self, file: Lexicon, left_out: Set<SpellingId>) {
+  claim keeps_spellings(old self, self)
+
+  mine = copy self
+  for their_id, theirs in file.spellings {
+    invariant keeps_spellings(mine, self) and mine.next_id <= @next_id
+
+    if @find(theirs.text) is some(id) {
+      known = @spellings.get(id) else panic("it was just found")
+      if is_unwritten(known.gloss) and not is_unwritten(theirs.gloss) {
+        @spellings[id] = Spelling { ..known, gloss: theirs.gloss }
+      }
+    } else if not left_out.has(their_id) {
+      id = @next_id
+      group = mine.group_for(file, theirs.group) else @group_for(file, theirs.group) else id
+      @next_id += 1
+      @spellings[SpellingId(id)] = Spelling { ..theirs, group }
+    }
+  }
+}
