@@ -94,6 +94,8 @@ pub fn Speaker.new() -> Speaker {
 // Whether they've ever given a chip for it, even one that has been erased.
 pub fn Speaker.has_answered(self, spelling: SpellingId) -> Bool { @answers.has(spelling) }
 
+pub fn Speaker.recorded(self, spelling: SpellingId) -> Answer? { @answers.get(spelling) }
+
 fn Speaker.answer(self, spelling: SpellingId) -> Answer {
   @answers.get(spelling) else Answer { unseen: @unseen }
 }
@@ -316,6 +318,19 @@ pub fn Speaker.mark_seen(edit self, scope: Scope, spelling: SpellingId, chips: S
     :all_words => for _, edit answer in @answers { answer.show(chips) }
   }
 }
+
+// An answer moves whole, with its own chips, star and unshown chips.
+pub fn Speaker.set_answer(edit self, spelling: SpellingId, answer: Answer) {
+  claim @recorded(spelling) == answer and differ_only_in(spelling, self, old self)
+  claim @best(spelling) == answer.best and every chip: Chip {
+    @gave(spelling, chip) == answer.chips.has(chip)
+      and @saw(spelling, chip) == not answer.unseen.has(chip)
+  }
+
+  @answers[spelling] = answer
+}
+
+pub fn Speaker.without_answers(self) -> Speaker { Speaker { unseen: @unseen } }
 
 pub fn Speaker.forget(edit self, spelling: SpellingId) {
   claim not @knows(spelling) and not @spellings().has(spelling)

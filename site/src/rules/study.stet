@@ -3,9 +3,11 @@ import json { Json }
 import unicode
 import uuid { Uuid }
 import ./chart { Chip }
-import ./lexicon { Lexicon, is_combining, is_separating, keeps_others, keeps_writing }
+import ./lexicon { Lexicon, is_combining, is_separating, is_unwritten, keeps_others, keeps_writing }
 import ./marking { Tool, is_click, is_stroke, keeps_the_rest }
-import ./speaker { Scope, Speaker, SpellingId, differ_only_in }
+import ./speaker { Answer, Scope, Speaker, SpellingId, differ_only_in }
+
+part bringing_in
 
 pub type SpeakerId = distinct Int
 
@@ -20,7 +22,10 @@ pub type Identity = Uuid
 // The analysis and the exports are given only this, which has no names and no comments.
 pub data Survey { title: Text, lexicon: Lexicon, speakers: Map<SpeakerId, Speaker> }
 
-data Notes { name: Text = "", comments: Map<SpellingId, Text> = Map() }
+// Who a speaker was in the study that they were brought in from.
+pub data Origin { speaker: SpeakerId, title: Text }
+
+data Notes { name: Text = "", comments: Map<SpellingId, Text> = Map(), origin: Origin? = none }
 
 pub type Study {
   pub readonly survey: Survey,
@@ -393,6 +398,8 @@ pub fn Study.remove_spelling(edit self, id: SpellingId) {
   for _, edit notes in @notes { notes.comments.retain((other, _) => other != id) }
   @survey.lexicon.remove(id)
 }
+
+pub fn Study.origin(self, id: SpeakerId) -> Origin? { @notes.get(id)?.origin }
 
 pub fn Study.name(self, id: SpeakerId) -> Text { @notes.get(id)?.name else "" }
 

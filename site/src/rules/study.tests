@@ -123,3 +123,30 @@ test "a backup that opens can take more speakers and words, whatever its counts"
   study.separate(spelling)
   expect study.survey.speakers.has(speaker) and read_saved(json.encode(study)) == study
 }
+
+test "new speakers come in the order of their codes, however the file lists them" {
+  text = json.encode(study_of(["a: F1", "a: F2"], device: 2))
+    .replace(`[1,{"stet`, `[100,{"stet`)
+    .replace(`[1,"0000`, `[100,"0000`)
+    .replace(`"next_speaker":3`, `"next_speaker":101`)
+  var study = Study("Downriver")
+  study.bring_in(read_backup(text) else panic("it's still a backup"), Choices {})
+  expect [1, 2].map(it => study.origin(SpeakerId(it))?.speaker) == [SpeakerId(2), SpeakerId(100)]
+}
+
+test "the order in which chips were marked isn't a difference" {
+  expect study_of(["a: F1 F2; unseen: F3 F4"])
+    .offers(study_of(["A: F2 F1; unseen: F4 F3"]))
+    .is_empty()
+}
+
+test "an answer that I erased isn't filled in again unless I choose that" {
+  file = study_of(["a: *F1"])
+  var study = copy file
+  study.mark(SpeakerId(1), SpellingId(1), :erase, chips("F1"))
+  erased = copy study
+  study.bring_in(file, Choices {})
+  expect study == erased
+  study.bring_in(file, Choices { replaced: Set.of([Entry.answer(SpeakerId(1), SpellingId(1))]) })
+  expect study == file
+}
