@@ -68,7 +68,7 @@ spec fn Study.has_entry(self, entry: Entry) -> Bool {
   }
 }
 
-fn Study.entries(self) -> List<Entry> {
+pub fn Study.entries(self) -> List<Entry> {
   claim every entry: Entry { result.has(entry) == @has_entry(entry) }
 
   var found = List<Entry>()

@@ -186,6 +186,8 @@ pub fn Study.speaker_with(self, identity: Identity) -> SpeakerId? {
   none
 }
 
+pub fn Study.has_removed(self, identity: Identity) -> Bool { @removed.has(identity) }
+
 // Whether this is someone who isn't in the study, and wasn't removed from it.
 fn Study.is_stranger(self, identity: Identity) -> Bool {
   @speaker_with(identity) is none and not @removed.has(identity)
