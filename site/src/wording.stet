@@ -1,11 +1,11 @@
-// Sentences that both the page and the exported sheets use.
+// Sentences that several screens and sheets use.
 import ./rules/agreement { Territory, best_examples }
 import ./rules/chart { Chip, chip_name }
 import ./rules/lexicon { Word }
 import ./rules/regions { fewest_regions, regions }
 import ./rules/relations { Finding }
 import ./rules/speaker { Speaker }
-import ./rules/study { SpeakerId, code }
+import ./rules/study { Entry, SpeakerId, Study, code }
 
 pub fn evidence(finding: Finding) -> Text {
   (support, speakers) = (finding.verdict.support, finding.verdict.speakers)
@@ -55,3 +55,14 @@ pub fn speaker_summary(speaker: Speaker, word: Word) -> Text {
 }
 
 pub fn codes(speakers: [SpeakerId]) -> Text { speakers.map(id => code(id)).join(", ") }
+
+// As in "answer for kira".
+pub fn entry_name(study: Study, entry: Entry) -> Text {
+  match entry {
+    :name(_) => "name"
+    :answer(_, id) | :comment(_, id) => {
+      spelling = study.survey.lexicon.spellings.get(id) else panic("the entry is this study's")
+      "{if entry is :answer(_, _) { "answer for" } else { "comment on" }} {spelling.text}"
+    }
+  }
+}

@@ -4,7 +4,7 @@ import storage
 import uuid
 import extra/undo
 import ../example { example_study }
-import ../rules/study { Identity, SpeakerId, Study, read_saved }
+import ../rules/study { Choices, Identity, SpeakerId, Study, read_saved }
 
 // Goes up when one study replaces another. Undo keeps a study's codes used, but not the next one's.
 var study_number = 0
@@ -107,6 +107,14 @@ pub fn load_backup(take backup: Study) {
   } else {
     replace_study(backup)
   }
+}
+
+// Returns false, and brings in nothing, if the study is no longer the one that was previewed.
+pub fn bring_in(file: Study, choices: Choices, previewed: Study) -> Bool {
+  @store.read_again()
+  if @study != previewed { return false }
+  change(study => study.bring_in(file, choices))
+  true
 }
 
 fn current_version() -> Version { Version { study: @study, study_number: @study_number } }

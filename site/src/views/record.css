@@ -7,6 +7,7 @@
 .details { display: grid; justify-items: start; gap: 0.3rem; }
 .details label { width: 100%; }
 .details p { margin: 0; }
+.origin { font-size: 0.85rem; overflow-wrap: anywhere; }
 
 @media (max-width: 760px) {
   .pickers, .notes { grid-template-columns: minmax(0, 1fr); }

@@ -197,6 +197,9 @@ view SpeakerDetails(id: SpeakerId) {
         on.focus={notebook.end_typing()}
       />
     </label>
+    if notebook.study.origin(id) is some(origin) {
+      <p class="origin muted">"They were {code(origin.speaker)} in {origin.title}."</p>
+    }
     <button class="ghost small" on.click={remove_speaker(id)}>
       <Icon name={icons.trash_2}/>"Remove speaker"
     </button>

@@ -1,18 +1,18 @@
 // Naming the study, backing it up, and replacing it with another.
 import icons { Icon }
-import json
 import router
-import uploads
 import widgets/dialog
 import widgets/menus
 import widgets/toasts
 import ../example { example_study }
-import ../rules/study { Study, read_backup }
+import ../rules/study { Study }
 import ../state/address { record_link }
 import ../state/notebook
+import ./backup_picker { Backup, BackupPicker }
+import ./bring_in { BringInDialog }
 import ./share { download }
 
-type Purpose = rename | start | open
+type Purpose = rename | start | open | bring_in
 
 var open_dialog: Purpose? = none
 
@@ -42,7 +42,8 @@ action offer_example() {
 task drop_questions {
   restart on notebook.survey.title
 
-  @open_dialog = none
+  // A preview starts again by itself.
+  if @open_dialog != some(:bring_in) { @open_dialog = none }
   offer_example.stop()
 }
 
@@ -54,6 +55,9 @@ pub view StudyMenu() {
     <menus.MenuItem on.click={@open_dialog = :rename}>"Rename…"</menus.MenuItem>
     <menus.MenuItem on.click={download_backup()}>"Download a backup, with names"</menus.MenuItem>
     <menus.MenuItem on.click={@open_dialog = :open}>"Open a backup…"</menus.MenuItem>
+    <menus.MenuItem on.click={@open_dialog = :bring_in}>
+      "Bring in another device's backup…"
+    </menus.MenuItem>
     <menus.MenuItem on.click={ask_for_new_study()}>"Start a new study…"</menus.MenuItem>
     <menus.MenuItem on.click={offer_example()}>"Open the example…"</menus.MenuItem>
   </menus.Menu>
@@ -64,6 +68,7 @@ pub view StudyDialogs() {
     some(:rename) => <TitleDialog is_new={false}/>
     some(:start) => <TitleDialog is_new={true}/>
     some(:open) => <OpenDialog/>
+    some(:bring_in) => <BringInDialog on.close={@open_dialog = none}/>
     none => {}
   }
 }
@@ -102,47 +107,25 @@ view TitleDialog(is_new: Bool) {
   </dialog.Dialog>
 }
 
-view OpenDialog() {
-  var problem: Text? = none
-
-  action open(file: File) {
-    restart if running
-
-    text = await Files.read_text(file) else ""
-    study = read_backup(text) else {
-      @problem =
-        "{Files.name(file)} isn't a backup from this page, or it's damaged. Nothing has changed."
-      return
-    }
-
-    if json.try_decode<Study>(text) is none {
-      toasts.show(
-        "Opened {study.survey.title}, without the chips or comments for a word that isn't in it."
-      )
-    } else {
-      toasts.show("Opened {study.survey.title}.", kind: :success)
-    }
-
-    router.push("?screen=atlas")
-    notebook.load_backup(study)
-    @open_dialog = none
+fn open_backup(backup: Backup) {
+  title = backup.study.survey.title
+  if backup.had_strays {
+    toasts.show("Opened {title}, without the chips or comments for a word that isn't in it.")
+  } else {
+    toasts.show("Opened {title}.", kind: :success)
   }
 
+  router.push("?screen=atlas")
+  notebook.load_backup(backup.study)
+  @open_dialog = none
+}
+
+view OpenDialog() {
   <dialog.Dialog aria-label="Open a backup" on.close={@open_dialog = none}>
     <div class="stack">
       <h2>"Open a backup"</h2>
       <ReplacementWarning/>
-      <uploads.DropZone class="empty" on.files={open(value.first() else return)}>
-        <p>"Drop a backup here, or"</p>
-        <uploads.FileButton
-          accept=".json"
-          multiple={false}
-          on.files={open(value.first() else return)}
-        >
-          "Choose a file"
-        </uploads.FileButton>
-      </uploads.DropZone>
-      if @problem is some(message) { <p class="alert danger" role="alert">{message}</p> }
+      <BackupPicker on.read={open_backup(value)}/>
       <button on.click={@open_dialog = none}>"Cancel"</button>
     </div>
   </dialog.Dialog>

@@ -1,0 +1,34 @@
+import json
+import uploads
+import ../rules/study { Study, read_backup }
+
+// `had_strays` says that chips or comments were dropped, for a word that isn't in the study.
+pub data Backup { study: Study, had_strays: Bool }
+
+// Takes a file, and passes it on only if it's a sound backup.
+pub view BackupPicker(on.choose, on.read: Backup) {
+  var problem: Text? = none
+
+  action open(file: File) {
+    restart if running
+
+    @problem = none
+    on.choose()
+    text = await Files.read_text(file) else ""
+    study = read_backup(text) else {
+      @problem =
+        "{Files.name(file)} isn't a backup from this page, or it's damaged. Nothing has changed."
+      return
+    }
+
+    await on.read(Backup { study, had_strays: json.try_decode<Study>(text) is none })
+  }
+
+  <uploads.DropZone class="empty" on.files={open(value.first() else return)}>
+    <p>"Drop a backup here, or"</p>
+    <uploads.FileButton accept=".json" multiple={false} on.files={open(value.first() else return)}>
+      "Choose a file"
+    </uploads.FileButton>
+  </uploads.DropZone>
+  if @problem is some(message) { <p class="alert danger" role="alert">{message}</p> }
+}
