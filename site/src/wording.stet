@@ -4,7 +4,7 @@ import ./rules/chart { Chip, chip_name }
 import ./rules/lexicon { Word }
 import ./rules/regions { fewest_regions, regions }
 import ./rules/relations { Finding }
-import ./rules/speaker { Speaker }
+import ./rules/speaker { Answer, Speaker }
 import ./rules/study { Entry, SpeakerId, Study, code }
 
 pub fn evidence(finding: Finding) -> Text {
@@ -52,6 +52,16 @@ pub fn core_and_edge(territory: Territory) -> Text {
 
 pub fn speaker_summary(speaker: Speaker, word: Word) -> Text {
   "{extent(speaker.territory(word.spellings), speaker.unseen_for(word.spellings))} · {best_example(best_examples(speaker, word))}"
+}
+
+pub fn answer_summary(answer: Answer) -> Text {
+  var parts: List<Text> = [extent(answer.chips, answer.unshown())]
+  if not answer.chips.is_empty() {
+    parts.push(best_example(answer.chips.filter(chip => answer.best == chip)))
+  }
+
+  if not answer.unshown().is_empty() { parts.push("{answer.unshown().size} not shown") }
+  parts.join(" · ")
 }
 
 pub fn codes(speakers: [SpeakerId]) -> Text { speakers.map(id => code(id)).join(", ") }

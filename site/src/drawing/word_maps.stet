@@ -3,7 +3,7 @@ import colors { Color }
 import ../rules/agreement { Territory, best_examples, stars, users }
 import ../rules/chart { Chip }
 import ../rules/lexicon { Word }
-import ../rules/speaker { Speaker, SpellingId }
+import ../rules/speaker { Answer, Speaker, SpellingId }
 import ../rules/study { SpeakerId, Survey }
 import ./layout { Layout }
 import ./outline { outline }
@@ -28,10 +28,27 @@ pub fn recording_map(layout: Layout, speaker: Speaker, spelling: SpellingId) -> 
 
 // One speaker's territory, to be drawn small beside the others'.
 pub fn speaker_map(layout: Layout, speaker: Speaker, word: Word) -> Picture {
-  (chips, unseen) = (speaker.territory(word.spellings), speaker.unseen_for(word.spellings))
+  small_map(
+    layout,
+    speaker.territory(word.spellings),
+    speaker.unseen_for(word.spellings),
+    best_examples(speaker, word),
+  )
+}
+
+pub fn answer_map(layout: Layout, answer: Answer) -> Picture {
+  small_map(
+    layout,
+    answer.chips,
+    answer.unshown(),
+    answer.chips.filter(chip => answer.best == chip),
+  )
+}
+
+fn small_map(layout: Layout, chips: Set<Chip>, unseen: Set<Chip>, starred: Set<Chip>) -> Picture {
   var picture = Picture(layout, unseen, chip => if chips.has(chip) { 1.0 } else { 0.0 })
   add_border(edit picture, chips, unseen)
-  for best in best_examples(speaker, word) { picture.add_star(best, 5) }
+  for best in starred { picture.add_star(best, 5) }
   picture
 }
 

@@ -14,6 +14,8 @@ pub type Answer {
   // Nobody gives a chip that they weren't shown for that spelling.
   claim every chip in @chips { not @unseen.has(chip) }
 
+pub fn Answer.unshown(self) -> Set<Chip> { @unseen }
+
 fn Answer.hide(edit self, chips: Set<Chip>) {
   proved require every chip in chips { not @chips.has(chip) }
   claim identical(self, Answer { ..old self, unseen: @unseen })
@@ -96,7 +98,7 @@ pub fn Speaker.has_answered(self, spelling: SpellingId) -> Bool { @answers.has(s
 
 pub fn Speaker.recorded(self, spelling: SpellingId) -> Answer? { @answers.get(spelling) }
 
-fn Speaker.answer(self, spelling: SpellingId) -> Answer {
+pub fn Speaker.answer(self, spelling: SpellingId) -> Answer {
   @answers.get(spelling) else Answer { unseen: @unseen }
 }
 

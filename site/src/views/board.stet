@@ -11,7 +11,7 @@ import ../rules/speaker { Scope, Speaker, SpellingId }
 import ../rules/study { SpeakerId, code }
 import ../state/notebook
 import ../state/viewing
-import ../wording { best_example, extent }
+import ../wording { answer_summary }
 import ./chart_view { Chart, Ring, point_of }
 import ./parts { TurnButtons }
 
@@ -127,7 +127,7 @@ pub view Board(id: SpeakerId, speaker: Speaker, spelling: SpellingId, choices: I
       if @cursor is some(chip) {
         <p class="sr-only" role="status">{describe(speaker, spelling, chip)}</p>
       }
-      <p class="summary" role="status">{summary(@draft, spelling)}</p>
+      <p class="summary" role="status">{answer_summary(@draft.answer(spelling))}</p>
     </div>
   </div>
 }
@@ -167,17 +167,6 @@ fn explain_skips(tool: Tool, count: Int) {
   if count == 0 { return }
   reason = if tool == :unseen { "gave for a word" } else { "wasn't shown" }
   toasts.show("Skipped {count.with_noun("chip", "chips")} that this speaker {reason}.")
-}
-
-fn summary(speaker: Speaker, spelling: SpellingId) -> Text {
-  unseen = speaker.unseen_for([spelling])
-  var parts: List<Text> = [extent(speaker.territory([spelling]), unseen)]
-  if speaker.knows(spelling) {
-    parts.push(best_example(Set.of([spelling].filter_map(it => speaker.best(it)))))
-  }
-
-  if not unseen.is_empty() { parts.push("{unseen.size} not shown") }
-  parts.join(" · ")
 }
 
 fn describe(speaker: Speaker, spelling: SpellingId, chip: Chip) -> Text {

@@ -4,10 +4,11 @@ import widgets/toasts
 import ../example { has_invented_speakers }
 import ../rules/preview { NewSpeaker, NewSpelling, Preview }
 import ../rules/speaker { SpellingId }
-import ../rules/study { Choices, SpeakerId, Study, code }
+import ../rules/study { Choices, Entry, SpeakerId, Study, code }
 import ../state/notebook
 import ../wording { codes, entry_name }
 import ./backup_picker { Backup, BackupPicker }
+import ./differences { Differences }
 
 const heading = "Bring in another device's backup"
 
@@ -50,6 +51,7 @@ view PreviewForm(file: Study, had_strays: Bool, on.close) {
   var has_restarted = false
   var speakers_left_out = Set<SpeakerId>()
   var spellings_left_out = Set<SpellingId>()
+  var replaced = Set<Entry>()
 
   live preview = Preview(@previewed, file, @speakers_left_out, @spellings_left_out)
 
@@ -62,6 +64,7 @@ view PreviewForm(file: Study, had_strays: Bool, on.close) {
       @has_restarted = true
       @speakers_left_out.clear()
       @spellings_left_out.clear()
+      @replaced.clear()
     }
 
     Window.focus("preview-heading")
@@ -71,6 +74,7 @@ view PreviewForm(file: Study, had_strays: Bool, on.close) {
     choices = Choices {
       speakers_left_out: @speakers_left_out,
       spellings_left_out: @spellings_left_out,
+      replaced: @replaced,
     }
 
     if not notebook.bring_in(file, choices, @previewed) { return }
@@ -110,6 +114,7 @@ view PreviewForm(file: Study, had_strays: Bool, on.close) {
     <NewSpeakers file={file} speakers={@preview.speakers} left_out={edit @speakers_left_out}/>
     <NewSpellings spellings={@preview.spellings} left_out={edit @spellings_left_out}/>
     <Additions preview={@preview}/>
+    <Differences study={@previewed} differences={@preview.differences} replaced={edit @replaced}/>
     <footer>
       <button type="button" on.click={on.close()}>"Cancel"</button>
       <button class="primary" disabled={@preview.has_nothing()}>"Bring in"</button>

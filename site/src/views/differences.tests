@@ -1,0 +1,96 @@
+import json
+import test_tabs { BrowserTab, css, open_tab }
+import ../page_helpers { pieces }
+import ../rules/fixtures { chips, spelling }
+import ../rules/study { SpeakerId }
+import ./two_devices { bring_in, cards, pooled, preview, upriver }
+
+with test_tabs
+
+fn second_trip() -> Text {
+  var study = upriver()
+  study.mark(SpeakerId(2), spelling(study, "Kira"), :include, chips("E23-G25"))
+  study.mark(SpeakerId(1), spelling(study, "wana"), :include, chips("F1 F2"))
+  study.set_comment(SpeakerId(1), spelling(study, "Kira"), "like ripe annatto")
+  study.set_name(SpeakerId(2), "Name E")
+  json.encode(study)
+}
+
+fn notes(tab: BrowserTab) -> List<Text> {
+  tab.click("Record")
+  [("S03", "What S03 said"), ("S04", "Name of S04")].map(((speaker, field)) => {
+    tab.click(speaker)
+    tab.value(field)
+  })
+}
+
+test "each difference shows both sides, starts on mine, and fits a phone" {
+  set_time_limit(120s)
+  tab = pooled()
+  preview(tab, second_trip())
+  expect tab.texts(css(".additions li")) == ["S03: answer for wana"]
+  expect tab.texts(css(".differences :is(legend, blockquote, small)")) == [
+    "S03's comment on kira", "like annatto", "like ripe annatto",
+    "S04's name", "Name D", "Name E",
+    "S04's answer for kira", "21 chips in 1 region · no best example",
+    "30 chips in 1 region · no best example",
+  ]
+  expect tab.texts(css(".differences legend")).all(it => tab.is_checked("Keep mine: {it}"))
+  expect tab.count(css(".chosen .tile")) == 21
+    and tab.count(css(".version:not(.chosen) .tile")) == 30
+  tab.resize(360, 640)
+  expect not tab.overflows_horizontally(css("dialog"))
+}
+
+test "a map shows its answer's star and unshown chips" {
+  set_time_limit(120s)
+  var file = upriver()
+  file.mark(SpeakerId(1), spelling(file, "Kira"), :seen, chips("F21"))
+  tab = pooled()
+  preview(tab, json.encode(file))
+  expect pieces(tab, ".chosen .hatching") == 80
+    and pieces(tab, ".version:not(.chosen) .hatching") == 79
+  expect tab.count(css(".version .star[data-chip=F18]")) == 2
+}
+
+test "only what I choose is replaced" {
+  set_time_limit(120s)
+  tab = pooled()
+  bring_in(tab, second_trip())
+  expect cards(tab)[2] == "4 speakers · 21 core · 9 disputed"
+  expect cards(tab)[5..] == ["wana", "2 speakers · 2 core · 10 disputed"]
+  expect notes(tab) == ["like annatto", "Name D"]
+  preview(tab, second_trip())
+  for button in [
+    "Take the file's: S04's answer for kira",
+    "Take the file's: S04's name",
+    "Keep mine: S04's name",
+    "Bring in",
+  ] {
+    tab.click(button)
+  }
+
+  expect cards(tab)[2] == "4 speakers · 30 core · 0 disputed"
+  expect notes(tab) == ["like annatto", "Name D"]
+  preview(tab, second_trip())
+  for button in [
+    "Take the file's: S03's comment on kira",
+    "Take the file's: S04's name",
+    "Bring in",
+  ] {
+    tab.click(button)
+  }
+
+  expect notes(tab) == ["like ripe annatto", "Name E"]
+}
+
+test "a choice doesn't replace what another tab has written since" {
+  set_time_limit(120s)
+  tab = pooled()
+  preview(tab, second_trip())
+  tab.click("Take the file's: S04's name")
+  open_tab("/?screen=record&speaker=4", browser: "Downriver").type("Name of S04", "Name F")
+  expect tab.is_checked("Keep mine: S04's name")
+  tab.click("Bring in")
+  expect notes(tab) == ["like annatto", "Name F"]
+}
