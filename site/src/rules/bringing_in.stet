@@ -10,6 +10,13 @@ pub fn Entry.speaker(self) -> SpeakerId {
   }
 }
 
+fn Entry.spelling(self) -> SpellingId? {
+  match self {
+    :name(_) => none
+    :answer(_, id) | :comment(_, id) => id
+  }
+}
+
 pub type Content = text(Text) | answer(Answer)
 
 // What's left out goes by the file's ids, and what's replaced by this study's.
@@ -38,6 +45,8 @@ fn Study.same_spelling(self, file: Study, id: SpellingId) -> SpellingId? {
 
 // What the file has for the same person and spelling.
 fn Study.offer(self, file: Study, entry: Entry) -> Content? {
+  claim if result is some(content) { @can_hold(entry, content) }
+
   theirs = try file.speaker_with(try @identity(entry.speaker()))
   match entry {
     :name(_) => file.content(:name(theirs))
@@ -46,26 +55,30 @@ fn Study.offer(self, file: Study, entry: Entry) -> Content? {
   }
 }
 
-// All that the file has for this study's speakers and spellings, unless it's the same here.
+// All that the file has for this study's speakers and spellings.
 pub fn Study.offers(self, file: Study) -> Map<Entry, Content> {
-  claim every entry: Entry {
-    result.get(entry)
-      == if @offer(file, entry) == @content(entry) { none } else { @offer(file, entry) }
-  }
+  claim every entry: Entry { identical(result.get(entry), @offer(file, entry)) }
 
+  entries = @entries()
   var found = Map<Entry, Content>()
-  for entry in @entries() {
-    if @offer(file, entry) is some(theirs) and @content(entry) != theirs { found[entry] = theirs }
+  for at, entry in entries {
+    invariant every it: Entry {
+      if entries[..at].has(it) {
+        identical(found.get(it), @offer(file, it))
+      } else {
+        not found.has(it)
+      }
+    }
+
+    if @offer(file, entry) is some(theirs) { found[entry] = theirs }
   }
 
   found
 }
 
 spec fn Study.has_entry(self, entry: Entry) -> Bool {
-  @survey.speakers.has(entry.speaker()) and match entry {
-    :name(_) => true
-    :answer(_, spelling) | :comment(_, spelling) => @survey.lexicon.spellings.has(spelling)
-  }
+  @survey.speakers.has(entry.speaker())
+    and if entry.spelling() is some(about) { @survey.lexicon.spellings.has(about) } else { true }
 }
 
 pub fn Study.entries(self) -> List<Entry> {
@@ -73,17 +86,80 @@ pub fn Study.entries(self) -> List<Entry> {
 
   var found = List<Entry>()
   for id, _ in @survey.speakers {
-    found.push(:name(id))
-    for spelling, _ in @survey.lexicon.spellings {
-      found.push(:answer(id, spelling))
-      found.push(:comment(id, spelling))
+    invariant every it: Entry {
+      found.has(it) == (@has_entry(it) and not _rest.has(it.speaker()))
     }
+
+    found.extend(entries_of(id, @survey.lexicon))
   }
 
   found
 }
 
+fn entries_of(id: SpeakerId, lexicon: Lexicon) -> List<Entry> {
+  claim every it: Entry {
+    result.has(it)
+      == (it.speaker() == id
+        and if it.spelling() is some(about) { lexicon.spellings.has(about) } else { true })
+  }
+
+  var found: List<Entry> = [:name(id)]
+  for spelling, _ in lexicon.spellings {
+    invariant every it: Entry {
+      found.has(it)
+        == (it.speaker() == id
+          and if it.spelling() is some(about) {
+            lexicon.spellings.has(about) and not _rest.has(about)
+          } else {
+            true
+          })
+    }
+
+    found.push(:answer(id, spelling))
+    found.push(:comment(id, spelling))
+  }
+
+  found
+}
+
+// The title and the removals are as they were, and everyone has the code that they had.
+spec fn keeps_codes(before: Study, after: Study) -> Bool {
+  after.survey.title == before.survey.title
+    and identical(after.removed, before.removed)
+    and every id: SpeakerId {
+      if before.survey.speakers.has(id) {
+        after.survey.speakers.has(id) and after.identity(id) == before.identity(id)
+      }
+    }
+}
+
+spec fn differ_only_in_entries(before: Study, after: Study) -> Bool {
+  keeps_codes(before, after)
+    and identical(after.survey.lexicon, before.survey.lexicon)
+    and identical(after.identities, before.identities)
+}
+
+spec fn only_adds_speakers(before: Study, after: Study) -> Bool {
+  keeps_codes(before, after)
+    and identical(after.survey.lexicon, before.survey.lexicon)
+    and every entry: Entry { identical(after.content(entry), before.content(entry)) }
+}
+
+spec fn Study.can_hold(self, entry: Entry, content: Content) -> Bool {
+  @has_entry(entry) and match content {
+    :text(text) => entry is not :answer(_, _) and not is_unwritten(text)
+    :answer(_) => entry is :answer(_, _)
+  }
+}
+
 fn Study.put(edit self, entry: Entry, content: Content) {
+  proved require @can_hold(entry, content)
+  claim differ_only_in_entries(old self, self)
+  claim identical(@content(entry), some(content))
+  claim every other: Entry {
+    other == entry or identical(@content(other), old @content(other))
+  }
+
   match (entry, content) {
     (:name(id), :text(name)) => @set_name(id, name)
     (:comment(id, spelling), :text(comment)) => @set_comment(id, spelling, comment)
@@ -107,6 +183,8 @@ pub fn Study.newcomers(self, file: Study) -> List<SpeakerId> {
 
 // Adds one of the file's speakers, with what they were shown, but nothing that they said.
 fn Study.welcome(edit self, file: Study, theirs: SpeakerId) {
+  claim only_adds_speakers(old self, self)
+
   identity = file.identity(theirs) else panic("a newcomer has an identity")
   speaker = file.survey.speakers.get(theirs) else panic("a newcomer is in the file")
   id = @add_speaker(identity)
@@ -115,18 +193,59 @@ fn Study.welcome(edit self, file: Study, theirs: SpeakerId) {
 }
 
 fn Study.welcome_all(edit self, file: Study, left_out: Set<SpeakerId>) {
+  claim only_adds_speakers(old self, self)
+
   for theirs in @newcomers(file) {
+    invariant only_adds_speakers(old self, self)
+
     if not left_out.has(theirs) { @welcome(file, theirs) }
   }
 }
 
+// The rule for one entry.
+spec fn merged(mine: Content?, theirs: Content?, is_replaced: Bool) -> Content? {
+  if theirs is not none and (mine is none or is_replaced) { theirs } else { mine }
+}
+
 fn Study.take_offers(edit self, file: Study, replaced: Set<Entry>) {
-  for entry, theirs in @offers(file) {
+  claim differ_only_in_entries(old self, self)
+  claim every it: Entry {
+    identical(@content(it), merged(old @content(it), @offer(file, it), replaced.has(it)))
+  }
+
+  offers = @offers(file)
+  for entry, theirs in offers {
+    invariant differ_only_in_entries(old self, self)
+    invariant every it: Entry {
+      identical(
+        @content(it),
+        if _rest.has(it) {
+          old @content(it)
+        } else {
+          merged(old @content(it), offers.get(it), replaced.has(it))
+        },
+      )
+    }
+
     if @content(entry) is none or replaced.has(entry) { @put(entry, theirs) }
   }
 }
 
 pub fn Study.bring_in(edit self, file: Study, choices: Choices) {
+  claim keeps_codes(old self, self) and keeps_spellings(old @survey.lexicon, @survey.lexicon)
+  claim every it: Entry {
+    identical(@content(it), merged(old @content(it), @offer(file, it), choices.replaced.has(it)))
+  }
+
+  // Nothing that was recorded is replaced unless that's chosen, and nobody who was removed is back.
+  claim every it: Entry {
+    (old @content(it)) is none
+      or choices.replaced.has(it)
+      or identical(@content(it), old @content(it))
+  }
+
+  claim every identity in old @removed { @speaker_with(identity) is none }
+
   @survey.lexicon.bring_in(file.survey.lexicon, choices.spellings_left_out)
   @welcome_all(file, choices.speakers_left_out)
   @take_offers(file, choices.replaced)

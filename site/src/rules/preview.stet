@@ -35,7 +35,9 @@ pub fn Preview.new(
   trial.bring_in(file, Choices { speakers_left_out, spellings_left_out })
   var differences = List<Difference>()
   for entry, theirs in study.offers(file) {
-    differences.push(Difference { entry, mine: study.content(entry) else continue, theirs })
+    if study.content(entry) is some(mine) and mine != theirs {
+      differences.push(Difference { entry, mine, theirs })
+    }
   }
 
   Preview {

@@ -46,3 +46,8 @@ test "only those removed speakers are counted whom the other study has" {
   expect Preview(mine, other, Set(), Set()).removed_here == 1
   expect Preview(other, mine, Set(), Set()).removed_there == [second]
 }
+
+test "the order in which chips were marked isn't a difference" {
+  (mine, file) = (study_of(["a: F1 F2; unseen: F3 F4"]), study_of(["A: F2 F1; unseen: F4 F3"]))
+  expect Preview(mine, file, Set(), Set()).has_nothing()
+}

@@ -323,7 +323,11 @@ pub fn Speaker.mark_seen(edit self, scope: Scope, spelling: SpellingId, chips: S
 
 // An answer moves whole, with its own chips, star and unshown chips.
 pub fn Speaker.set_answer(edit self, spelling: SpellingId, answer: Answer) {
-  claim @recorded(spelling) == answer and differ_only_in(spelling, self, old self)
+  claim identical(@recorded(spelling), some(answer)) and differ_only_in(spelling, self, old self)
+  claim every other: SpellingId {
+    other == spelling or identical(@recorded(other), old @recorded(other))
+  }
+
   claim @best(spelling) == answer.best and every chip: Chip {
     @gave(spelling, chip) == answer.chips.has(chip)
       and @saw(spelling, chip) == not answer.unseen.has(chip)

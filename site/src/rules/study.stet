@@ -3,7 +3,9 @@ import json { Json }
 import unicode
 import uuid { Uuid }
 import ./chart { Chip }
-import ./lexicon { Lexicon, is_combining, is_separating, is_unwritten, keeps_others, keeps_writing }
+import ./lexicon {
+  Lexicon, is_combining, is_separating, is_unwritten, keeps_others, keeps_spellings, keeps_writing,
+}
 import ./marking { Tool, is_click, is_stroke, keeps_the_rest }
 import ./speaker { Answer, Scope, Speaker, SpellingId, differ_only_in }
 
@@ -178,6 +180,7 @@ pub fn Study.identity(self, id: SpeakerId) -> Identity? { @identities.get(id) }
 
 pub fn Study.speaker_with(self, identity: Identity) -> SpeakerId? {
   claim every id: SpeakerId { (result == id) == (@identity(id) == identity) }
+  claim if result is some(found) { @identity(found) == identity and not @removed.has(identity) }
 
   for id, other in @identities {
     if other == identity { return id }

@@ -134,12 +134,6 @@ test "new speakers come in the order of their codes, however the file lists them
   expect [1, 2].map(it => study.origin(SpeakerId(it))?.speaker) == [SpeakerId(2), SpeakerId(100)]
 }
 
-test "the order in which chips were marked isn't a difference" {
-  expect study_of(["a: F1 F2; unseen: F3 F4"])
-    .offers(study_of(["A: F2 F1; unseen: F4 F3"]))
-    .is_empty()
-}
-
 test "an answer that I erased isn't filled in again unless I choose that" {
   file = study_of(["a: *F1"])
   var study = copy file
