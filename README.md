@@ -89,7 +89,7 @@ Its limits:
 | Rule | What's proved | What's only tested |
 |-|-|-|
 | The hue axis wraps, so a region that crosses the chart's edge is one region. | Hue 40 touches hue 1. Each chip of a set is in exactly one region, each region is connected, and touching chips are never split. | Drawing the border, and saying that regions may join where chips weren't shown. |
-| A chip that a speaker wasn't shown for a word isn't a vote against that word. | A chip's votes against are exactly the speakers who left it out, and saw it under a spelling of the word for which they have chips. Nobody's answer has a chip that they weren't shown for it. A speaker who gave two words is left out of their comparison just if each word's usual chips that they weren't shown for it would change it. | That a community that agrees gets the same finding when some saw fewer chips. The slashes and dotted borders on maps, and leaving such chips out of the suggestions to combine. |
+| A chip that a speaker wasn't shown for a word isn't a vote against that word. | A chip's votes against are exactly the speakers who left it out, and saw it under a spelling of the word for which they have chips. Nobody's answer has a chip that they weren't shown for it. A speaker who gave two words is left out of their comparison just if one of the two tests of seeing enough, below, would change it. Nobody is said to tell two words apart if those agree wherever both were shown. | That a community that agrees gets the same finding when some saw fewer chips. The slashes and dotted borders on maps, and leaving such chips out of the suggestions to combine. |
 | Words may overlap, and marking changes only what was marked. | What each tool does, by a stroke or a click. It changes one speaker, and either one spelling's chips or what they were shown. Without All their words, it changes nothing about another spelling that they've answered. If that speaker or spelling is gone, it changes nothing. | Which chips a gesture picks, and that the page passes on the chosen speaker, spelling, tool and All their words. |
 | A best example is one of the word's chips. | That, and a star stays until it's moved, taken off or its chip is erased. Starring takes no chip away. | |
 | Combined spellings count each speaker once per chip. | A chip's votes in favor are exactly the speakers who gave it under any of the spellings, and its stars are counted the same way. | That a speaker's own map has all of the spellings. |
@@ -101,18 +101,23 @@ Its limits:
 | What's typed is kept where it was typed. | Writing a name or a comment stores exactly that text, and changes nobody's other names or comments. Correcting a spelling leaves it in its word, with its answers. | That the page passes on the chosen speaker and spelling, and that Undo brings back text that was typed over. |
 | Removing takes only what it names. | Removing a speaker or a spelling leaves all other answers, names and comments. No change to a study gives a code out again, and nor does restoring another version of it. | That the page asks first, and that Undo, Redo and backups restore in that way. |
 | Sheets and the CSV show codes, and never a speaker's name or comments. | Writing a name or a comment doesn't change the survey, a type that has no place for either. No two speakers of a study have the same code. | That downloads are made from the survey, and whether it has invented speakers, alone: they're the same, byte for byte, with and without names and comments. The title, spellings and meanings are printed as they were typed, except that the CSV puts a ' before one that a spreadsheet would run as a formula. |
+| Bringing in a file changes none of your codes, and replaces nothing unless you choose that. | Your title, codes and identities stay. So do your spellings' texts, written meanings and combinations, and each answer, written name and written comment that you didn't choose to replace. | New speakers' codes and origins, new spellings and their words, filling blank meanings, unticking, and what was shown for unanswered spellings. The preview, the refusals, and that the page passes on your choices. |
+| An answer that comes in is exactly the file's. | For each speaker and spelling that the study ends up with, the file's answer for that identity and text is taken whole, just if there was none here or you chose it. Names and comments go likewise. | That the ticked speakers and spellings are added. |
+| No identity is in a study twice, and a removed speaker isn't brought back. | Every change to a study keeps identities distinct. Removing a speaker remembers theirs, and bringing in never adds one that's remembered. | That bringing in the same file again with the same choices changes nothing. That identities and removals last through Undo, reloads and backups. |
 | A study from an earlier release opens with the same figures. | Converting one of its speakers keeps their chips and stars, and gives every spelling the chips that they were shown. | Reading the file, and that its CSV is the same, byte for byte. |
 
 The proofs are in site/src/rules, and stop there. What the screens, sheets and CSV show is only
 tested, and so are the suggestions to combine, undo, saving and backups. The CSV is compared with a
-plain model after random changes. Opening offline, printing, and a study of 30 speakers and 25 words
+plain model after random changes, and so are three devices that pass backups round. Opening offline,
+printing, that chips stay put on every frame after a stroke, and a study of 30 speakers and 25 words
 were tried by hand.
 
 A proof says nothing about a call that panics, as when memory runs out. `stet prove` lists nothing as
 assumed, and no claim is left to tests.
 
 **A study that's read in is checked at run time.** It's refused if it has a chip that wasn't shown,
-a star outside its word, or a blank or repeated spelling. So is a backup whose next code or spelling
+a star outside its word, a blank or repeated spelling, or an identity that's repeated or was removed.
+So is a backup whose next code or spelling
 isn't numbered from 1 to a billion. Chips or a comment for a spelling that isn't in the study are
 dropped, since the first release could save them, and for a backup the page says so. If the browser's
 own copy can't be read, the page offers it as a file until it's deleted, even after another study is
@@ -160,4 +165,5 @@ table. It leaves out these parts:
 - extra/zoomable, since a drag on the chart has to draw. A narrow screen scrolls or turns the chart.
 - extra/tree_view, since a word can sit inside several others, so nesting isn't a tree.
 - combobox, since a language has few enough color words to show them all at once.
+- extra/diff_view, since a name or a comment is short, and is chosen whole.
 - extra/panes, since the chart needs the window's whole width.
