@@ -102,8 +102,8 @@ Its limits:
 | Removing takes only what it names. | Removing a speaker or a spelling leaves all other answers, names and comments. No change to a study gives a code out again, and nor does restoring another version of it. | That the page asks first, and that Undo, Redo and backups restore in that way. |
 | Sheets and the CSV show codes, and never a speaker's name or comments. | Writing a name or a comment doesn't change the survey, a type that has no place for either. No two speakers of a study have the same code. | That downloads are made from the survey, and whether it has invented speakers, alone: they're the same, byte for byte, with and without names and comments. The title, spellings and meanings are printed as they were typed, except that the CSV puts a ' before one that a spreadsheet would run as a formula. |
 | Bringing in a file changes none of your codes, and replaces nothing unless you choose that. | Your title, codes and identities stay. So do your spellings' texts, written meanings and combinations, and each answer, written name and written comment that you didn't choose to replace. | New speakers' codes and origins, new spellings and their words, filling blank meanings, unticking, and what was shown for unanswered spellings. The preview, the refusals, and that the page passes on your choices. |
-| An answer that comes in is exactly the file's. | For each speaker and spelling that the study ends up with, the file's answer for that identity and text is taken whole, just if there was none here or you chose it. Names and comments go likewise. | That the ticked speakers and spellings are added. |
-| No identity is in a study twice, and a removed speaker isn't brought back. | Every change to a study keeps identities distinct. Removing a speaker remembers theirs, and bringing in never adds one that's remembered. | That bringing in the same file again with the same choices changes nothing. That identities and removals last through Undo, reloads and backups. |
+| An answer that comes in is exactly the file's. | For each speaker and spelling that the study ends up with, the file's answer for that identity and text is taken whole, just if there was none here or you chose it. Names and comments go likewise. Every ticked speaker and spelling is added. | That the file is read as it was written. |
+| No identity is in a study twice, and a removed speaker isn't brought back. | Every change to a study keeps identities distinct. Removing a speaker remembers theirs, and bringing in never adds one that's remembered. Bringing in the same file again with the same choices changes nothing. | That identities and removals last through Undo, reloads and backups. |
 | A study from an earlier release opens with the same figures. | Converting one of its speakers keeps their chips and stars, and gives every spelling the chips that they were shown. | Reading the file, and that its CSV is the same, byte for byte. |
 
 The proofs are in site/src/rules, and stop there. What the screens, sheets and CSV show is only

@@ -184,6 +184,9 @@ pub fn Study.newcomers(self, file: Study) -> List<SpeakerId> {
 // Adds one of the file's speakers, with what they were shown, but nothing that they said.
 fn Study.welcome(edit self, file: Study, theirs: SpeakerId) {
   claim only_adds_speakers(old self, self)
+  claim every person: Identity {
+    @is_stranger(person) == (old @is_stranger(person) and file.identity(theirs) != person)
+  }
 
   identity = file.identity(theirs) else panic("a newcomer has an identity")
   speaker = file.survey.speakers.get(theirs) else panic("a newcomer is in the file")
@@ -192,10 +195,22 @@ fn Study.welcome(edit self, file: Study, theirs: SpeakerId) {
   @notes[id] = Notes { origin: Origin { speaker: theirs, title: file.survey.title } }
 }
 
+spec fn Study.has_welcomed(self, file: Study, left_out: Set<SpeakerId>) -> Bool {
+  every id, identity in file.identities { left_out.has(id) or not @is_stranger(identity) }
+}
+
 fn Study.welcome_all(edit self, file: Study, left_out: Set<SpeakerId>) {
   claim only_adds_speakers(old self, self)
+  claim @has_welcomed(file, left_out)
+  claim if old @has_welcomed(file, left_out) { identical(self, old self) }
 
-  for theirs in @newcomers(file) {
+  newcomers = @newcomers(file)
+  for at, theirs in newcomers {
+    invariant every id, identity in file.identities {
+      left_out.has(id) or newcomers[at..].has(id) or not @is_stranger(identity)
+    }
+
+    invariant if old @has_welcomed(file, left_out) { identical(self, old self) }
     invariant only_adds_speakers(old self, self)
 
     if not left_out.has(theirs) { @welcome(file, theirs) }
@@ -204,7 +219,17 @@ fn Study.welcome_all(edit self, file: Study, left_out: Set<SpeakerId>) {
 
 // The rule for one entry.
 spec fn merged(mine: Content?, theirs: Content?, is_replaced: Bool) -> Content? {
-  if theirs is not none and (mine is none or is_replaced) { theirs } else { mine }
+  if theirs is not none and (mine is none or (is_replaced and mine != theirs)) {
+    theirs
+  } else {
+    mine
+  }
+}
+
+spec fn Study.has_taken_offers(self, file: Study, replaced: Set<Entry>) -> Bool {
+  every it: Entry {
+    identical(@content(it), merged(@content(it), @offer(file, it), replaced.has(it)))
+  }
 }
 
 fn Study.take_offers(edit self, file: Study, replaced: Set<Entry>) {
@@ -213,8 +238,11 @@ fn Study.take_offers(edit self, file: Study, replaced: Set<Entry>) {
     identical(@content(it), merged(old @content(it), @offer(file, it), replaced.has(it)))
   }
 
+  claim if old @has_taken_offers(file, replaced) { identical(self, old self) }
+
   offers = @offers(file)
   for entry, theirs in offers {
+    invariant if old @has_taken_offers(file, replaced) { identical(self, old self) }
     invariant differ_only_in_entries(old self, self)
     invariant every it: Entry {
       identical(
@@ -227,8 +255,16 @@ fn Study.take_offers(edit self, file: Study, replaced: Set<Entry>) {
       )
     }
 
-    if @content(entry) is none or replaced.has(entry) { @put(entry, theirs) }
+    if @content(entry) is none or (replaced.has(entry) and @content(entry) != some(theirs)) {
+      @put(entry, theirs)
+    }
   }
+}
+
+spec fn Study.has_brought_in(self, file: Study, choices: Choices) -> Bool {
+  @survey.lexicon.has_brought_in(file.survey.lexicon, choices.spellings_left_out)
+    and @has_welcomed(file, choices.speakers_left_out)
+    and @has_taken_offers(file, choices.replaced)
 }
 
 pub fn Study.bring_in(edit self, file: Study, choices: Choices) {
@@ -245,6 +281,10 @@ pub fn Study.bring_in(edit self, file: Study, choices: Choices) {
   }
 
   claim every identity in old @removed { @speaker_with(identity) is none }
+
+  // Doing it again changes nothing.
+  claim @has_brought_in(file, choices)
+  claim if old @has_brought_in(file, choices) { identical(self, old self) }
 
   @survey.lexicon.bring_in(file.survey.lexicon, choices.spellings_left_out)
   @welcome_all(file, choices.speakers_left_out)

@@ -261,13 +261,32 @@ pub spec fn keeps_spellings(before: Lexicon, after: Lexicon) -> Bool {
   }
 }
 
+// There's nothing more to take from this spelling of another study's.
+spec fn Lexicon.has_taken(self, theirs: Spelling, is_left_out: Bool) -> Bool {
+  wanted = unicode.name_key(theirs.text)
+  (is_left_out or any _, mine in @spellings { unicode.name_key(mine.text) == wanted })
+    and every _, mine in @spellings {
+      unicode.name_key(mine.text) != wanted
+        or is_unwritten(theirs.gloss)
+        or not is_unwritten(mine.gloss)
+    }
+}
+
+pub spec fn Lexicon.has_brought_in(self, file: Lexicon, left_out: Set<SpellingId>) -> Bool {
+  every id, theirs in file.spellings { @has_taken(theirs, left_out.has(id)) }
+}
+
 // Adds another study's new spellings, but for those that are left out, and fills in blank meanings.
 pub fn Lexicon.bring_in(edit self, file: Lexicon, left_out: Set<SpellingId>) {
   claim keeps_spellings(old self, self)
+  claim @has_brought_in(file, left_out)
+  claim if old @has_brought_in(file, left_out) { identical(self, old self) }
 
   mine = copy self
   for their_id, theirs in file.spellings {
     invariant keeps_spellings(mine, self) and mine.next_id <= @next_id
+    invariant every id, it in file.spellings { _rest.has(id) or @has_taken(it, left_out.has(id)) }
+    invariant if mine.has_brought_in(file, left_out) { identical(self, mine) }
 
     if @find(theirs.text) is some(id) {
       known = @spellings.get(id) else panic("it was just found")
