@@ -119,11 +119,6 @@ proof fn counts_as(a: Set<Chip>, b: Set<Chip>, is_shared: fn(Chip) -> Bool) {
 
 proof fn same_chips_same_size(a: Set<Chip>, b: Set<Chip>) {
   claim if a.has_all(b) and b.has_all(a) { a.size == b.size }
-
-  if a.has_all(b) and b.has_all(a) {
-    counts_as(a, a, chip => a.has(chip))
-    counts_as(b, b, chip => a.has(chip))
-  }
 }
 
 // One word is around another for just the speakers who have the other inside it.
