@@ -9,6 +9,13 @@ It's written in Stet, whose pages are experimental. It has been tried only in Ch
     stet run --watch    # serves it at http://127.0.0.1:8080
     stet release        # writes the site to site/dist, which works in any folder
 
+## Open question for the owner
+
+**Does a speaker drop a core chip that they weren't shown?** The ticket says that they drop the core
+chips that their map lacks, but the spec says that a chip never shown doesn't count as rejected. The
+page follows the spec. So someone who saw half of the core, and gave just that half, has "No
+difference from the core", and only the slashes on their map show that there's more to ask them.
+
 ## Using it
 
 The first visit shows an invented example, which is open for practice. **Start your own study**
@@ -21,7 +28,7 @@ replaces it.
 - **Atlas.** Every word's core is on one map, above the words that nest, overlap, or look like two
   spellings of one. Click a chip to see what people call it.
 - **Words.** See one word's core and disputed edge, each speaker's border, and who is on each side
-  of any chip. Combine or separate spellings here.
+  of any chip, and who draws it differently. Combine or separate spellings here.
 - **Share.** Download a sheet for the community, a word or a speaker, all of them to print, or the
   answers as CSV.
 - **Study** has backups. A browser holds one study and may clear it, so download one often. A backup
@@ -46,6 +53,21 @@ It's kept for each speaker's answer for each spelling, and begins as the whole c
 - For combined spellings, a speaker includes a chip if they gave it under any. Otherwise they leave
   it out if it was shown under any spelling for which they have chips. Otherwise it wasn't shown.
 - The atlas slashes a chip only if nobody was shown it for anything.
+
+## Who draws a word differently
+
+On Words, under **Speaker by speaker**, each map has the core's border as well as the speaker's own,
+and a line such as "Drops 3 core chips · adds 9". The core is the large map's, and follows the slider.
+
+- A speaker **drops** the core chips that they were shown for the word and left out. They **add**
+  their chips that are outside the core, even one that nobody else was asked about. If both figures
+  are 0, the line is "No difference from the core".
+- **Most different first** goes by the two figures added together, with ties by code. The page begins
+  on **By code**, and keeps the choice until it's reloaded. It isn't saved, or a step to undo.
+- Someone who has a comment and no chips has no line, and comes last in Most different first. Their
+  map still has the core's border.
+- A word with no core has no lines or core borders, and both orders are by code.
+- This is for the team. No sheet or CSV has the lines, the order, or a core on a speaker's map.
 
 ## Bringing in another device's work
 
@@ -74,7 +96,8 @@ either study has invented speakers.
 - **An answer** is its chips, star and what was shown, and moves whole. The file's is taken where
   the speaker has never answered that spelling here. An answer whose chips were all erased is still
   an answer. A blank name or comment takes the file's too. Where both studies have an answer, a name
-  or a comment, and they differ, you choose, starting on yours.
+  or a comment, and they differ, you choose, starting on yours. Both answers' maps mark each chip that
+  was given, starred or shown in one and not in the other.
 - For unanswered spellings, a new speaker keeps what the file says they were shown, and a known one
   keeps yours.
 
