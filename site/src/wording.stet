@@ -1,6 +1,7 @@
 // Sentences that several screens and sheets use.
 import ./rules/agreement { Territory, best_examples }
 import ./rules/chart { Chip, chip_name }
+import ./rules/departures { Departure }
 import ./rules/lexicon { Word }
 import ./rules/regions { fewest_regions, regions }
 import ./rules/relations { Finding }
@@ -52,6 +53,11 @@ pub fn core_and_edge(territory: Territory) -> Text {
 
 pub fn speaker_summary(speaker: Speaker, word: Word) -> Text {
   "{extent(speaker.territory(word.spellings), speaker.unseen_for(word.spellings))} · {best_example(best_examples(speaker, word))}"
+}
+
+pub fn departure_summary(departure: Departure) -> Text {
+  if departure.total() == 0 { return "No difference from the core" }
+  "Drops {departure.drops.with_noun("core chip", "core chips")} · adds {departure.adds}"
 }
 
 pub fn answer_summary(answer: Answer) -> Text {

@@ -10,4 +10,5 @@ li { margin: 0; }
 p { margin-block: 0.35rem 0; }
 p a { color: inherit; }
 small { color: var(--muted-foreground); }
+.departure { font-size: 0.9rem; font-weight: 600; }
 blockquote { margin: 0.35rem 0 0; font-size: 0.9rem; white-space: pre-line; overflow-wrap: anywhere; }

@@ -1,31 +1,34 @@
 import ../drawing/word_maps { speaker_map }
-import ../rules/agreement { users }
+import ../rules/agreement { Territory, users }
+import ../rules/departures { Departure, departures }
 import ../rules/lexicon { Word }
 import ../rules/speaker { Speaker }
 import ../rules/study { SpeakerId, code }
 import ../state/address { record_link }
 import ../state/notebook
 import ../state/viewing
-import ../wording { speaker_summary }
+import ../wording { departure_summary, speaker_summary }
 import ./chart_view { Chart }
 
 // Each speaker's own map of a word, with their comments. Someone who only commented is here too.
-pub view SpeakerMaps(word: Word) {
+pub view SpeakerMaps(territory: Territory) {
+  live word = territory.word
   live heard = notebook.survey.speakers.keys()
-    .filter(id => users(notebook.survey, word).has(id) or not comments(id, word).is_empty())
+    .filter(id => users(notebook.survey, @word).has(id) or not comments(id, @word).is_empty())
+  live figures = departures(notebook.survey, territory)
 
   <section>
     <h2>"Speaker by speaker"</h2>
     if @heard.is_empty() {
       <p class="muted">
         "Nobody has given chips for this word. "
-        <a href={record_link(none, word.id)}>"Record it"</a>
+        <a href={record_link(none, @word.id)}>"Record it"</a>
       </p>
     }
     <ul class="speaker-maps">
       for id in @heard key Int(id) {
         speaker = notebook.survey.speakers.get(id) else continue
-        <SpeakerMap id={id} speaker={speaker} word={word}/>
+        <SpeakerMap id={id} speaker={speaker} word={@word} departure={@figures.get(id)}/>
       }
     </ul>
   </section>
@@ -37,7 +40,7 @@ fn comments(id: SpeakerId, word: Word) -> List<Text> {
     .filter(it => not it.is_blank())
 }
 
-view SpeakerMap(id: SpeakerId, speaker: Speaker, word: Word) {
+view SpeakerMap(id: SpeakerId, speaker: Speaker, word: Word, departure: Departure?) {
   spelling = word.spellings.first_where(it => speaker.knows(it)) else word.id
 
   <li>
@@ -51,6 +54,7 @@ view SpeakerMap(id: SpeakerId, speaker: Speaker, word: Word) {
       <a href={record_link(id, spelling)}><b>{code(id)}</b></a> " "
       <small>{speaker_summary(speaker, word)}</small>
     </p>
+    if departure is some(it) { <div class="departure">{departure_summary(it)}</div> }
     for i, comment in comments(id, word) key i { <blockquote>{comment}</blockquote> }
   </li>
 }

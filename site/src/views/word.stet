@@ -71,6 +71,6 @@ view WordDetail(territory: Territory) {
       <Disputes territory={territory} chosen={chip} on.pick={@picked = value}/>
     </div>
   }
-  <SpeakerMaps word={@word}/>
+  <SpeakerMaps territory={territory}/>
   <div class="columns"><Relations word={@word}/><Spellings word={@word}/></div>
 }
