@@ -15,6 +15,9 @@ const chip_colors: List<Color> = all_chips().map(chip => generate(chip))
 pub const ink = colors.rgb(32, 30, 28)
 pub const white = colors.rgb(255, 255, 255)
 
+// For what's laid over a speaker's map. It's more vivid than any chip.
+pub const highlight = colors.rgb(230, 0, 190)
+
 // Colors are judged against their surround, so the chart has this neutral one in every theme.
 pub const board = colors.rgb(233, 233, 233)
 

@@ -7,7 +7,7 @@ import ../rules/speaker { Answer, Speaker, SpellingId }
 import ../rules/study { SpeakerId, Survey }
 import ./layout { Layout }
 import ./outline { outline }
-import ./paint { ink, shade_of, white }
+import ./paint { highlight, ink, shade_of, white }
 import ./picture { Line, Picture, Tile, speck }
 
 fn add_border(edit picture: Picture, chips: Set<Chip>, unseen: Set<Chip>) {
@@ -34,6 +34,18 @@ pub fn speaker_map(layout: Layout, speaker: Speaker, word: Word) -> Picture {
     speaker.unseen_for(word.spellings),
     best_examples(speaker, word),
   )
+}
+
+// To lay over a speaker's map. It runs outside their own border, so that one they share shows both.
+pub fn core_border(layout: Layout, territory: Territory) -> List<Line> {
+  core = territory.chips(:core)
+  if core.is_empty() { return [] }
+  border = outline(layout, core, territory.chips(:unseen), -6)
+  [
+    Line { path: border.sure, color: white, width: 9 },
+    Line { path: border.sure, color: highlight, width: 5 },
+    Line { path: border.unsure, color: highlight, width: 4, is_dotted: true },
+  ]
 }
 
 pub fn answer_map(layout: Layout, answer: Answer) -> Picture {

@@ -77,3 +77,15 @@ test "a tile's middle is its cell's, whatever its size and whichever chips weren
   expect picture.tiles.all(tile => cells.has((tile.chip, tile.middle())))
   expect Set.of(picture.tiles.map(tile => tile.middle())).size == picture.tiles.size
 }
+
+test "the core's border runs outside a speaker's own, and is dotted where nobody saw the next chip" {
+  study = village()
+  lines = core_border(Layout {}, Territory(study.survey, word(study, "kira"), 75))
+  expect lines.map(line => (pieces(line.path), line.is_dotted))
+    == [(5, false), (5, false), (1, true)]
+  own = speaker_map(Layout {}, study.survey.speakers.values()[0], word(study, "kira")).lines
+
+  // The top of F1's cell is at 166.
+  expect own[1].path.starts_with("M69 166") and lines[1].path.starts_with("M62 160")
+  expect lines[1].color != own[1].color
+}

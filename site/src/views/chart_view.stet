@@ -1,6 +1,6 @@
 import ../drawing/layout { Layout, chart_height }
 import ../drawing/paint { color_of }
-import ../drawing/picture { Picture }
+import ../drawing/picture { Line, Picture }
 import ../drawing/stroke { Point }
 import ../rules/chart { Chip, chip_name }
 
@@ -33,7 +33,17 @@ pub view Shapes(picture: Picture, has_ticks: Bool) {
     />
   }
   <path class="hatching" d={picture.hatching}/>
-  for i, line in picture.lines key i {
+  <Lines lines={picture.lines}/>
+  for i, star in picture.stars key i {
+    <path class="star" data-chip={chip_name(star.chip)} d={star.path}/>
+  }
+  for i, label in picture.labels key i {
+    <text class="place-name" x={label.x} y={label.y + 6} fill="{label.color}">{label.text}</text>
+  }
+}
+
+pub view Lines(lines: [Line]) {
+  for i, line in lines key i {
     <path
       class="line"
       class.dotted={line.is_dotted}
@@ -41,12 +51,6 @@ pub view Shapes(picture: Picture, has_ticks: Bool) {
       stroke="{line.color}"
       stroke-width={line.width}
     />
-  }
-  for i, star in picture.stars key i {
-    <path class="star" data-chip={chip_name(star.chip)} d={star.path}/>
-  }
-  for i, label in picture.labels key i {
-    <text class="place-name" x={label.x} y={label.y + 6} fill="{label.color}">{label.text}</text>
   }
 }
 

@@ -1,4 +1,6 @@
-import ../drawing/word_maps { speaker_map }
+import ../drawing/paint { highlight }
+import ../drawing/picture { Line }
+import ../drawing/word_maps { core_border, speaker_map }
 import ../rules/agreement { Territory, users }
 import ../rules/departures { Departure, departures }
 import ../rules/lexicon { Word }
@@ -8,7 +10,7 @@ import ../state/address { record_link }
 import ../state/notebook
 import ../state/viewing
 import ../wording { departure_summary, speaker_summary }
-import ./chart_view { Chart }
+import ./chart_view { Chart, Lines }
 
 // Each speaker's own map of a word, with their comments. Someone who only commented is here too.
 pub view SpeakerMaps(territory: Territory) {
@@ -16,6 +18,7 @@ pub view SpeakerMaps(territory: Territory) {
   live heard = notebook.survey.speakers.keys()
     .filter(id => users(notebook.survey, @word).has(id) or not comments(id, @word).is_empty())
   live figures = departures(notebook.survey, territory)
+  live core = core_border(viewing.layout, territory)
 
   <section>
     <h2>"Speaker by speaker"</h2>
@@ -25,13 +28,28 @@ pub view SpeakerMaps(territory: Territory) {
         <a href={record_link(none, @word.id)}>"Record it"</a>
       </p>
     }
+    if not @core.is_empty() { <BorderKey/> }
     <ul class="speaker-maps">
       for id in @heard key Int(id) {
         speaker = notebook.survey.speakers.get(id) else continue
-        <SpeakerMap id={id} speaker={speaker} word={@word} departure={@figures.get(id)}/>
+        <SpeakerMap
+          id={id}
+          speaker={speaker}
+          word={@word}
+          departure={@figures.get(id)}
+          core={@core}
+        />
       }
     </ul>
   </section>
+}
+
+view BorderKey() {
+  <div class="legend">
+    <span><i class="own"></i>"The speaker's border"</span>
+    <span><i style.background-color="{highlight}"></i>"The core's border"</span>
+    <span>"A core chip that a speaker wasn't shown isn't counted as dropped."</span>
+  </div>
 }
 
 fn comments(id: SpeakerId, word: Word) -> List<Text> {
@@ -40,7 +58,7 @@ fn comments(id: SpeakerId, word: Word) -> List<Text> {
     .filter(it => not it.is_blank())
 }
 
-view SpeakerMap(id: SpeakerId, speaker: Speaker, word: Word, departure: Departure?) {
+view SpeakerMap(id: SpeakerId, speaker: Speaker, word: Word, departure: Departure?, core: [Line]) {
   spelling = word.spellings.first_where(it => speaker.knows(it)) else word.id
 
   <li>
@@ -49,7 +67,9 @@ view SpeakerMap(id: SpeakerId, speaker: Speaker, word: Word, departure: Departur
       has_ticks={false}
       role="img"
       aria-label="{code(id)}'s map"
-    />
+    >
+      <g class="core-border"><Lines lines={core}/></g>
+    </Chart>
     <p>
       <a href={record_link(id, spelling)}><b>{code(id)}</b></a> " "
       <small>{speaker_summary(speaker, word)}</small>

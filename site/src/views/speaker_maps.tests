@@ -1,6 +1,6 @@
 import json
 import test_tabs { BrowserTab, css, role }
-import ../page_helpers { open_saved, open_study }
+import ../page_helpers { open_saved, pieces }
 import ../rules/fixtures { chips, first_visit, spelling, study_of }
 import ../rules/study { Study }
 
@@ -22,6 +22,14 @@ fn listed(tab: BrowserTab) -> List<Text> {
   tab.texts(css(".speaker-maps :is(b, .departure, blockquote)"))
 }
 
+// How many sides of chips the core's border runs along, on each speaker's map.
+fn core_sides(tab: BrowserTab) -> List<Int> {
+  List.filled_by(
+    tab.count(css(".speaker-maps li")),
+    at => pieces(tab, ".speaker-maps li:nth-child({at + 1}) .core-border .line:nth-child(2)"),
+  )
+}
+
 const kira_by_code: List<Text> = [
   "S01", same,
   "S02", "Drops 0 core chips · adds 1",
@@ -36,6 +44,18 @@ test "each speaker's line says what they drop and add, and follows the slider" {
   tab.type(slider, "100")
   expect tab.texts(css(".summary")) == ["Core: 18 chips in 1 region · 22 disputed"]
   expect tab.texts(css(".departure")) == [12, 13, 3, 18].map(n => "Drops 0 core chips · adds {n}")
+}
+
+test "the core's border is on every speaker's map, and follows the slider and the turned chart" {
+  tab = open_words(village())
+  expect core_sides(tab) == [26, 26, 26, 26]
+  tab.type(slider, "100")
+  expect core_sides(tab) == [18, 18, 18, 18]
+  tab.click("Turn left")
+
+  // E17 is now in the 13th column, where its cell's top left corner is at 350, 134.
+  border = css(".speaker-maps li:first-child .core-border .line:nth-child(2)")
+  expect (tab.attribute(border, "d") else "").starts_with("M350 128")
 }
 
 test "a speaker who wasn't shown half of the core doesn't drop it" {
@@ -61,9 +81,11 @@ test "a comment alone has no line, and nobody has one once the core has gone" {
   study.set_comment(SpeakerId(1), suki, "Never heard it")
   tab = open_saved(json.encode(study), "/?screen=word&word=2")
   expect listed(tab) == ["S01", "Never heard it", "S02", same, "S03", same]
+  expect core_sides(tab) == [6, 6, 6] and tab.is_visible("The core's border")
 
   study.mark(SpeakerId(3), suki, :erase, chips("B5 B6"))
   study.mark(SpeakerId(3), suki, :include, chips("B7 B8"))
   tab.store(:unsent, "study", json.encode(study))
   expect listed(tab) == ["S01", "Never heard it", "S02", "S03"]
+  expect tab.count(css(".core-border .line")) == 0 and not tab.is_visible("The core's border")
 }
