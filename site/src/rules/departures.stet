@@ -35,3 +35,24 @@ pub fn departures(survey: Survey, territory: Territory) -> Map<SpeakerId, Depart
 
   found
 }
+
+pub table Order  | label: Str {
+  by_code        | "By code"
+  most_different | "Most different first"
+}
+
+pub fn Order.arrange(
+  self,
+  speakers: [SpeakerId],
+  figures: Map<SpeakerId, Departure>,
+) -> List<SpeakerId> {
+  match self {
+    :by_code => speakers.sorted_by(id => Int(id))
+    :most_different => speakers.sorted_by(id => (rank(figures.get(id)), Int(id)))
+  }
+}
+
+// The lowest comes first. Someone with no figures follows even those who don't differ at all.
+fn rank(figures: Departure?) -> Int {
+  if figures is some(it) { -it.total() } else { 1 }
+}

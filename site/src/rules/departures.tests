@@ -35,3 +35,9 @@ test "someone whose chips were all erased drops nothing" {
 test "a word that only one speaker gave, or nobody, has no core to differ from" {
   expect figures(study_of([each("kira: F1", "kira:")])).is_empty()
 }
+
+test "codes go by their numbers, whatever order they come in" {
+  speakers = [100, 9, 99].map(number => SpeakerId(number))
+  tied = Map.of(speakers, id => (id, Departure { drops: 1, adds: 1 }))
+  expect each(Order.all).arrange(speakers, tied).map(id => Int(id)) == [9, 99, 100]
+}

@@ -6,6 +6,7 @@
   list-style: none;
 }
 
+header { margin-block-end: 0.75rem; }
 li { margin: 0; }
 p { margin-block: 0.35rem 0; }
 p a { color: inherit; }

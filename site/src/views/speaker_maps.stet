@@ -2,7 +2,7 @@ import ../drawing/paint { highlight }
 import ../drawing/picture { Line }
 import ../drawing/word_maps { core_border, speaker_map }
 import ../rules/agreement { Territory, users }
-import ../rules/departures { Departure, departures }
+import ../rules/departures { Departure, Order, departures }
 import ../rules/lexicon { Word }
 import ../rules/speaker { Speaker }
 import ../rules/study { SpeakerId, code }
@@ -11,6 +11,8 @@ import ../state/notebook
 import ../state/viewing
 import ../wording { departure_summary, speaker_summary }
 import ./chart_view { Chart, Lines }
+
+var order = Order.by_code
 
 // Each speaker's own map of a word, with their comments. Someone who only commented is here too.
 pub view SpeakerMaps(territory: Territory) {
@@ -21,7 +23,10 @@ pub view SpeakerMaps(territory: Territory) {
   live core = core_border(viewing.layout, territory)
 
   <section>
-    <h2>"Speaker by speaker"</h2>
+    <header>
+      <h2>"Speaker by speaker"</h2>
+      if not @heard.is_empty() { <OrderButtons/> }
+    </header>
     if @heard.is_empty() {
       <p class="muted">
         "Nobody has given chips for this word. "
@@ -30,7 +35,7 @@ pub view SpeakerMaps(territory: Territory) {
     }
     if not @core.is_empty() { <BorderKey/> }
     <ul class="speaker-maps">
-      for id in @heard key Int(id) {
+      for id in @order.arrange(@heard, @figures) key Int(id) {
         speaker = notebook.survey.speakers.get(id) else continue
         <SpeakerMap
           id={id}
@@ -42,6 +47,14 @@ pub view SpeakerMaps(territory: Territory) {
       }
     </ul>
   </section>
+}
+
+view OrderButtons() {
+  <div class="segmented" role="group" aria-label="Order of speakers">
+    for choice in Order.all {
+      <button aria-pressed={@order == choice} on.click={@order = choice}>{choice.label}</button>
+    }
+  </div>
 }
 
 view BorderKey() {
