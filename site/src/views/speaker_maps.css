@@ -16,3 +16,6 @@ blockquote { margin: 0.35rem 0 0; font-size: 0.9rem; white-space: pre-line; over
 .legend { margin-block: 0 0.75rem; }
 .legend i { width: 1.1rem; height: 4px; border-radius: 2px; }
 .legend .own { height: 2px; background: #201e1c; outline: 2px solid #fff; }
+
+/* Round white or black, the core's border runs along the chart's very edge. */
+li > :global(svg) { overflow: visible; }
