@@ -5,7 +5,7 @@ import ../rules/chart { Chip }
 import ../rules/lexicon { Word }
 import ../rules/speaker { Answer, Speaker, SpellingId }
 import ../rules/study { SpeakerId, Survey }
-import ./layout { Layout }
+import ./layout { Layout, cell_height, cell_width }
 import ./outline { outline }
 import ./paint { highlight, ink, shade_of, white }
 import ./picture { Line, Picture, Tile, speck }
@@ -48,13 +48,28 @@ pub fn core_border(layout: Layout, territory: Territory) -> List<Line> {
   ]
 }
 
-pub fn answer_map(layout: Layout, answer: Answer) -> Picture {
-  small_map(
+// Each of the `marked` chips has a frame, whether or not it's in the answer.
+pub fn answer_map(layout: Layout, answer: Answer, marked: Set<Chip>) -> Picture {
+  var picture = small_map(
     layout,
     answer.chips,
     answer.unshown(),
     answer.chips.filter(chip => answer.best == chip),
   )
+
+  var path = ""
+  for place in layout.places() {
+    if not marked.has(place.chip) { continue }
+    (left, top) = (place.x - cell_width / 2, place.y - cell_height / 2)
+    path.add("M{left} {top}h{cell_width}v{cell_height}h-{cell_width}Z")
+  }
+
+  // The border is drawn again on top, since nothing else shows that a pale chip was given.
+  border = picture.lines.filter(line => line.color == ink)
+  picture.lines.push(Line { path, color: white, width: 9 })
+  picture.lines.push(Line { path, color: highlight, width: 5 })
+  picture.lines.append(border)
+  picture
 }
 
 fn small_map(layout: Layout, chips: Set<Chip>, unseen: Set<Chip>, starred: Set<Chip>) -> Picture {

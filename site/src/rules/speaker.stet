@@ -16,6 +16,15 @@ pub type Answer {
 
 pub fn Answer.unshown(self) -> Set<Chip> { @unseen }
 
+// The chips that were given, starred or shown in one answer and not in the other.
+pub fn Answer.differing_chips(self, other: Answer) -> Set<Chip> {
+  Set.of(all_chips().filter(
+    chip => @chips.has(chip) != other.chips.has(chip)
+      or (@best == chip) != (other.best == chip)
+      or @unseen.has(chip) != other.unseen.has(chip)
+  ))
+}
+
 fn Answer.hide(edit self, chips: Set<Chip>) {
   proved require every chip in chips { not @chips.has(chip) }
   claim identical(self, Answer { ..old self, unseen: @unseen })

@@ -11,3 +11,4 @@ fieldset {
 .version { display: grid; align-content: start; gap: 0.35rem; padding: 0.6rem; border: 1px solid var(--border); border-radius: 10px; }
 .version.chosen { border-color: var(--foreground); }
 blockquote { margin: 0; font-size: 0.9rem; white-space: pre-line; }
+fieldset > p { grid-column: 1 / -1; margin: 0; font-size: 0.85rem; }

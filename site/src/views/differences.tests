@@ -1,9 +1,10 @@
 import json
 import test_tabs { BrowserTab, css, open_tab }
+import ../drawing/layout { Layout }
 import ../page_helpers { pieces }
-import ../rules/fixtures { chips, spelling }
+import ../rules/fixtures { chips, names, spelling, study_of }
 import ../rules/study { SpeakerId }
-import ./two_devices { bring_in, cards, pooled, preview, upriver }
+import ./two_devices { bring_in, cards, open_device, pooled, preview, upriver }
 
 with test_tabs
 
@@ -93,4 +94,32 @@ test "a choice doesn't replace what another tab has written since" {
   expect tab.is_checked("Keep mine: S04's name")
   tab.click("Bring in")
   expect notes(tab) == ["like annatto", "Name F"]
+}
+
+// The chips that are framed on my map, and on the file's.
+fn framed(tab: BrowserTab) -> List<Text> {
+  [".chosen", ".version:not(.chosen)"].map(side => {
+    path = tab.attribute(css("{side} .line[stroke-width='5']"), "d") else ""
+    places = Layout {}.places().filter(it => path.contains("M{it.x - 12} {it.y - 16}h24v32"))
+    expect places.size == pieces(tab, "{side} .line[stroke-width='5']")
+    names(Set.of(places.map(it => it.chip)))
+  })
+}
+
+fn compare(mine: Str, theirs: Str) -> BrowserTab {
+  tab = open_device(study_of([mine]))
+  preview(tab, json.encode(study_of([theirs])))
+  tab
+}
+
+test "both maps mark the chips that differ, even where the captions are the same" {
+  set_time_limit(120s)
+  (mine, theirs, marked, count) = each(
+    ("kira: E16-G25 H17 *F18", "kira: E16-G25 H18 *F19", "F18 F19 H17 H18", "4 chips"),
+    ("kira: F1 F2", "kira: F1 *F2", "F2", "1 chip"),
+    ("kira: *F1; unseen: A0 F3", "kira: *F1; unseen: F3 F40", "F40 A0", "2 chips"),
+  )
+  tab = compare(mine, theirs)
+  expect framed(tab) == [marked, marked]
+  expect tab.texts(css(".differences p")) == ["They differ on {count}, framed on both maps."]
 }
