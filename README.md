@@ -56,8 +56,9 @@ It's kept for each speaker's answer for each spelling, and begins as the whole c
 
 ## Who draws a word differently
 
-On Words, under **Speaker by speaker**, each map has the core's border as well as the speaker's own,
-and a line such as "Drops 3 core chips · adds 9". The core is the large map's, and follows the slider.
+On Words, under **Speaker by speaker**, each map has the core's border in magenta, just outside where
+the speaker's own would run, and a line such as "Drops 3 core chips · adds 9". The core is the large
+map's, and follows the slider.
 
 - A speaker **drops** the core chips that they were shown for the word and left out. They **add**
   their chips that are outside the core, even one that nobody else was asked about. If both figures
@@ -96,8 +97,8 @@ either study has invented speakers.
 - **An answer** is its chips, star and what was shown, and moves whole. The file's is taken where
   the speaker has never answered that spelling here. An answer whose chips were all erased is still
   an answer. A blank name or comment takes the file's too. Where both studies have an answer, a name
-  or a comment, and they differ, you choose, starting on yours. Both answers' maps mark each chip that
-  was given, starred or shown in one and not in the other.
+  or a comment, and they differ, you choose, starting on yours. Both answers' maps frame each chip
+  that was given, starred or shown in one and not in the other.
 - For unanswered spellings, a new speaker keeps what the file says they were shown, and a known one
   keeps yours.
 
@@ -119,6 +120,8 @@ Its limits:
 | Combining and separating lose nothing. | Combining joins two words and no others. Separating takes out one spelling and leaves the rest together. Neither changes an answer, what was shown, a comment or how anything is written. The list of words has each spelling in exactly one word. | A word's label and meaning. |
 | The codes beside a chip say who is on each side. | Each list has exactly the speakers who include the chip, leave it out, weren't shown it or didn't give the word, once each. The lists add up to the chip's votes. | Printing them under the right heading, and each code below its own map. |
 | A chip is in the **core** if at least two speakers, and at least 75% of those asked, include it. It's **disputed** if someone includes it, but fewer than that share. The slider changes the share. | That, for any share. No core chip is opposed by most, and no disputed chip lacks someone on each side. | That the share begins at 75%, that the maps and sheets follow the slider, and the order of the most divided chips. |
+| A speaker's line says how they differ from the core. | They drop exactly the core chips that they were shown and left out, and add exactly their chips outside the core. Both figures are 0 just if they agree with the core on every chip that they were shown. Just those who gave chips have figures, and only if the word has a core. | The line's wording, that it's under the right map and follows the slider and each change, and the core's border. |
+| Either order lists the same speakers. | Each order rearranges the speakers that it's given, and loses or repeats nobody. One is by code. The other is by the two figures' sum, largest first, then those with no figures, with ties by code. | Who is listed, and that their maps and comments go with them. That the choice lasts until a reload, and changes no study or download. |
 | A word **seems to sit inside** another if it does for more than half of those who gave both and saw enough to tell, and for at least two. It does for a speaker if nine tenths of its chips are in the other, but not the reverse. | Every finding's relation and figures follow from the speakers' answers. The findings for the atlas and the community's sheet have every nesting, with the inner word first. | That those also have every overlap and sameness, each pair once, and their order and wording. |
 | Every answer and comment belongs to a spelling in the study. No spelling is blank or there twice. | Every change to a study keeps to this, so a new word starts with no chips or comments. A spelling is refused only if it's blank or taken. | That the comparison ignores capitals and keeps accents. |
 | What's typed is kept where it was typed. | Writing a name or a comment stores exactly that text, and changes nobody's other names or comments. Correcting a spelling leaves it in its word, with its answers. | That the page passes on the chosen speaker and spelling, and that Undo brings back text that was typed over. |
@@ -126,6 +129,7 @@ Its limits:
 | Sheets and the CSV show codes, and never a speaker's name or comments. | Writing a name or a comment doesn't change the survey, a type that has no place for either. No two speakers of a study have the same code. | That downloads are made from the survey, and whether it has invented speakers, alone: they're the same, byte for byte, with and without names and comments. The title, spellings and meanings are printed as they were typed, except that the CSV puts a ' before one that a spreadsheet would run as a formula. |
 | Bringing in a file changes none of your codes, and replaces nothing unless you choose that. | Your title, codes and identities stay. So do your spellings' texts, written meanings and combinations, and each answer, written name and written comment that you didn't choose to replace. | New speakers' codes and origins, new spellings and their words, filling blank meanings, unticking, and what was shown for unanswered spellings. The preview, the refusals, and that the page passes on your choices. |
 | An answer that comes in is exactly the file's. | For each speaker and spelling that the study ends up with, the file's answer for that identity and text is taken whole, just if there was none here or you chose it. Names and comments go likewise. Every ticked speaker and spelling is added. | That the file is read as it was written. |
+| The preview marks where two answers differ. | The chips to mark are exactly those that were given, starred or shown in one answer and not the other. There's at least one whenever the answers differ. | Framing those chips on both maps. |
 | No identity is in a study twice, and a removed speaker isn't brought back. | Every change to a study keeps identities distinct. Removing a speaker remembers theirs, and bringing in never adds one that's remembered. Bringing in the same file again with the same choices changes nothing. | That identities and removals last through Undo, reloads and backups. |
 | A study from an earlier release opens with the same figures. | Converting one of its speakers keeps their chips and stars, and gives every spelling the chips that they were shown. | Reading the file, and that its CSV is the same, byte for byte. |
 

@@ -16,13 +16,25 @@ pub type Answer {
 
 pub fn Answer.unshown(self) -> Set<Chip> { @unseen }
 
+// All that an answer says about one chip.
+spec fn Answer.about(self, chip: Chip) -> (Bool, Bool, Bool) {
+  (@chips.has(chip), @best == chip, @unseen.has(chip))
+}
+
 // The chips that were given, starred or shown in one answer and not in the other.
 pub fn Answer.differing_chips(self, other: Answer) -> Set<Chip> {
-  Set.of(all_chips().filter(
-    chip => @chips.has(chip) != other.chips.has(chip)
-      or (@best == chip) != (other.best == chip)
-      or @unseen.has(chip) != other.unseen.has(chip)
-  ))
+  claim every chip: Chip { result.has(chip) == (@about(chip) != other.about(chip)) }
+
+  // Nobody is asked to choose between two answers without being shown a difference.
+  claim result.is_empty() == (self == other)
+
+  Set.of(
+    all_chips().filter(
+      chip => @chips.has(chip) != other.chips.has(chip)
+        or (@best == chip) != (other.best == chip)
+        or @unseen.has(chip) != other.unseen.has(chip)
+    )
+  )
 }
 
 fn Answer.hide(edit self, chips: Set<Chip>) {
