@@ -110,34 +110,37 @@ Its limits:
 
 ## The rules
 
+The proofs are in site/src/rules, and cover how a study changes and how its figures are worked out.
+The rest is only tested: that the page acts on what you chose, what the screens, sheets and CSV show,
+the suggestions to combine, Undo, saving and backups.
+
 | Rule | What's proved | What's only tested |
 |-|-|-|
 | The hue axis wraps, so a region that crosses the chart's edge is one region. | Hue 40 touches hue 1. Each chip of a set is in exactly one region, each region is connected, and touching chips are never split. | Drawing the border, and saying that regions may join where chips weren't shown. |
-| A chip that a speaker wasn't shown for a word isn't a vote against that word. | A chip's votes against are exactly the speakers who left it out, and saw it under a spelling of the word for which they have chips. Nobody's answer has a chip that they weren't shown for it. A speaker who gave two words is left out of their comparison just if one of the two tests of seeing enough, below, would change it. Nobody is said to tell two words apart if those agree wherever both were shown. | That a community that agrees gets the same finding when some saw fewer chips. The slashes and dotted borders on maps, and leaving such chips out of the suggestions to combine. |
-| Words may overlap, and marking changes only what was marked. | What each tool does, by a stroke or a click. It changes one speaker, and either one spelling's chips or what they were shown. Without All their words, it changes nothing about another spelling that they've answered. If that speaker or spelling is gone, it changes nothing. | Which chips a gesture picks, and that the page passes on the chosen speaker, spelling, tool and All their words. |
-| A best example is one of the word's chips. | That, and a star stays until it's moved, taken off or its chip is erased. Starring takes no chip away. | |
+| A chip that a speaker wasn't shown for a word isn't a vote against that word. | A chip's votes against are exactly the speakers who left it out, and saw it under a spelling of the word for which they have chips. Nobody's answer has a chip that they weren't shown for it. A speaker who gave two words counts in comparing them unless they didn't see enough to tell, which is defined below. Nobody is said to tell two words apart if those agree wherever both were shown. | That a community that agrees gets the same finding when some saw fewer chips. The slashes and dotted borders on maps, and leaving such chips out of the suggestions to combine. |
+| Words may overlap, and marking changes only what was marked. | What each tool does, by a stroke or a click. It changes one speaker, and either one spelling's chips or what they were shown. Without All their words, it changes nothing about another spelling that they've answered. If that speaker or spelling is gone, it changes nothing. | Which chips a gesture picks. |
+| A best example is one of the word's chips. | The whole rule. No tool removes a star unless you move it, take it off or erase its chip. Starring takes no chip away. | |
 | Combined spellings count each speaker once per chip. | A chip's votes in favor are exactly the speakers who gave it under any of the spellings, and its stars are counted the same way. | That a speaker's own map has all of the spellings. |
 | Combining and separating lose nothing. | Combining joins two words and no others. Separating takes out one spelling and leaves the rest together. Neither changes an answer, what was shown, a comment or how anything is written. The list of words has each spelling in exactly one word. | A word's label and meaning. |
 | The codes beside a chip say who is on each side. | Each list has exactly the speakers who include the chip, leave it out, weren't shown it or didn't give the word, once each. The lists add up to the chip's votes. | Printing them under the right heading, and each code below its own map. |
-| A chip is in the **core** if at least two speakers, and at least 75% of those asked, include it. It's **disputed** if someone includes it, but fewer than that share. The slider changes the share. | That, for any share. No core chip is opposed by most, and no disputed chip lacks someone on each side. | That the share begins at 75%, that the maps and sheets follow the slider, and the order of the most divided chips. |
-| A speaker's line says how they differ from the core. | They drop exactly the core chips that they were shown and left out, and add exactly their chips outside the core. Both figures are 0 just if they agree with the core on every chip that they were shown. Just those who gave chips have figures, and only if the word has a core. | The line's wording, that it's under the right map and follows the slider and each change, and the core's border. |
+| A chip is in the **core** if at least two speakers, and at least 75% of those asked, include it. It's **disputed** if someone includes it, but fewer than that share. The slider changes the share. | Both definitions, wherever the slider is. No core chip is opposed by most, and no disputed chip lacks someone on each side. | That the share begins at 75%, that the maps and sheets follow the slider, and the order of the most divided chips. |
+| A speaker's line says how they differ from the core. | They drop exactly the core chips that they were shown and left out, and add exactly their chips outside the core. Both figures are 0 exactly when they agree with the core on every chip that they were shown. If the word has a core, those who gave chips have figures, and nobody else does. | The line's wording, that it's under the right map and follows the slider and each change, and the core's border. |
 | Either order lists the same speakers. | Each order rearranges the speakers that it's given, and loses or repeats nobody. One is by code. The other is by the two figures' sum, largest first, then those with no figures, with ties by code. | Who is listed, and that their maps and comments go with them. That the choice lasts until a reload, and changes no study or download. |
-| A word **seems to sit inside** another if it does for more than half of those who gave both and saw enough to tell, and for at least two. It does for a speaker if nine tenths of its chips are in the other, but not the reverse. | Every finding's relation and figures follow from the speakers' answers. The findings for the atlas and the community's sheet have every nesting, with the inner word first. | That those also have every overlap and sameness, each pair once, and their order and wording. |
+| A word **seems to sit inside** another if it does for more than half of those who gave both and saw enough to tell, and for at least two. It does for a speaker if nine tenths of its chips are in the other, but not the reverse. | Every finding's relation and figures follow from the speakers' answers. The findings for the atlas and the community's sheet have every word that sits inside another, the right way round. | That they also have every pair that overlaps or covers the same chips, once each, and their order and wording. |
 | Every answer and comment belongs to a spelling in the study. No spelling is blank or there twice. | Every change to a study keeps to this, so a new word starts with no chips or comments. A spelling is refused only if it's blank or taken. | That the comparison ignores capitals and keeps accents. |
-| What's typed is kept where it was typed. | Writing a name or a comment stores exactly that text, and changes nobody's other names or comments. Correcting a spelling leaves it in its word, with its answers. | That the page passes on the chosen speaker and spelling, and that Undo brings back text that was typed over. |
-| Removing takes only what it names. | Removing a speaker or a spelling leaves all other answers, names and comments. No change to a study gives a code out again, and nor does restoring another version of it. | That the page asks first, and that Undo, Redo and backups restore in that way. |
-| Sheets and the CSV show codes, and never a speaker's name or comments. | Writing a name or a comment doesn't change the survey, a type that has no place for either. No two speakers of a study have the same code. | That downloads are made from the survey, and whether it has invented speakers, alone: they're the same, byte for byte, with and without names and comments. The title, spellings and meanings are printed as they were typed, except that the CSV puts a ' before one that a spreadsheet would run as a formula. |
-| Bringing in a file changes none of your codes, and replaces nothing unless you choose that. | Your title, codes and identities stay. So do your spellings' texts, written meanings and combinations, and each answer, written name and written comment that you didn't choose to replace. | New speakers' codes and origins, new spellings and their words, filling blank meanings, unticking, and what was shown for unanswered spellings. The preview, the refusals, and that the page passes on your choices. |
-| An answer that comes in is exactly the file's. | For each speaker and spelling that the study ends up with, the file's answer for that identity and text is taken whole, just if there was none here or you chose it. Names and comments go likewise. Every ticked speaker and spelling is added. | That the file is read as it was written. |
-| The preview marks where two answers differ. | The chips to mark are exactly those that were given, starred or shown in one answer and not the other. There's at least one whenever the answers differ. | Framing those chips on both maps. |
-| No identity is in a study twice, and a removed speaker isn't brought back. | Every change to a study keeps identities distinct. Removing a speaker remembers theirs, and bringing in never adds one that's remembered. Bringing in the same file again with the same choices changes nothing. | That identities and removals last through Undo, reloads and backups. |
+| What's typed is kept where it was typed. | Writing a name or a comment stores exactly that text, and changes nobody's other names or comments. Correcting a spelling leaves it in its word, with its answers. | That Undo brings back text that was typed over. |
+| Removing takes only what it names. | Removing a speaker or a spelling leaves all other answers, names and comments. | That the page asks first. |
+| A code isn't given twice. | No two speakers of a study have the same code. Add speaker takes the next code, and no change to a study sets that count back. | That speakers who are brought in get unused codes, and that Undo, Redo and opening a backup with the same title keep the count. The cases where a code can still be given twice are under Other rules. |
+| Sheets and the CSV show codes, and never a speaker's name or comments. | Names and comments are kept apart from the answers, spellings and title, and writing one changes none of those. | That the sheets and the CSV leave them out: they're the same, byte for byte, with and without names and comments. The title, spellings and meanings are printed as they were typed, except that the CSV puts a ' before one that a spreadsheet would run as a formula. |
+| Bringing in a file changes none of your codes, and replaces nothing unless you choose that. | Your title, codes and identities stay. So do your spellings' texts, written meanings and combinations, and each answer, written name and written comment that you didn't choose to replace. | New speakers' codes and origins, new spellings and their words, filling blank meanings, unticking, and what was shown for unanswered spellings. The preview and the refusals. |
+| An answer that comes in is exactly the file's. | An answer that's found in the file is taken whole if you had none or you chose it, and otherwise yours stays. Names and comments go likewise. Every ticked speaker and spelling is added. | Finding the file's answer, name or comment for the same person and spelling. That the file is read as it was written. |
+| The preview marks where two answers differ. | The chips to mark are exactly those that were given, starred or shown in one answer and not the other. There's at least one whenever the answers differ. | Which answers the preview lists, and framing those chips on both maps. |
+| No identity is in a study twice, and bringing in doesn't bring back a removed speaker. Opening a backup that has them does. | Every change to a study keeps identities distinct. Removing a speaker remembers theirs, and bringing in never adds one that's remembered. Bringing in the same file again with the same choices changes nothing. | That identities and removals last through Undo, reloads and backups. |
 | A study from an earlier release opens with the same figures. | Converting one of its speakers keeps their chips and stars, and gives every spelling the chips that they were shown. | Reading the file, and that its CSV is the same, byte for byte. |
 
-The proofs are in site/src/rules, and stop there. What the screens, sheets and CSV show is only
-tested, and so are the suggestions to combine, undo, saving and backups. The CSV is compared with a
-plain model after random changes, and so are three devices that pass backups round. Opening offline,
-printing, that chips stay put on every frame after a stroke, and a study of 30 speakers and 25 words
-were tried by hand.
+The tests compare the CSV with a plain model after random changes, and do the same for three devices
+that pass backups round. Opening offline, printing, that chips stay put on every frame after a stroke,
+and a study of 30 speakers and 25 words were tried by hand.
 
 A proof says nothing about a call that panics, as when memory runs out. `stet prove` lists nothing as
 assumed, and no claim is left to tests.
