@@ -2,7 +2,7 @@
 import ./chart { Chip, all_chips, chip_name, hue_count }
 import ./lexicon { Word }
 import ./speaker { SpellingId }
-import ./study { Identity, Study }
+import ./study { Identity, SpeakerId, Study }
 
 pub fn chip(name: Str) -> Chip {
   all_chips().first_where(it => chip_name(it) == name) else panic("no chip has that name")
@@ -64,6 +64,13 @@ pub fn study_of(lines: [Str], device: u64 = 1) -> Study {
 // S03 gave kira without seeing hues 21 to 30, and nobody has been asked about suki yet.
 pub fn first_visit() -> Study {
   study_of(["kira: E16-G25; suki:", "kira: E16-G25", "unseen: B21-I30; kira: E16-G20"])
+}
+
+// Two speakers agree on kira, and S03 has given nothing yet.
+pub fn agreed_kira() -> Study {
+  var study = study_of(["kira: E16-G25 *G24", "kira: E16-G25", ""])
+  study.set_comment(SpeakerId(1), spelling(study, "kira"), "like annatto")
+  study
 }
 
 fn numbers(listed: [Chip]) -> Text { listed.map(it => "{it}").join(",") }
