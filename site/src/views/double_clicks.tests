@@ -4,6 +4,8 @@ import test_tabs { BrowserTab, css, open_tab, wait }
 import ../drawing/layout { column_x, row_y }
 import ../page_helpers { saved_study }
 import ../rules/fixtures { agreed_kira }
+import ../rules/study { Survey }
+import ./two_devices { preview, upriver }
 
 with test_tabs
 
@@ -87,4 +89,57 @@ test "doubling Cancel, Rename or a speaker's code changes nothing, but quick cli
   }
 
   expect readout(tab) == "3 chips in 1 region · no best example"
+}
+
+// Everything that a press could change. A new speaker's identity is random, so it's left out.
+fn outcome(tab: BrowserTab) -> (Survey?, Text, Int) {
+  (saved_study(tab)?.survey, tab.screen(), tab.downloads().size)
+}
+
+// Each of these ends with the control to press.
+const routes: List<List<Text>> = [
+  ["Remove speaker", "Cancel"],
+  ["Remove speaker", "Remove"],
+  ["Remove word", "Cancel"],
+  ["Edit spelling", "Cancel"],
+  ["Edit spelling", "Save word"],
+  ["Study", "Rename…", "Rename"],
+  ["Study", "Download a backup, with names"],
+  ["Atlas", "Study", "Rename…", "Cancel"],
+  ["Words", "S02"],
+  ["Share", "Every answer (CSV)"],
+  ["Add speaker"],
+  ["Add word"],
+  ["All their words"],
+  ["Add speaker", "Add speaker", "S01", "Undo"],
+]
+
+test "whatever is pressed off the chart, a double click or tap does just what one click does" {
+  set_time_limit(120s)
+  device = each(Device.all)
+  route = each(routes)
+  (once, twice) = (open_on(device, browser: "once"), open_on(device, browser: "twice"))
+  last = route[route.size - 1]
+  for tab in [once, twice] {
+    for target in route[..route.size - 1] { tab.click(target) }
+  }
+
+  if device.has_touch { once.tap(last) } else { once.click(last) }
+  press_twice(twice, device, last)
+  expect outcome(twice) == outcome(once)
+}
+
+test "wherever the window's size puts a dialog's buttons, a double click marks nothing" {
+  set_time_limit(120s)
+  tab = open_on(:laptop)
+  for width in 400..=1900 by 500 {
+    for height in 500..=1100 by 200 {
+      tab.resize(width, height)
+      preview(tab, json.encode(upriver()))
+      tab.double_click("Cancel")
+      tab.click("Remove speaker")
+      tab.double_click("Cancel")
+      expect saved_study(tab) == agreed_kira()
+    }
+  }
 }
