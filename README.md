@@ -39,6 +39,14 @@ The chart has 40 hues at 8 lightnesses, and 10 grays. It's laid out and numbered
 Color Survey's, but its colors are generated in Oklab. They aren't Munsell chips, and they vary with
 the screen or printer, so use one device for a whole study.
 
+## Clicks, fingers and keys
+
+- **The second half of a double click or tap is ignored, unless the first was on a chart.** Its
+  limit: for half a second after a click elsewhere, a chart ignores any press within 32 pixels of
+  that spot, even one that was meant. A later or farther press counts. A button, link or tick box
+  ignores what the browser counts as a second click, so two very quick presses of Undo or Turn are
+  one.
+
 ## What was shown
 
 It's kept for each speaker's answer for each spelling, and begins as the whole chart.

@@ -7,6 +7,7 @@ import widgets/tooltips
 import ./state/address { Screen }
 import ./state/notebook
 import ./views/atlas { Atlas }
+import ./views/double_clicks
 import ./views/notices { ExampleNotice, SavingProblems }
 import ./views/record { Record }
 import ./views/share { Share }
@@ -33,7 +34,12 @@ view Page() {
     }
   }
 
-  <div class="shell" on.keydown={press(event)}>
+  <div
+    class="shell"
+    on.keydown={press(event)}
+    on.pointerup={double_clicks.note_release(event)}
+    on.mount={double_clicks.drop_second_clicks()}
+  >
     <header>
       <a class="brand" href="?screen=atlas"><span class="logo"></span>"Color Word Territories"</a>
       <nav>

@@ -13,6 +13,7 @@ import ../state/notebook
 import ../state/viewing
 import ../wording { answer_summary }
 import ./chart_view { Chart, Ring, point_of }
+import ./double_clicks { is_second_half }
 import ./parts { TurnButtons }
 
 var shape = Shape.loop_round
@@ -53,7 +54,7 @@ pub view Board(id: SpeakerId, speaker: Speaker, spelling: SpellingId, choices: I
 
   fn begin(event: PointerEvent) {
     is_second_finger = @gesture is some(held) and held.pointer != event.id
-    if event.button != 0 or is_second_finger { return }
+    if event.button != 0 or is_second_finger or is_second_half(event) { return }
     @cursor = none
     @gesture = Gesture { pointer: event.id, stroke: Stroke(@shape, point_of(event, @layout)) }
   }
@@ -66,6 +67,7 @@ pub view Board(id: SpeakerId, speaker: Speaker, spelling: SpellingId, choices: I
   }
 
   fn finish(event: PointerEvent) {
+    event.stop_propagation()
     if @gesture?.pointer != event.id { return }
     stroke = (@gesture.take() else return).stroke
     if stroke.clicked(@layout) is some(chip) {

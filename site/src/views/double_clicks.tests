@@ -37,13 +37,20 @@ fn press_twice(tab: BrowserTab, device: Device, target: Str) {
   box = tab.bounding_box(target)
   tab.tap(target)
   wait(150ms)
-  page = tab.bounding_box(css("html"))
-  tab.finger_down(css("html"), box.x + box.width / 2.0 - page.x, box.y + box.height / 2.0 - page.y)
+  top = css(if tab.count(css("dialog[open]")) > 0 { "dialog[open]" } else { "html" })
+  corner = tab.bounding_box(top)
+  tab.finger_down(top, box.x + box.width / 2.0 - corner.x, box.y + box.height / 2.0 - corner.y)
   tab.finger_up()
 }
 
 fn point(tab: BrowserTab, hue: Int, row: Int) {
   tab.point_at("Color chart", F64(column_x(hue - 1)), F64(row_y(row)))
+}
+
+fn click_chip(tab: BrowserTab, hue: Int, row: Int) {
+  point(tab, hue, row)
+  tab.pointer_down()
+  tab.pointer_up()
 }
 
 fn readout(tab: BrowserTab) -> Text { tab.texts(css(".summary")).join("") }
@@ -83,9 +90,7 @@ test "doubling Cancel, Rename or a speaker's code changes nothing, but quick cli
   tab.click("S03")
   for hue in 5..=7 {
     wait(100ms)
-    point(tab, hue, 1)
-    tab.pointer_down()
-    tab.pointer_up()
+    click_chip(tab, hue, 1)
   }
 
   expect readout(tab) == "3 chips in 1 region · no best example"
@@ -96,8 +101,8 @@ fn outcome(tab: BrowserTab) -> (Survey?, Text, Int) {
   (saved_study(tab)?.survey, tab.screen(), tab.downloads().size)
 }
 
-// Each of these ends with the control to press.
-const routes: List<List<Text>> = [
+// A route ends with the control to press twice. These controls go when they're pressed.
+const going_routes: List<List<Text>> = [
   ["Remove speaker", "Cancel"],
   ["Remove speaker", "Remove"],
   ["Remove word", "Cancel"],
@@ -107,9 +112,13 @@ const routes: List<List<Text>> = [
   ["Study", "Download a backup, with names"],
   ["Atlas", "Study", "Rename…", "Cancel"],
   ["Words", "S02"],
+  ["Add word"],
+]
+
+// These stay, and go by the browser's count of clicks. A test's taps each count as a first.
+const staying_routes: List<List<Text>> = [
   ["Share", "Every answer (CSV)"],
   ["Add speaker"],
-  ["Add word"],
   ["All their words"],
   ["Add speaker", "Add speaker", "S01", "Undo"],
 ]
@@ -117,7 +126,7 @@ const routes: List<List<Text>> = [
 test "whatever is pressed off the chart, a double click or tap does just what one click does" {
   set_time_limit(120s)
   device = each(Device.all)
-  route = each(routes)
+  route = each(if device.has_touch { going_routes } else { going_routes + staying_routes })
   (once, twice) = (open_on(device, browser: "once"), open_on(device, browser: "twice"))
   last = route[route.size - 1]
   for tab in [once, twice] {
@@ -142,4 +151,23 @@ test "wherever the window's size puts a dialog's buttons, a double click marks n
       expect saved_study(tab) == agreed_kira()
     }
   }
+}
+
+test "the chip that was under a button can be clicked after half a second, and any other at once" {
+  set_time_limit(120s)
+  (pause, hue, counts) = each((400ms, 24, false), (600ms, 24, true), (0ms, 21, true))
+  tab = open_on(:laptop)
+  click_each(tab, ["Remove speaker", "Cancel"])
+  wait(pause)
+  click_chip(tab, hue, 6)
+  expect readout(tab).starts_with(if counts { "29 chips" } else { "30 chips" })
+}
+
+test "both halves of a double click on the chart count" {
+  tab = open_on(:laptop)
+  point(tab, 5, 1)
+  tab.double_click("Color chart")
+  expect readout(tab).starts_with("30 chips")
+  tab.click("Undo")
+  expect readout(tab).starts_with("31 chips")
 }

@@ -7,8 +7,8 @@ import ../rules/lexicon { Word }
 import ../state/address { word_link }
 import ../state/viewing
 
-// For a button whose row goes when it's pressed. The second half of a double click would land on
-// the row that took its place.
+// For a button whose row goes when it's pressed. The rest of a run of clicks would land on the row
+// that took its place.
 pub fn is_single(click: PointerEvent) -> Bool { click.click_count <= 1 }
 
 pub view Wheel(chips: Set<Chip>) {
