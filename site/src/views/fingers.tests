@@ -1,9 +1,12 @@
 // Several pointers on Record's chart at once.
 import json
+import random
 import test_tabs { BrowserTab, css }
 import ../drawing/layout { column_x, row_y }
-import ../page_helpers { open_saved }
+import ../page_helpers { open_saved, saved_study }
 import ../rules/fixtures { agreed_kira }
+import ../rules/speaker { SpellingId }
+import ../rules/study { SpeakerId }
 
 with test_tabs
 
@@ -44,4 +47,60 @@ test "a pinch marks nothing, and one finger draws again afterward" {
   slide(tab, 1, 25, 6)
   tab.finger_up()
   expect readout(tab) == "30 chips in 1 region · no best example"
+}
+
+// The fingers are numbered from 1.
+const mouse = 0
+
+// Each press draws down rows B and C of a hue of its own, so a mark shows which press made it.
+fn press(tab: BrowserTab, pointer: Int, hue: Int) {
+  if pointer == mouse {
+    tab.point_at(board, F64(column_x(hue - 1)), F64(row_y(1)))
+    tab.pointer_down()
+    tab.point_at(board, F64(column_x(hue - 1)), F64(row_y(2)))
+  } else {
+    put_down(tab, pointer, hue, 1)
+    slide(tab, pointer, hue, 2)
+  }
+}
+
+fn marked_hues(tab: BrowserTab) -> List<Int> {
+  speaker = saved_study(tab)?.survey.speakers.get(SpeakerId(3)) else panic("S03 is in the study")
+  speaker.territory([SpellingId(1)]).keys().map(chip => chip % 40 + 1).sorted()
+}
+
+test "however fingers and a mouse come and go, only the strokes that no pinch met are marked" {
+  set_time_limit(120s)
+  tab = open_board("Brush")
+  var rng = random.new(each(1, 2, 3))
+  var down = Set<Int>(), wanted = List<Int>(), hue = 0
+  var drawing: (Int, Int)? = none
+  var is_pinched = false
+  while hue < 40 {
+    // Lifting is likelier than pressing, so that the chart is often clear.
+    pointer = if not down.is_empty() and rng.below(3) == 0 { down.keys()[0] } else { rng.below(4) }
+    if down.swap_remove(pointer) {
+      if pointer == mouse { tab.pointer_up() } else { tab.finger_up(finger: pointer) }
+      if drawing is some((owner, drawn)) and owner == pointer {
+        wanted += [drawn, drawn]
+        drawing = none
+      }
+
+      if down.all(it => it == mouse) { is_pinched = false }
+    } else {
+      hue += 1
+      press(tab, pointer, hue)
+      is_second_finger = pointer != mouse and down.any(it => it != mouse)
+      down.add(pointer)
+      if drawing is some((owner, _)) {
+        if is_second_finger and owner != mouse { (drawing, is_pinched) = (none, true) }
+      } else if not is_pinched and not is_second_finger {
+        drawing = (pointer, hue)
+      }
+    }
+
+    expect marked_hues(tab) == wanted
+  }
+
+  expect wanted.size >= 10
 }
