@@ -46,6 +46,9 @@ the screen or printer, so use one device for a whole study.
   that spot, even one that was meant. A later or farther press counts. A button, link or tick box
   ignores what the browser counts as a second click, so two very quick presses of Undo or Turn are
   one.
+- **A pinch marks nothing, and doesn't zoom.** If a second finger touches Record's chart during a
+  finger's stroke, the stroke is dropped, and no other begins until all fingers have lifted. A finger
+  draws only if it's the only one on the chart, and doesn't interrupt a pen or a mouse.
 
 ## What was shown
 

@@ -30,6 +30,8 @@ pub view Board(id: SpeakerId, speaker: Speaker, spelling: SpellingId, choices: I
   var is_for_all_words = false
   var gesture: Gesture? = none
   var cursor: Chip? = none
+  var fingers = Set<Int>()  // Those that are on the chart.
+  var is_pinched = false
 
   live scope = if @is_for_all_words { Scope.all_words } else { Scope.this_word }
 
@@ -53,8 +55,17 @@ pub view Board(id: SpeakerId, speaker: Speaker, spelling: SpellingId, choices: I
   }
 
   fn begin(event: PointerEvent) {
-    is_second_finger = @gesture is some(held) and held.pointer != event.id
-    if event.button != 0 or is_second_finger or is_second_half(event) { return }
+    if event.touch { @fingers.add(event.id) }
+    if event.touch and @fingers.size > 1 {
+      if @gesture is some(held) and @fingers.has(held.pointer) {
+        (@gesture, @is_pinched) = (none, true)
+      }
+
+      return
+    }
+
+    is_busy = @is_pinched or (@gesture is some(held) and held.pointer != event.id)
+    if event.button != 0 or is_busy or is_second_half(event) { return }
     @cursor = none
     @gesture = Gesture { pointer: event.id, stroke: Stroke(@shape, point_of(event, @layout)) }
   }
@@ -66,10 +77,16 @@ pub view Board(id: SpeakerId, speaker: Speaker, spelling: SpellingId, choices: I
     }
   }
 
+  // Returns the stroke that this pointer was drawing.
+  fn lift(event: PointerEvent) -> Stroke? {
+    _ = @fingers.swap_remove(event.id)
+    if @fingers.is_empty() { @is_pinched = false }
+    if @gesture?.pointer == event.id { @gesture.take()?.stroke } else { none }
+  }
+
   fn finish(event: PointerEvent) {
     event.stop_propagation()
-    if @gesture?.pointer != event.id { return }
-    stroke = (@gesture.take() else return).stroke
+    stroke = lift(event) else return
     if stroke.clicked(@layout) is some(chip) {
       click(id, spelling, @tool, chip, @scope)
     } else {
@@ -109,7 +126,7 @@ pub view Board(id: SpeakerId, speaker: Speaker, spelling: SpellingId, choices: I
         on.pointerdown={begin(event)}
         on.pointermove={extend(event)}
         on.pointerup={finish(event)}
-        on.pointercancel={if @gesture?.pointer == event.id { @gesture = none }}
+        on.pointercancel={_ = lift(event)}
         on.keydown={press(event)}
       >
         <Seam/>

@@ -92,7 +92,7 @@ test "a stroke shows as it's drawn, and Escape drops it" {
   expect drawn(tab) == 0 and tab.is_disabled("Undo")
 }
 
-test "an interrupted touch changes nothing, and a second finger is ignored" {
+test "an interrupted touch changes nothing, and nor does one that a second finger joins" {
   tab = open_board(["kira:"])
   tab.click("Brush")
   (y, left, right) = (F64(row_y(5)), F64(column_x(9)), F64(column_x(11)))
@@ -104,6 +104,10 @@ test "an interrupted touch changes nothing, and a second finger is ignored" {
   tab.finger_down(board, 700.0, y, finger: 2)
   tab.finger_move(board, 800.0, y, finger: 2)
   tab.finger_up(finger: 2)
+  tab.finger_move(board, right, y)
+  tab.finger_up()
+  expect readout(tab) == "No chips"
+  tab.finger_down(board, left, y)
   tab.finger_move(board, right, y)
   tab.finger_up()
   expect readout(tab) == "3 chips in 1 region · no best example"

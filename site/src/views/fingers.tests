@@ -78,7 +78,7 @@ test "however fingers and a mouse come and go, only the strokes that no pinch me
   var is_pinched = false
   while hue < 40 {
     // Lifting is likelier than pressing, so that the chart is often clear.
-    pointer = if not down.is_empty() and rng.below(3) == 0 { down.keys()[0] } else { rng.below(4) }
+    pointer = if not down.is_empty() and rng.below(2) == 0 { down.keys()[0] } else { rng.below(4) }
     if down.swap_remove(pointer) {
       if pointer == mouse { tab.pointer_up() } else { tab.finger_up(finger: pointer) }
       if drawing is some((owner, drawn)) and owner == pointer {
