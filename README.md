@@ -165,6 +165,12 @@ own copy can't be read, the page offers it as a file until it's deleted, even af
 saved in its place. That's also how an earlier release treats a study that this one has saved, so
 reload any tab that was left open.
 
+**The browser keeps no older copy of a study.** Converting one from an earlier release leaves the old
+text behind, and the page deletes that at once, or when it's next opened. The exception is a copy
+that's found when the study itself is missing or can't be read. It may be the only one, so the page
+offers it as a file until it's deleted. Removing a speaker doesn't change a study that's offered as a
+file, or a backup.
+
 ## Other rules
 
 - Someone who gave no chips for a word has no vote on it, since they may never have been asked.

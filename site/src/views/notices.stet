@@ -34,6 +34,18 @@ pub view SavingProblems() {
       </span>
     </p>
   }
+  if notebook.older_text is some(text) {
+    <p class="alert warning">
+      <span>
+        "This browser has an older copy of a study that's missing or couldn't be read. "
+        <button class="link" on.click={download("older study", "json", "application/json", text)}>
+          "Download the older copy"
+        </button>
+        " · "
+        <button class="link" on.click={await delete_older()}>"Delete the older copy"</button>
+      </span>
+    </p>
+  }
 }
 
 // The router's way would also ask at each move between screens, which loses nothing.
@@ -44,14 +56,20 @@ fn download_unreadable(text: Str) {
 }
 
 fn delete_unreadable() {
-  if await dialog.confirm(
-    "Delete the study that couldn't be read?",
+  if await confirm_deletion("the study that couldn't be read") { notebook.delete_unread() }
+}
+
+fn delete_older() {
+  if await confirm_deletion("the older copy") { notebook.delete_older() }
+}
+
+fn confirm_deletion(what: Str) -> Bool {
+  await dialog.confirm(
+    "Delete {what}?",
     detail: "This can't be undone. Download it first if you want to keep it.",
     accept: "Delete",
     is_destructive: true,
-  ) {
-    notebook.delete_unread()
-  }
+  )
 }
 
 pub view ExampleNotice() {
