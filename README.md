@@ -65,6 +65,17 @@ It's kept for each speaker's answer for each spelling, and begins as the whole c
   it out if it was shown under any spelling for which they have chips. Otherwise it wasn't shown.
 - The atlas slashes a chip only if nobody was shown it for anything.
 
+## Labels on the community's map
+
+These rules are the same on the Atlas, at any turn, and on the sheet All the words.
+
+- No label overlaps another, or goes over the map's edge. A click passes through it to the chip.
+- A label goes deep inside its own territory, if it can do so without spilling onto another word's.
+- Otherwise it goes nearby, with a line to a dot on its territory. Where the territories are packed
+  too closely for that to be clearer, it stays on its own and spills over. On a crowded map, a line
+  may pass behind other labels.
+- If the map has no room at all, the label is left off, and the word is named just below the map.
+
 ## Who draws a word differently
 
 On Words, under **Speaker by speaker**, each map has the core's border in magenta, just outside where
@@ -122,8 +133,9 @@ Its limits:
 ## The rules
 
 The proofs are in site/src/rules, and cover how a study changes and how its figures are worked out.
-The rest is only tested: that the page acts on what you chose, what the screens, sheets and CSV show,
-the suggestions to combine, Undo, saving and backups.
+One more, in drawing/label_space.stet, keeps labels apart. The rest is only tested: that the page acts
+on what you chose, what the screens, sheets and CSV show, the suggestions to combine, Undo, double
+clicks, pinches, saving, deleting older copies, and backups.
 
 | Rule | What's proved | What's only tested |
 |-|-|-|
@@ -147,6 +159,7 @@ the suggestions to combine, Undo, saving and backups.
 | An answer that comes in is exactly the file's. | An answer that's found in the file is taken whole if you had none or you chose it, and otherwise yours stays. Names and comments go likewise. Every ticked speaker and spelling is added. | Finding the file's answer, name or comment for the same person and spelling. That the file is read as it was written. |
 | The preview marks where two answers differ. | The chips to mark are exactly those that were given, starred or shown in one answer and not the other. There's at least one whenever the answers differ. | Which answers the preview lists, and framing those chips on both maps. |
 | No identity is in a study twice, and bringing in doesn't bring back a removed speaker. Opening a backup that has them does. | Every change to a study keeps identities distinct. Removing a speaker remembers theirs, and bringing in never adds one that's remembered. Bringing in the same file again with the same choices changes nothing. | That identities and removals last through Undo, reloads and backups. |
+| No label on the community's map hides another. | The spaces that labels are given never overlap, and are within the map. A word is refused only if none of the places that were tried for it has room. | That a label's letters fit its space, which places are tried, the lines, and that each word is labeled or named below the map. |
 | A study from an earlier release opens with the same figures. | Converting one of its speakers keeps their chips and stars, and gives every spelling the chips that they were shown. | Reading the file, and that its CSV is the same, byte for byte. |
 
 The tests compare the CSV with a plain model after random changes, and do the same for three devices
@@ -196,8 +209,8 @@ file, or a backup.
 - A sheet's text is broken into lines that fit, within a word if need be. Each character is allowed
   about its width in DejaVu, a wide font: from 0.34 of the font's size for i to 1 for m or a capital,
   1.3 for anything but a plain or accented Latin letter, a digit or common punctuation, and 0.15 more
-  in bold. A wider font, or a run of wider characters such as Ǆ, can still go over the edge. A
-  word's label on the community's map has room for 12 lines.
+  in bold. A wider font, or a run of wider characters such as Ǆ, can still go over the edge, or
+  into another label.
 - The page and its sheets are in English.
 
 ## The code

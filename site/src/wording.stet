@@ -70,6 +70,10 @@ pub fn answer_summary(answer: Answer) -> Text {
   parts.join(" · ")
 }
 
+pub fn without_room(labels: [Text]) -> Text {
+  "On the map, but with no room for a label: {labels.join(", ")}"
+}
+
 pub fn codes(speakers: [SpeakerId]) -> Text { speakers.map(id => code(id)).join(", ") }
 
 // As in "answer for kira".

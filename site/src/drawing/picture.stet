@@ -19,6 +19,7 @@ pub data Picture {
   lines: List<Line> = [],
   stars: List<Star> = [],
   labels: List<Label> = [],
+  unlabeled: List<Text> = [],  // The words whose labels had no room, to be named below the map.
 }
 
 // The size of a chip that's outside what's mapped. It's still there, to find one's way by.

@@ -9,7 +9,7 @@ import ../rules/lexicon { Word }
 import ../rules/relations { main_findings }
 import ../rules/speaker { Speaker }
 import ../rules/study { SpeakerId, Survey, code }
-import ../wording { codes, core_and_edge, evidence, speaker_summary }
+import ../wording { codes, core_and_edge, evidence, speaker_summary, without_room }
 import ./paper { Inset, Paper }
 
 pub type Subject = community | word(Word) | speaker(SpeakerId)
@@ -62,7 +62,9 @@ fn core_rule(threshold: Threshold) -> Text {
 fn add_community(edit paper: Paper, survey: Survey, threshold: Threshold, layout: Layout) {
   territories = survey.lexicon.words().map(word => Territory(survey, word, threshold))
   if not survey.speakers.is_empty() { paper.write("From {codes(survey.speakers.keys())}", :body) }
-  paper.map(atlas_map(layout, survey, territories))
+  map = atlas_map(layout, survey, territories)
+  paper.map(map)
+  if not map.unlabeled.is_empty() { paper.write(without_room(map.unlabeled), :body) }
   paper.write("{core_rule(threshold)} A word with no such chips has a dotted border.", :note)
   findings = main_findings(survey)
   if not findings.is_empty() { paper.heading("To talk about") }

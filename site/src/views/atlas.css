@@ -1,5 +1,7 @@
 .atlas-columns { display: grid; grid-template-columns: 2fr minmax(19rem, 1fr); gap: 2.5rem; }
 
+.unlabeled { max-width: none; margin-block: 0.6rem 0; overflow-wrap: anywhere; }
+
 .chip-words {
   display: flex;
   flex-wrap: wrap;

@@ -6,7 +6,7 @@ import ../rules/relations { lookalikes, main_findings }
 import ../state/address { record_link, word_link }
 import ../state/notebook
 import ../state/viewing
-import ../wording { evidence }
+import ../wording { evidence, without_room }
 import ./neighbors { combine }
 import ./parts { Swatch, Term, ThresholdSlider, TurnButtons, Wheel, is_single }
 import ./pickable_map { PickableMap }
@@ -32,6 +32,9 @@ pub view Atlas() {
       chip={@picked}
       on.pick={@picked = value}
     />
+    if not @picture.unlabeled.is_empty() {
+      <p class="unlabeled">{without_room(@picture.unlabeled)}</p>
+    }
     <figcaption class="legend">
       <span><i class="key core"></i>"In a word's shared core"</span>
       <span><i class="key disputed"></i>"Given by some, but in no core"</span>

@@ -35,3 +35,24 @@ test "two words on one chip are labeled apart, and a click on it shows both" {
   tab.pointer_up()
   expect tab.texts(css(".chip-words .term")) == ["pashe", "pashi"]
 }
+
+test "however many words share a chip, each is labeled or named just below the map" {
+  set_time_limit(120s)
+  count = each(25, 70)
+  words = List.filled_by(count, at => "mawoka{at.zero_pad(2)}")
+  line = words.map(word => "{word}: F18").join("; ")
+  tab = open_study([line, line])
+  for screen in ["Atlas", "Share"] {
+    tab.click(screen)
+    labeled = labels(tab)
+    left_off = words.filter(word => not labeled.has(word))
+    expect are_labels_legible(tab) and left_off.is_empty() == (count == 25)
+    below = tab.texts(css(".chart-frame + p, .sheet > g ~ text")).join(" ")
+    named = "On the map, but with no room for a label: {left_off.join(", ")}"
+    expect below.starts_with(named) != left_off.is_empty()
+  }
+
+  tab.click("Download this sheet (SVG)")
+  file = tab.downloads()[0].text()
+  expect words.all(word => file.contains(word))
+}
