@@ -49,6 +49,9 @@ the screen or printer, so use one device for a whole study.
 - **A pinch marks nothing, and doesn't zoom.** If a second finger touches Record's chart during a
   finger's stroke, the stroke is dropped, and no other begins until all fingers have lifted. A finger
   draws only if it's the only one on the chart, and doesn't interrupt a pen or a mouse.
+- **In a field, the Undo and Redo keys are the browser's own, and give only text that the field has
+  had** for this speaker and word. A press that would give any other text does nothing, as can happen
+  after the page's Undo button. That button still reaches the earlier text.
 
 ## What was shown
 

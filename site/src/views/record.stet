@@ -1,4 +1,5 @@
 // The screen for a session: choose a speaker and a word, and take down what they say.
+import browser
 import icons { Icon }
 import router
 import widgets/dialog
@@ -141,6 +142,19 @@ expect ["mɨtsá", "mtsá", "mɨts", "mɨɨtsá", "a mɨtsá"].all(
   after => not is_typed_over("mɨtsá", after)
 )
 
+// A browser's Undo keys replay its own record of edits. That gives nonsense once the page has put
+// other text in the field, or the keys have been pressed while a dialog covered it.
+helper field_history(saved: Text) {
+  var had = Set<Text>()
+
+  // If it's refused, the field goes back to what's saved.
+  pub fn accepts(text: Str, input: EventHandle) -> Bool {
+    @had.add(saved)
+    kind = browser.event_of(input)?.as<InputEvent>()?.input_type else ""
+    kind is not "historyUndo" | "historyRedo" or @had.has(text)
+  }
+}
+
 fn write_comment(id: SpeakerId, spelling: SpellingId, comment: Str) {
   if is_typed_over(notebook.study.comment(id, spelling), comment) { notebook.end_typing() }
   field = "comment {Int(id)} {Int(spelling)}"
@@ -148,13 +162,15 @@ fn write_comment(id: SpeakerId, spelling: SpellingId, comment: Str) {
 }
 
 view Comment(id: SpeakerId, spelling: SpellingId) {
+  live history = field_history(notebook.study.comment(id, spelling))
+
   <label>
     "What {code(id)} said"
     <textarea
       rows="3"
       placeholder="Comparisons, doubts, things that have this color…"
       value={notebook.study.comment(id, spelling)}
-      on.input={write_comment(id, spelling, value)}
+      on.input={if @history.accepts(value, event.handle) { write_comment(id, spelling, value) }}
       on.focus={notebook.end_typing()}
     ></textarea>
   </label>
@@ -186,6 +202,8 @@ task drop_questions {
 }
 
 view SpeakerDetails(id: SpeakerId) {
+  live history = field_history(notebook.study.name(id))
+
   <div class="details">
     <label>
       "Name of {code(id)}"
@@ -193,7 +211,7 @@ view SpeakerDetails(id: SpeakerId) {
         autocomplete="off"
         placeholder="Optional, and never on a map"
         value={notebook.study.name(id)}
-        on.input={write_name(id, value)}
+        on.input={if @history.accepts(value, event.handle) { write_name(id, value) }}
         on.focus={notebook.end_typing()}
       />
     </label>

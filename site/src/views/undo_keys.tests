@@ -98,3 +98,47 @@ test "however a field's text has changed, the Undo keys give only text that it h
     }
   }
 }
+
+test "typing goes on at the end of a field that another tab has just changed" {
+  set_time_limit(120s)
+  tab = open_record()
+  field = each(comment, name)
+  tab.click(field)
+  var study = agreed_kira()
+  study.set_name(SpeakerId(1), "mɨts")
+  study.set_comment(SpeakerId(1), SpellingId(1), "mɨts")
+  tab.store(:unsent, "study", json.encode(study))
+  tab.press("a")
+  expect tab.value(field) == "mɨtsa"
+}
+
+test "the Undo keys, pressed in a dialog and then after it, don't double the comment behind" {
+  set_time_limit(120s)
+  tab = open_record()
+  for key in ["end", "s"] { tab.press_in(comment, key) }
+  tab.click("Edit spelling")
+  tab.press_in("Spelling", "ctrl+z")
+  expect tab.value("Spelling") == "kira"
+  tab.click("Cancel")
+  tab.press_in(comment, "ctrl+shift+z")
+  expect notes(tab, 1) == ["", "like annattos"]
+}
+
+test "the Undo keys don't reach another speaker's or another word's comment" {
+  set_time_limit(120s)
+  tab = open_record()
+  for key in ["end", "s"] { tab.press_in(comment, key) }
+  if each(false, true) {
+    tab.click("S02")
+  } else {
+    tab.click("Add word")
+    tab.type("Spelling", "suki")
+    tab.click("Save word")
+  }
+
+  before = saved_study(tab)
+  for key in ["ctrl+z", "ctrl+z", "ctrl+z", "ctrl+shift+z"] {
+    tab.press_in(css("main textarea"), key)
+    expect tab.value(css("main textarea")) == "" and saved_study(tab) == before
+  }
+}
