@@ -9,13 +9,6 @@ It's written in Stet, whose pages are experimental. It has been tried only in Ch
     stet run --watch    # serves it at http://127.0.0.1:8080
     stet release        # writes the site to site/dist, which works in any folder
 
-## Open question for the owner
-
-**Does a speaker drop a core chip that they weren't shown?** The ticket says that they drop the core
-chips that their map lacks, but the spec says that a chip never shown doesn't count as rejected. The
-page follows the spec. So someone who saw half of the core, and gave just that half, has "No
-difference from the core", and only the slashes on their map show that there's more to ask them.
-
 ## Using it
 
 The first visit shows an invented example, which is open for practice. **Start your own study**
@@ -87,7 +80,7 @@ map's, and follows the slider.
 
 - A speaker **drops** the core chips that they were shown for the word and left out. They **add**
   their chips that are outside the core, even one that nobody else was asked about. If both figures
-  are 0, the line is "No difference from the core".
+  are 0, the line is "No difference from the core". A core chip that they weren't shown isn't dropped.
 - **Most different first** goes by the two figures added together, with ties by code. The page begins
   on **By code**, and keeps the choice until it's reloaded. It isn't saved, or a step to undo.
 - Someone who has a comment and no chips has no line, and comes last in Most different first. Their
@@ -167,7 +160,8 @@ clicks, pinches, saving, deleting older copies, and backups.
 
 The tests compare the CSV with a plain model after random changes, and do the same for three devices
 that pass backups round. Opening offline, printing, that chips stay put on every frame after a stroke,
-and a study of 30 speakers and 25 words were tried by hand.
+a pen, a double tap on a button that stays in place, deleting an older copy while the browser recovers
+from a crash, and a study of 30 speakers and 25 words were tried by hand.
 
 A proof says nothing about a call that panics, as when memory runs out. `stet prove` lists nothing as
 assumed, and no claim is left to tests.
