@@ -49,7 +49,9 @@ pub fn LabelSpace.has_room(self, rect: Rect) -> Bool {
 // Gives a word the first of these spots that has room, unless it already has one.
 pub fn LabelSpace.place(edit self, word: Int, wanted: [Spot]) {
   claim every other, spot in old @spots { @spots.get(other) == spot }
-  claim if not @spots.has(word) { every spot in wanted { not @has_room(spot.rect) } }
+  claim if not @spots.has(word) {
+    every spot in wanted { not @has_room(spot.rect) }
+  }
 
   if @spots.has(word) { return }
   @spots[word] = wanted.first_where(spot => @has_room(spot.rect)) else return

@@ -21,7 +21,7 @@ data Request {
   word: Outlined,
   lines: List<Text>,
   width: Int,
-  inside: List<Place>,  // Its territory, with the places that show best whose it is first.
+  inside: List<Place>,   // Its territory, with the places that show best whose it is first.
   foreign: List<Place>,  // The rest of the other territories, where its label could mislead.
 }
 
