@@ -120,12 +120,6 @@ either study has invented speakers.
 - For unanswered spellings, a new speaker keeps what the file says they were shown, and a known one
   keeps yours.
 
-Its limits:
-
-- A person who was added on two devices is two speakers. So is one in an old backup that was opened
-  on two, or twice on one.
-- A spelling that you corrected or removed returns as new, unless you untick it.
-
 ## The rules
 
 The proofs are in site/src/rules, and cover how a study changes and how its figures are worked out.
@@ -209,6 +203,38 @@ file, or a backup.
   in bold. A wider font, or a run of wider characters such as Ǆ, can still go over the edge, or
   into another label.
 - The page and its sheets are in English.
+
+## Limits
+
+**Consent**
+
+- Opening an older backup brings back a removed speaker, with no warning. If it has another title,
+  the study also loses its removals and used codes, so a code can be given twice.
+- A removal doesn't reach a third device.
+- An erased name or comment returns from any file that has it.
+
+**Bringing in**
+
+- For a known speaker's unanswered words, your record of what was shown stays, whatever the file says.
+- A chip that was clicked on and off again is an answer, so the file's answer isn't taken by default.
+- A person who was added on two devices becomes two speakers, with no warning if they have no name.
+  So does one in a backup from before identities that was opened twice.
+- The preview doesn't mention meanings or combinations that differ.
+- A spelling that you corrected or removed returns as new, unless you untick it.
+
+**Chips that weren't shown**
+
+- The Atlas's borders are solid beside them, and adding a speaker clears its slashes.
+- "Never overlaps", a suggestion to combine, "adds" and "No difference from the core" can all rest on
+  few shown chips.
+
+**Other limits**
+
+- Spellings that differ only in their inner spaces or their kind of apostrophe are separate.
+- Undo doesn't say what it undid.
+- A palm that lands on the chart before a pen is a finger's stroke.
+- A large study's sheets print small.
+- The gray B0 is faint on the chart.
 
 ## The code
 
