@@ -17,16 +17,32 @@ pub fn open_saved(text: Str, address: Str) -> BrowserTab {
   tab
 }
 
+pub fn click_each(tab: BrowserTab, targets: [Str]) {
+  for target in targets { tab.click(target) }
+}
+
+// The line that sums up Record's chart, or the map on Words.
+pub fn readout(tab: BrowserTab) -> Text {
+  [line] = tab.texts(css(".summary")) else panic("the screen doesn't have one summary")
+  line
+}
+
+pub fn add_word(tab: BrowserTab, text: Str) {
+  tab.click("Add word")
+  tab.type("Spelling", text)
+  tab.click("Save word")
+}
+
 // Opens this text as a backup, and goes to Record.
 pub fn open_backup(tab: BrowserTab, text: Str) {
   tab.add_file("backup.json", "application/json", text.bytes)
-  for button in ["Study", "Open a backup…"] { tab.click(button) }
+  click_each(tab, ["Study", "Open a backup…"])
   tab.type(css("input[type=file]"), "backup.json")
   tab.click("Record")
 }
 
 pub fn download_backup(tab: BrowserTab) -> Text {
-  for button in ["Study", "Download a backup, with names"] { tab.click(button) }
+  click_each(tab, ["Study", "Download a backup, with names"])
   tab.downloads().last()?.text() else panic("nothing was downloaded")
 }
 

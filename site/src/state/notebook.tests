@@ -1,6 +1,8 @@
 import json
 import test_tabs { BrowserTab, css, open_tab }
-import ../page_helpers { download_backup, open_backup, open_saved, open_study, saved_study }
+import ../page_helpers {
+  click_each, download_backup, open_backup, open_saved, open_study, saved_study,
+}
 import ../rules/fixtures { backup_without_identities, study_of }
 import ../rules/speaker { SpellingId }
 import ../rules/study { Identity, SpeakerId }
@@ -58,7 +60,7 @@ fn codes(tab: BrowserTab) -> List<Text> { tab.texts(css(".pill:not(.term)")) }
 
 test "a code isn't given again after Add speaker is undone" {
   tab = open_study(["kira: F1"], address: "/?screen=record")
-  for button in ["Add speaker", "Undo", "Add speaker"] { tab.click(button) }
+  click_each(tab, ["Add speaker", "Undo", "Add speaker"])
   expect codes(tab) == ["S01", "S03"]
 }
 
@@ -87,7 +89,7 @@ test "another study has its own codes, even after Undo and Redo have gone betwee
   var other = study_of(["wenko: F20"])
   other.set_title("Downriver")
   open_backup(tab, json.encode(other))
-  for button in ["Undo", "Redo", "Add speaker"] { tab.click(button) }
+  click_each(tab, ["Undo", "Redo", "Add speaker"])
   expect codes(tab) == ["S01", "S02"]
   for _ in 0..4 { tab.click("Add speaker") }
   for _ in 0..6 { tab.click("Undo") }

@@ -1,7 +1,7 @@
 // What the browser keeps of a study that an earlier release saved.
 import json
 import test_tabs { BrowserTab, TabStorageArea, css, open_tab }
-import ../page_helpers { download_backup, open_backup }
+import ../page_helpers { click_each, download_backup, open_backup, readout }
 import ../rules/fixtures { backup_without_identities, first_visit, first_visit_in_old_format }
 import ../rules/study { SpeakerId }
 
@@ -23,10 +23,6 @@ fn open_with(stored: [(Str, Text)]) -> BrowserTab {
   for (key, text) in stored { tab.store(:unsent, key, text, is_heard: false) }
   tab.visit("/?screen=record")
   tab
-}
-
-fn click_each(tab: BrowserTab, buttons: [Str]) {
-  for button in buttons { tab.click(button) }
 }
 
 // The keys, in any area, whose text has her name or her comment.
@@ -56,7 +52,7 @@ test "nothing is left of a speaker who is removed from an early release's study"
 
   expect keys_with_rosa(tab).is_empty()
   tab.click("S02")
-  expect tab.texts(css(".summary")) == ["30 chips in 1 region · no best example"]
+  expect readout(tab) == "30 chips in 1 region · no best example"
 }
 
 // Each way in which a study comes to be saved.

@@ -1,7 +1,7 @@
 import json
 import test_tabs { BrowserTab, css, open_tab }
 import ../drawing/layout { column_x, row_y }
-import ../page_helpers { is_ring_in_sight, open_study, pieces, saved_study }
+import ../page_helpers { click_each, is_ring_in_sight, open_study, pieces, readout, saved_study }
 import ../rules/fixtures { chips, study_of }
 import ../rules/speaker { SpellingId }
 import ../rules/study { SpeakerId }
@@ -11,8 +11,6 @@ with test_tabs
 const board = "Color chart"
 
 fn open_board(lines: [Str]) -> BrowserTab { open_study(lines, address: "/?screen=record") }
-
-fn readout(tab: BrowserTab) -> Text { tab.texts(css(".summary")).join("") }
 
 // How many chips are drawn at full size.
 fn drawn(tab: BrowserTab) -> Int { tab.count(css(`.tile[width="24"]`)) }
@@ -209,7 +207,7 @@ test "the hint says which words Shown and Not shown will change" {
 
 test "the keyboard follows All their words too" {
   tab = open_board(["kira: F10; wenko: F20"])
-  for button in ["Not shown", "All their words"] { tab.click(button) }
+  click_each(tab, ["Not shown", "All their words"])
   tab.press_in(board, "right")
   for key in ["shift+right", "right", "space"] { tab.press(key) }
   expect saved_study(tab) == study_of(["kira: F10; wenko: F20; unseen: F1 F2 F3"])

@@ -4,7 +4,9 @@ import json
 import sha256
 import test_tabs { BrowserTab, css, open_tab, role }
 import ../example { example_study }
-import ../page_helpers { download_backup, open_backup, open_saved, saved_study }
+import ../page_helpers {
+  click_each, download_backup, open_backup, open_saved, readout, saved_study,
+}
 import ../rules/fixtures { backup_without_identities, person, spelling }
 import ./two_devices { bring_in, cards, downriver, open_device, pooled, preview, upriver }
 
@@ -52,13 +54,13 @@ test "new speakers come with their answers, notes and what they were shown" {
   expect tab.texts(css("h1")) == ["Downriver"]
   expect roster(tab) == ["S01 Name A", "S02 Name B", "S03 Name C", "S04 Name D"]
   tab.click("wana")
-  expect tab.texts(css(".summary")) == ["12 chips in 1 region · no best example"]
-  for button in ["S03", "kira"] { tab.click(button) }
-  expect tab.texts(css(".summary")) == ["15 chips in 1 region · best example F18 · 80 not shown"]
+  expect readout(tab) == "12 chips in 1 region · no best example"
+  click_each(tab, ["S03", "kira"])
+  expect readout(tab) == "15 chips in 1 region · best example F18 · 80 not shown"
   expect tab.value("What S03 said") == "like annatto"
   expect tab.texts(css(".origin")) == ["They were S01 in Upriver."]
   tab.click("suki")
-  expect tab.texts(css(".summary")) == ["No chips · 80 not shown"]
+  expect readout(tab) == "No chips · 80 not shown"
   tab.click("S01")
   expect tab.count(css(".origin")) == 0
 }
@@ -67,7 +69,7 @@ test "no sheet or CSV says who the new speakers are, or where they came from" {
   set_time_limit(120s)
   tab = pooled()
   tab.click("Share")
-  for button in tab.texts(css(".desk .stack > button")) { tab.click(button) }
+  click_each(tab, tab.texts(css(".desk .stack > button")))
   for secret in ["Upriver", "Name ", "annatto", "{person(1)}", "{person(1, device: 2)}"] {
     expect tab.downloads().all(file => not file.text().contains(secret))
   }
@@ -106,7 +108,7 @@ type Aftermath = reload | undo_and_redo | older_backup
 test "a speaker whom I removed is only counted, and stays on the other device" {
   set_time_limit(120s)
   (a, b) = (pooled(), open_device(upriver()))
-  for button in ["S04", "Remove speaker", "Remove"] { a.click(button) }
+  click_each(a, ["S04", "Remove speaker", "Remove"])
   preview(b, download_backup(a))
   expect b.texts(css(".preview .alert"))
     == ["S02 was removed in the other study, and may have withdrawn consent. They stay in yours."]
@@ -115,7 +117,7 @@ test "a speaker whom I removed is only counted, and stays on the other device" {
 
   match each(Aftermath.all) {
     :reload => a.reload()
-    :undo_and_redo => for button in ["Undo", "Redo"] { a.click(button) }
+    :undo_and_redo => click_each(a, ["Undo", "Redo"])
     :older_backup => open_backup(a, json.encode(downriver()))
   }
 
@@ -156,7 +158,7 @@ test "a namesake is warned of, and whatever is unticked is left out and uses no 
     "suki",
     "1 speaker · 0 core · 0 disputed",
   ]
-  for button in ["Record", "Add speaker"] { tab.click(button) }
+  click_each(tab, ["Record", "Add speaker"])
   expect roster(tab)[2..] == ["S03 Name D", "S04 "]
 }
 
@@ -180,7 +182,7 @@ test "an earlier release's study has the same CSV, and can be brought in once it
   is_backup = each(false, true)
   third = if is_backup { open_tab("/") } else { open_saved(backup_without_identities, "/") }
   if is_backup { open_backup(third, backup_without_identities) }
-  for button in ["Share", "Every answer (CSV)"] { third.click(button) }
+  click_each(third, ["Share", "Every answer (CSV)"])
   expect codec.hex(sha256.sha256(third.downloads()[0].body))
     == "86351fb25d2b46c5c6a03653ff2aa91b5e640fd15df80c79698ed626d74f26ac"
   first = download_backup(third)

@@ -1,7 +1,7 @@
 import json
 import test_tabs { BrowserTab, css, open_tab }
 import ../drawing/layout { Layout }
-import ../page_helpers { pieces }
+import ../page_helpers { click_each, pieces }
 import ../rules/fixtures { chips, names, spelling, study_of }
 import ../rules/study { SpeakerId }
 import ./two_devices { bring_in, cards, open_device, pooled, preview, upriver }
@@ -62,25 +62,21 @@ test "only what I choose is replaced" {
   expect cards(tab)[5..] == ["wana", "2 speakers · 2 core · 10 disputed"]
   expect notes(tab) == ["like annatto", "Name D"]
   preview(tab, second_trip())
-  for button in [
+  click_each(tab, [
     "Take the file's: S04's answer for kira",
     "Take the file's: S04's name",
     "Keep mine: S04's name",
     "Bring in",
-  ] {
-    tab.click(button)
-  }
+  ])
 
   expect cards(tab)[2] == "4 speakers · 30 core · 0 disputed"
   expect notes(tab) == ["like annatto", "Name D"]
   preview(tab, second_trip())
-  for button in [
+  click_each(tab, [
     "Take the file's: S03's comment on kira",
     "Take the file's: S04's name",
     "Bring in",
-  ] {
-    tab.click(button)
-  }
+  ])
 
   expect notes(tab) == ["like ripe annatto", "Name E"]
 }

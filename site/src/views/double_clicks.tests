@@ -2,7 +2,7 @@
 import json
 import test_tabs { BrowserTab, css, open_tab, wait }
 import ../drawing/layout { column_x, row_y }
-import ../page_helpers { saved_study }
+import ../page_helpers { click_each, readout, saved_study }
 import ../rules/fixtures { agreed_kira }
 import ../rules/study { Survey }
 import ./two_devices { preview, upriver }
@@ -20,10 +20,6 @@ fn open_on(device: Device, browser: Str = "tab") -> BrowserTab {
   tab.resize(device.width, device.height)
   tab.store(:unsent, "study", json.encode(agreed_kira()))
   tab
-}
-
-fn click_each(tab: BrowserTab, targets: [Str]) {
-  for target in targets { tab.click(target) }
 }
 
 // The second press lands on whatever has come to be in the target's place.
@@ -52,8 +48,6 @@ fn click_chip(tab: BrowserTab, hue: Int, row: Int) {
   tab.pointer_down()
   tab.pointer_up()
 }
-
-fn readout(tab: BrowserTab) -> Text { tab.texts(css(".summary")).join("") }
 
 test "a double click on Save word gives the speaker no chip" {
   set_time_limit(120s)
@@ -129,9 +123,7 @@ test "whatever is pressed off the chart, a double click or tap does just what on
   route = each(if device.has_touch { going_routes } else { going_routes + staying_routes })
   (once, twice) = (open_on(device, browser: "once"), open_on(device, browser: "twice"))
   last = route[route.size - 1]
-  for tab in [once, twice] {
-    for target in route[..route.size - 1] { tab.click(target) }
-  }
+  for tab in [once, twice] { click_each(tab, route[..route.size - 1]) }
 
   if device.has_touch { once.tap(last) } else { once.click(last) }
   press_twice(twice, device, last)

@@ -3,7 +3,7 @@ import json
 import random
 import test_tabs { BrowserTab, css }
 import ../drawing/layout { column_x, row_y }
-import ../page_helpers { open_saved, saved_study }
+import ../page_helpers { open_saved, readout, saved_study }
 import ../rules/fixtures { agreed_kira }
 import ../rules/speaker { SpellingId }
 import ../rules/study { SpeakerId }
@@ -17,8 +17,6 @@ fn open_board(shape: Str) -> BrowserTab {
   tab.click(shape)
   tab
 }
-
-fn readout(tab: BrowserTab) -> Text { tab.texts(css(".summary")).join("") }
 
 fn put_down(tab: BrowserTab, finger: Int, hue: Int, row: Int) {
   tab.finger_down(board, F64(column_x(hue - 1)), F64(row_y(row)), finger: finger)

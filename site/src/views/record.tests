@@ -1,6 +1,8 @@
 import json
 import test_tabs { BrowserTab, css, open_tab, role }
-import ../page_helpers { open_backup, open_saved, open_study, saved_study }
+import ../page_helpers {
+  add_word, click_each, open_backup, open_saved, open_study, readout, saved_study,
+}
 import ../rules/fixtures { first_visit, study_of }
 import ../rules/study { Study }
 
@@ -68,8 +70,8 @@ test "after any pause in typing, Undo and Redo reach both what was there and wha
   tab.type(field, "Rosa")
   match each(Pause.all) {
     :other_field => tab.focus("Color chart")
-    :other_speaker => for code in ["S02", "S01"] { tab.click(code) }
-    :other_screen => for screen in ["Atlas", "Record"] { tab.click(screen) }
+    :other_speaker => click_each(tab, ["S02", "S01"])
+    :other_screen => click_each(tab, ["Atlas", "Record"])
     :selecting => tab.press("ctrl+a")
   }
 
@@ -90,9 +92,9 @@ test "the last 200 changes can be undone, and redone by the keys" {
   for _ in 0..199 { tab.press("ctrl+z") }
   expect tab.is_enabled("Undo")
   tab.press("ctrl+z")
-  expect tab.is_disabled("Undo") and tab.texts(css(".summary")) == ["No chips"]
+  expect tab.is_disabled("Undo") and readout(tab) == "No chips"
   tab.press("ctrl+shift+z")
-  expect tab.texts(css(".summary")) == ["1 chip in 1 region · no best example"]
+  expect readout(tab) == "1 chip in 1 region · no best example"
 }
 
 test "removing asks first, and can be undone" {
@@ -136,7 +138,7 @@ test "no question about one study stays open over another" {
     ["Study", "Rename…"],
     ["Study", "Open the example…"],
   )
-  for button in steps { tab.click(button) }
+  click_each(tab, steps)
 
   // Another tab's work on the same study doesn't interrupt.
   tab.store(:unsent, "study", json.encode(study_of(["kira: F1 F2"])))
@@ -198,44 +200,35 @@ fn is_recording(tab: BrowserTab) -> Bool {
 test "when the chosen speaker or word is gone, Record asks for another" {
   set_time_limit(120s)
   tab = open_saved(json.encode(first_visit()), "/?screen=record")
-  for button in ["Add speaker", "Undo"] { tab.click(button) }
+  click_each(tab, ["Add speaker", "Undo"])
   expect chosen(tab) == ["kira"] and not is_recording(tab)
   expect tab.texts(css(".empty :is(h2, p)"))
     == ["Who are you sitting with?", "Choose a speaker above, or add one."]
-  for button in ["S02", "suki", "Remove word", "Remove"] { tab.click(button) }
+  click_each(tab, ["S02", "suki", "Remove word", "Remove"])
   expect chosen(tab) == ["S02"] and not is_recording(tab)
   expect tab.texts(css(".empty :is(h2, p)"))
     == ["Which word are you asking about?", "Choose a word above, or add one."]
   tab.click("kira")
-  expect is_recording(tab)
-    and tab.texts(css(".summary")) == ["30 chips in 1 region · no best example"]
+  expect is_recording(tab) and readout(tab) == "30 chips in 1 region · no best example"
 }
 
 // Each way in which the speaker or the word on screen can go.
 type Loss = remove_speaker | remove_word | undo_speaker | undo_word | other_tab | older_backup
 
-fn add_word(tab: BrowserTab, text: Str) {
-  tab.click("Add word")
-  tab.type("Spelling", text)
-  tab.click("Save word")
-}
-
 // Returns whichever of the two is left.
 fn lose(loss: Loss, tab: BrowserTab) -> List<Text> {
   (who, word) = (chosen(tab)[0], chosen(tab)[1])
   match loss {
-    :remove_speaker => for button in ["Remove speaker", "Remove"] { tab.click(button) }
-    :remove_word => for button in ["Remove word", "Remove"] { tab.click(button) }
-    :undo_speaker => for button in ["Add speaker", "Undo"] { tab.click(button) }
+    :remove_speaker => click_each(tab, ["Remove speaker", "Remove"])
+    :remove_word => click_each(tab, ["Remove word", "Remove"])
+    :undo_speaker => click_each(tab, ["Add speaker", "Undo"])
     :undo_word => {
       add_word(tab, "wana")
       tab.click("Undo")
     }
     :other_tab => {
       other = open_tab(tab.address())
-      for button in ["Remove speaker", "Remove", "S03", "Remove word", "Remove"] {
-        other.click(button)
-      }
+      click_each(other, ["Remove speaker", "Remove", "S03", "Remove word", "Remove"])
     }
     :older_backup => open_backup(tab, json.encode(study_of([])))
   }
@@ -252,9 +245,7 @@ test "however the chart's speaker or word goes, no other takes its place until i
   tab = open_study(["kira: F1; suki: F2; wenko: F3", "kira: F1", "kira: F1"])
   tab.click("Record")
   expect chosen(tab) == ["S01", "kira"] and is_recording(tab)
-  if each(false, true) {
-    for button in ["S02", "suki"] { tab.click(button) }
-  }
+  if each(false, true) { click_each(tab, ["S02", "suki"]) }
 
   left = lose(each(Loss.all), tab)
   expect chosen(tab) == left and not is_recording(tab)

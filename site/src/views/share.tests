@@ -2,7 +2,7 @@ import csv
 import json
 import test_tabs { BrowserTab, css, open_tab }
 import ../example { example_study }
-import ../page_helpers { is_within, open_saved, open_study }
+import ../page_helpers { click_each, is_within, open_saved, open_study }
 import ../rules/fixtures { person, spelling, study_of }
 import ../rules/study { SpeakerId, Study }
 
@@ -88,7 +88,7 @@ const notice = "Includes invented example speakers"
 test "the example's downloads say that it's invented, even after it's renamed" {
   set_time_limit(120s)
   tab = open_tab("/?screen=share")
-  for button in ["Study", "Rename…"] { tab.click(button) }
+  click_each(tab, ["Study", "Rename…"])
   tab.type("Community or language", "Test")
   tab.click("Rename")
   for subject in ["All the words", "wenko", "S03"] {
@@ -119,7 +119,7 @@ test "every download is marked just while an invented speaker remains, whatever 
   is_invented = is_example and kept != 0
 
   tab = open_saved(json.encode(study), "/?screen=share")
-  for button in tab.texts(css(".desk .stack > button")) { tab.click(button) }
+  click_each(tab, tab.texts(css(".desk .stack > button")))
   expect tab.downloads().size >= 3
   for file in tab.downloads() {
     expect file.name.contains("invented") == is_invented

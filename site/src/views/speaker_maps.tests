@@ -1,7 +1,7 @@
 import json
 import test_tabs { BrowserTab, css, role, wait }
 import ../drawing/paint { hex }
-import ../page_helpers { download_backup, is_within, open_saved, pieces }
+import ../page_helpers { click_each, download_backup, is_within, open_saved, pieces, readout }
 import ../rules/fixtures { chips, first_visit, spelling, study_of }
 import ../rules/study { Study }
 
@@ -43,10 +43,10 @@ const kira_by_code: List<Text> = [
 
 test "each speaker's line says what they drop and add, and follows the slider" {
   tab = open_words(village())
-  expect tab.texts(css(".summary")) == ["Core: 30 chips in 1 region · 10 disputed"]
+  expect readout(tab) == "Core: 30 chips in 1 region · 10 disputed"
   expect listed(tab) == kira_by_code
   tab.type(slider, "100")
-  expect tab.texts(css(".summary")) == ["Core: 18 chips in 1 region · 22 disputed"]
+  expect readout(tab) == "Core: 18 chips in 1 region · 22 disputed"
   expect tab.texts(css(".departure")) == [12, 13, 3, 18].map(n => "Drops 0 core chips · adds {n}")
 }
 
@@ -118,7 +118,7 @@ test "the order is kept between words and screens, until the page is reloaded" {
   set_time_limit(120s)
   wana = "wana: F39 F40 F1 F2"
   tab = open_words(village(more: [wana, "{wana} F3", wana, "wana: F40 F1 F2"]))
-  for target in [ranked, "Atlas", "Words", css(".pill", text: "wana")] { tab.click(target) }
+  click_each(tab, [ranked, "Atlas", "Words", css(".pill", text: "wana")])
   expect tab.texts(css(".segmented [aria-pressed=true]")) == [ranked]
   expect listed(tab) == [
     "S02", "Drops 0 core chips · adds 1",
@@ -167,7 +167,7 @@ test "choosing an order changes no download, and isn't a step to undo" {
   tab = open_words(village())
   saved = tab.stored(:unsent, "study")
   files = every_download(tab)
-  for button in ["Words", ranked] { tab.click(button) }
+  click_each(tab, ["Words", ranked])
   expect codes(tab) == "S04 S03 S02 S01" and tab.is_disabled("Undo")
   expect tab.stored(:unsent, "study") == saved
   expect files.size == 9 and every_download(tab) == files

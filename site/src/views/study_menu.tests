@@ -1,14 +1,9 @@
 import json
 import test_tabs { BrowserTab, css, open_tab, role }
-import ../page_helpers { open_study, saved_study }
+import ../page_helpers { add_word, click_each, open_study, readout, saved_study }
 import ../rules/fixtures { study_of }
 
 with test_tabs
-
-fn choose(tab: BrowserTab, item: Str) {
-  tab.click("Study")
-  tab.click(item)
-}
 
 test "a new study replaces the example, and is empty" {
   tab = open_tab("/")
@@ -28,16 +23,16 @@ test "a backup brings everything back in another browser" {
   tab = open_study(["kira: F1 *F2; unseen: F3"], address: "/?screen=record")
   tab.type("Name of S01", "Rosa")
   tab.type("What S01 said", "Like annatto")
-  choose(tab, "Rename…")
+  click_each(tab, ["Study", "Rename…"])
   tab.type("Community or language", "Upriver")
   tab.click("Rename")
-  choose(tab, "Download a backup, with names")
+  click_each(tab, ["Study", "Download a backup, with names"])
   backup = tab.downloads()[0]
   expect backup.name == "upriver-private-backup.json"
 
   other = open_tab("/", browser: "tablet")
   other.add_file(backup.name, "application/json", backup.body)
-  choose(other, "Open a backup…")
+  click_each(other, ["Study", "Open a backup…"])
   other.drop_files(css(".drop-zone"), [backup.name])
   expect other.texts(css("h1")) == ["Upriver"]
   other.click("Record")
@@ -48,7 +43,7 @@ test "a backup brings everything back in another browser" {
 test "a file that isn't a backup changes nothing" {
   tab = open_study(["kira: F1"])
   tab.add_file("other.json", "application/json", "\{}".bytes)
-  choose(tab, "Open a backup…")
+  click_each(tab, ["Study", "Open a backup…"])
   tab.drop_files(css(".drop-zone"), ["other.json"])
   expect tab.has_text(role(:alert), "other.json isn't a backup")
   tab.click("Cancel")
@@ -61,7 +56,7 @@ test "a backup whose count of codes is at the largest number is refused" {
   text = json.encode(study_of(["kira: F1"]))
     .replace(`"next_speaker":2`, "\"next_speaker\":{Int.max_value()}")
   tab.add_file("edited.json", "application/json", text.bytes)
-  choose(tab, "Open a backup…")
+  click_each(tab, ["Study", "Open a backup…"])
   tab.drop_files(css(".drop-zone"), ["edited.json"])
   expect saved_study(tab) == study_of(["tsomi: F1"])
 }
@@ -75,7 +70,7 @@ test "a backup with chips for a word that isn't in it opens without them, and sa
   set_time_limit(120s)
   tab = open_study(["tsomi: F1"])
   tab.add_file("edited.json", "application/json", with_stray_chips().bytes)
-  choose(tab, "Open a backup…")
+  click_each(tab, ["Study", "Open a backup…"])
   tab.drop_files(css(".drop-zone"), ["edited.json"])
   expect saved_study(tab) == study_of(["kira: F1; wenko:"])
   expect tab.is_visible("Opened Test, without the chips or comments for a word that isn't in it.")
@@ -85,19 +80,17 @@ test "a study that was saved with such chips still opens, and a new word doesn't
   tab = open_tab("/?screen=record")
   tab.store(:unsent, "study", with_stray_chips())
   tab.reload()
-  tab.click("Add word")
-  tab.type("Spelling", "tsomi")
-  tab.click("Save word")
-  expect tab.texts(css(".summary")) == ["No chips"]
+  add_word(tab, "tsomi")
+  expect readout(tab) == "No chips"
   expect saved_study(tab) == study_of(["kira: F1; wenko:; tsomi:"])
 }
 
 test "the example replaces a study only if that's confirmed" {
   tab = open_study(["kira: F1"])
-  choose(tab, "Open the example…")
+  click_each(tab, ["Study", "Open the example…"])
   tab.click("Cancel")
   expect tab.count(css(".word-card")) == 1
-  choose(tab, "Open the example…")
+  click_each(tab, ["Study", "Open the example…"])
   tab.click("Replace")
   expect tab.count(css(".word-card")) == 8
 }
@@ -187,9 +180,9 @@ fn save_by(how: Save, tab: BrowserTab) {
   match how {
     :typing => tab.type("Name of S01", "Ana")
     :clicking => tab.click("Add speaker")
-    :undoing => for button in ["Add speaker", "Undo"] { tab.click(button) }
+    :undoing => click_each(tab, ["Add speaker", "Undo"])
     :replacing => {
-      choose(tab, "Start a new study…")
+      click_each(tab, ["Study", "Start a new study…"])
       tab.type("Community or language", "Upriver")
       tab.click("Start")
     }

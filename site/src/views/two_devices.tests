@@ -1,6 +1,7 @@
 // Two researchers' studies, and the steps that pass their backups between browsers.
 import json
 import test_tabs { BrowserTab, css, open_tab }
+import ../page_helpers { click_each }
 import ../rules/fixtures { spelling, study_of }
 import ../rules/study { SpeakerId, Study }
 
@@ -34,7 +35,7 @@ pub fn open_device(study: Study) -> BrowserTab {
 
 pub fn preview(tab: BrowserTab, backup: Str) {
   tab.add_file("backup.json", "application/json", backup.bytes)
-  for button in ["Study", "Bring in another device's backup…"] { tab.click(button) }
+  click_each(tab, ["Study", "Bring in another device's backup…"])
   tab.type(css("input[type=file]"), "backup.json")
 }
 

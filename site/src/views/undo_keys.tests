@@ -2,7 +2,7 @@
 import json
 import random
 import test_tabs { BrowserTab, css }
-import ../page_helpers { open_saved, saved_study }
+import ../page_helpers { add_word, click_each, open_saved, saved_study }
 import ../rules/fixtures { agreed_kira }
 import ../rules/speaker { SpellingId }
 import ../rules/study { SpeakerId }
@@ -35,7 +35,7 @@ test "after the page's Undo, the Undo keys don't double a comment or a name" {
   }
 
   tab.type(name, "Ana")
-  for target in ["Undo", "Redo", name] { tab.click(target) }
+  click_each(tab, ["Undo", "Redo", name])
   for key in ["ctrl+z", "ctrl+shift+z"] {
     tab.press(key)
     expect "Ana".starts_with(tab.value(name))
@@ -128,13 +128,7 @@ test "the Undo keys don't reach another speaker's or another word's comment" {
   set_time_limit(120s)
   tab = open_record()
   for key in ["end", "s"] { tab.press_in(comment, key) }
-  if each(false, true) {
-    tab.click("S02")
-  } else {
-    tab.click("Add word")
-    tab.type("Spelling", "suki")
-    tab.click("Save word")
-  }
+  if each(false, true) { tab.click("S02") } else { add_word(tab, "suki") }
 
   before = saved_study(tab)
   for key in ["ctrl+z", "ctrl+z", "ctrl+z", "ctrl+shift+z"] {

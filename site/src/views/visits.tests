@@ -5,15 +5,13 @@ import json
 import sha256
 import test_tabs { BrowserTab, css, open_tab, role, wait }
 import ../drawing/layout { column_x, row_y }
-import ../page_helpers { open_backup, open_saved, open_study, pieces }
+import ../page_helpers {
+  add_word, click_each, open_backup, open_saved, open_study, pieces, readout,
+}
 import ../rules/chart { hue_of, row_of }
 import ../rules/fixtures { chip, first_visit, first_visit_in_old_format }
 
 with test_tabs
-
-fn click_each(tab: BrowserTab, buttons: [Str]) {
-  for button in buttons { tab.click(button) }
-}
 
 fn point(tab: BrowserTab, map: Str, name: Str) {
   hue = hue_of(chip(name)) else panic("a gray has no column")
@@ -26,14 +24,6 @@ fn draw_box(tab: BrowserTab, tool: Str, from: Str, to: Str) {
   tab.pointer_down()
   point(tab, "Color chart", to)
   tab.pointer_up()
-}
-
-fn readout(tab: BrowserTab) -> Text { tab.texts(css(".summary")).join("") }
-
-fn add_word(tab: BrowserTab, text: Str) {
-  tab.click("Add word")
-  tab.type("Spelling", text)
-  tab.click("Save word")
 }
 
 fn download(tab: BrowserTab, buttons: [Str]) -> Text {
