@@ -1,7 +1,8 @@
 // Helpers for the tests that open the page.
 import json
 import test_tabs { BoundingBox, BrowserTab, css, open_tab }
-import ./rules/fixtures { study_of }
+import ./drawing/layout { Layout }
+import ./rules/fixtures { chip, study_of }
 import ./rules/study { Study }
 
 // Opens the page on a study that's written as `study_of` takes it.
@@ -48,6 +49,48 @@ pub fn download_backup(tab: BrowserTab) -> Text {
 
 pub fn saved_study(tab: BrowserTab) -> Study? {
   json.try_decode<Study>(try tab.stored(:unsent, "study"))
+}
+
+pub const record_chart = "Color chart"
+
+// The middle of a chip such as "F1", on a chart that hasn't been turned. Record's chart repeats its
+// first hues after the last, and "F1 again" is that second place.
+pub fn middle_of(name: Str) -> (F64, F64) {
+  (first_word, again) = name.cut(' ')
+  wanted = chip(first_word)
+  places = Layout { repeats: 4 }.places().filter(place => place.chip == wanted)
+  place = places[if again is none { 0 } else { 1 }]
+  (F64(place.x), F64(place.y))
+}
+
+// `nudge` moves the pointer that far right and down from the chip's middle.
+pub fn point(tab: BrowserTab, name: Str, chart: Str = record_chart, nudge: F64 = 0.0) {
+  (x, y) = middle_of(name)
+  tab.point_at(chart, x + nudge, y + nudge)
+}
+
+pub fn click_chip(tab: BrowserTab, name: Str, chart: Str = record_chart) {
+  point(tab, name, chart: chart)
+  tab.pointer_down()
+  tab.pointer_up()
+}
+
+pub fn draw_box(tab: BrowserTab, tool: Str, from: Str, to: Str) {
+  click_each(tab, [tool, "Box"])
+  point(tab, from)
+  tab.pointer_down()
+  point(tab, to)
+  tab.pointer_up()
+}
+
+pub fn put_finger(tab: BrowserTab, name: Str, finger: Int = 1) {
+  (x, y) = middle_of(name)
+  tab.finger_down(record_chart, x, y, finger: finger)
+}
+
+pub fn slide_finger(tab: BrowserTab, name: Str, finger: Int = 1) {
+  (x, y) = middle_of(name)
+  tab.finger_move(record_chart, x, y, finger: finger)
 }
 
 // How many pieces a path is drawn in. A border has one for each side of a chip that it runs along,

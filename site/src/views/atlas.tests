@@ -1,6 +1,6 @@
 // The labels on the community's map, as a browser draws them.
 import test_tabs { BrowserTab, css }
-import ../page_helpers { is_within, open_study }
+import ../page_helpers { click_chip, is_within, open_study }
 
 with test_tabs
 
@@ -30,9 +30,7 @@ test "two words on one chip are labeled apart, and a click on it shows both" {
   line = "pashe: A0; pashi: A0"
   tab = open_study([line, line])
   expect labels(tab) == ["pashe", "pashi"] and are_labels_legible(tab)
-  tab.point_at("Map of all the words", 34.0, 22.0)
-  tab.pointer_down()
-  tab.pointer_up()
+  click_chip(tab, "A0", chart: "Map of all the words")
   expect tab.texts(css(".chip-words .term")) == ["pashe", "pashi"]
 }
 

@@ -1,8 +1,9 @@
 // A double click or tap, whose first half may put a chart under the pointer.
 import json
 import test_tabs { BrowserTab, css, open_tab, wait }
-import ../drawing/layout { column_x, row_y }
-import ../page_helpers { click_each, readout, saved_study }
+import ../page_helpers {
+  click_chip, click_each, draw_box, point, readout, record_chart, saved_study,
+}
 import ../rules/fixtures { agreed_kira }
 import ../rules/study { Survey }
 import ./two_devices { preview, upriver }
@@ -39,16 +40,6 @@ fn press_twice(tab: BrowserTab, device: Device, target: Str) {
   tab.finger_up()
 }
 
-fn point(tab: BrowserTab, hue: Int, row: Int) {
-  tab.point_at("Color chart", F64(column_x(hue - 1)), F64(row_y(row)))
-}
-
-fn click_chip(tab: BrowserTab, hue: Int, row: Int) {
-  point(tab, hue, row)
-  tab.pointer_down()
-  tab.pointer_up()
-}
-
 test "a double click on Save word gives the speaker no chip" {
   set_time_limit(120s)
   tab = open_on(:laptop)
@@ -57,11 +48,8 @@ test "a double click on Save word gives the speaker no chip" {
   tab.double_click("Save word")
   expect readout(tab) == "No chips"
   for code in ["S01", "S02"] {
-    click_each(tab, [code, "Box"])
-    point(tab, 5, 1)
-    tab.pointer_down()
-    point(tab, 10, 2)
-    tab.pointer_up()
+    tab.click(code)
+    draw_box(tab, "Include", "B5", "C10")
   }
 
   tab.click("Atlas")
@@ -82,9 +70,9 @@ test "doubling Cancel, Rename or a speaker's code changes nothing, but quick cli
   expect saved_study(tab) == agreed_kira()
 
   tab.click("S03")
-  for hue in 5..=7 {
+  for name in ["B5", "B6", "B7"] {
     wait(100ms)
-    click_chip(tab, hue, 1)
+    click_chip(tab, name)
   }
 
   expect readout(tab) == "3 chips in 1 region · no best example"
@@ -147,18 +135,18 @@ test "wherever the window's size puts a dialog's buttons, a double click marks n
 
 test "the chip that was under a button can be clicked after half a second, and any other at once" {
   set_time_limit(120s)
-  (pause, hue, counts) = each((400ms, 24, false), (600ms, 24, true), (0ms, 21, true))
+  (pause, name, counts) = each((400ms, "G24", false), (600ms, "G24", true), (0ms, "G21", true))
   tab = open_on(:laptop)
   click_each(tab, ["Remove speaker", "Cancel"])
   wait(pause)
-  click_chip(tab, hue, 6)
+  click_chip(tab, name)
   expect readout(tab).starts_with(if counts { "29 chips" } else { "30 chips" })
 }
 
 test "both halves of a double click on the chart count" {
   tab = open_on(:laptop)
-  point(tab, 5, 1)
-  tab.double_click("Color chart")
+  point(tab, "B5")
+  tab.double_click(record_chart)
   expect readout(tab).starts_with("30 chips")
   tab.click("Undo")
   expect readout(tab).starts_with("31 chips")

@@ -2,15 +2,12 @@
 import json
 import random
 import test_tabs { BrowserTab, css }
-import ../drawing/layout { column_x, row_y }
-import ../page_helpers { open_saved, readout, saved_study }
+import ../page_helpers { open_saved, point, put_finger, readout, saved_study, slide_finger }
 import ../rules/fixtures { agreed_kira }
 import ../rules/speaker { SpellingId }
 import ../rules/study { SpeakerId }
 
 with test_tabs
-
-const board = "Color chart"
 
 fn open_board(shape: Str) -> BrowserTab {
   tab = open_saved(json.encode(agreed_kira()), "/?screen=record&speaker=3")
@@ -18,31 +15,23 @@ fn open_board(shape: Str) -> BrowserTab {
   tab
 }
 
-fn put_down(tab: BrowserTab, finger: Int, hue: Int, row: Int) {
-  tab.finger_down(board, F64(column_x(hue - 1)), F64(row_y(row)), finger: finger)
-}
-
-fn slide(tab: BrowserTab, finger: Int, hue: Int, row: Int) {
-  tab.finger_move(board, F64(column_x(hue - 1)), F64(row_y(row)), finger: finger)
-}
-
 test "a pinch marks nothing, and one finger draws again afterward" {
   set_time_limit(120s)
   tab = open_board(each("Loop", "Box", "Brush"))
-  put_down(tab, 1, 18, 5)
-  put_down(tab, 2, 21, 5)
-  slide(tab, 1, 14, 3)
-  slide(tab, 2, 25, 7)
+  put_finger(tab, "F18")
+  put_finger(tab, "F21", finger: 2)
+  slide_finger(tab, "D14")
+  slide_finger(tab, "H25", finger: 2)
   lifted = each(1, 2)
   tab.finger_up(finger: lifted)
-  slide(tab, 3 - lifted, 12, 8)
+  slide_finger(tab, "I12", finger: 3 - lifted)
   expect readout(tab) == "No chips"
   tab.finger_up(finger: 3 - lifted)
   expect readout(tab) == "No chips" and tab.is_disabled("Undo")
 
   tab.click("Box")
-  put_down(tab, 1, 16, 4)
-  slide(tab, 1, 25, 6)
+  put_finger(tab, "E16")
+  slide_finger(tab, "G25")
   tab.finger_up()
   expect readout(tab) == "30 chips in 1 region · no best example"
 }
@@ -53,12 +42,12 @@ const mouse = 0
 // Each press draws down rows B and C of a hue of its own, so a mark shows which press made it.
 fn press(tab: BrowserTab, pointer: Int, hue: Int) {
   if pointer == mouse {
-    tab.point_at(board, F64(column_x(hue - 1)), F64(row_y(1)))
+    point(tab, "B{hue}")
     tab.pointer_down()
-    tab.point_at(board, F64(column_x(hue - 1)), F64(row_y(2)))
+    point(tab, "C{hue}")
   } else {
-    put_down(tab, pointer, hue, 1)
-    slide(tab, pointer, hue, 2)
+    put_finger(tab, "B{hue}", finger: pointer)
+    slide_finger(tab, "C{hue}", finger: pointer)
   }
 }
 

@@ -1,7 +1,7 @@
 import json
 import test_tabs { BrowserTab, css, open_tab, role }
 import ../page_helpers {
-  add_word, click_each, open_backup, open_saved, open_study, readout, saved_study,
+  add_word, click_each, open_backup, open_saved, open_study, readout, record_chart, saved_study,
 }
 import ../rules/fixtures { first_visit, study_of }
 import ../rules/study { Study }
@@ -69,7 +69,7 @@ test "after any pause in typing, Undo and Redo reach both what was there and wha
   tab = open_study(["kira: F1", "kira: F2"], "/?screen=record")
   tab.type(field, "Rosa")
   match each(Pause.all) {
-    :other_field => tab.focus("Color chart")
+    :other_field => tab.focus(record_chart)
     :other_speaker => click_each(tab, ["S02", "S01"])
     :other_screen => click_each(tab, ["Atlas", "Record"])
     :selecting => tab.press("ctrl+a")
@@ -87,7 +87,7 @@ test "after any pause in typing, Undo and Redo reach both what was there and wha
 test "the last 200 changes can be undone, and redone by the keys" {
   set_time_limit(120s)
   tab = open_study(["kira: F1"], "/?screen=record")
-  tab.press_in("Color chart", "right")
+  tab.press_in(record_chart, "right")
   for _ in 0..201 { tab.press("space") }
   for _ in 0..199 { tab.press("ctrl+z") }
   expect tab.is_enabled("Undo")

@@ -4,27 +4,12 @@ import csv
 import json
 import sha256
 import test_tabs { BrowserTab, css, open_tab, role, wait }
-import ../drawing/layout { column_x, row_y }
 import ../page_helpers {
-  add_word, click_each, open_backup, open_saved, open_study, pieces, readout,
+  add_word, click_chip, click_each, draw_box, open_backup, open_saved, open_study, pieces, readout,
 }
-import ../rules/chart { hue_of, row_of }
-import ../rules/fixtures { chip, first_visit, first_visit_in_old_format }
+import ../rules/fixtures { first_visit, first_visit_in_old_format }
 
 with test_tabs
-
-fn point(tab: BrowserTab, map: Str, name: Str) {
-  hue = hue_of(chip(name)) else panic("a gray has no column")
-  tab.point_at(map, F64(column_x(hue)), F64(row_y(row_of(chip(name)))))
-}
-
-fn draw_box(tab: BrowserTab, tool: Str, from: Str, to: Str) {
-  click_each(tab, [tool, "Box"])
-  point(tab, "Color chart", from)
-  tab.pointer_down()
-  point(tab, "Color chart", to)
-  tab.pointer_up()
-}
 
 fn download(tab: BrowserTab, buttons: [Str]) -> Text {
   click_each(tab, buttons)
@@ -71,9 +56,7 @@ fn second_visit() -> BrowserTab {
 fn expect_each_word_has_its_own_chips(tab: BrowserTab) {
   expect figures(tab, "kira") == "30 core · 0 disputed"
   tab.click("Words")
-  point(tab, "Map of the word", "F22")
-  tab.pointer_down()
-  tab.pointer_up()
+  click_chip(tab, "F22", chart: "Map of the word")
   expect tab.texts(css(".chip-details :is(dt, dd)"))
     == ["Include it", "S01, S02", "Not shown it", "S03"]
   expect pieces(tab, ".speaker-maps li:nth-child(3) .hatching") == 80

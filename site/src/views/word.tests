@@ -1,6 +1,5 @@
 import test_tabs { BrowserTab, css, role }
-import ../drawing/layout { column_x, row_y }
-import ../page_helpers { open_study, pieces }
+import ../page_helpers { click_chip, open_study, pieces }
 
 with test_tabs
 
@@ -52,9 +51,7 @@ test "the map sizes each chip by its support" {
 
 test "any chip can be asked about, by a click or by the keys" {
   tab = open_word(village)
-  tab.point_at("Map of the word", F64(column_x(39)), F64(row_y(5)))
-  tab.pointer_down()
-  tab.pointer_up()
+  click_chip(tab, "F40", chart: "Map of the word")
   expect details(tab)[..5]
     == ["F40 is in the shared core", "Include it", "S01, S02, S03", "Not shown it", "S04"]
   tab.press_in("Map of the word", "left")
