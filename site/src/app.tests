@@ -1,6 +1,6 @@
 import json
 import test_tabs { css, open_tab }
-import ./page_helpers { is_ring_in_sight, open_study, pieces, saved_study }
+import ./page_helpers { is_ring_in_sight, open_saved, open_study, pieces, saved_study }
 import ./rules/fixtures { spelling, study_of }
 
 with test_tabs
@@ -74,8 +74,8 @@ test "in any list that a button shortens, a double click does just what a click 
     ("/", each("Combine a and b", "Combine c and d", "Combine e and f")),
     ("/?screen=word&word=7", each("Separate g", "Separate h", "Separate i", "Separate j")),
   )
-  (once, twice) = (open_tab(address, browser: "laptop"), open_tab(address, browser: "tablet"))
-  for tab in [once, twice] { tab.store(:unsent, "study", json.encode(study)) }
+  once = open_saved(json.encode(study), address, browser: "laptop")
+  twice = open_saved(json.encode(study), address, browser: "tablet")
   once.click(button)
   twice.double_click(button)
   expect saved_study(once) != study and saved_study(twice) == saved_study(once)

@@ -5,17 +5,27 @@ import ./drawing/layout { Layout }
 import ./rules/fixtures { chip, study_of }
 import ./rules/study { Study }
 
-// Opens the page on a study that's written as `study_of` takes it.
-pub fn open_study(lines: [Str], address: Str = "/") -> BrowserTab {
-  open_saved(json.encode(study_of(lines)), address)
-}
+pub const record_screen = "/?screen=record"
 
-// Opens the page in a browser that has this text as its own copy of a study.
-pub fn open_saved(text: Str, address: Str) -> BrowserTab {
-  tab = open_tab("/")
-  tab.store(:unsent, "study", text)
+// Opens the page in a browser that has this text as its own copy of a study. `beside` has any other
+// keys that the browser has, with their texts.
+pub fn open_saved(
+  text: Str?,
+  address: Str,
+  browser: Str = "tab",
+  beside: [(Str, Text)] = [],
+) -> BrowserTab {
+  // A test can store under these keys only once the page has been opened.
+  tab = open_tab("/", browser: browser)
+  tab.store(:unsent, "study", text, is_heard: false)
+  for (key, other) in beside { tab.store(:unsent, key, other, is_heard: false) }
   tab.visit(address)
   tab
+}
+
+// The same, for a study that's written as `study_of` takes it.
+pub fn open_study(lines: [Str], address: Str = "/") -> BrowserTab {
+  open_saved(json.encode(study_of(lines)), address)
 }
 
 pub fn click_each(tab: BrowserTab, targets: [Str]) {

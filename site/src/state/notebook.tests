@@ -1,7 +1,7 @@
 import json
 import test_tabs { BrowserTab, css, open_tab }
 import ../page_helpers {
-  click_each, download_backup, open_backup, open_saved, open_study, saved_study,
+  click_each, download_backup, open_backup, open_saved, open_study, record_screen, saved_study,
 }
 import ../rules/fixtures { backup_without_identities, study_of }
 import ../rules/speaker { SpellingId }
@@ -10,11 +10,11 @@ import ../rules/study { Identity, SpeakerId }
 with test_tabs
 
 test "Undo after a failed save doesn't erase what another tab has saved since" {
-  tab = open_study(["kira: F1"], address: "/?screen=record")
+  tab = open_study(["kira: F1"], address: record_screen)
   tab.set_storage_full(true)
   tab.type("What S01 said", "Like annatto")
   tab.set_storage_full(false)
-  other = open_tab("/?screen=record")
+  other = open_tab(record_screen)
   other.click("Add speaker")
   tab.click("Undo")
   expect other.texts(css(".pill")) == ["S01", "S02", "kira"]
@@ -59,7 +59,7 @@ test "nothing that one tab does changes what the other has saved" (turns: Turns)
 fn codes(tab: BrowserTab) -> List<Text> { tab.texts(css(".pill:not(.term)")) }
 
 test "a code isn't given again after Add speaker is undone" {
-  tab = open_study(["kira: F1"], address: "/?screen=record")
+  tab = open_study(["kira: F1"], address: record_screen)
   click_each(tab, ["Add speaker", "Undo", "Add speaker"])
   expect codes(tab) == ["S01", "S03"]
 }
@@ -68,7 +68,7 @@ type Rewind = undo | redo | older_backup
 
 test "however a study is taken back, the next speaker gets a code that nobody has had" {
   set_time_limit(120s)
-  tab = open_study(["kira: F1"], address: "/?screen=record")
+  tab = open_study(["kira: F1"], address: record_screen)
   for _ in 0..2 { tab.click("Add speaker") }
   for _ in 0..3 {
     match each(Rewind.all) {
@@ -85,7 +85,7 @@ test "however a study is taken back, the next speaker gets a code that nobody ha
 
 test "another study has its own codes, even after Undo and Redo have gone between the two" {
   set_time_limit(120s)
-  tab = open_study(["kira: F1", "kira: F2", "kira: F3"], address: "/?screen=record")
+  tab = open_study(["kira: F1", "kira: F2", "kira: F3"], address: record_screen)
   var other = study_of(["wenko: F20"])
   other.set_title("Downriver")
   open_backup(tab, json.encode(other))
@@ -104,11 +104,7 @@ fn identity_in_backup(tab: BrowserTab, speaker: Int) -> Identity {
 test "an earlier release's speakers get identities that last, and so does one who is added" {
   set_time_limit(120s)
   is_backup = each(false, true)
-  tab = if is_backup {
-    open_tab("/")
-  } else {
-    open_saved(backup_without_identities, "/?screen=record")
-  }
+  tab = if is_backup { open_tab("/") } else { open_saved(backup_without_identities, record_screen) }
 
   if is_backup { open_backup(tab, backup_without_identities) }
   tab.click("Add speaker")
@@ -123,7 +119,7 @@ test "an earlier release's speakers get identities that last, and so does one wh
 
 test "two tabs that hear of an earlier release's study agree on its identities" {
   set_time_limit(120s)
-  tabs = [open_tab("/?screen=record"), open_tab("/?screen=record")]
+  tabs = [open_tab(record_screen), open_tab(record_screen)]
   tabs[0].store(:unsent, "study", backup_without_identities)
   expect identity_in_backup(tabs[0], 1) == identity_in_backup(tabs[1], 1)
 }

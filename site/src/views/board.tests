@@ -2,7 +2,7 @@ import json
 import test_tabs { BrowserTab, css, open_tab }
 import ../page_helpers {
   click_each, is_ring_in_sight, open_study, pieces, point, put_finger, readout, record_chart,
-  saved_study, slide_finger,
+  record_screen, saved_study, slide_finger,
 }
 import ../rules/fixtures { chips, study_of }
 import ../rules/speaker { SpellingId }
@@ -10,7 +10,7 @@ import ../rules/study { SpeakerId }
 
 with test_tabs
 
-fn open_board(lines: [Str]) -> BrowserTab { open_study(lines, address: "/?screen=record") }
+fn open_board(lines: [Str]) -> BrowserTab { open_study(lines, address: record_screen) }
 
 // How many chips are drawn at full size.
 fn drawn(tab: BrowserTab) -> Int { tab.count(css(`.tile[width="24"]`)) }
@@ -119,7 +119,7 @@ test "the next word starts with Include, and may overlap the last" {
 
 test "two tabs add to one study, and neither can undo the other's work" {
   first = open_board(["kira:"])
-  second = open_tab("/?screen=record")
+  second = open_tab(record_screen)
   draw(first, ["F10"])
   begin_stroke(first, ["F21"])
   draw(second, ["F11"])

@@ -5,10 +5,10 @@ import sha256
 import test_tabs { BrowserTab, css, open_tab, role }
 import ../example { example_study }
 import ../page_helpers {
-  click_each, download_backup, open_backup, open_saved, readout, saved_study,
+  click_each, download_backup, open_backup, open_saved, readout, record_screen, saved_study,
 }
 import ../rules/fixtures { backup_without_identities, person, spelling }
-import ./two_devices { bring_in, cards, downriver, open_device, pooled, preview, upriver }
+import ./two_devices { bring_in, cards, downriver, pooled, preview, upriver }
 
 with test_tabs
 
@@ -29,8 +29,9 @@ fn untick(tab: BrowserTab, section: Str, row: Int) {
 
 test "the preview says what's new, and canceling it changes nothing" {
   set_time_limit(120s)
-  tab = open_device(downriver())
-  preview(tab, download_backup(open_device(upriver())))
+  tab = open_saved(json.encode(downriver()), record_screen)
+  other = open_saved(json.encode(upriver()), record_screen, browser: "tablet")
+  preview(tab, download_backup(other))
   expect tab.texts(css(".preview :is(p, h3, li)")) == [
     "From Upriver into Downriver, which keeps its title.",
     "Screens differ in color, so a chip may not have looked the same on the other device.",
@@ -95,7 +96,7 @@ test "it's one step to undo, which frees no code and doesn't count as removing" 
 
 test "a backup that goes there and back brings nobody in twice" {
   set_time_limit(120s)
-  (a, b) = (pooled(), open_device(upriver()))
+  (a, b) = (pooled(), open_saved(json.encode(upriver()), record_screen, browser: "tablet"))
   bring_in(b, download_backup(a))
   expect roster(b) == ["S01 Name C", "S02 Name D", "S03 Name A", "S04 Name B"]
   expect cards(b)[4] == pooled_kira and b.texts(css(".word-card .term")) == ["wana", "Kira", "suki"]
@@ -107,7 +108,7 @@ type Aftermath = reload | undo_and_redo | older_backup
 
 test "a speaker whom I removed is only counted, and stays on the other device" {
   set_time_limit(120s)
-  (a, b) = (pooled(), open_device(upriver()))
+  (a, b) = (pooled(), open_saved(json.encode(upriver()), record_screen, browser: "tablet"))
   click_each(a, ["S04", "Remove speaker", "Remove"])
   preview(b, download_backup(a))
   expect b.texts(css(".preview .alert"))
@@ -138,7 +139,7 @@ test "a namesake is warned of, and whatever is unticked is left out and uses no 
   }
 
   file.set_name(SpeakerId(1), "name a")
-  tab = open_device(downriver())
+  tab = open_saved(json.encode(downriver()), record_screen)
   preview(tab, json.encode(file))
   expect tab.texts(css(".new-speakers li:first-child .alert"))
     == ["This name matches that of your S01. If it's the same person, they'd be counted twice."]
@@ -170,7 +171,7 @@ test "a file that can't be brought in is refused with its reason" {
     (downriver(), Text(backup_without_identities), "download it again"),
     (downriver(), json.encode(upriver()).replace(`"best":177`, `"best":0`), "it's damaged"),
   )
-  tab = open_device(mine)
+  tab = open_saved(json.encode(mine), record_screen)
   preview(tab, file)
   expect tab.has_text(role(:alert), reason) and not tab.is_visible(role(:button, "Bring in"))
   expect saved_study(tab) == mine
@@ -187,7 +188,7 @@ test "an earlier release's study has the same CSV, and can be brought in once it
     == "86351fb25d2b46c5c6a03653ff2aa91b5e640fd15df80c79698ed626d74f26ac"
   first = download_backup(third)
   third.reload()
-  tab = open_device(downriver())
+  tab = open_saved(json.encode(downriver()), record_screen, browser: "tablet")
   bring_in(tab, first)
   expect roster(tab)[2..] == ["S03 Rosa"]
   preview(tab, download_backup(third))
@@ -196,7 +197,7 @@ test "an earlier release's study has the same CSV, and can be brought in once it
 
 test "an earlier release's study can take a file, and the preview says if chips were dropped" {
   set_time_limit(120s)
-  tab = open_saved(backup_without_identities, "/?screen=record")
+  tab = open_saved(backup_without_identities, record_screen)
   preview(tab, json.encode(downriver()).replace(`[2,{"chips"`, `[3,{"chips"`))
   expect tab.has_text(css(".preview .alert"), "for a word that isn't in it")
   tab.click("Bring in")
@@ -205,7 +206,7 @@ test "an earlier release's study can take a file, and the preview says if chips 
 
 test "the preview starts again if my study changes, even if this tab wasn't told" {
   set_time_limit(120s)
-  tab = open_device(downriver())
+  tab = open_saved(json.encode(downriver()), record_screen)
   preview(tab, json.encode(upriver()))
   untick(tab, ".new-speakers", 1)
   untick(tab, ".new-spellings", 1)

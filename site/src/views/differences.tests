@@ -1,10 +1,10 @@
 import json
 import test_tabs { BrowserTab, css, open_tab }
 import ../drawing/layout { Layout }
-import ../page_helpers { click_each, pieces }
+import ../page_helpers { click_each, open_study, pieces, record_screen }
 import ../rules/fixtures { chips, names, spelling, study_of }
 import ../rules/study { SpeakerId }
-import ./two_devices { bring_in, cards, open_device, pooled, preview, upriver }
+import ./two_devices { bring_in, cards, pooled, preview, upriver }
 
 with test_tabs
 
@@ -86,7 +86,7 @@ test "a choice doesn't replace what another tab has written since" {
   tab = pooled()
   preview(tab, second_trip())
   tab.click("Take the file's: S04's name")
-  open_tab("/?screen=record&speaker=4", browser: "Downriver").type("Name of S04", "Name F")
+  open_tab("/?screen=record&speaker=4").type("Name of S04", "Name F")
   expect tab.is_checked("Keep mine: S04's name")
   tab.click("Bring in")
   expect notes(tab) == ["like annatto", "Name F"]
@@ -103,7 +103,7 @@ fn framed(tab: BrowserTab) -> List<Text> {
 }
 
 fn compare(mine: Str, theirs: Str) -> BrowserTab {
-  tab = open_device(study_of([mine]))
+  tab = open_study([mine], address: record_screen)
   preview(tab, json.encode(study_of([theirs])))
   tab
 }

@@ -1,8 +1,9 @@
 // A double click or tap, whose first half may put a chart under the pointer.
 import json
-import test_tabs { BrowserTab, css, open_tab, wait }
+import test_tabs { BrowserTab, css, wait }
 import ../page_helpers {
-  click_chip, click_each, draw_box, point, readout, record_chart, saved_study,
+  click_chip, click_each, draw_box, open_saved, point, readout, record_chart, record_screen,
+  saved_study,
 }
 import ../rules/fixtures { agreed_kira }
 import ../rules/study { Survey }
@@ -16,10 +17,9 @@ table Device | width: Int | height: Int | has_touch: Bool {
   phone      | 420        | 860         | true
 }
 
-fn open_on(device: Device, browser: Str = "tab") -> BrowserTab {
-  tab = open_tab("/?screen=record", browser: browser)
-  tab.resize(device.width, device.height)
-  tab.store(:unsent, "study", json.encode(agreed_kira()))
+fn Device.open(self, browser: Str = "tab") -> BrowserTab {
+  tab = open_saved(json.encode(agreed_kira()), record_screen, browser: browser)
+  tab.resize(@width, @height)
   tab
 }
 
@@ -42,7 +42,7 @@ fn press_twice(tab: BrowserTab, device: Device, target: Str) {
 
 test "a double click on Save word gives the speaker no chip" {
   set_time_limit(120s)
-  tab = open_on(:laptop)
+  tab = Device.laptop.open()
   click_each(tab, ["S03", "Add word"])
   tab.type("Spelling", "suki")
   tab.double_click("Save word")
@@ -59,7 +59,7 @@ test "a double click on Save word gives the speaker no chip" {
 test "doubling Cancel, Rename or a speaker's code changes nothing, but quick clicks on chips count" {
   set_time_limit(120s)
   device = each(Device.all)
-  tab = open_on(device)
+  tab = device.open()
   tab.click("Remove speaker")
   press_twice(tab, device, "Cancel")
   click_each(tab, ["Study", "Rename…"])
@@ -109,7 +109,7 @@ test "whatever is pressed off the chart, a double click or tap does just what on
   set_time_limit(120s)
   device = each(Device.all)
   route = each(if device.has_touch { going_routes } else { going_routes + staying_routes })
-  (once, twice) = (open_on(device, browser: "once"), open_on(device, browser: "twice"))
+  (once, twice) = (device.open(browser: "once"), device.open(browser: "twice"))
   last = route[route.size - 1]
   for tab in [once, twice] { click_each(tab, route[..route.size - 1]) }
 
@@ -120,7 +120,7 @@ test "whatever is pressed off the chart, a double click or tap does just what on
 
 test "wherever the window's size puts a dialog's buttons, a double click marks nothing" {
   set_time_limit(120s)
-  tab = open_on(:laptop)
+  tab = Device.laptop.open()
   for width in 400..=1900 by 500 {
     for height in 500..=1100 by 200 {
       tab.resize(width, height)
@@ -136,7 +136,7 @@ test "wherever the window's size puts a dialog's buttons, a double click marks n
 test "the chip that was under a button can be clicked after half a second, and any other at once" {
   set_time_limit(120s)
   (pause, name, counts) = each((400ms, "G24", false), (600ms, "G24", true), (0ms, "G21", true))
-  tab = open_on(:laptop)
+  tab = Device.laptop.open()
   click_each(tab, ["Remove speaker", "Cancel"])
   wait(pause)
   click_chip(tab, name)
@@ -144,7 +144,7 @@ test "the chip that was under a button can be clicked after half a second, and a
 }
 
 test "both halves of a double click on the chart count" {
-  tab = open_on(:laptop)
+  tab = Device.laptop.open()
   point(tab, "B5")
   tab.double_click(record_chart)
   expect readout(tab).starts_with("30 chips")

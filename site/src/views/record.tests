@@ -1,7 +1,8 @@
 import json
 import test_tabs { BrowserTab, css, open_tab, role }
 import ../page_helpers {
-  add_word, click_each, open_backup, open_saved, open_study, readout, record_chart, saved_study,
+  add_word, click_each, open_backup, open_saved, open_study, readout, record_chart, record_screen,
+  saved_study,
 }
 import ../rules/fixtures { first_visit, study_of }
 import ../rules/study { Study }
@@ -30,7 +31,7 @@ test "a study is begun with a speaker and a word" {
 }
 
 test "a comment belongs to one speaker and one word, and outlasts a reload" {
-  tab = open_study(["kira: F1; wenko: F20", "kira: F2"], "/?screen=record")
+  tab = open_study(["kira: F1; wenko: F20", "kira: F2"], record_screen)
   tab.click("S02")
   tab.type("What S02 said", "Like annatto")
   tab.click("wenko")
@@ -44,7 +45,7 @@ test "a comment belongs to one speaker and one word, and outlasts a reload" {
 }
 
 test "a run of typing is undone as one step" {
-  tab = open_study(["kira: F1"], "/?screen=record")
+  tab = open_study(["kira: F1"], record_screen)
   tab.type("Name of S01", "Rosa")
   tab.type("What S01 said", "Like annatto")
   tab.click("Undo")
@@ -52,7 +53,7 @@ test "a run of typing is undone as one step" {
 }
 
 test "a comment that's typed over on a later visit comes back with Undo" {
-  tab = open_study(["kira: F1; wenko: F20"], "/?screen=record")
+  tab = open_study(["kira: F1; wenko: F20"], record_screen)
   tab.type("What S01 said", "Like annatto")
   tab.click("wenko")
   tab.click("kira")
@@ -66,7 +67,7 @@ type Pause = other_field | other_speaker | other_screen | selecting
 test "after any pause in typing, Undo and Redo reach both what was there and what replaced it" {
   set_time_limit(120s)
   field = each("What S01 said", "Name of S01")
-  tab = open_study(["kira: F1", "kira: F2"], "/?screen=record")
+  tab = open_study(["kira: F1", "kira: F2"], record_screen)
   tab.type(field, "Rosa")
   match each(Pause.all) {
     :other_field => tab.focus(record_chart)
@@ -86,7 +87,7 @@ test "after any pause in typing, Undo and Redo reach both what was there and wha
 
 test "the last 200 changes can be undone, and redone by the keys" {
   set_time_limit(120s)
-  tab = open_study(["kira: F1"], "/?screen=record")
+  tab = open_study(["kira: F1"], record_screen)
   tab.press_in(record_chart, "right")
   for _ in 0..201 { tab.press("space") }
   for _ in 0..199 { tab.press("ctrl+z") }
@@ -120,7 +121,7 @@ fn other_study() -> Study {
 }
 
 test "a yes to removing a word doesn't remove one from a study that another tab has opened" {
-  tab = open_study(["kira: F1"], "/?screen=record")
+  tab = open_study(["kira: F1"], record_screen)
   tab.click("Remove word")
   tab.store(:unsent, "study", json.encode(other_study()))
   if tab.is_visible(role(:button, "Remove")) { tab.click("Remove") }
@@ -129,7 +130,7 @@ test "a yes to removing a word doesn't remove one from a study that another tab 
 
 test "no question about one study stays open over another" {
   set_time_limit(120s)
-  tab = open_study(["kira: F1"], "/?screen=record")
+  tab = open_study(["kira: F1"], record_screen)
   steps: List<Str> = each(
     ["Remove word"],
     ["Remove speaker"],
@@ -148,7 +149,7 @@ test "no question about one study stays open over another" {
 }
 
 test "a spelling is corrected" {
-  tab = open_study(["kira: F1"], "/?screen=record")
+  tab = open_study(["kira: F1"], record_screen)
   tab.click("Edit spelling")
   expect tab.value("Spelling") == "kira"
   tab.type("Spelling", "kirá")
@@ -158,7 +159,7 @@ test "a spelling is corrected" {
 }
 
 test "a look at the atlas doesn't lose the session's speaker" {
-  tab = open_study(["kira: F1; wenko: F20", "kira: F2"], address: "/?screen=record")
+  tab = open_study(["kira: F1; wenko: F20", "kira: F2"], address: record_screen)
   tab.click("S02")
   tab.click("wenko")
   tab.click("Atlas")
@@ -167,7 +168,7 @@ test "a look at the atlas doesn't lose the session's speaker" {
 }
 
 test "Record it, on a word's screen, stays with the session's speaker" {
-  tab = open_study(["kira:", "kira:"], address: "/?screen=record")
+  tab = open_study(["kira:", "kira:"], address: record_screen)
   tab.click("S02")
   tab.click("Words")
   tab.click("Record it")
@@ -178,7 +179,7 @@ test "Record it, on a word's screen, stays with the session's speaker" {
 test "every link to Record that doesn't name a speaker goes on with the session" {
   set_time_limit(120s)
   lines = each(["", ""], ["kira:", "kira:"], ["kira: F1", "kira: F2"])
-  tab = open_study(lines, address: "/?screen=record")
+  tab = open_study(lines, address: record_screen)
   tab.click("S02")
   tab.click(each("Atlas", "Words", "Share"))
   if each(false, true) { tab.reload() }
@@ -199,7 +200,7 @@ fn is_recording(tab: BrowserTab) -> Bool {
 
 test "when the chosen speaker or word is gone, Record asks for another" {
   set_time_limit(120s)
-  tab = open_saved(json.encode(first_visit()), "/?screen=record")
+  tab = open_saved(json.encode(first_visit()), record_screen)
   click_each(tab, ["Add speaker", "Undo"])
   expect chosen(tab) == ["kira"] and not is_recording(tab)
   expect tab.texts(css(".empty :is(h2, p)"))
@@ -249,7 +250,7 @@ test "however the chart's speaker or word goes, no other takes its place until i
 
   left = lose(each(Loss.all), tab)
   expect chosen(tab) == left and not is_recording(tab)
-  other = open_tab("/?screen=record")
+  other = open_tab(record_screen)
   other.click("Add speaker")
   add_word(other, "tsomi")
   expect chosen(tab) == left and not is_recording(tab)

@@ -2,14 +2,14 @@ import csv
 import json
 import test_tabs { BrowserTab, css, open_tab }
 import ../example { example_study }
-import ../page_helpers { click_each, is_within, open_saved, open_study }
+import ../page_helpers { click_each, is_within, open_saved, open_study, record_screen }
 import ../rules/fixtures { person, spelling, study_of }
 import ../rules/study { SpeakerId, Study }
 
 with test_tabs
 
 test "no download has a name or a comment in it" {
-  tab = open_study(["kira: F1 F2", "kira: F1"], address: "/?screen=record")
+  tab = open_study(["kira: F1 F2", "kira: F1"], address: record_screen)
   tab.type("Name of S01", "Rosalinda")
   tab.type("What S01 said", "Like annatto")
   tab.click("Share")
@@ -33,9 +33,7 @@ test "no download has a name or a comment in it" {
 }
 
 fn every_download(study: Study, browser: Str) -> List<(Text, Text)> {
-  tab = open_tab("/", browser: browser)
-  tab.store(:unsent, "study", json.encode(study))
-  tab.visit("/?screen=share")
+  tab = open_saved(json.encode(study), "/?screen=share", browser: browser)
   for subject in ["All the words", "kira", "S02"] {
     tab.click(subject)
     tab.click("Download this sheet (SVG)")

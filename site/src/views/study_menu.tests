@@ -1,6 +1,8 @@
 import json
 import test_tabs { BrowserTab, css, open_tab, role }
-import ../page_helpers { add_word, click_each, open_study, readout, saved_study }
+import ../page_helpers {
+  add_word, click_each, open_saved, open_study, readout, record_screen, saved_study,
+}
 import ../rules/fixtures { study_of }
 
 with test_tabs
@@ -20,7 +22,7 @@ test "a new study replaces the example, and is empty" {
 
 test "a backup brings everything back in another browser" {
   set_time_limit(120s)
-  tab = open_study(["kira: F1 *F2; unseen: F3"], address: "/?screen=record")
+  tab = open_study(["kira: F1 *F2; unseen: F3"], address: record_screen)
   tab.type("Name of S01", "Rosa")
   tab.type("What S01 said", "Like annatto")
   click_each(tab, ["Study", "Rename…"])
@@ -77,9 +79,7 @@ test "a backup with chips for a word that isn't in it opens without them, and sa
 }
 
 test "a study that was saved with such chips still opens, and a new word doesn't get them" {
-  tab = open_tab("/?screen=record")
-  tab.store(:unsent, "study", with_stray_chips())
-  tab.reload()
+  tab = open_saved(with_stray_chips(), record_screen)
   add_word(tab, "tsomi")
   expect readout(tab) == "No chips"
   expect saved_study(tab) == study_of(["kira: F1; wenko:; tsomi:"])
@@ -96,7 +96,7 @@ test "the example replaces a study only if that's confirmed" {
 }
 
 test "work that can't be saved stays on the page, and can be backed up" {
-  tab = open_study(["kira: F1"], address: "/?screen=record")
+  tab = open_study(["kira: F1"], address: record_screen)
   tab.set_storage_full(true)
   tab.type("What S01 said", "Like annatto")
   tab.click("Add speaker")
@@ -110,7 +110,7 @@ test "work that can't be saved stays on the page, and can be backed up" {
 }
 
 test "the warning is in sight of someone who is typing a comment that can't be saved" {
-  tab = open_study(["kira: F1"], address: "/?screen=record")
+  tab = open_study(["kira: F1"], address: record_screen)
   tab.resize(1024, 600)
   tab.set_storage_full(true)
   tab.type("What S01 said", "Like annatto")
@@ -118,7 +118,7 @@ test "the warning is in sight of someone who is typing a comment that can't be s
 }
 
 test "the browser asks before a reload loses work that couldn't be saved" {
-  tab = open_study(["kira: F1"], address: "/?screen=record")
+  tab = open_study(["kira: F1"], address: record_screen)
   tab.set_storage_full(true)
   tab.type("What S01 said", "Like annatto")
   tab.reload()
@@ -128,7 +128,7 @@ test "the browser asks before a reload loses work that couldn't be saved" {
 test "on any screen, the page warns and asks before it's left just while there's work to be saved" {
   set_time_limit(120s)
   (screen, is_saved_later) = (each("Atlas", "Words", "Record", "Share"), each(false, true))
-  tab = open_study(["kira: F1; wenko: F20"], address: "/?screen=record")
+  tab = open_study(["kira: F1; wenko: F20"], address: record_screen)
   (width, height) = each((1024, 500), (360, 640))
   tab.resize(width, height)
   tab.set_storage_full(true)
@@ -152,66 +152,4 @@ test "on any screen, the page warns and asks before it's left just while there's
 
   tab.reload()
   expect tab.browser_messages() == if is_saved_later { [] } else { ["Leave site?"] }
-}
-
-test "a saved study that can't be read is offered as a file" {
-  tab = open_tab("/")
-  tab.store(:unsent, "study", "half a study")
-  tab.reload()
-  tab.click("Download what was saved")
-  expect tab.downloads()[0].text() == "half a study"
-}
-
-test "an unreadable study is still offered once a new one has been saved in its place" {
-  tab = open_tab("/")
-  tab.store(:unsent, "study", "half a study")
-  tab.reload()
-  tab.click("Start your own study")
-  tab.type("Community or language", "Upriver")
-  tab.click("Start")
-  tab.click("Download what was saved")
-  expect tab.downloads()[0].text() == "half a study"
-}
-
-// Each way in which a study comes to be saved.
-type Save = typing | clicking | undoing | replacing | other_tab
-
-fn save_by(how: Save, tab: BrowserTab) {
-  match how {
-    :typing => tab.type("Name of S01", "Ana")
-    :clicking => tab.click("Add speaker")
-    :undoing => click_each(tab, ["Add speaker", "Undo"])
-    :replacing => {
-      click_each(tab, ["Study", "Start a new study…"])
-      tab.type("Community or language", "Upriver")
-      tab.click("Start")
-    }
-    :other_tab => open_tab("/?screen=record").click("Add speaker")
-  }
-}
-
-test "whatever is saved over an unreadable study, its text can be had, even after a reload" {
-  set_time_limit(120s)
-  text = each("half a study", json.encode(study_of(["kira: F1; mɨtsá: F2"])).replace("kira", ""))
-  tab = open_tab("/?screen=record")
-  tab.store(:unsent, "study", text)
-  tab.reload()
-  save_by(each(Save.all), tab)
-  expect saved_study(tab) is not none
-  tab.click("Download what was saved")
-  tab.reload()
-  tab.click("Download what was saved")
-  expect tab.downloads().map(file => file.text()) == [text, text]
-}
-
-test "an unreadable study is deleted only if that's confirmed" {
-  tab = open_tab("/?screen=record")
-  tab.store(:unsent, "study", "half a study")
-  tab.reload()
-  tab.click("Add speaker")
-  tab.click("Delete it")
-  tab.click("Cancel")
-  tab.click("Delete it")
-  tab.click("Delete")
-  expect not tab.is_visible("Download what was saved") and tab.stored_keys(:unsent) == ["study"]
 }

@@ -1,7 +1,7 @@
 // Two researchers' studies, and the steps that pass their backups between browsers.
 import json
-import test_tabs { BrowserTab, css, open_tab }
-import ../page_helpers { click_each }
+import test_tabs { BrowserTab, css }
+import ../page_helpers { click_each, open_saved, record_screen }
 import ../rules/fixtures { spelling, study_of }
 import ../rules/study { SpeakerId, Study }
 
@@ -26,13 +26,6 @@ pub fn upriver() -> Study {
   study
 }
 
-// Each title has a browser of its own.
-pub fn open_device(study: Study) -> BrowserTab {
-  tab = open_tab("/?screen=record", browser: study.survey.title)
-  tab.store(:unsent, "study", json.encode(study))
-  tab
-}
-
 pub fn preview(tab: BrowserTab, backup: Str) {
   tab.add_file("backup.json", "application/json", backup.bytes)
   click_each(tab, ["Study", "Bring in another device's backup…"])
@@ -46,7 +39,7 @@ pub fn bring_in(tab: BrowserTab, backup: Str) {
 
 // Downriver's device, once it has brought in Upriver.
 pub fn pooled() -> BrowserTab {
-  tab = open_device(downriver())
+  tab = open_saved(json.encode(downriver()), record_screen)
   bring_in(tab, json.encode(upriver()))
   tab
 }

@@ -2,7 +2,7 @@
 import json
 import random
 import test_tabs { BrowserTab, css }
-import ../page_helpers { add_word, click_each, open_saved, saved_study }
+import ../page_helpers { add_word, click_each, open_saved, record_screen, saved_study }
 import ../rules/fixtures { agreed_kira }
 import ../rules/speaker { SpellingId }
 import ../rules/study { SpeakerId }
@@ -13,7 +13,7 @@ const comment = "What S01 said"
 const name = "Name of S01"
 
 fn open_record() -> BrowserTab {
-  tab = open_saved(json.encode(agreed_kira()), "/?screen=record")
+  tab = open_saved(json.encode(agreed_kira()), record_screen)
 
   // The simulated browser's fields have no Undo, and measuring moves a test to Chromium.
   _ = tab.bounding_box(css("main"))
