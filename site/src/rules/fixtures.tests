@@ -73,6 +73,19 @@ pub fn agreed_kira() -> Study {
   study
 }
 
+// kira is the same as quira and partly overlaps wana. Only S03 gave suki, and S04 has given
+// nothing.
+pub fn four_words() -> Study {
+  var study = study_of([
+    "kira: F1 F2; quira: F1 F2; wana: F2 F3",
+    "kira: F1 F2; quira: F1 F2; wana: F3 F4",
+    "suki: F20 F21; unseen: F22",
+    "",
+  ])
+  study.set_title("Upriver")
+  study
+}
+
 fn numbers(listed: [Chip]) -> Text { listed.map(it => "{it}").join(",") }
 
 // The same study as the page saved it when what was shown was kept once for each speaker.

@@ -161,3 +161,23 @@ test "an unreadable study is deleted only if that's confirmed" {
   tab.click("Delete")
   expect not tab.is_visible("Download what was saved") and tab.stored_keys(:unsent) == ["study"]
 }
+
+const download_buttons: List<Text> = ["Download what was saved", "Download the older copy"]
+
+fn offered(tab: BrowserTab) -> List<Text> { download_buttons.filter(it => tab.is_visible(it)) }
+
+test "an unreadable study and an older copy are each offered, and are deleted one at a time" {
+  set_time_limit(120s)
+  tab = open_saved("half a study", record_screen, beside: [("study.replaced", with_rosa())])
+  tab.click("Add speaker")
+  tab.reload()
+  for button in download_buttons { tab.click(button) }
+  expect tab.downloads().map(file => (file.name, file.text()))
+    == [("unreadable-study.json", "half a study"), ("older-study.json", with_rosa())]
+  click_each(tab, ["Delete it", "Delete"])
+  tab.reload()
+  expect offered(tab) == ["Download the older copy"]
+  click_each(tab, ["Delete the older copy", "Delete"])
+  tab.reload()
+  expect offered(tab).is_empty() and tab.stored_keys(:unsent) == ["study"]
+}

@@ -1,8 +1,10 @@
 import json
 import test_tabs { BrowserTab, css, open_tab }
 import ../drawing/layout { Layout }
-import ../page_helpers { click_each, open_study, pieces, record_screen }
-import ../rules/fixtures { chips, names, spelling, study_of }
+import ../page_helpers {
+  click_each, download_backup, open_saved, open_study, pieces, record_screen,
+}
+import ../rules/fixtures { chips, four_words, names, spelling, study_of }
 import ../rules/study { SpeakerId }
 import ./two_devices { bring_in, cards, pooled, preview, upriver }
 
@@ -118,4 +120,17 @@ test "both maps mark the chips that differ, even where the captions are the same
   tab = compare(mine, theirs)
   expect framed(tab) == [marked, marked]
   expect tab.texts(css(".differences p")) == ["They differ on {count}, framed on both maps."]
+}
+
+test "keeping mine in the only difference changes nothing, and the page says so" {
+  set_time_limit(120s)
+  tab = open_saved(json.encode(four_words()), "/")
+  before = download_backup(tab)
+  var file = four_words()
+  file.mark(SpeakerId(1), spelling(file, "kira"), :erase, chips("F2"))
+  preview(tab, json.encode(file))
+  expect tab.texts(css(".differences p")) == ["They differ on 1 chip, framed on both maps."]
+  tab.click("Bring in")
+  expect tab.is_visible("Nothing has changed.") and tab.is_disabled("Undo")
+  expect download_backup(tab) == before
 }

@@ -2,10 +2,10 @@
 import json
 import test_tabs { BrowserTab, css, wait }
 import ../page_helpers {
-  click_chip, click_each, draw_box, open_saved, point, readout, record_chart, record_screen,
-  saved_study,
+  click_chip, click_each, draw_box, open_saved, open_study, point, readout, record_chart,
+  record_screen, saved_study,
 }
-import ../rules/fixtures { agreed_kira }
+import ../rules/fixtures { agreed_kira, four_words }
 import ../rules/study { Survey }
 import ./two_devices { preview, upriver }
 
@@ -150,4 +150,41 @@ test "both halves of a double click on the chart count" {
   expect readout(tab).starts_with("30 chips")
   tab.click("Undo")
   expect readout(tab).starts_with("31 chips")
+}
+
+// Neighbors are near enough that the second click would be ignored if the first were off the chart.
+fn click_neighbors(address: Str, map: Str) -> BrowserTab {
+  tab = open_saved(json.encode(four_words()), address)
+  click_chip(tab, "F2", chart: map)
+  wait(100ms)
+  click_chip(tab, "F3", chart: map)
+  tab
+}
+
+test "quick clicks on two chips of a map both count" {
+  set_time_limit(120s)
+  expect click_neighbors("/", "Map of all the words").texts(css(".chip-words :is(b, .vote)"))
+    == ["F3", "wana for 2 of 2 asked"]
+  expect click_neighbors("/?screen=word", "Map of the word").texts(css(".chip-details h2"))
+    == ["F3 is left out"]
+}
+
+// No step makes a third click, so it's sent to the button that's under the pointer by then.
+fn triple_click(tab: BrowserTab, target: Str, then_under: Str) {
+  tab.double_click(target)
+  tab.fire_event(then_under, "click", detail: "3")
+}
+
+fn words(tab: BrowserTab) -> List<Text> { tab.texts(css(".word-card .term")) }
+
+test "a triple click combines only its own pair, and undoes two steps" {
+  set_time_limit(120s)
+  line = "a: F1; b: F1; c: F10; d: F10; e: F20; f: F20"
+  tab = open_study([line, line])
+  triple_click(tab, "Combine a and b", "Combine c and d")
+  expect words(tab) == ["a / b", "c", "d", "e", "f"]
+  click_each(tab, ["Combine c and d", "Combine e and f"])
+  expect words(tab) == ["a / b", "c / d", "e / f"]
+  triple_click(tab, "Undo", "Undo")
+  expect words(tab) == ["a / b", "c", "d", "e", "f"]
 }

@@ -3,7 +3,7 @@ import json
 import test_tabs { BrowserTab, css, open_tab }
 import ../example { example_study }
 import ../page_helpers { click_each, is_within, open_saved, open_study, record_screen }
-import ../rules/fixtures { person, spelling, study_of }
+import ../rules/fixtures { four_words, person, spelling, study_of }
 import ../rules/study { SpeakerId, Study }
 
 with test_tabs
@@ -79,6 +79,13 @@ test "a sheet follows the threshold, and says which it used" {
   for text in [0, 1].map(at => tab.downloads()[at].text()) {
     expect text.contains("at least 65%") and text.contains("Core: 2 chips in 1 region · 0 disputed")
   }
+}
+
+test "the sheet of a speaker who has given nothing says so" {
+  tab = open_saved(json.encode(four_words()), "/?screen=share")
+  tab.click("S04")
+  expect tab.texts(css(".sheet > text"))[..3]
+    == ["Upriver", "Speaker S04", "No words have been recorded yet."]
 }
 
 const notice = "Includes invented example speakers"

@@ -3,7 +3,9 @@ import test_tabs { BrowserTab, css, open_tab, role }
 import ../page_helpers {
   add_word, click_each, open_saved, open_study, readout, record_screen, saved_study,
 }
-import ../rules/fixtures { study_of }
+import ../rules/fixtures { four_words, person, study_of }
+import ../rules/speaker { SpellingId }
+import ../rules/study { Choices, Origin, SpeakerId, Study }
 
 with test_tabs
 
@@ -18,6 +20,17 @@ test "a new study replaces the example, and is empty" {
   expect tab.texts(css("hgroup > *")) == ["Upriver", "0 color words from 0 speakers"]
   tab.click("Undo")
   expect tab.texts(css("h1")) == ["Río Imaginario"]
+}
+
+test "Back it up first downloads the whole study, and leaves the question open" {
+  tab = open_saved(json.encode(four_words()), "/")
+  click_each(tab, ["Study", "Start a new study…", "Back it up first"])
+  expect tab.downloads().map(file => file.name) == ["upriver-private-backup.json"]
+  expect tab.downloads()[0].text() == json.encode(four_words())
+  expect tab.texts(css("dialog[open] h2")) == ["Start a new study"]
+  tab.click("Cancel")
+  expect tab.count(css("dialog[open]")) == 0 and saved_study(tab) == four_words()
+  expect tab.texts(css("hgroup > *")) == ["Upriver", "4 color words from 4 speakers"]
 }
 
 test "a backup brings everything back in another browser" {
@@ -76,6 +89,33 @@ test "a backup with chips for a word that isn't in it opens without them, and sa
   tab.drop_files(css(".drop-zone"), ["edited.json"])
   expect saved_study(tab) == study_of(["kira: F1; wenko:"])
   expect tab.is_visible("Opened Test, without the chips or comments for a word that isn't in it.")
+}
+
+// It has brought in Upriver's S03 as its S01, and has removed its S02.
+fn lake() -> Study {
+  var upriver = study_of(["", "", "kira: F1"])
+  upriver.set_title("Upriver")
+  upriver.set_name(SpeakerId(3), "Rosa")
+  upriver.set_comment(SpeakerId(3), SpellingId(1), "like annatto")
+  var study = Study("Lake")
+  study.bring_in(upriver, Choices { speakers_left_out: Set.of([SpeakerId(1), SpeakerId(2)]) })
+  removed = study.add_speaker(person(4))
+  study.remove_speaker(removed)
+  study
+}
+
+test "a backup that loses such chips keeps its notes, identities, origins and removals" {
+  set_time_limit(120s)
+  tab = open_tab("/")
+  stray = `[9,{"chips":[1],"unseen":[]}]`
+  page_helpers.open_backup(tab, json.encode(lake()).replace(`"answers":[`, "\"answers\":[{stray},"))
+  expect tab.is_visible("Opened Lake, without the chips or comments for a word that isn't in it.")
+  backup = page_helpers.download_backup(tab)
+  expect backup == json.encode(lake())
+  (study, rosa) = (json.decode<Study>(backup), SpeakerId(1))
+  expect study.name(rosa) == "Rosa" and study.comment(rosa, SpellingId(1)) == "like annatto"
+  expect study.identity(rosa) == person(3) and study.has_removed(person(4))
+  expect study.origin(rosa) == Origin { speaker: SpeakerId(3), title: "Upriver" }
 }
 
 test "a study that was saved with such chips still opens, and a new word doesn't get them" {

@@ -1,5 +1,7 @@
+import json
 import test_tabs { BrowserTab, css, role }
-import ../page_helpers { click_chip, open_study, pieces }
+import ../page_helpers { click_chip, open_saved, open_study, pieces, readout }
+import ../rules/fixtures { four_words }
 
 with test_tabs
 
@@ -58,6 +60,19 @@ test "any chip can be asked about, by a click or by the keys" {
   expect details(tab)[0] == "F39 is left out"
 }
 
+test "a word from one speaker has no core, and its map tells unasked chips from those left out" {
+  set_time_limit(120s)
+  tab = open_saved(json.encode(four_words()), "/?screen=word&word=4")
+  expect readout(tab) == "No shared core · 0 disputed · 2 heard from only one speaker"
+  headings = ["F20", "F22", "F23"].map(name => {
+    click_chip(tab, name, chart: "Map of the word")
+    details(tab)[0]
+  })
+
+  expect headings
+    == ["F20 was heard from only one speaker", "F22 hasn't been asked about", "F23 is left out"]
+}
+
 test "a speaker's map leads to their session, and a comment alone isn't a vote" {
   tab = open_word(village)
   tab.click("S03")
@@ -109,6 +124,14 @@ test "the table says how the word lies against each other one" {
     "seems to contain", "small", "For 2 of the 2 speakers who gave both",
     "never overlaps", "far", "For 2 of the 2 speakers who gave both",
     "can't yet be compared with", "rare", "Only one speaker gave both",
+  ]
+}
+
+test "the table tells the same chips from some overlap, and from words that nobody gave both of" {
+  expect open_saved(json.encode(four_words()), "/?screen=word").texts(css("tbody td")) == [
+    "covers the same chips as", "quira", "For 2 of the 2 speakers who gave both",
+    "sometimes overlaps", "wana", "For 1 of the 2 speakers who gave both",
+    "can't yet be compared with", "suki", "No speaker gave both",
   ]
 }
 
