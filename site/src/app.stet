@@ -37,7 +37,7 @@ view Page() {
   <div
     class="shell"
     on.keydown={press(event)}
-    on.pointerup={double_clicks.note_release(event)}
+    on.pointerup={double_clicks.release_off_chart(event)}
     on.mount={double_clicks.drop_second_clicks()}
   >
     <header>

@@ -7,8 +7,9 @@ import ../state/address { record_link, word_link }
 import ../state/notebook
 import ../state/viewing
 import ../wording { evidence, without_room }
+import ./double_clicks { is_first_click }
 import ./neighbors { combine }
-import ./parts { Swatch, Term, ThresholdSlider, TurnButtons, Wheel, is_single }
+import ./parts { Swatch, Term, ThresholdSlider, TurnButtons, Wheel }
 import ./pickable_map { PickableMap }
 
 pub view Atlas() {
@@ -120,7 +121,7 @@ view Findings() {
           <button
             class="small"
             aria-label="Combine {first.label} and {second.label}"
-            on.click={if is_single(event) { combine(first, second) }}
+            on.click={if is_first_click(event) { combine(first, second) }}
           >
             "Combine"
           </button>

@@ -13,7 +13,7 @@ import ../state/notebook
 import ../state/viewing
 import ../wording { answer_summary }
 import ./chart_view { Chart, Ring, point_of }
-import ./double_clicks { is_second_half }
+import ./double_clicks { is_second_half, release_on_chart }
 import ./parts { TurnButtons }
 
 var shape = Shape.loop_round
@@ -85,7 +85,7 @@ pub view Board(id: SpeakerId, speaker: Speaker, spelling: SpellingId, choices: I
   }
 
   fn finish(event: PointerEvent) {
-    event.stop_propagation()
+    release_on_chart(event)
     stroke = lift(event) else return
     if stroke.clicked(@layout) is some(chip) {
       click(id, spelling, @tool, chip, @scope)

@@ -9,7 +9,7 @@ import ../rules/speaker { SpellingId }
 import ../state/address { word_link }
 import ../state/notebook
 import ../wording { evidence }
-import ./parts { is_single }
+import ./double_clicks { is_first_click }
 
 data Row { id: Int, relation: Text, other: Text, evidence: Text }
 Row is fields.Fields
@@ -66,7 +66,7 @@ pub view Spellings(word: Word) {
             <button
               class="small"
               aria-label="Separate {text}"
-              on.click={if is_single(event) { separate(id) }}
+              on.click={if is_first_click(event) { separate(id) }}
             >
               "Separate"
             </button>

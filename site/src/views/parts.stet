@@ -7,10 +7,6 @@ import ../rules/lexicon { Word }
 import ../state/address { word_link }
 import ../state/viewing
 
-// For a button whose row goes when it's pressed. The rest of a run of clicks would land on the row
-// that took its place.
-pub fn is_single(click: PointerEvent) -> Bool { click.click_count <= 1 }
-
 pub view Wheel(chips: Set<Chip>) {
   <svg class="wheel" viewBox="-50 -50 100 100" aria-hidden="true">
     <circle r="49.5" fill="#e9e9e9"/>

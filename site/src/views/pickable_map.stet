@@ -2,14 +2,14 @@ import ../drawing/cursor { move_cursor }
 import ../drawing/picture { Picture }
 import ../rules/chart { Chip }
 import ./chart_view { Chart, Ring, point_of }
-import ./double_clicks { is_second_half }
+import ./double_clicks { is_second_half, release_on_chart }
 
 // A map on which a chip is picked by a click or by the arrow keys.
 pub view PickableMap(picture: Picture, label: Str, chip: Chip?, on.pick: Chip) {
   var is_ignored = false
 
   fn point(event: PointerEvent) {
-    event.stop_propagation()
+    release_on_chart(event)
     if @is_ignored { return }
     at = point_of(event, picture.layout)
     on.pick(picture.layout.chip_at(at.x, at.y) else return)
