@@ -14,25 +14,22 @@ import ../state/viewing
 import ../wording { answer_summary }
 import ./chart_view { Chart, Ring, point_of }
 import ./double_clicks { is_second_half, release_on_chart }
+import ./fingers { Pointers }
 import ./parts { TurnButtons }
 
 var shape = Shape.loop_round
 
 live layout = Layout { ..viewing.layout, repeats: 4 }
 
-// A stroke that's being drawn, and the pointer that's drawing it.
-data Gesture { pointer: Int, stroke: Stroke }
-
 // Give it a key, so that a stroke or a tool is never carried over to another speaker or word.
 // `choices` goes up whenever one of those is chosen, even if it's the same one again.
 pub view Board(id: SpeakerId, speaker: Speaker, spelling: SpellingId, choices: Int) {
   var tool = Tool.include
   var is_for_all_words = false
-  var gesture: Gesture? = none
+  var pointers = Pointers()
   var cursor: Chip? = none
-  var fingers = Set<Int>()  // Those that are on the chart.
-  var is_pinched = false
 
+  live stroke = @pointers.stroke()
   live scope = if @is_for_all_words { Scope.all_words } else { Scope.this_word }
 
   task return_to_one_word {
@@ -48,49 +45,32 @@ pub view Board(id: SpeakerId, speaker: Speaker, spelling: SpellingId, choices: I
   }
 
   // The chart shows what letting go would do.
-  live draft = if @gesture is some(held) {
-    preview(speaker, spelling, @tool, held.stroke.chips(@layout), @scope)
+  live draft = if @stroke is some(stroke) {
+    preview(speaker, spelling, @tool, stroke.chips(@layout), @scope)
   } else {
     speaker
   }
 
   fn begin(event: PointerEvent) {
-    if event.touch { @fingers.add(event.id) }
-    if event.touch and @fingers.size > 1 {
-      if @gesture is some(held) and @fingers.has(held.pointer) {
-        (@gesture, @is_pinched) = (none, true)
-      }
-
-      return
-    }
-
-    is_busy = @is_pinched or (@gesture is some(held) and held.pointer != event.id)
-    if event.button != 0 or is_busy or is_second_half(event) { return }
+    may_draw = @pointers.put_down(event.id, event.touch)
+    if not may_draw or event.button != 0 or is_second_half(event) { return }
     @cursor = none
-    @gesture = Gesture { pointer: event.id, stroke: Stroke(@shape, point_of(event, @layout)) }
+    @pointers.begin(event.id, Stroke(@shape, point_of(event, @layout)))
   }
 
   fn extend(event: PointerEvent) {
-    if @tool == :star { return }
-    if edit @gesture is some(held) and held.pointer == event.id {
-      held.stroke.reach(point_of(event, @layout))
+    if @tool != :star and @pointers.is_drawing(event.id) {
+      @pointers.extend_stroke(point_of(event, @layout))
     }
-  }
-
-  // Returns the stroke that this pointer was drawing.
-  fn lift(event: PointerEvent) -> Stroke? {
-    _ = @fingers.swap_remove(event.id)
-    if @fingers.is_empty() { @is_pinched = false }
-    if @gesture?.pointer == event.id { @gesture.take()?.stroke } else { none }
   }
 
   fn finish(event: PointerEvent) {
     release_on_chart(event)
-    stroke = lift(event) else return
-    if stroke.clicked(@layout) is some(chip) {
+    drawn = @pointers.lift(event.id) else return
+    if drawn.clicked(@layout) is some(chip) {
       click(id, spelling, @tool, chip, @scope)
     } else {
-      mark(id, spelling, @tool, stroke.chips(@layout), @scope)
+      mark(id, spelling, @tool, drawn.chips(@layout), @scope)
     }
   }
 
@@ -109,7 +89,8 @@ pub view Board(id: SpeakerId, speaker: Speaker, spelling: SpellingId, choices: I
       if not event.repeat { click(id, spelling, @tool, chip, @scope) }
       chart_view.reveal_ring()
     } else if event.key == "Escape" {
-      (@gesture, @cursor) = (none, none)
+      @pointers.drop_stroke()
+      @cursor = none
     }
   }
 
@@ -126,12 +107,12 @@ pub view Board(id: SpeakerId, speaker: Speaker, spelling: SpellingId, choices: I
         on.pointerdown={begin(event)}
         on.pointermove={extend(event)}
         on.pointerup={finish(event)}
-        on.pointercancel={_ = lift(event)}
+        on.pointercancel={_ = @pointers.lift(event.id)}
         on.keydown={press(event)}
       >
         <Seam/>
         if @cursor is some(chip) { <Ring layout={@layout} chip={chip}/> }
-        if @gesture is some(held) { <path class="stroke" d={held.stroke.path()}/> }
+        if @stroke is some(stroke) { <path class="stroke" d={stroke.path()}/> }
       </Chart>
     </div>
     <div class="readout">
