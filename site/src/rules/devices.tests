@@ -150,7 +150,7 @@ fn spelling_at(study: Study, at: Few?) -> SpellingId {
 }
 
 fn Device.bring_in(edit self, backup: Str, ticks: Ticks) {
-  file = read_backup(backup) else panic("a backup reads back")
+  file = read_backup(backup)?.study else panic("a backup reads back")
   var choices = Choices {
     speakers_left_out: Set.of([speaker_at(file, ticks.speaker)]),
     spellings_left_out: Set.of([spelling_at(file, ticks.spelling)]),

@@ -26,7 +26,7 @@ test "a removal is remembered, until it's undone or a backup that has the speake
   var study = copy before
   study.remove_speaker(SpeakerId(2))
   study.restore_backup(older)
-  expect read_saved(json.encode(study))?.removed == Set.of([person(2)])
+  expect read_saved(json.encode(study))?.study.removed == Set.of([person(2)])
   if each(false, true) { study.restore_backup(before) } else { study.restore(before) }
   expect study == before
 }
@@ -54,16 +54,18 @@ test "a study reads back, unless it has been edited to break a rule" {
 
 test "a study in the old format is read, and is held to the same rules" {
   text = first_visit_in_old_format()
-  expect identified(read_backup(text)) == first_visit()
+  expect identified(read_backup(text)?.study) == first_visit()
   expect read_backup(text.replace(`"chips":[135,`, `"chips":[20,135,`)) is none
   expect read_backup(text.replace(`"chips":[135,`, `"best":2,"chips":[135,`)) is none
-  expect identified(read_backup(text.replace(`"answers":[`, `"answers":[[3,{"chips":[1]}],`)))
-    == first_visit()
+  expect identified(
+    read_backup(text.replace(`"answers":[`, `"answers":[[3,{"chips":[1]}],`))?.study
+  ) == first_visit()
 }
 
 test "a study without identities is read, and keeps the first that it's given" {
-  expect read_backup(backup_without_identities)?.unidentified() == [SpeakerId(1)]
-  var study = identified(read_backup(backup_without_identities)) else panic("it was just read")
+  expect read_backup(backup_without_identities)?.study.unidentified() == [SpeakerId(1)]
+  var study =
+    identified(read_backup(backup_without_identities)?.study) else panic("it was just read")
   study.identify(SpeakerId(1), person(2))
   expect study == small_study()
 }
@@ -99,10 +101,19 @@ test "a saved study loses those, and nothing else" {
   id = each(0, 3, 4)
   var without_chips = study_of(["kira: F1; wenko:"])
   without_chips.set_comment(SpeakerId(1), SpellingId(2), "Leaves")
-  expect read_saved(with_stray(`{"chips"`, id)) == without_chips
-  expect read_saved(with_stray(`"Leaves"`, id))?.survey == study_of(["kira: F1; wenko: B2"]).survey
+  expect read_saved(with_stray(`{"chips"`, id))
+    == Reading { study: without_chips, had_strays: true }
+  expect read_saved(with_stray(`"Leaves"`, id))?.study.survey
+    == study_of(["kira: F1; wenko: B2"]).survey
   expect read_saved(with_stray(`"Leaves"`, id).replace(`"next_speaker":2`, `"next_speaker":1`))
     is none
+}
+
+// The pattern stops compiling when a Study gets another field.
+test "Unchecked has every field of a Study, and saves it in the same way" {
+  Study { survey, notes, next_speaker, is_example, identities, removed } = small_study()
+  unchecked = Unchecked { survey, notes, next_speaker, is_example, identities, removed }
+  expect json.encode(unchecked) == json.encode(small_study())
 }
 
 test "a comment on a spelling that's gone isn't kept" {
@@ -114,14 +125,15 @@ test "a comment on a spelling that's gone isn't kept" {
 test "a backup that opens can take more speakers and words, whatever its counts" (count: Int) {
   field = each("next_speaker", "next_id")
   text = json.encode(study_of(["kira: F1"])).replace("\"{field}\":2", "\"{field}\":{count}")
-  var study = read_backup(text) else {
+  var study = read_backup(text)?.study else {
     expect count < 2 or count > 1_000_000_000
     return
   }
 
   (speaker, spelling) = (study.add_speaker(person(2)), study.add_spelling("wenko", ""))
   study.separate(spelling)
-  expect study.survey.speakers.has(speaker) and read_saved(json.encode(study)) == study
+  expect study.survey.speakers.has(speaker)
+    and read_saved(json.encode(study)) == Reading { study, had_strays: false }
 }
 
 test "new speakers come in the order of their codes, however the file lists them" {
@@ -130,7 +142,7 @@ test "new speakers come in the order of their codes, however the file lists them
     .replace(`[1,"0000`, `[100,"0000`)
     .replace(`"next_speaker":3`, `"next_speaker":101`)
   var study = Study("Downriver")
-  study.bring_in(read_backup(text) else panic("it's still a backup"), Choices {})
+  study.bring_in(read_backup(text)?.study else panic("it's still a backup"), Choices {})
   expect [1, 2].map(it => study.origin(SpeakerId(it))?.speaker) == [SpeakerId(2), SpeakerId(100)]
 }
 

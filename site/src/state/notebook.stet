@@ -20,7 +20,7 @@ var typing_in = ""
 live store = storage.slot(
   "study",
   example_study(),
-  from_text: read_saved,
+  from_text: text => read_saved(text)?.study,
   area: :unsent,
   shows_notice: false,
   on.outside_change: forget_history(),

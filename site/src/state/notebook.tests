@@ -98,7 +98,8 @@ test "another study has its own codes, even after Undo and Redo have gone betwee
 }
 
 fn identity_in_backup(tab: BrowserTab, speaker: Int) -> Identity {
-  read_saved(download_backup(tab))?.identity(SpeakerId(speaker)) else panic("they have no identity")
+  read_saved(download_backup(tab))?.study.identity(SpeakerId(speaker))
+    else panic("they have no identity")
 }
 
 test "an earlier release's speakers get identities that last, and so does one who is added" {

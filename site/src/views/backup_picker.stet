@@ -1,12 +1,8 @@
-import json
 import uploads
-import ../rules/study { Study, read_backup }
-
-// `had_strays` says that chips or comments were dropped, for a word that isn't in the study.
-pub data Backup { study: Study, had_strays: Bool }
+import ../rules/study { Reading, read_backup }
 
 // Takes a file, and passes it on only if it's a sound backup.
-pub view BackupPicker(on.choose, on.read: Backup) {
+pub view BackupPicker(on.choose, on.read: Reading) {
   var problem: Text? = none
 
   action open(file: File) {
@@ -15,13 +11,13 @@ pub view BackupPicker(on.choose, on.read: Backup) {
     @problem = none
     on.choose()
     text = await Files.read_text(file) else ""
-    study = read_backup(text) else {
+    backup = read_backup(text) else {
       @problem =
         "{Files.name(file)} isn't a backup from this page, or it's damaged. Nothing has changed."
       return
     }
 
-    await on.read(Backup { study, had_strays: json.try_decode<Study>(text) is none })
+    await on.read(backup)
   }
 
   <uploads.DropZone class="empty" on.files={open(value.first() else return)}>

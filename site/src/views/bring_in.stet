@@ -4,10 +4,10 @@ import widgets/toasts
 import ../example { has_invented_speakers }
 import ../rules/preview { NewSpeaker, NewSpelling, Preview }
 import ../rules/speaker { SpellingId }
-import ../rules/study { Choices, Entry, SpeakerId, Study, code }
+import ../rules/study { Choices, Entry, Reading, SpeakerId, Study, code }
 import ../state/notebook
 import ../wording { codes, entry_name }
-import ./backup_picker { Backup, BackupPicker }
+import ./backup_picker { BackupPicker }
 import ./differences { Differences }
 
 const heading = "Bring in another device's backup"
@@ -26,7 +26,7 @@ fn refusal(study: Study, file: Study) -> Str? {
 }
 
 pub view BringInDialog(on.close) {
-  var backup: Backup? = none
+  var backup: Reading? = none
   live problem = if @backup is some(it) { refusal(notebook.study, it.study) } else { none }
 
   <dialog.Dialog class="bring-in" aria-label={heading} on.close={on.close()}>

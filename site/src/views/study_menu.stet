@@ -5,10 +5,10 @@ import widgets/dialog
 import widgets/menus
 import widgets/toasts
 import ../example { example_study }
-import ../rules/study { Study }
+import ../rules/study { Reading, Study }
 import ../state/address { record_link }
 import ../state/notebook
-import ./backup_picker { Backup, BackupPicker }
+import ./backup_picker { BackupPicker }
 import ./bring_in { BringInDialog }
 import ./share { download }
 
@@ -107,7 +107,7 @@ view TitleDialog(is_new: Bool) {
   </dialog.Dialog>
 }
 
-fn open_backup(backup: Backup) {
+fn open_backup(backup: Reading) {
   title = backup.study.survey.title
   if backup.had_strays {
     toasts.show("Opened {title}, without the chips or comments for a word that isn't in it.")
