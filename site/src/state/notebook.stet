@@ -26,46 +26,6 @@ live store = storage.slot(
   on.outside_change: forget_history(),
 )
 
-// Before a slot saves over text that it can't read, it copies that text to this key.
-const unread_key = "study.unread"
-
-live unread = storage.slot(
-  unread_key,
-  "",
-  from_text: text => some(Text(text)),
-  to_text: text => text,
-  area: :unsent,
-)
-
-// When a save drops any field, as converting an early release's study does, a slot keeps the text
-// that it saved over under this key. That may have a speaker who has since been removed.
-const older_key = "study.replaced"
-
-live older = storage.slot(
-  older_key,
-  "",
-  from_text: text => some(Text(text)),
-  to_text: text => text,
-  area: :unsent,
-)
-
-// Whether the older copy was ever the only one that could be read. What's saved after that isn't
-// a later version of it, so it stays until it's deleted.
-const only_copy_key = "study.replaced-is-only-copy"
-
-live is_only_copy = storage.slot(only_copy_key, false, area: :unsent, shows_notice: false)
-
-task clear_older_copy {
-  restart on @older.found, @study
-
-  if @older.found is none { return }
-  if @is_only_copy.value or read_saved(saved_text()) is none {
-    @is_only_copy.set(true)
-  } else {
-    delete_older()
-  }
-}
-
 pub live study = @store.value
 pub live survey = @study.survey
 pub live words = @survey.lexicon.words()
@@ -73,16 +33,8 @@ pub live can_undo = @history.can_undo()
 pub live can_redo = @history.can_redo()
 pub live has_save_failed = @store.has_failed
 pub live is_unreadable = @store.is_unreadable
-pub live unread_text = @unread.found
-pub live older_text = if @is_only_copy.value { @older.found } else { none }
 
 pub fn saved_text() -> Text { Storage.get(:unsent, "study") else "" }
-
-pub fn delete_unread() { _ = Storage.set(:unsent, unread_key, none) }
-
-pub fn delete_older() {
-  for key in [older_key, only_copy_key] { _ = Storage.set(:unsent, key, none) }
-}
 
 // Call it when a field is entered or typed over, so that Undo can bring its text back.
 pub fn end_typing() { @typing_in = "" }
