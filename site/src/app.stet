@@ -5,6 +5,7 @@ import widgets/shortcuts
 import widgets/toasts
 import widgets/tooltips
 import ./state/address { Screen }
+import ./state/history
 import ./state/notebook
 import ./views/atlas { Atlas }
 import ./views/double_clicks
@@ -29,8 +30,8 @@ view Page() {
 
   fn press(event: KeyEvent) {
     match @listener.press(event, commands) else return {
-      :undo => notebook.go_back()
-      :redo => notebook.go_forward()
+      :undo => history.go_back()
+      :redo => history.go_forward()
     }
   }
 
@@ -82,8 +83,8 @@ view StudyButtons() {
       class="ghost icon"
       aria-label="Undo"
       data-tip="Undo"
-      disabled={not notebook.can_undo}
-      on.click={notebook.go_back()}
+      disabled={not history.can_undo}
+      on.click={history.go_back()}
     >
       <Icon name={icons.undo_2}/>
     </button>
@@ -91,8 +92,8 @@ view StudyButtons() {
       class="ghost icon"
       aria-label="Redo"
       data-tip="Redo"
-      disabled={not notebook.can_redo}
-      on.click={notebook.go_forward()}
+      disabled={not history.can_redo}
+      on.click={history.go_forward()}
     >
       <Icon name={icons.redo_2}/>
     </button>

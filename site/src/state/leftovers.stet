@@ -1,7 +1,7 @@
 // The copies of a study that saving leaves in the browser. Each is offered until it's deleted.
 import storage
 import ../rules/study { read_saved }
-import ./notebook
+import ./saving
 
 pub type Leftover = unreadable | older
 
@@ -28,10 +28,10 @@ fn write_bare(text: Text) -> Text { text }
 
 // An older copy may have a speaker who has since been removed, so it goes unless it's the only one.
 task clear_older_copy {
-  restart on @older.found, notebook.study
+  restart on @older.found, saving.store.value
 
   if @older.found is none { return }
-  if @is_only_copy.value or read_saved(notebook.saved_text()) is none {
+  if @is_only_copy.value or read_saved(saving.saved_text()) is none {
     @is_only_copy.set(true)
   } else {
     delete(:older)

@@ -5,7 +5,7 @@ import ../page_helpers {
 }
 import ../rules/fixtures { backup_without_identities, study_of }
 import ../rules/speaker { SpellingId }
-import ../rules/study { Identity, SpeakerId }
+import ../rules/study { Identity, SpeakerId, read_saved }
 
 with test_tabs
 

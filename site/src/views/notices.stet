@@ -3,11 +3,12 @@ import browser
 import widgets/dialog
 import ../state/leftovers { Leftover }
 import ../state/notebook
+import ../state/saving
 import ./share { download }
 import ./study_menu { ask_for_new_study, download_backup }
 
 pub view SavingProblems() {
-  if notebook.has_save_failed {
+  if saving.store.has_failed {
     <p class="alert danger unsaved" role="alert" on.mount={ask_before_closing()}>
       <span>
         "This browser couldn't save your latest change. "
@@ -15,11 +16,11 @@ pub view SavingProblems() {
       </span>
     </p>
   }
-  if notebook.is_unreadable {
+  if saving.store.is_unreadable {
     <p class="alert danger" role="alert">
       <span>
         "The study that's saved in this browser can't be read, so the example is shown in its place. "
-        <button class="link" on.click={download_leftover(:unreadable, notebook.saved_text())}>
+        <button class="link" on.click={download_leftover(:unreadable, saving.saved_text())}>
           {wording_for(:unreadable).download_label}
         </button>
       </span>

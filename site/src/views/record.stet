@@ -7,6 +7,7 @@ import ../rules/chart { all_chips }
 import ../rules/speaker { Speaker, SpellingId }
 import ../rules/study { SpeakerId, code }
 import ../state/address { record_link }
+import ../state/history
 import ../state/notebook
 import ./board { Board }
 import ./parts { Swatch, Wheel }
@@ -156,13 +157,13 @@ helper field_history(saved: Text) {
 }
 
 fn write_comment(id: SpeakerId, spelling: SpellingId, comment: Str) {
-  if is_typed_over(notebook.study.comment(id, spelling), comment) { notebook.end_typing() }
+  if is_typed_over(notebook.study.comment(id, spelling), comment) { history.end_typing() }
   field = "comment {Int(id)} {Int(spelling)}"
   notebook.change(study => study.set_comment(id, spelling, comment), field: field)
 }
 
 view Comment(id: SpeakerId, spelling: SpellingId) {
-  live history = field_history(notebook.study.comment(id, spelling))
+  live texts = field_history(notebook.study.comment(id, spelling))
 
   <label>
     "What {code(id)} said"
@@ -170,14 +171,14 @@ view Comment(id: SpeakerId, spelling: SpellingId) {
       rows="3"
       placeholder="Comparisons, doubts, things that have this color…"
       value={notebook.study.comment(id, spelling)}
-      on.input={if @history.accepts(value, event.handle) { write_comment(id, spelling, value) }}
-      on.focus={notebook.end_typing()}
+      on.input={if @texts.accepts(value, event.handle) { write_comment(id, spelling, value) }}
+      on.focus={history.end_typing()}
     ></textarea>
   </label>
 }
 
 fn write_name(id: SpeakerId, name: Str) {
-  if is_typed_over(notebook.study.name(id), name) { notebook.end_typing() }
+  if is_typed_over(notebook.study.name(id), name) { history.end_typing() }
   notebook.change(study => study.set_name(id, name), field: "name {Int(id)}")
 }
 
@@ -202,7 +203,7 @@ task drop_questions {
 }
 
 view SpeakerDetails(id: SpeakerId) {
-  live history = field_history(notebook.study.name(id))
+  live texts = field_history(notebook.study.name(id))
 
   <div class="details">
     <label>
@@ -211,8 +212,8 @@ view SpeakerDetails(id: SpeakerId) {
         autocomplete="off"
         placeholder="Optional, and never on a map"
         value={notebook.study.name(id)}
-        on.input={if @history.accepts(value, event.handle) { write_name(id, value) }}
-        on.focus={notebook.end_typing()}
+        on.input={if @texts.accepts(value, event.handle) { write_name(id, value) }}
+        on.focus={history.end_typing()}
       />
     </label>
     if notebook.study.origin(id) is some(origin) {
