@@ -2,11 +2,11 @@
 import ../rules/agreement { Territory }
 import ../rules/chart { all_chips }
 import ../rules/study { Survey }
+import ./borders { word_border }
 import ./labels { Outlined, add_labels }
 import ./layout { Layout }
-import ./outline { outline }
-import ./paint { shade_of, white }
-import ./picture { Line, Picture, speck }
+import ./paint { shade_of }
+import ./picture { Picture, speck }
 
 // Each word's core has a border and a label. A chip that's only in a disputed edge is drawn small.
 pub fn atlas_map(layout: Layout, survey: Survey, territories: [Territory]) -> Picture {
@@ -19,11 +19,8 @@ pub fn atlas_map(layout: Layout, survey: Survey, territories: [Territory]) -> Pi
   var outlined = List<Outlined>()
   for territory in territories {
     color = shade_of(territory.focus(survey) else continue)
-    chips = territory.heart()
-    path = outline(layout, chips, Set(), 2).sure
-    picture.lines.push(Line { path, color: white, width: 6 })
-    picture.lines.push(Line { path, color, width: 3, is_dotted: territory.chips(:core).is_empty() })
-    outlined.push(Outlined { label: territory.word.label, color, chips })
+    picture.lines.append(word_border(layout, territory, color))
+    outlined.push(Outlined { label: territory.word.label, color, chips: territory.heart() })
   }
 
   add_labels(edit picture, outlined)

@@ -3,7 +3,6 @@ import colors { Color }
 import ../rules/chart { Chip, hue_of, row_count }
 import ./label_space { LabelSpace, Rect, Spot }
 import ./layout { Layout, Place, cell_width, chart_height, row_y }
-import ./paint { white }
 import ./picture { Label, Line, Picture }
 import ./typesetting { Font }
 
@@ -152,9 +151,9 @@ fn draw(edit picture: Picture, request: Request, spot: Spot) {
 
   to = spot.line_to else return
   (x, y) = line_start(spot.rect, to)
-  (line, dot) = ("M{x} {y}L{to.x} {to.y}", "M{to.x} {to.y}h0")
-  picture.lines.push(Line { path: line, color: white, width: 4 })
-  picture.lines.push(Line { path: dot, color: white, width: 10 })
-  picture.lines.push(Line { path: line, color, width: 2 })
-  picture.lines.push(Line { path: dot, color, width: 7 })
+  line = Line { path: "M{x} {y}L{to.x} {to.y}", color, width: 2 }
+  dot = Line { path: "M{to.x} {to.y}h0", color, width: 7 }
+
+  // Both edges go underneath, so that neither parts the line from its dot.
+  picture.lines.append([line.edge(2), dot.edge(3), line, dot])
 }

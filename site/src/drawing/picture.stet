@@ -3,11 +3,19 @@ import colors { Color }
 import math { tau }
 import ../rules/chart { Chip, hue_count, row_count, row_letter }
 import ./layout { Layout, cell_height, cell_width, column_x, row_y }
+import ./paint { white }
 
 pub data Tile { chip: Chip, x: Int, y: Int, width: Int, height: Int, corner: Int = 3 }
 pub data Line { path: Text, color: Color, width: Int, is_dotted: Bool = false }
 pub data Star { chip: Chip, path: Text }
 pub data Label { text: Text, x: Int, y: Int, color: Color }
+
+// A white line to go under this one and set it off from the chips. It's `extra` wider, and solid.
+pub fn Line.edge(self, extra: Int) -> Line {
+  Line { path: @path, color: white, width: @width + extra }
+}
+
+pub fn Line.with_edge(self, extra: Int) -> List<Line> { [@edge(extra), self] }
 
 // The middle of its cell, whatever its size. No other tile of the picture has the same.
 pub fn Tile.middle(self) -> (Int, Int) { (@x + @width / 2, @y + @height / 2) }

@@ -5,35 +5,27 @@ import ../rules/chart { Chip }
 import ../rules/lexicon { Word }
 import ../rules/speaker { Answer, Speaker, SpellingId }
 import ../rules/study { SpeakerId, Survey }
+import ./borders { ink_border, word_border }
 import ./layout { Layout, cell_height, cell_width }
 import ./outline { outline }
-import ./paint { highlight, ink, shade_of, white }
+import ./paint { highlight, shade_of }
 import ./picture { Line, Picture, Tile, speck }
-
-fn add_border(edit picture: Picture, chips: Set<Chip>, unseen: Set<Chip>) {
-  border = outline(picture.layout, chips, unseen, 0)
-  picture.lines.push(Line { path: border.sure, color: white, width: 6 })
-  picture.lines.push(Line { path: border.sure, color: ink, width: 3 })
-  picture.lines.push(Line { path: border.unsure, color: ink, width: 3, is_dotted: true })
-}
 
 // The chart that a speaker points at, on which every chip is large enough to judge.
 pub fn recording_map(layout: Layout, speaker: Speaker, spelling: SpellingId) -> Picture {
   (chips, unseen) = (speaker.territory([spelling]), speaker.unseen_for([spelling]))
   var picture = Picture(layout, unseen, chip => if chips.has(chip) { 1.0 } else { 0.76 })
-  add_border(edit picture, chips, unseen)
+  picture.lines = ink_border(layout, chips, unseen).lines()
   if speaker.best(spelling) is some(best) { picture.add_star(best, 2) }
   picture
 }
 
 // One speaker's territory, to be drawn small beside the others'.
 pub fn speaker_map(layout: Layout, speaker: Speaker, word: Word) -> Picture {
-  small_map(
-    layout,
-    speaker.territory(word.spellings),
-    speaker.unseen_for(word.spellings),
-    best_examples(speaker, word),
-  )
+  (chips, unseen) = (speaker.territory(word.spellings), speaker.unseen_for(word.spellings))
+  var picture = small_map(layout, chips, unseen, best_examples(speaker, word))
+  picture.lines = ink_border(layout, chips, unseen).lines()
+  picture
 }
 
 // To lay over a speaker's map. It runs outside their own border, so that one they share shows both.
@@ -41,40 +33,31 @@ pub fn core_border(layout: Layout, territory: Territory) -> List<Line> {
   core = territory.chips(:core)
   if core.is_empty() { return [] }
   border = outline(layout, core, territory.chips(:unseen), -6)
-  [
-    Line { path: border.sure, color: white, width: 9 },
-    Line { path: border.sure, color: highlight, width: 5 },
-    Line { path: border.unsure, color: highlight, width: 4, is_dotted: true },
-  ]
+  highlighted(border.sure)
+    + [Line { path: border.unsure, color: highlight, width: 4, is_dotted: true }]
 }
+
+fn highlighted(path: Str) -> List<Line> { Line { path, color: highlight, width: 5 }.with_edge(4) }
 
 // Each of the `marked` chips has a frame, whether or not it's in the answer.
 pub fn answer_map(layout: Layout, answer: Answer, marked: Set<Chip>) -> Picture {
-  var picture = small_map(
-    layout,
-    answer.chips,
-    answer.unshown(),
-    answer.chips.filter(chip => answer.best == chip),
-  )
-
-  var path = ""
+  (chips, unseen) = (answer.chips, answer.unshown())
+  var picture = small_map(layout, chips, unseen, chips.filter(chip => answer.best == chip))
+  var frames = ""
   for place in layout.places() {
     if not marked.has(place.chip) { continue }
     (left, top) = (place.x - cell_width / 2, place.y - cell_height / 2)
-    path.add("M{left} {top}h{cell_width}v{cell_height}h-{cell_width}Z")
+    frames.add("M{left} {top}h{cell_width}v{cell_height}h-{cell_width}Z")
   }
 
   // The border is drawn again on top, since nothing else shows that a pale chip was given.
-  border = picture.lines.filter(line => line.color == ink)
-  picture.lines.push(Line { path, color: white, width: 9 })
-  picture.lines.push(Line { path, color: highlight, width: 5 })
-  picture.lines.append(border)
+  border = ink_border(layout, chips, unseen)
+  picture.lines = border.lines() + highlighted(frames) + [border.solid, border.dotted]
   picture
 }
 
 fn small_map(layout: Layout, chips: Set<Chip>, unseen: Set<Chip>, starred: Set<Chip>) -> Picture {
   var picture = Picture(layout, unseen, chip => if chips.has(chip) { 1.0 } else { 0.0 })
-  add_border(edit picture, chips, unseen)
   for best in starred { picture.add_star(best, 5) }
   picture
 }
@@ -103,7 +86,7 @@ pub fn agreement_map(layout: Layout, survey: Survey, territory: Territory) -> Pi
     }
   }
 
-  add_border(edit picture, territory.chips(:core), territory.chips(:unseen))
+  picture.lines = ink_border(layout, territory.chips(:core), territory.chips(:unseen)).lines()
   for chip, speakers in stars(survey, territory.word) { picture.add_star(chip, speakers) }
   picture
 }
@@ -111,9 +94,7 @@ pub fn agreement_map(layout: Layout, survey: Survey, territory: Territory) -> Pi
 // Lays a second word's core over a map. It's inset, so that a border they share shows them both.
 pub fn add_neighbor(edit picture: Picture, survey: Survey, neighbor: Territory) {
   color = shade_of(neighbor.focus(survey) else return)
-  path = outline(picture.layout, neighbor.heart(), Set(), 5).sure
-  picture.lines.push(Line { path, color: white, width: 7 })
-  picture.lines.push(Line { path, color, width: 4, is_dotted: neighbor.chips(:core).is_empty() })
+  picture.lines.append(word_border(picture.layout, neighbor, color, inset: 5, width: 4))
 }
 
 // Each speaker's hue is a golden angle on from the last, so that no two are the same.
