@@ -3,17 +3,23 @@ import colors { Color }
 import ../rules/chart { Chip, hue_of, row_count }
 import ./label_space { LabelSpace, Rect, Spot }
 import ./layout { Layout, Place, cell_width, chart_height, row_y }
-import ./picture { Label, Line, Picture }
+import ./picture { Label, Line, Picture, label_size }
 import ./typesetting { Font }
 
 // A word that has a border on the map, and the chips inside that.
 pub data Outlined { label: Text, color: Color, chips: Set<Chip> }
 
-const label_font = Font { size: 18, is_bold: true }
-const label_height = 26
+const label_font = Font { size: label_size, is_bold: true }
+
+// One line's letters, with room for their accents and their white edge.
+const label_height = label_size + 8
 
 // The room that a label has on each side of its text, and then to the map's edge.
 const label_gap = 4
+
+// A place is deep in its territory if the rest of that is near. Chips beyond this distance, some 8
+// hues, all count alike, so a part across the chart's edge doesn't pull the label toward it.
+const far = 200
 
 // A word that's waiting for its label to be placed.
 data Request {
@@ -31,7 +37,8 @@ fn Request.new(layout: Layout, word: Outlined, words: [Outlined]) -> Request {
   own = layout.places().filter(place => word.chips.has(place.chip))
   ranked = own.map(place => {
     sharers = words.count(other => other.chips.has(place.chip))
-    spread = own.sum(other => min((other.x - place.x).pow(2) + (other.y - place.y).pow(2), 40_000))
+    spread =
+      own.sum(other => min((other.x - place.x).pow(2) + (other.y - place.y).pow(2), far * far))
     (place, (hue_of(place.chip) is none, sharers, spread))
   })
 
@@ -129,17 +136,29 @@ fn is_crossed(rect: Rect, by_line_of: Spot) -> Bool {
   2 * offset.abs() < across.abs() * (rect.bottom - rect.top) + down.abs() * (rect.right - rect.left)
 }
 
+// What each flaw of a spot costs, as the length of line that's worth drawing to avoid it.
+//
+// Spilling onto one chip of another territory misleads only a little, so it's worth about 3 hues.
+const spill_cost = 80
+
+// A hidden hue's number can still be counted from its neighbors', so that's worth about 4.
+const hidden_hues_cost = 100
+
+// A line that runs through letters, or whose end is covered, is hard to follow. That's worth 12.
+const tangle_cost = 300
+
 // How hard a spot makes the map to read, where each unit of its line's length counts as 1.
 fn cost(spot: Spot, request: Request, other_anchors: [Place], space: LabelSpace) -> Int {
   rect = spot.rect
   crossings = space.spots.count((_, it) => is_crossed(it.rect, spot) or is_crossed(rect, it))
-  total =
-    80 * count_under(rect, request.foreign) + 300 * (count_under(rect, other_anchors) + crossings)
+  tangles = count_under(rect, other_anchors) + crossings
+  total = spill_cost * count_under(rect, request.foreign) + tangle_cost * tangles
   to = spot.line_to else return total
   (x, y) = line_start(rect, to)
   is_level = rect.top <= to.y < rect.bottom  // The line would run through its own letters.
   hides_hues = rect.top < row_y(0)
-  total + (to.x - x).abs() + (to.y - y).abs() + 300 * Int(is_level) + 100 * Int(hides_hues)
+  length = (to.x - x).abs() + (to.y - y).abs()
+  total + length + tangle_cost * Int(is_level) + hidden_hues_cost * Int(hides_hues)
 }
 
 fn draw(edit picture: Picture, request: Request, spot: Spot) {

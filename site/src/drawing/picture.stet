@@ -10,6 +10,12 @@ pub data Line { path: Text, color: Color, width: Int, is_dotted: Bool = false }
 pub data Star { chip: Chip, path: Text }
 pub data Label { text: Text, x: Int, y: Int, color: Color }
 
+// Labels are placed for this size, and the page and the exported files both draw them at it.
+pub const label_size = 18
+
+// A label's `y` is the middle of its letters, and they stand on a line a third of their size lower.
+pub fn Label.baseline(self) -> Int { @y + label_size / 3 }
+
 // A white line to go under this one and set it off from the chips. It's `extra` wider, and solid.
 pub fn Line.edge(self, extra: Int) -> Line {
   Line { path: @path, color: white, width: @width + extra }

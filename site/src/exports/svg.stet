@@ -2,7 +2,7 @@
 import markup
 import ../drawing/layout { chart_height }
 import ../drawing/paint { board, color_of, hex }
-import ../drawing/picture { Label, Line, Picture, Tile }
+import ../drawing/picture { Label, Line, Picture, Tile, label_size }
 import ./paper { Lettering, Mark, Paper, height_at, paper_width }
 
 fn text(words: Str, x: Int, y: Int, style: Lettering) -> Html {
@@ -33,9 +33,9 @@ fn star(path: Str) -> Html {
 // The letters' white edge is a text of its own, since not every program knows paint-order.
 fn label(it: Label) -> Html {
   """
-    <g font-size="18" font-family="{Lettering.heading.family}" font-weight="700" text-anchor="middle">
-    <text x="{it.x}" y="{it.y + 6}" fill="#fff" stroke="#fff" stroke-width="4" stroke-linejoin="round" aria-hidden="true">{it.text}</text>
-    <text x="{it.x}" y="{it.y + 6}" fill="{hex(it.color)}">{it.text}</text>
+    <g font-size="{label_size}" font-family="{Lettering.heading.family}" font-weight="700" text-anchor="middle">
+    <text x="{it.x}" y="{it.baseline()}" fill="#fff" stroke="#fff" stroke-width="4" stroke-linejoin="round" aria-hidden="true">{it.text}</text>
+    <text x="{it.x}" y="{it.baseline()}" fill="{hex(it.color)}">{it.text}</text>
     </g>
     """
 }

@@ -20,9 +20,10 @@
 /* The margin clears the page's bars, and shows which chips come next. */
 .ring.halo { stroke: #201e1c; stroke-width: 6; scroll-margin: 5rem 3rem; }
 
-/* A white edge keeps the letters legible, and lets the chips show round them. */
+/* A white edge keeps the letters legible, and lets the chips show round them. Their size comes
+   from drawing/picture.stet, since labels are placed for it. */
 .place-name {
-  font: 700 18px var(--font-heading);
+  font: 700 var(--label-size) var(--font-heading);
   text-anchor: middle;
   stroke: #fff;
   stroke-width: 4;

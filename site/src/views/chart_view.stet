@@ -1,6 +1,6 @@
 import ../drawing/layout { Layout, chart_height }
 import ../drawing/paint { color_of }
-import ../drawing/picture { Line, Picture }
+import ../drawing/picture { Line, Picture, label_size }
 import ../drawing/stroke { Point }
 import ../rules/chart { Chip, chip_name }
 
@@ -38,7 +38,15 @@ pub view Shapes(picture: Picture, has_ticks: Bool) {
     <path class="star" data-chip={chip_name(star.chip)} d={star.path}/>
   }
   for i, label in picture.labels key i {
-    <text class="place-name" x={label.x} y={label.y + 6} fill="{label.color}">{label.text}</text>
+    <text
+      class="place-name"
+      x={label.x}
+      y={label.baseline()}
+      fill="{label.color}"
+      style.--label-size="{label_size}px"
+    >
+      {label.text}
+    </text>
   }
 }
 
