@@ -15,20 +15,20 @@ data Oval {
 }
 
 // `speakers` has a digit for each speaker who gives the word.
-table Entry | text: Str | gloss: Str           | speakers: Str | oval: Oval {
-  red       | "kirá"    | "red, annatto"       | "12345"       | Oval { hue: 0.4, row: 5.1, half_width: 4.8, half_height: 2.5, play: 1.0 }
-  red_again | "quirá"   | "red, annatto"       | "5678"        | Oval { hue: 0.4, row: 5.1, half_width: 4.8, half_height: 2.5, play: 1.0 }
-  yellow    | "tsomi"   | "ripe, yellow"       | "12345678"    | Oval { hue: 6.8, row: 2.8, half_width: 4.8, half_height: 2.3, play: 1.0 }
-  grue      | "wenko"   | "green and blue"     | "12345678"    | Oval { hue: 19.5, row: 4.4, half_width: 9.0, half_height: 3.2, play: 1.2 }
-  leaf      | "ñaipa"   | "new leaf"           | "124568"      | Oval { hue: 15.0, row: 3.6, half_width: 2.6, half_height: 1.5, play: 0.5 }
-  purple    | "mɨtsá"   | "palm fruit, purple" | "23468"       | Oval { hue: 32.0, row: 5.4, half_width: 4.0, half_height: 2.3, play: 1.5 }
-  dark      | "yorɨ"    | "dark, night"        | "12345678"    | Oval { hue: 26.0, row: 8.6, half_width: 11.0, half_height: 2.3, play: 1.1, has_grays: true }
-  pale      | "pashe"   | "white, pale"        | "12345678"    | Oval { hue: 33.0, row: 0.4, half_width: 8.0, half_height: 2.3, play: 1.1, has_grays: true }
+table InventedWord | text: Str | gloss: Str           | speakers: Str | oval: Oval {
+  red              | "kirá"    | "red, annatto"       | "12345"       | Oval { hue: 0.4, row: 5.1, half_width: 4.8, half_height: 2.5, play: 1.0 }
+  red_again        | "quirá"   | "red, annatto"       | "5678"        | Oval { hue: 0.4, row: 5.1, half_width: 4.8, half_height: 2.5, play: 1.0 }
+  yellow           | "tsomi"   | "ripe, yellow"       | "12345678"    | Oval { hue: 6.8, row: 2.8, half_width: 4.8, half_height: 2.3, play: 1.0 }
+  grue             | "wenko"   | "green and blue"     | "12345678"    | Oval { hue: 19.5, row: 4.4, half_width: 9.0, half_height: 3.2, play: 1.2 }
+  leaf             | "ñaipa"   | "new leaf"           | "124568"      | Oval { hue: 15.0, row: 3.6, half_width: 2.6, half_height: 1.5, play: 0.5 }
+  purple           | "mɨtsá"   | "palm fruit, purple" | "23468"       | Oval { hue: 32.0, row: 5.4, half_width: 4.0, half_height: 2.3, play: 1.5 }
+  dark             | "yorɨ"    | "dark, night"        | "12345678"    | Oval { hue: 26.0, row: 8.6, half_width: 11.0, half_height: 2.3, play: 1.1, has_grays: true }
+  pale             | "pashe"   | "white, pale"        | "12345678"    | Oval { hue: 33.0, row: 0.4, half_width: 8.0, half_height: 2.3, play: 1.1, has_grays: true }
 }
 
 const names = ["Rosa", "Elías", "Delia", "Mateo", "Irene", "Julio", "Noemí", "Abel"]
 
-const comments: List<(Int, Entry, Text)> = [
+const comments: List<(Int, InventedWord, Text)> = [
   (1, :red, "The color of the paste for painting faces. The pink ones are “kirá, but washed”."),
   (5, :red_again, "Asked again in a second session, and written down by another of the team."),
   (1, :grue, "The river and the forest are both wenko, “one far and one near”."),
@@ -81,17 +81,17 @@ pub fn example_study() -> Study {
   }
 
   unseen = Set.of(all_chips().filter(chip => hue_of(chip) is some(24..=35)))
-  for entry in Entry.all {
-    spelling = study.add_spelling(entry.text, entry.gloss) catch _ { panic("the spellings differ") }
+  for word in InventedWord.all {
+    spelling = study.add_spelling(word.text, word.gloss) catch _ { panic("the spellings differ") }
 
     // As on the page, what wasn't shown is marked once there's a word to record.
-    if entry == Entry.all[0] { study.mark(SpeakerId(7), spelling, :unseen, unseen) }
-    for digit in entry.speakers.bytes {
-      circle(edit study, SpeakerId(Int(digit - '0')), spelling, entry.oval.varied(edit rng))
+    if word == InventedWord.all[0] { study.mark(SpeakerId(7), spelling, :unseen, unseen) }
+    for digit in word.speakers.bytes {
+      circle(edit study, SpeakerId(Int(digit - '0')), spelling, word.oval.varied(edit rng))
     }
 
     for (number, about, comment) in comments {
-      if about == entry { study.set_comment(SpeakerId(number), spelling, comment) }
+      if about == word { study.set_comment(SpeakerId(number), spelling, comment) }
     }
   }
 

@@ -22,8 +22,8 @@ var shape = Shape.loop_round
 live layout = Layout { ..viewing.layout, repeats: 4 }
 
 // Give it a key, so that a stroke or a tool is never carried over to another speaker or word.
-// `choices` goes up whenever one of those is chosen, even if it's the same one again.
-pub view Board(id: SpeakerId, speaker: Speaker, spelling: SpellingId, choices: Int) {
+// `times_chosen` goes up whenever one of those is chosen, even if it's the same one again.
+pub view Board(id: SpeakerId, speaker: Speaker, spelling: SpellingId, times_chosen: Int) {
   var tool = Tool.include
   var is_for_all_words = false
   var pointers = Pointers()
@@ -33,7 +33,7 @@ pub view Board(id: SpeakerId, speaker: Speaker, spelling: SpellingId, choices: I
   live scope = if @is_for_all_words { Scope.all_words } else { Scope.this_word }
 
   task return_to_one_word {
-    restart on choices
+    restart on times_chosen
 
     @is_for_all_words = false
   }
@@ -46,7 +46,7 @@ pub view Board(id: SpeakerId, speaker: Speaker, spelling: SpellingId, choices: I
 
   // The chart shows what letting go would do.
   live draft = if @stroke is some(stroke) {
-    preview(speaker, spelling, @tool, stroke.chips(@layout), @scope)
+    after_stroke(speaker, spelling, @tool, stroke.chips(@layout), @scope)
   } else {
     speaker
   }
@@ -138,7 +138,7 @@ fn words_changed(id: SpeakerId, spelling: SpellingId, scope: Scope) -> Text {
   "This changes {text}, and any word that {code(id)} has never given a chip for."
 }
 
-fn preview(
+fn after_stroke(
   speaker: Speaker,
   spelling: SpellingId,
   tool: Tool,

@@ -4,7 +4,7 @@ import widgets/dialog
 import ../state/leftovers { Leftover }
 import ../state/notebook
 import ../state/saving
-import ./share { download }
+import ./downloads { download }
 import ./study_menu { ask_for_new_study, download_backup }
 
 pub view SavingProblems() {

@@ -35,10 +35,11 @@ task keep_first {
   if (who, word) != (address.speaker, address.spelling) { router.replace(record_link(who, word)) }
 }
 
-var choices = 0
+// How often a speaker or a word has been chosen, counting the same one again.
+var times_chosen = 0
 
 fn choose(speaker: SpeakerId?, spelling: SpellingId?) {
-  @choices += 1
+  @times_chosen += 1
   router.replace(record_link(speaker, spelling))
 }
 
@@ -50,7 +51,13 @@ pub view Record() {
   <h1 class="sr-only">"Record a session"</h1>
   <div class="pickers"><SpeakerPicker/><WordPicker/></div>
   if @speaker_id is some(id) and @spelling_id is some(spelling) and @speaker is some(speaker) {
-    <Board id={id} speaker={speaker} spelling={spelling} choices={@choices} key={(id, spelling)}/>
+    <Board
+      id={id}
+      speaker={speaker}
+      spelling={spelling}
+      times_chosen={@times_chosen}
+      key={(id, spelling)}
+    />
     <div class="notes">
       <Comment id={id} spelling={spelling} key={(id, spelling)}/>
       <SpeakerDetails id={id} key={id}/>

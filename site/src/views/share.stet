@@ -5,7 +5,6 @@ import ../drawing/paint { board, color_of }
 import ../drawing/picture { Picture }
 import ../example { has_invented_speakers }
 import ../exports/answers { answers_csv }
-import ../exports/file_names { file_name }
 import ../exports/paper { Paper, paper_width }
 import ../exports/sheets { Subject, sheet, subjects }
 import ../exports/svg { booklet, to_svg }
@@ -13,11 +12,8 @@ import ../rules/study { code }
 import ../state/notebook
 import ../state/viewing
 import ./chart_view { Shapes }
+import ./downloads { download }
 import ./parts { ThresholdSlider }
-
-pub fn download(title: Str, extension: Str, content_type: Str, text: Str) {
-  Files.download(Files.from_bytes(file_name(title, extension), content_type, text.bytes))
-}
 
 live needs_warning = has_invented_speakers(notebook.study)
 
@@ -68,13 +64,13 @@ pub view Share() {
       </button>
       <button on.click={download_answers()}><Icon name={icons.table}/>"Every answer (CSV)"</button>
       <ThresholdSlider/>
-      <Choices
+      <SubjectPicker
         title="Community"
         choices={@choices.filter(it => it is not :speaker(_))}
         chosen={@subject}
         on.pick={@picked = value}
       />
-      <Choices
+      <SubjectPicker
         title="One speaker"
         choices={@choices.filter(it => it is :speaker(_))}
         chosen={@subject}
@@ -84,11 +80,11 @@ pub view Share() {
         "In a small community, people may still recognize each other's answers. Ask before you show them."
       </p>
     </div>
-    <Preview paper={@paper} title={@subject.title()} key={@subject.title()}/>
+    <Sheet paper={@paper} title={@subject.title()} key={@subject.title()}/>
   </div>
 }
 
-view Choices(title: Str, choices: [Subject], chosen: Subject, on.pick: Subject) {
+view SubjectPicker(title: Str, choices: [Subject], chosen: Subject, on.pick: Subject) {
   if choices.is_empty() { return }
   <h2>{title}</h2>
   <div class="pills" role="group" aria-label={title}>
@@ -105,7 +101,7 @@ view Choices(title: Str, choices: [Subject], chosen: Subject, on.pick: Subject) 
   </div>
 }
 
-view Preview(paper: Paper, title: Str) {
+view Sheet(paper: Paper, title: Str) {
   <svg
     class="sheet"
     viewBox="0 0 {paper_width} {paper.height()}"

@@ -10,7 +10,7 @@ import ../state/address { record_link }
 import ../state/notebook
 import ./backup_picker { BackupPicker }
 import ./bring_in { BringInDialog }
-import ./share { download }
+import ./downloads { download }
 
 type Purpose = rename | start | open | bring_in
 
