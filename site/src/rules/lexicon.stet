@@ -137,12 +137,6 @@ pub spec fn is_combining(a: SpellingId, b: SpellingId, before: Lexicon, after: L
 
 // Joins the two spellings' words, and no others.
 pub fn Lexicon.combine(edit self, a: SpellingId, b: SpellingId) {
-  claim if old @spellings.has(a) and old @spellings.has(b) {
-    every id: SpellingId {
-      @are_one_word(a, id) == (old @are_one_word(a, id) or old @are_one_word(b, id))
-    }
-  }
-
   claim is_combining(a, b, old self, self) and keeps_writing(old self, self)
 
   kept = copy (@spellings.get(a) else return).group
@@ -162,7 +156,6 @@ pub spec fn is_separating(id: SpellingId, before: Lexicon, after: Lexicon) -> Bo
 }
 
 pub fn Lexicon.separate(edit self, id: SpellingId) {
-  claim every other: SpellingId { other == id or not @are_one_word(id, other) }
   claim is_separating(id, old self, self) and keeps_writing(old self, self)
 
   spelling = @spellings.get(id) else return

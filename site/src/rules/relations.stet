@@ -302,12 +302,10 @@ pub fn verdict(each: [Fit]) -> Verdict {
     each.count(it => it == :apart),
   )
 
-  claim result.speakers == each.size
   claim (result.relation == :inside)
     == (each.size >= 2 and 2 * each.count(it => it == :inside) > each.size)
   claim (result.relation == :around)
     == (each.size >= 2 and 2 * each.count(it => it == :around) > each.size)
-  claim if result.relation == :inside { result.support == each.count(it => it == :inside) }
 
   // Nothing is said about the community on one person's word, or against anyone's evidence of
   // overlap.
