@@ -85,12 +85,16 @@ pub fn click_chip(tab: BrowserTab, name: Str, chart: Str = record_chart) {
   tab.pointer_up()
 }
 
-pub fn draw_box(tab: BrowserTab, tool: Str, from: Str, to: Str) {
-  click_each(tab, [tool, "Box"])
+pub fn drag_across(tab: BrowserTab, from: Str, to: Str) {
   point(tab, from)
   tab.pointer_down()
   point(tab, to)
   tab.pointer_up()
+}
+
+pub fn draw_box(tab: BrowserTab, tool: Str, from: Str, to: Str) {
+  click_each(tab, [tool, "Box"])
+  drag_across(tab, from, to)
 }
 
 pub fn put_finger(tab: BrowserTab, name: Str, finger: Int = 1) {
